@@ -1,0 +1,81 @@
+// The map is a grid of squares, numbered row by row from its north-west corner.
+import json { Json }
+
+pub const columns = 72
+pub const rows = 48
+pub const square_count = columns * rows
+
+pub type Square = Int where 0 <= it < square_count
+
+// Heights are in centimeters above normal sea level.
+pub type Height = Int where -10_000 <= it <= 100_000
+pub type Heights = List<Height> where it.size == square_count
+
+// Nothing can be built on the outermost squares. The land goes on beyond the map, so a line that's
+// drawn to a low edge mustn't count as closed.
+pub type Column = Int where 1 <= it <= columns - 2
+pub type Row = Int where 1 <= it <= rows - 2
+
+pub data Point { x: Column, y: Row }
+pub Point is Json
+
+pub fn Point.square(self) -> Square { @y * columns + @x }
+
+// The point that's nearest to a column and a row, which may be off the map.
+pub fn nearest_point(x: Int, y: Int) -> Point {
+  Point { x: x.clamp(1, columns - 2), y: y.clamp(1, rows - 2) }
+}
+
+pub fn column_of(square: Square) -> Int { square % columns }
+pub fn row_of(square: Square) -> Int { square / columns }
+
+pub fn is_on_edge(square: Square) -> Bool {
+  column_of(square) == 0
+    or column_of(square) == columns - 1
+    or row_of(square) == 0
+    or row_of(square) == rows - 1
+}
+
+// Squares touch even if they only share a corner, since water will find such a gap.
+pub spec fn touches(a: Square, b: Square) -> Bool {
+  a != b and (a % columns - b % columns).abs() <= 1 and (a / columns - b / columns).abs() <= 1
+}
+
+// Those that share a side come first, which keeps the water's routes straight.
+pub fn neighbors(square: Square) -> List<Square> {
+  claim every other in 0..square_count { result.has(other) == touches(square, other) }
+
+  (has_west, has_east) = (column_of(square) > 0, column_of(square) < columns - 1)
+  (has_north, has_south) = (row_of(square) > 0, row_of(square) < rows - 1)
+  var found = List<Square>()
+  if has_north { found.push(square - columns) }
+  if has_west { found.push(square - 1) }
+  if has_east { found.push(square + 1) }
+  if has_south { found.push(square + columns) }
+  if has_north and has_west { found.push(square - columns - 1) }
+  if has_north and has_east { found.push(square - columns + 1) }
+  if has_south and has_west { found.push(square + columns - 1) }
+  if has_south and has_east { found.push(square + columns + 1) }
+  found
+}
+
+// A straight run from one point to another.
+pub data Span { from: Point, to: Point }
+pub Span is Json
+
+pub fn Span.square_count(self) -> Int { (@to.x - @from.x).abs() + (@to.y - @from.y).abs() + 1 }
+
+// The squares that a span covers, in order. Each shares a side with the next, so that water can't
+// slip between two of them.
+pub fn Span.squares(self) -> List<Square> {
+  List.filled_by(@square_count(), step => @point_at(step).square())
+}
+
+fn Span.point_at(self, step: Int) -> Point {
+  steps = max(@square_count() - 1, 1)
+
+  // A tie goes to the west whichever way the span was drawn, so both ways cover the same squares.
+  x = (2 * (@from.x * (steps - step) + @to.x * step) + steps - 1) / (2 * steps)
+  rest = step - (x - @from.x).abs()
+  nearest_point(x, if @to.y < @from.y { @from.y - rest } else { @from.y + rest })
+}
