@@ -68,7 +68,14 @@ pub fn Span.square_count(self) -> Int { (@to.x - @from.x).abs() + (@to.y - @from
 // The squares that a span covers, in order. Each shares a side with the next, so that water can't
 // slip between two of them.
 pub fn Span.squares(self) -> List<Square> {
+  claim result.size == @square_count()
+  claim every square in 0..square_count { result.has(square) == @covers(square) }
+
   List.filled_by(@square_count(), step => @point_at(step).square())
+}
+
+pub spec fn Span.covers(self, square: Square) -> Bool {
+  any step in 0..@square_count() { @point_at(step).square() == square }
 }
 
 fn Span.point_at(self, step: Int) -> Point {
@@ -78,4 +85,28 @@ fn Span.point_at(self, step: Int) -> Point {
   x = (2 * (@from.x * (steps - step) + @to.x * step) + steps - 1) / (2 * steps)
   rest = step - (x - @from.x).abs()
   nearest_point(x, if @to.y < @from.y { @from.y - rest } else { @from.y + rest })
+}
+
+// A rectangle of squares, given by two opposite corners.
+pub data Area { from: Point, to: Point }
+pub Area is Json
+
+pub fn Area.west(self) -> Column { min(@from.x, @to.x) }
+pub fn Area.east(self) -> Column { max(@from.x, @to.x) }
+pub fn Area.north(self) -> Row { min(@from.y, @to.y) }
+pub fn Area.south(self) -> Row { max(@from.y, @to.y) }
+
+pub fn Area.covers(self, square: Square) -> Bool {
+  @west() <= column_of(square) <= @east() and @north() <= row_of(square) <= @south()
+}
+
+pub fn Area.squares(self) -> List<Square> {
+  claim every square in 0..square_count { result.has(square) == @covers(square) }
+
+  var found = List<Square>()
+  for y in @north()..@south() + 1 {
+    for x in @west()..@east() + 1 { found.push(y * columns + x) }
+  }
+
+  found
 }

@@ -1,0 +1,179 @@
+// Turns a plan into the terrain that the water meets. The spec functions say what should stop
+// water in the plan's own terms, and the code below is proved against them.
+import ./flood { Pipe, Terrain }
+import ./grid { Height, Heights, Square, is_on_edge, square_count }
+import ./plan { Building, Drain, Line, Plan, Wall }
+import ./sandbags
+
+pub spec fn is_indoors(buildings: [Building], square: Square) -> Bool {
+  any building in buildings { building.area.covers(square) }
+}
+
+pub spec fn is_bagged(lines: [Line], square: Square) -> Bool {
+  any line in lines { line.covers(square) }
+}
+
+// Buildings aren't watertight, and nothing can be built through one, so only the ground counts
+// there. Elsewhere, bags add up to 1.5 m to the ground or the wall that they stand on.
+pub spec fn stops_water(plan: Plan, square: Square) -> Bool {
+  if is_indoors(plan.buildings, square) { return plan.ground[square] >= plan.forecast }
+  bags = if is_bagged(plan.lines, square) { 150 } else { 0 }
+  plan.ground[square] + bags >= plan.forecast or any wall in plan.walls {
+    wall.span.covers(square) and wall.top + bags >= plan.forecast
+  }
+}
+
+pub spec fn is_drained(drains: [Drain], from: Square, to: Square) -> Bool {
+  any drain in drains {
+    not drain.is_plugged and drain.grate.square() == from and drain.outfall.square() == to
+  }
+}
+
+// The sea comes from the edge of the map, so that a hollow inland isn't taken for it.
+pub fn is_sea(ground: Heights, square: Square) -> Bool {
+  is_on_edge(square) and ground[square] <= 0
+}
+
+// What sandbags would stand on in each square: the ground, or the top of a wall.
+pub fn footing(ground: Heights, walls: [Wall], buildings: [Building]) -> Heights {
+  claim every square in 0..square_count {
+    if is_indoors(buildings, square) {
+      result[square] == ground[square]
+    } else {
+      is_highest(result[square], ground, walls, square)
+    }
+  }
+
+  var heights: Heights = ground
+  for at, wall in walls {
+    invariant every square in 0..square_count {
+      is_highest(heights[square], ground, walls[..at], square)
+    }
+
+    raise(edit heights, wall.span.squares(), _ => wall.top)
+  }
+
+  clear_buildings(edit heights, ground, buildings)
+  heights
+}
+
+spec fn is_highest(height: Int, ground: Heights, walls: [Wall], square: Square) -> Bool {
+  height >= ground[square]
+    and (every wall in walls { not wall.span.covers(square) or height >= wall.top })
+    and (height == ground[square]
+      or any wall in walls { wall.span.covers(square) and height == wall.top })
+}
+
+// Raises each of the squares to the height that `top` gives, unless it's higher already.
+fn raise(edit heights: Heights, squares: [Square], top: pure fn(Square) -> Height) {
+  claim every square in 0..square_count {
+    heights[square]
+      == if squares.has(square) {
+        max((old heights)[square], top(square))
+      } else {
+        (old heights)[square]
+      }
+  }
+
+  for at, next in squares {
+    invariant every square in 0..square_count {
+      heights[square]
+        == if squares[..at].has(square) {
+          max((old heights)[square], top(square))
+        } else {
+          (old heights)[square]
+        }
+    }
+
+    heights[next] = max(heights[next], top(next))
+  }
+}
+
+fn clear_buildings(edit heights: Heights, ground: Heights, buildings: [Building]) {
+  claim every square in 0..square_count {
+    heights[square]
+      == if is_indoors(buildings, square) { ground[square] } else { (old heights)[square] }
+  }
+
+  indoors = buildings.flat_map(building => building.area.squares())
+  for at, next in indoors {
+    invariant every square in 0..square_count {
+      heights[square]
+        == if indoors[..at].has(square) { ground[square] } else { (old heights)[square] }
+    }
+
+    heights[next] = ground[next]
+  }
+}
+
+fn bagged_squares(lines: [Line]) -> List<Square> {
+  claim every square in 0..square_count { result.has(square) == is_bagged(lines, square) }
+
+  var found = List<Square>()
+  for at, line in lines {
+    invariant every square in 0..square_count {
+      found.has(square) == is_bagged(lines[..at], square)
+    }
+
+    found.append(line.squares())
+  }
+
+  found
+}
+
+// The top of whatever stands in each square, once every line has been built.
+fn surface(plan: Plan) -> Heights {
+  claim every square in 0..square_count {
+    (result[square] >= plan.forecast) == stops_water(plan, square)
+  }
+
+  base = footing(plan.ground, plan.walls, plan.buildings)
+  var heights: Heights = base
+  raise(
+    edit heights,
+    bagged_squares(plan.lines),
+    square => sandbags.trusted_top(base[square], plan.crest()),
+  )
+  clear_buildings(edit heights, plan.ground, plan.buildings)
+  heights
+}
+
+fn open_pipes(drains: [Drain]) -> List<Pipe> {
+  claim every pipe: Pipe { result.has(pipe) == is_drained(drains, pipe.from, pipe.to) }
+
+  var pipes = List<Pipe>()
+  for drain in drains {
+    if not drain.is_plugged {
+      pipes.push(Pipe { from: drain.grate.square(), to: drain.outfall.square() })
+    }
+  }
+
+  pipes
+}
+
+fn sea(ground: Heights) -> List<Square> {
+  claim every square in 0..square_count { result.has(square) == is_sea(ground, square) }
+
+  var found = List<Square>()
+  for square in 0..square_count {
+    if is_sea(ground, square) { found.push(square) }
+  }
+
+  found
+}
+
+pub spec fn is_terrain_of(terrain: Terrain, plan: Plan) -> Bool {
+  (every square in 0..square_count {
+    (terrain.heights[square] >= plan.forecast) == stops_water(plan, square)
+      and terrain.sea.has(square) == is_sea(plan.ground, square)
+  })
+    and (every pipe: Pipe {
+      terrain.pipes.has(pipe) == is_drained(plan.drains, pipe.from, pipe.to)
+    })
+}
+
+pub fn terrain(plan: Plan) -> Terrain {
+  claim is_terrain_of(result, plan)
+
+  Terrain { heights: surface(plan), sea: sea(plan.ground), pipes: open_pipes(plan.drains) }
+}

@@ -1,0 +1,80 @@
+// Everything that a planner enters. This is what's saved, and all else is worked out from it.
+import json { Json }
+import ./grid { Area, Height, Heights, Point, Span, Square, square_count }
+import ./sandbags { SquareWidth }
+
+pub type WaterLevel = Int where 10 <= it <= 1000
+pub type Freeboard = Int where 0 <= it <= 100
+
+pub type BagCount = Int where 0 <= it <= 10_000_000, "Enter from 0 to 10,000,000 bags."
+pub type CrewSize = Int where 1 <= it <= 10_000, "Enter from 1 to 10,000 people."
+pub type WorkRate = Int where 1 <= it <= 200, "Enter from 1 to 200 bags."
+pub type Hours = Int where 1 <= it <= 240, "Enter from 1 to 240 hours."
+
+// A line of sandbags. The run from each corner to the next is a stretch.
+pub data Line { corners: List<Point> } where corners.size >= 2
+
+// A wall that's already there. Its top is a height above the sea, and not above the ground.
+pub data Wall { span: Span, top: Height }
+
+pub data Building { name: Text, area: Area, matters: Bool = true }
+pub data Drain { name: Text, grate: Point, outfall: Point, is_plugged: Bool = false }
+
+pub data Supplies {
+  bags: BagCount = 6000,
+  crew: CrewSize = 24,
+  bags_per_hour: WorkRate = 12,  // What one person fills, carries and lays.
+  hours_left: Hours = 24,
+}
+
+pub data Plan {
+  name: Text,
+  ground: Heights,
+  square_width: SquareWidth = 200,
+  forecast: WaterLevel = 190,
+  freeboard: Freeboard = 20,  // How far above the forecast the bags are stacked.
+  lines: List<Line> = [],
+  walls: List<Wall> = [],
+  buildings: List<Building> = [],
+  drains: List<Drain> = [],
+  supplies: Supplies = Supplies {},
+}
+
+pub Plan is Json { is_saved = true }
+
+pub fn Plan.crest(self) -> Height { @forecast + @freeboard }
+
+pub fn Line.span(self, i: Int) -> Span { Span { from: @corners[i], to: @corners[i + 1] } }
+
+pub fn Line.spans(self) -> List<Span> {
+  claim result.size == @corners.size - 1
+  claim every i, span in result { span == @span(i) }
+
+  List.filled_by(@corners.size - 1, i => @span(i))
+}
+
+pub spec fn Line.covers(self, square: Square) -> Bool {
+  any i in 0..@corners.size - 1 { @span(i).covers(square) }
+}
+
+// The squares under the whole line. A corner's square comes twice.
+pub fn Line.squares(self) -> List<Square> {
+  claim every square in 0..square_count { result.has(square) == @covers(square) }
+
+  var found = List<Square>()
+  for at, span in @spans() {
+    invariant every square in 0..square_count {
+      found.has(square) == any i in 0..at { @span(i).covers(square) }
+    }
+
+    found.append(span.squares())
+  }
+
+  found
+}
+
+// Lines are lettered like a spreadsheet's columns.
+pub fn line_letter(index: Size) -> Text {
+  last = "{Char(u8(65 + index % 26))}"
+  if index < 26 { last } else { line_letter(index / 26 - 1) + last }
+}
