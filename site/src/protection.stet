@@ -1,0 +1,89 @@
+// Decides which buildings may be called protected.
+import ./defenses { is_drained, is_sea, is_terrain_of, stops_water }
+import ./flood { Flood, every_route_ends_in_water }
+import ./grid { Area, Square, square_count, touches }
+import ./plan { Plan }
+
+// On a map that has no sea, nothing floods, but that's no reason to call anything protected.
+pub type Status = protected | flooded | unknown
+
+// A route below the water level from the sea, over the ground and through open drains.
+pub spec fn is_way_in(plan: Plan, route: [Square]) -> Bool {
+  route.size > 0
+    and is_sea(plan.ground, route[0])
+    and (every square in route { not stops_water(plan, square) })
+    and (every i in 1..route.size {
+      touches(route[i - 1], route[i])
+        or is_drained(plan.drains, route[i - 1], route[i])
+        or is_drained(plan.drains, route[i], route[i - 1])
+    })
+}
+
+pub spec fn is_reachable(plan: Plan, area: Area) -> Bool {
+  any route: List<Square> {
+    is_way_in(plan, route) and area.covers(route[route.size - 1])
+  }
+}
+
+// `statuses` has one for each of the plan's buildings.
+pub data Outcome { flood: Flood, statuses: List<Status> }
+
+pub fn assess(plan: Plan) -> Outcome {
+  spec has_sea = any square in 0..square_count { is_sea(plan.ground, square) }
+  claim result.statuses.size == plan.buildings.size
+  claim every i, building in plan.buildings {
+    (result.statuses[i] == :protected) == (has_sea and not is_reachable(plan, building.area))
+  }
+
+  claim every i, building in plan.buildings {
+    (result.statuses[i] == :flooded) == is_reachable(plan, building.area)
+  }
+
+  flood = Flood(defenses.terrain(plan), plan.forecast)
+  var statuses = List<Status>()
+  for building in plan.buildings { statuses.push(status(plan, flood, building.area)) }
+  Outcome { flood, statuses }
+}
+
+fn status(plan: Plan, flood: Flood, area: Area) -> Status {
+  proved require is_terrain_of(flood.terrain, plan) and flood.level == plan.forecast
+  claim (result == :flooded) == is_reachable(plan, area)
+  claim (result == :unknown) == flood.terrain.sea.is_empty()
+
+  if first_wet_square(flood, area) is some(square) {
+    route = flood.route_to(square)
+    prove is_way_in(plan, route) and area.covers(route[route.size - 1])
+    return :flooded
+  }
+
+  prove every route: List<Square> {
+    if is_way_in(plan, route) { flood.is_wet(route[route.size - 1]) }
+  } by {
+    every_way_in_ends_in_water(plan, flood, route)
+  }
+
+  if flood.terrain.sea.is_empty() { :unknown } else { :protected }
+}
+
+// Where the water first enters an area, if it does.
+pub fn first_wet_square(flood: Flood, area: Area) -> Square? {
+  claim match result {
+    some(square) => area.covers(square) and flood.is_wet(square)
+    none => every square in 0..square_count { not (area.covers(square) and flood.is_wet(square)) }
+  }
+
+  area.squares()
+    .filter(square => flood.is_wet(square))
+    .min_by(square => flood.steps_to(square) else 0)
+}
+
+proof fn every_way_in_ends_in_water(plan: Plan, flood: Flood, route: [Square]) {
+  require is_terrain_of(flood.terrain, plan) and flood.level == plan.forecast
+  require is_way_in(plan, route)
+  claim flood.is_wet(route[route.size - 1])
+
+  prove every i in 1..route.size { flood.terrain.links(route[i - 1], route[i]) }
+  prove flood.terrain.is_route(flood.level, route)
+
+  every_route_ends_in_water(flood, route)
+}

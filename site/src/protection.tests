@@ -1,0 +1,49 @@
+import ./grid { Height, Point, span }
+import ./plan { Building, Drain, Line, Wall, across, point, valley }
+
+fn clinic(plan: Plan) -> Status { assess(plan).statuses[0] }
+
+test "a line protects only if it reaches high ground at both ends" {
+  expect clinic(valley()) == :flooded
+  expect clinic(Plan { ..valley(), lines: [across(10, 19, 30)] }) == :flooded
+  expect clinic(Plan { ..valley(), lines: [across(10, 20, 30)] }) == :protected
+}
+
+test "lines that only meet at a corner leak" {
+  expect clinic(Plan { ..valley(), lines: [across(10, 15, 30), across(16, 20, 31)] }) == :flooded
+  expect clinic(Plan { ..valley(), lines: [across(10, 16, 30), across(16, 20, 31)] }) == :protected
+}
+
+test "a line at any slant is watertight" {
+  var plan = valley()
+  plan.lines = [Line { corners: [point(9, 20), point(21, each(14..=38))] }]
+  expect clinic(plan) == :protected
+}
+
+test "an open drain lets water in behind a line, and a plugged one doesn't" {
+  drain = Drain { name: "Drain", grate: point(12, 20), outfall: point(12, 42) }
+  closed = Plan { ..valley(), lines: [across(9, 21, 30)] }
+  expect clinic(Plan { ..closed, drains: [drain] }) == :flooded
+  expect clinic(Plan { ..closed, drains: [Drain { ..drain, is_plugged: true }] }) == :protected
+}
+
+test "a wall holds until the water is above it" {
+  walled = Plan { ..valley(), walls: [Wall { span: span(9, 30, 21, 30), top: 150 }] }
+  expect clinic(walled) == :protected and clinic(Plan { ..walled, forecast: 151 }) == :flooded
+}
+
+test "bags aren't trusted in water that's over 1.5 m deep" {
+  closed = Plan { ..valley(), lines: [across(9, 21, 30)] }
+  expect clinic(Plan { ..closed, forecast: 250 }) == :protected
+  expect clinic(Plan { ..closed, forecast: 251 }) == :flooded
+}
+
+test "water goes round a line that ends at a low edge of the map" {
+  var plan = Plan { ..valley(), lines: [across(1, 70, 30)] }
+  for edit height in plan.ground { height = min(height, 100) }
+  expect clinic(plan) == :flooded
+}
+
+test "nothing is called protected on a map that has no sea" {
+  expect clinic(Plan { ..valley(), ground: List<Height>.filled(square_count, 100) }) == :unknown
+}
