@@ -1,0 +1,40 @@
+import ./grid { span }
+import ./plan { Wall, across, point, valley }
+
+fn rows(plan: Plan) -> List<(Text, Int, Int, Int)> {
+  Estimate(plan).stretches.map(it => (it.place.name(), it.length, it.tallest, it.bags))
+}
+
+// In the valley, a stack has 6 courses and is 21 bags across, which is 140 bags for each square.
+test "each stretch is sized, and the total is their sum" {
+  bent = Line { corners: [point(9, 30), point(13, 30), point(16, 34)] }
+  plan = Plan { ..valley(), lines: [bent, across(30, 35, 20)] }
+  expect rows(plan) == [("A1", 1000, 6, 560), ("A2", 1200, 6, 840), ("B1", 1200, 0, 0)]
+  expect Estimate(plan).bags == 1400
+  expect Estimate(valley()).bags == 0
+}
+
+test "topping up a low wall takes only the courses above it" {
+  plan = Plan {
+    ..valley(),
+    walls: [Wall { span: span(10, 30, 20, 30), top: 140 }],
+    lines: [across(10, 20, 30)],
+  }
+
+  expect rows(plan) == [("A1", 2200, 2, 220)]
+}
+
+test "a stretch that's too tall to trust is still counted in full" {
+  plan = Plan { ..valley(), forecast: each(240, 241), lines: [across(10, 12, 30)] }
+  stretch = Estimate(plan).stretches[0]
+  expect (stretch.is_too_tall(), stretch.bags)
+    == if plan.forecast == 240 { (false, 2400) } else { (true, 2720) }
+}
+
+test "the work is rounded up, and includes the plugs" {
+  supplies = Supplies { crew: 4, bags_per_hour: 12, hours_left: 3 }
+  expect effort(120, 1, supplies)
+    == Effort { crew_tenths: 120, elapsed_tenths: 30, is_in_time: true }
+  expect effort(121, 1, supplies)
+    == Effort { crew_tenths: 121, elapsed_tenths: 31, is_in_time: false }
+}
