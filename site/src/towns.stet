@@ -20,7 +20,7 @@ pub fn saltby() -> Plan {
     buildings: [
       building("Clinic", 31, 18, 37, 22),
       building("Care home", 14, 16, 20, 20),
-      building("Substation", 42, 19, 46, 22),
+      building("Substation", 41, 18, 46, 21),
       building("School", 25, 2, 33, 5),
       house("Fish market", 18, 32, 26, 35),
       house("Boatyard", 48, 33, 53, 36),

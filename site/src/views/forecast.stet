@@ -1,0 +1,38 @@
+import ../editor
+import ../units
+import ./fields { MetersField }
+
+pub view Forecast() {
+  <section class="card stack" aria-label="Forecast">
+    <div class="pair">
+      <MetersField
+        label="Water level"
+        centimeters={editor.plan.forecast}
+        low={10}
+        high={1000}
+        on.change={editor.change(it => it.forecast = value)}
+      />
+      <MetersField
+        label="Safety margin"
+        centimeters={editor.plan.freeboard}
+        low={0}
+        high={100}
+        on.change={editor.change(it => it.freeboard = value)}
+      />
+    </div>
+    <input
+      type="range"
+      aria-label="Try a water level"
+      aria-valuetext={units.meters(editor.plan.forecast)}
+      min="10"
+      max={editor.highest_forecast}
+      step="5"
+      value={editor.plan.forecast}
+      on.input={editor.try_forecast(value)}
+      on.change={editor.change(it => it.forecast = value)}
+    />
+    <small class="muted">
+      "Above normal sea level. Bags are stacked to {units.meters(editor.plan.crest())}."
+    </small>
+  </section>
+}

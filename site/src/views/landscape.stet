@@ -1,0 +1,63 @@
+// The ground and the water, as layers of the map.
+import ../contours { Field }
+import ../flood { Flood }
+import ../geometry { map_height, map_width }
+import ../grid { Heights }
+import ../shading
+
+const contour_levels = [
+  0, 50, 75, 100, 125, 150, 175, 200, 225, 250, 275, 300, 350, 400, 500, 600, 800, 1200, 2000,
+]
+
+// Low ground is green, and it turns to sand and then to brown as it rises.
+fn band_color(band: Int) -> (Int, Int, Int) {
+  if band <= 7 {
+    (112 - band * 8, 26 + band * 4, 74 + band * 2)
+  } else {
+    (56 - (band - 7) * 3, 54 - (band - 7) * 2, 88 - (band - 7) * 3)
+  }
+}
+
+pub view Ground(ground: Heights) {
+  live field = Field(square => ground[square])
+
+  <rect class="seabed" width={map_width} height={map_height}/>
+  for band, level in contour_levels key level {
+    (hue, saturation, lightness) = band_color(band)
+    <path
+      class="band"
+      class.whole-meter={level % 100 == 0}
+      fill="hsl({hue} {saturation}% {lightness}%)"
+      d={@field.path_above(level)}
+    />
+  }
+}
+
+pub view Water(flood: Flood, ground: Heights) {
+  live depths = Field(square => shading.flood_depth(flood, ground, square))
+  live spared = Field(square => shading.spared_depth(flood, ground, square))
+
+  <defs>
+    <pattern
+      id="spared"
+      width="14"
+      height="14"
+      patternUnits="userSpaceOnUse"
+      patternTransform="rotate(45)"
+    >
+      <rect class="hatch" width="4" height="14"/>
+    </pattern>
+    <pattern id="waves" width="150" height="84" patternUnits="userSpaceOnUse">
+      <path class="wave" d="M10 20q8-8 16 0t16 0t16 0M85 62q8-8 16 0t16 0t16 0"/>
+    </pattern>
+  </defs>
+  <path class="spared" fill="url(#spared)" d={@spared.path_above(0)}/>
+  <path class="flood" d={@depths.path_above(0)}/>
+  for deeper in [50, 100] { <path class="deeper" d={@depths.path_above(deeper)}/> }
+
+  // The sea at its normal level is as deep as the surge is high.
+  sea = @depths.path_above(flood.level)
+
+  <path class="sea" d={sea}/>
+  <path fill="url(#waves)" d={sea}/>
+}

@@ -1,0 +1,1 @@
+#map { display: block; width: 100%; user-select: none }
