@@ -29,6 +29,8 @@ pub fn nearest_point(x: Int, y: Int) -> Point {
 pub fn column_of(square: Square) -> Int { square % columns }
 pub fn row_of(square: Square) -> Int { square / columns }
 
+pub fn point_of(square: Square) -> Point { nearest_point(column_of(square), row_of(square)) }
+
 pub fn is_on_edge(square: Square) -> Bool {
   column_of(square) == 0
     or column_of(square) == columns - 1
