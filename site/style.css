@@ -22,6 +22,7 @@ h2 { font-size: 1rem; margin: 0 }
 .desk { display: grid; grid-template-columns: minmax(0, 1fr) 23rem; gap: 1rem; align-items: start }
 .report { display: grid; gap: 0.75rem }
 .card { padding: 0.9rem 1rem; --gap: 0.6rem }
+.board { padding: 0; overflow: hidden }
 .pair { display: grid; grid-template-columns: 1fr 1fr; gap: 0.6rem 0.75rem }
 .field { min-width: 0 }
 .field input { min-width: 0; width: 100% }

@@ -1,14 +1,22 @@
 import widgets/toasts
+import widgets/tooltips
+
+import ./commands
 import ./views/forecast { Forecast }
 import ./views/map { TownMap }
+import ./views/toolbar { Toolbar }
 
 view Page() {
-  <div class="app">
+  <div class="app" on.keydown={commands.press(event)}>
     <header class="top"><h1>"Sandbag Line Planner"</h1></header>
     <main class="desk">
-      <div class="board"><TownMap/></div>
+      <section class="card board" aria-label="Plan">
+        <Toolbar/>
+        <TownMap/>
+      </section>
       <div class="report"><Forecast/></div>
     </main>
     <toasts.ToastList/>
+    <tooltips.Tooltips/>
   </div>
 }

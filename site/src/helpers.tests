@@ -1,0 +1,45 @@
+// Steps that the page tests share.
+import json
+import test_tabs { BrowserTab, css, open_blank_tab }
+
+import ./geometry
+import ./plan { Plan }
+
+pub fn open_plan(plan: Plan) -> BrowserTab {
+  tab = open_blank_tab()
+  tab.store(:local, "plan", json.encode(plan))
+  tab.visit("/")
+  tab
+}
+
+pub fn saved_plan(tab: BrowserTab) -> Plan {
+  json.try_decode<Plan>(tab.stored(:local, "plan") else "") else panic("no plan is saved")
+}
+
+pub fn point_at(tab: BrowserTab, x: Int, y: Int) {
+  spot = geometry.center(x, y)
+  tab.point_at(css("#map"), spot.x, spot.y)
+}
+
+// Drags from one square to another, and doesn't let go.
+pub fn hold(tab: BrowserTab, from: (Int, Int), to: (Int, Int)) {
+  point_at(tab, from.0, from.1)
+  tab.pointer_down()
+  point_at(tab, to.0, to.1)
+}
+
+pub fn drag(tab: BrowserTab, from: (Int, Int), to: (Int, Int)) {
+  hold(tab, from, to)
+  tab.pointer_up()
+}
+
+pub fn click_square(tab: BrowserTab, x: Int, y: Int) { drag(tab, (x, y), (x, y)) }
+
+pub fn enter(tab: BrowserTab, field: Str, text: Str) {
+  tab.type(field, text)
+  tab.press("enter")
+}
+
+pub fn protected_on_map(tab: BrowserTab) -> List<Text> {
+  tab.texts(css("#map .matters[data-status=protected]"))
+}
