@@ -3,6 +3,7 @@ import widgets/tooltips
 
 import ./commands
 import ./views/forecast { Forecast }
+import ./views/inspector { Inspector }
 import ./views/map { TownMap }
 import ./views/toolbar { Toolbar }
 
@@ -13,6 +14,7 @@ view Page() {
       <section class="card board" aria-label="Plan">
         <Toolbar/>
         <TownMap/>
+        <Inspector/>
       </section>
       <div class="report"><Forecast/></div>
     </main>

@@ -2,8 +2,9 @@
 import storage
 import extra/undo
 
+import ./brush { Brush }
 import ./gesture { Gesture, Tool, Toolbox }
-import ./grid { Point }
+import ./grid { Height, Point }
 import ./plan { Plan, WaterLevel }
 import ./things { Thing }
 import ./towns
@@ -49,6 +50,9 @@ pub fn pick_tool(tool: Tool) {
   let_go()
   @toolbox.tool = tool
 }
+
+pub fn set_wall_top(top: Height) { @toolbox.wall_top = top }
+pub fn set_brush(brush: Brush) { @toolbox.brush = brush }
 
 pub fn begin_drag(at: Point) { @gesture = Gesture(@saved.value, @toolbox, at) }
 

@@ -14,6 +14,7 @@ pub fn Place.name(self) -> Text { "{line_letter(@line)}{@position + 1}" }
 
 pub data Stretch { place: Place, length: Length, tallest: Courses, bags: Int }
 
+pub fn Stretch.height(self) -> Int { @tallest * sandbags.course_height }
 pub fn Stretch.is_too_tall(self) -> Bool { @tallest > sandbags.trusted_courses }
 
 pub type Estimate { pub readonly stretches: List<Stretch>, pub readonly bags: Int }
@@ -65,6 +66,10 @@ pub fn Estimate.new(plan: Plan) -> Estimate {
   footing = defenses.footing(plan.ground, plan.walls, plan.buildings)
   stretches = places(plan.lines).map(place => size_stretch(plan, footing, place))
   Estimate { stretches, bags: stretches.sum(stretch => stretch.bags) }
+}
+
+pub fn Estimate.stretch(self, line: Size, position: Size) -> Stretch? {
+  @stretches.first_where(it => it.place.line == line and it.place.position == position)
 }
 
 pub proof fn raising_the_forecast_never_saves_bags(plan: Plan, higher: WaterLevel) {

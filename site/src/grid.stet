@@ -8,7 +8,9 @@ pub const square_count = columns * rows
 pub type Square = Int where 0 <= it < square_count
 
 // Heights are in centimeters above normal sea level.
-pub type Height = Int where -10_000 <= it <= 100_000
+pub const lowest = -10_000
+pub const highest = 100_000
+pub type Height = Int where lowest <= it <= highest
 pub type Heights = List<Height> where it.size == square_count
 
 // Nothing can be built on the outermost squares. The land goes on beyond the map, so a line that's

@@ -92,7 +92,7 @@ fn mound(east: F64, south: F64, width: F64, depth: F64) -> F64 {
 fn heights(meters_at: fn(F64, F64) -> F64) -> Heights {
   List<Height>.filled_by(square_count, square => {
     (meters_at(F64(column_of(square)), F64(row_of(square))) * 100.0).round()
-      .to_int_clamped(-10_000, 100_000)
+      .to_int_clamped(grid.lowest, grid.highest)
   })
 }
 

@@ -1,4 +1,6 @@
 .toolbar { display: flex; flex-wrap: wrap; align-items: center; gap: 0.4rem; padding: 0.5rem }
+/* Its text comes and goes with the pointer, and must never move the map. */
+output { flex: 1 1 0; min-width: 0; text-align: end; white-space: nowrap; overflow: hidden; text-overflow: ellipsis; font-variant-numeric: tabular-nums }
 .row { --gap: 0.2rem; margin-inline-start: auto }
 .tools button[aria-pressed="true"] { background: var(--primary); color: var(--primary-foreground) }
 

@@ -2,6 +2,10 @@ import icons { Icon }
 
 import ../editor
 import ../gesture { Tool }
+import ../grid { Square }
+import ../results
+import ../units
+import ./map
 
 table icon(tool: Tool) -> icons.Drawing {
   :sandbags => icons.pen_line
@@ -26,6 +30,9 @@ pub view Toolbar() {
         </button>
       }
     </div>
+    <output class="muted" aria-label="Under the cursor">
+      if map.cursor is some(point) { {readout(point.square())} }
+    </output>
     <div class="row end">
       <button
         class="ghost icon"
@@ -47,4 +54,10 @@ pub view Toolbar() {
       </button>
     </div>
   </div>
+}
+
+fn readout(square: Square) -> Text {
+  ground = "Ground {units.meters(results.ground[square])}"
+  if not results.outcome.flood.is_wet(square) { return "{ground}, dry" }
+  "{ground}, under {units.meters(editor.plan.forecast - results.ground[square])}"
 }

@@ -1,0 +1,71 @@
+// Page tests of entering the town itself: its buildings, drains, walls and ground.
+import test_tabs { css }
+
+import ./helpers { click_square, drag, enter, open_plan, point_at, protected_on_map, saved_plan }
+import ./plan { Plan, across, point, valley }
+
+with test_tabs
+
+test "a building is added, named and unmarked" {
+  tab = open_plan(valley())
+  tab.click("Building")
+  drag(tab, (30, 10), (36, 14))
+  enter(tab, "Building's name", " Library ")
+  enter(tab, "Building's name", "  ")
+  expect protected_on_map(tab) == ["Library"] and tab.value("Building's name") == "Library"
+  tab.click("Must stay dry")
+  expect protected_on_map(tab).is_empty()
+}
+
+test "a name that's half typed goes to its own building when another is clicked" {
+  tab = open_plan(valley())
+  tab.click("Building")
+  drag(tab, (30, 10), (36, 14))
+  tab.type("Building's name", "Swings and sandbags")
+  click_square(tab, 15, 11)
+  expect saved_plan(tab).buildings.map(it => it.name) == ["Clinic", "Swings and sandbags"]
+  expect tab.value("Building's name") == "Clinic"
+}
+
+test "a new drain floods the clinic until it's plugged or removed" {
+  tab = open_plan(Plan { ..valley(), lines: [across(9, 21, 30)] })
+  tab.click("Drain")
+  drag(tab, (12, 20), (12, 42))
+  expect protected_on_map(tab).is_empty()
+  tab.click(each("Plugged", "Remove"))
+  expect protected_on_map(tab) == ["Clinic"]
+}
+
+test "a wall is built to the top that was set, and can be lowered" {
+  tab = open_plan(valley())
+  tab.click("Wall")
+  enter(tab, "Top of new walls", "1.5")
+  drag(tab, (9, 30), (21, 30))
+  expect protected_on_map(tab) == ["Clinic"]
+    and tab.is_visible("It's high enough for the forecast.")
+  enter(tab, "Top of this wall", "1.49")
+  expect protected_on_map(tab).is_empty() and tab.is_visible("It's below the water level.")
+  expect tab.count(css("#map .drowned")) == 1
+}
+
+test "a bank of ground is painted in one stroke, and read back under the cursor" {
+  tab = open_plan(valley())
+  point_at(tab, 15, 30)
+  expect tab.texts(css("output")) == ["Ground 1.00 m, under 0.50 m"]
+  tab.click("Ground")
+  enter(tab, "Height", "1.75")
+  tab.type("Size", "0")
+  drag(tab, (10, 30), (20, 30))
+  expect tab.texts(css("output")) == ["Ground 1.75 m, dry"] and protected_on_map(tab) == ["Clinic"]
+  expect saved_plan(tab).ground[point(15, 31).square()] == 100
+  tab.click("Undo")
+  expect saved_plan(tab) == valley()
+}
+
+test "a double click selects a stretch, and doesn't zoom" {
+  tab = open_plan(Plan { ..valley(), lines: [across(9, 21, 30)] })
+  point_at(tab, 15, 30)
+  tab.double_click(css("#map"))
+  expect tab.is_visible("Stretch A1 is 26.0 m long and up to 0.60 m high, and takes 1,540 bags.")
+  expect tab.is_disabled("Zoom out")
+}
