@@ -45,6 +45,12 @@ pub spec fn touches(a: Square, b: Square) -> Bool {
   a != b and (a % columns - b % columns).abs() <= 1 and (a / columns - b / columns).abs() <= 1
 }
 
+pub fn are_neighbors(a: Square, b: Square) -> Bool { 0 < squared_distance(a, b) <= 2 }
+
+pub fn squared_distance(a: Square, b: Square) -> Int {
+  (column_of(a) - column_of(b)).pow(2) + (row_of(a) - row_of(b)).pow(2)
+}
+
 // Those that share a side come first, which keeps the water's routes straight.
 pub fn neighbors(square: Square) -> List<Square> {
   claim every other in 0..square_count { result.has(other) == touches(square, other) }

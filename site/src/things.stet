@@ -45,7 +45,7 @@ pub fn grips(plan: Plan) -> List<Grip> {
   found
 }
 
-fn squared_distance(a: Point, b: Point) -> Int { (a.x - b.x).pow(2) + (a.y - b.y).pow(2) }
+fn squared_distance(a: Point, b: Point) -> Int { grid.squared_distance(a.square(), b.square()) }
 
 // Things can be picked from the next square, since a finger isn't exact.
 pub fn is_near(a: Point, b: Point) -> Bool { squared_distance(a, b) <= 2 }

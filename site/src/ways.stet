@@ -1,0 +1,161 @@
+// Explains how the water gets to the buildings that matter. No verdict depends on this file.
+import ./flood { Flood }
+import ./grid { Square, are_neighbors, column_of, columns, neighbors, row_of, squared_distance }
+import ./plan { Plan, line_letter }
+import ./protection
+import ./units
+
+// A number here is a position in one of the plan's lists.
+pub type Cause =
+  | drain(Size)
+  | through_building(Size)
+  | over_line(Size)
+  | over_wall(Size)
+  | round_line(Size, Square)
+  | round_wall(Square)
+  | corner_gap(Square)
+  | open_ground
+
+pub data Leak { cause: Cause, at: Square }
+
+// `routes` has one for each of `buildings`.
+pub data Way { leak: Leak, buildings: List<Size> = [], routes: List<List<Square>> = [] }
+
+// The shortest route hides any others, so each drain that's found is plugged, and the search is run
+// again until only routes over the ground are left.
+pub fn ways_in(plan: Plan, flood: Flood) -> List<Way> {
+  var ways = List<Way>(), trial = copy plan, water = flood
+  loop {
+    ends = loose_ends(trial, water)
+    var drains = List<Size>()
+    for index, building in plan.buildings {
+      if not building.matters { continue }
+      route = water.route_to(protection.first_wet_square(water, building.area) else continue)
+      leak = leak_on(route, trial, water, ends)
+      if leak.cause is :drain(drain) { drains.push(drain) }
+      record(edit ways, leak, index, route)
+    }
+
+    if drains.is_empty() { return ways }
+    for drain in drains { trial.drains[drain].is_plugged = true }
+    water = protection.assess(trial).flood
+  }
+}
+
+fn record(edit ways: List<Way>, leak: Leak, building: Size, route: [Square]) {
+  if not ways.any(way => way.leak.cause == leak.cause) { ways.push(Way { leak }) }
+  for edit way in ways {
+    if way.leak.cause != leak.cause or way.buildings.has(building) { continue }
+    way.buildings.push(building)
+    way.routes.push(route)
+  }
+}
+
+// A drain is named if the route has one, and otherwise the last defense that the route gets past.
+fn leak_on(route: [Square], plan: Plan, flood: Flood, ends: [Leak]) -> Leak {
+  for i in reverse 1..route.size {
+    if drain_between(plan, route[i - 1], route[i]) is some(drain) {
+      return Leak { cause: :drain(drain), at: route[i] }
+    }
+  }
+
+  built = built_squares(plan)
+  for i in reverse 1..route.size {
+    square = route[i]
+    if crossing(plan, built, square) is some(cause) { return Leak { cause, at: square } }
+    if is_squeezed(flood, built, route[i - 1], square) {
+      return Leak { cause: :corner_gap(square), at: square }
+    }
+
+    if ends.first_where(end => squared_distance(end.at, square) <= 10) is some(end) { return end }
+  }
+
+  Leak {
+    cause: :open_ground,
+    at: route.max_by(square => plan.ground[square]) else panic("a route has squares"),
+  }
+}
+
+fn drain_between(plan: Plan, a: Square, b: Square) -> Size? {
+  if are_neighbors(a, b) { return none }
+  plan.drains.find_where(drain => {
+    ends = [drain.grate.square(), drain.outfall.square()]
+    not drain.is_plugged and ends.has(a) and ends.has(b)
+  })
+}
+
+// What it would mean for water to be on each square that has bags or a wall. A breakwater is left
+// out, since it was never meant to keep the town dry.
+fn built_squares(plan: Plan) -> Map<Square, Cause> {
+  var built = Map<Square, Cause>()
+  for index, wall in plan.walls {
+    for square in wall.span.squares() {
+      if plan.ground[square] > 0 { built[square] = :over_wall(index) }
+    }
+  }
+
+  for index, line in plan.lines {
+    for square in line.squares() { built[square] = :over_line(index) }
+  }
+
+  built
+}
+
+fn crossing(plan: Plan, built: Map<Square, Cause>, square: Square) -> Cause? {
+  overtopped = try built.get(square)
+  index = plan.buildings.find_where(building => building.area.covers(square)) else return overtopped
+  :through_building(index)
+}
+
+// Whether a step goes between the corners of two dry squares, one of which has been built on.
+fn is_squeezed(flood: Flood, built: Map<Square, Cause>, from: Square, to: Square) -> Bool {
+  sides: List<Square> = [
+    row_of(from) * columns + column_of(to),
+    row_of(to) * columns + column_of(from),
+  ]
+  sides.all(side => not flood.is_wet(side)) and sides.any(side => built.has(side))
+}
+
+// The ends of lines and walls that the water has got right round.
+pub fn loose_ends(plan: Plan, flood: Flood) -> List<Leak> {
+  var ends = List<Leak>()
+  for index, line in plan.lines {
+    for at in loose_ends_of(line.squares(), flood) {
+      ends.push(Leak { cause: :round_line(index, at), at })
+    }
+  }
+
+  for wall in plan.walls {
+    for at in loose_ends_of(wall.span.squares(), flood) {
+      if plan.ground[at] > 0 { ends.push(Leak { cause: :round_wall(at), at }) }
+    }
+  }
+
+  ends
+}
+
+fn loose_ends_of(squares: [Square], flood: Flood) -> List<Square> {
+  var ends = List<Square>()
+  for run in [squares.list(), squares.reversed()] {
+    (end, tail) = (run[0], run[..min(run.size, 5)])
+    if not flood.is_wet(end)
+        and neighbors(end).all(other => flood.is_wet(other) or tail.has(other)) {
+      ends.push(end)
+    }
+  }
+
+  ends
+}
+
+pub fn Cause.describe(self, plan: Plan) -> Text {
+  match self {
+    :drain(index) => "Up through {plan.drains[index].name}"
+    :through_building(index) => "Through {plan.buildings[index].name}, which isn't watertight"
+    :over_line(index) => "Over line {line_letter(index)}, where it's too deep for bags"
+    :over_wall(index) => "Over a wall whose top is {units.meters(plan.walls[index].top)}"
+    :round_line(index, _) => "Round the end of line {line_letter(index)}"
+    :round_wall(_) => "Round the end of a wall"
+    :corner_gap(_) => "Between two corners that only just touch"
+    :open_ground => "Over open ground"
+  }
+}

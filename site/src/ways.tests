@@ -1,0 +1,72 @@
+import ./grid { span }
+import ./plan { Drain, Line, Wall, across, point, valley }
+import ./towns
+
+fn ways_of(plan: Plan) -> List<Way> { ways_in(plan, protection.assess(plan).flood) }
+fn causes(plan: Plan) -> List<Text> { ways_of(plan).map(way => way.leak.cause.describe(plan)) }
+fn with_lines(lines: List<Line>) -> Plan { Plan { ..valley(), lines } }
+
+test "each kind of leak is told apart" {
+  expect causes(valley()) == ["Over open ground"]
+  expect causes(with_lines([across(9, 21, 30)])).is_empty()
+  expect causes(with_lines([across(30, 35, 20), across(9, 18, 30)])) == ["Round the end of line B"]
+  expect causes(with_lines([across(9, 15, 30), across(16, 21, 31)]))
+    == ["Between two corners that only just touch"]
+  expect causes(Plan { ..with_lines([across(9, 21, 30)]), forecast: 260 })
+    == ["Over line A, where it's too deep for bags"]
+  expect causes(with_lines([across(9, 21, 12)])) == ["Through Clinic, which isn't watertight"]
+  expect causes(Plan { ..valley(), walls: [Wall { span: span(9, 30, 21, 30), top: 140 }] })
+    == ["Over a wall whose top is 1.40 m"]
+  expect causes(Plan { ..valley(), walls: [Wall { span: span(9, 30, 18, 30), top: 200 }] })
+    == ["Round the end of a wall"]
+}
+
+test "every drain that leads in is found, and so is the way over the ground" {
+  drains: List<Drain> = [
+    Drain { name: "the far drain", grate: point(12, 25), outfall: point(12, 44) },
+    Drain { name: "the near drain", grate: point(15, 14), outfall: point(15, 44) },
+    Drain { name: "the hill drain", grate: point(40, 14), outfall: point(40, 44) },
+  ]
+  expect causes(Plan { ..with_lines([across(9, 18, 30)]), drains })
+    == ["Up through the near drain", "Up through the far drain", "Round the end of line A"]
+}
+
+test "a ring has no loose ends, even when it's flooded from inside" {
+  ring = Line {
+    corners: [point(12, 20), point(18, 20), point(18, 26), point(12, 26), point(12, 20)],
+  }
+
+  plan = Plan {
+    ..with_lines([ring, across(12, 21, 33)]),
+    drains: [Drain { name: "Drain", grate: point(15, 23), outfall: point(15, 44) }],
+  }
+
+  expect loose_ends(plan, protection.assess(plan).flood).map(end => end.at)
+    == [point(12, 33).square()]
+}
+
+test "once Saltby's leaks are mended, a higher sea comes over the saddle behind the knoll" {
+  var plan = towns.saltby()
+  expect causes(plan) == ["Up through Market drain", "Round the end of line B"]
+  plan.lines[1].corners.push(point(52, 26))
+  plan.drains[0].is_plugged = true
+  plan.forecast = 230
+  expect causes(plan) == ["Over open ground"]
+  saddle = ways_of(plan)[0].leak.at
+  expect 52 <= column_of(saddle) <= 57 and row_of(saddle) < 20
+}
+
+test "a way is given for just the buildings that flood, along wet squares" (
+  spans: List<grid.Span>,
+) {
+  var plan = towns.saltby()
+  for it in spans[..min(spans.size, 6)] { plan.lines.push(Line { corners: [it.from, it.to] }) }
+  outcome = protection.assess(plan)
+  ways = ways_in(plan, outcome.flood)
+  for index, building in plan.buildings {
+    expect ways.any(way => way.buildings.has(index))
+      == (building.matters and outcome.statuses[index] == :flooded)
+  }
+
+  expect ways.all(way => way.routes.all(route => route.all(square => outcome.flood.is_wet(square))))
+}
