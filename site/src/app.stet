@@ -4,6 +4,7 @@ import widgets/tooltips
 import ./commands
 import ./views/forecast { Forecast }
 import ./views/inspector { Inspector }
+import ./views/leaks { WaysIn }
 import ./views/map { TownMap }
 import ./views/toolbar { Toolbar }
 
@@ -16,7 +17,10 @@ view Page() {
         <TownMap/>
         <Inspector/>
       </section>
-      <div class="report"><Forecast/></div>
+      <div class="report">
+        <Forecast/>
+        <WaysIn/>
+      </div>
     </main>
     <toasts.ToastList/>
     <tooltips.Tooltips/>

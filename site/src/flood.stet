@@ -30,17 +30,17 @@ fn Terrain.exits(self, square: Square) -> List<Square> {
   found
 }
 
-// How the water first came to a square. In the sea itself, `steps` is 0.
-data Arrival { steps: Size, from: Square }
+// How the water first came to a square. In the sea itself, `distance` is 0.
+data Arrival { distance: Size, from: Square }
 type Arrivals = List<Arrival?> where it.size == square_count
 
 // The water could really have come as the square's arrival says.
 spec fn is_explained(terrain: Terrain, level: Int, arrivals: Arrivals, square: Square) -> Bool {
   arrival = arrivals[square] else return true
   if terrain.heights[square] >= level { return false }
-  if arrival.steps == 0 { return terrain.sea.has(square) }
+  if arrival.distance == 0 { return terrain.sea.has(square) }
   earlier = arrivals[arrival.from] else return false
-  earlier.steps < arrival.steps and terrain.links(arrival.from, square)
+  earlier.distance < arrival.distance and terrain.links(arrival.from, square)
 }
 
 // The water has gone everywhere that it can go from this square.
@@ -61,7 +61,7 @@ pub type Flood { pub readonly terrain: Terrain, pub readonly level: Int, arrival
     @arrivals[square] is none or is_settled(@terrain, @level, @arrivals, square)
   }
 
-// Spreads the sea breadth first, so that each square is reached by its shortest route.
+// Spreads the sea until each square that it can reach has its shortest route.
 pub fn Flood.new(terrain: Terrain, level: Int) -> Flood {
   claim result.terrain == terrain and result.level == level
 
@@ -75,7 +75,7 @@ pub fn Flood.new(terrain: Terrain, level: Int) -> Flood {
     }
 
     if terrain.heights[square] < level and arrivals[square] is none {
-      arrivals[square] = Arrival { steps: 0, from: square }
+      arrivals[square] = Arrival { distance: 0, from: square }
       front.push_back(square)
     }
   }
@@ -96,7 +96,14 @@ pub fn Flood.new(terrain: Terrain, level: Int) -> Flood {
   Flood { terrain, level, arrivals }
 }
 
-// Wets each low square that's a step away from a wet one, and adds it to the front.
+// Distances are in fifths of a square, so that a diagonal can count for more than a side. A pipe
+// counts as one step however long it is, which brings open drains to light first.
+fn step_length(from: Square, to: Square) -> Int {
+  if grid.squared_distance(from, to) == 1 { 5 } else { 7 }
+}
+
+// Adds to the front each low square that's a step away from a wet one, unless the water has already
+// found as short a way there.
 fn spread(
   terrain: Terrain,
   level: Int,
@@ -117,7 +124,7 @@ fn spread(
 
   claim every square in (old front).items() { front.items().has(square) }
 
-  steps = (arrivals[from] else panic("only wet squares join the front")).steps + 1
+  so_far = (arrivals[from] else panic("only wet squares join the front")).distance
   exits = terrain.exits(from)
   for at, next in exits {
     invariant every square in 0..square_count { is_explained(terrain, level, arrivals, square) }
@@ -125,17 +132,20 @@ fn spread(
       if (old arrivals)[square] is none {
         arrivals[square] is none or front.items().has(square)
       } else {
-        arrivals[square] == (old arrivals)[square]
+        arrivals[square] is not none
       }
     }
 
+    invariant arrivals[from]?.distance == so_far
     invariant every square in (old front).items() { front.items().has(square) }
     invariant every square in exits[..at] {
       terrain.heights[square] >= level or arrivals[square] is not none
     }
 
-    if terrain.heights[next] < level and arrivals[next] is none {
-      arrivals[next] = Arrival { steps, from }
+    distance = so_far + step_length(from, next)
+    is_shorter = if arrivals[next] is some(earlier) { distance < earlier.distance } else { true }
+    if terrain.heights[next] < level and is_shorter {
+      arrivals[next] = Arrival { distance, from }
       front.push_back(next)
     }
   }
@@ -143,8 +153,8 @@ fn spread(
 
 pub fn Flood.is_wet(self, square: Square) -> Bool { @arrivals[square] is not none }
 
-// How many squares the water crosses on its way here, or none if it never arrives.
-pub fn Flood.steps_to(self, square: Square) -> Int? { @arrivals[square]?.steps }
+// How far the water comes on its way here, or none if it never arrives.
+pub fn Flood.distance_to(self, square: Square) -> Int? { @arrivals[square]?.distance }
 
 // The way that the water takes from the sea to a wet square.
 pub fn Flood.route_to(self, square: Square) -> List<Square> {
@@ -152,7 +162,10 @@ pub fn Flood.route_to(self, square: Square) -> List<Square> {
   claim @terrain.is_route(@level, result) and result.last() == square
 
   var route: List<Square> = [square]
-  while @arrivals[route[0]] is some(arrival) and arrival.steps > 0 { route.insert(0, arrival.from) }
+  while @arrivals[route[0]] is some(arrival) and arrival.distance > 0 {
+    route.insert(0, arrival.from)
+  }
+
   route
 }
 

@@ -34,5 +34,5 @@ test "water runs through a pipe in either direction, but not up to a high end" {
 test "the route is the shortest one" {
   flood = Flood(pictured(["~111", "1991", "1991", "1111"]), 5)
   expect flood.route_to(at(3, 2)) == [0, 1, 2, at(3, 1), at(3, 2)]
-  expect flood.steps_to(at(3, 2)) == 4 and flood.steps_to(at(1, 1)) is none
+  expect flood.distance_to(at(3, 2)) == 5 + 5 + 7 + 5 and flood.distance_to(at(1, 1)) is none
 }

@@ -20,7 +20,15 @@ pub fn center(x: Int, y: Int) -> Spot {
 
 pub fn of_point(point: Point) -> Spot { center(point.x, point.y) }
 pub fn of_square(square: Square) -> Spot { center(column_of(square), row_of(square)) }
-pub fn middle(span: Span) -> Spot { of_point(span.from).toward(of_point(span.to), 0.5) }
+
+// A spot that's `gap` from the middle of a span, on its northern side.
+pub fn beside(span: Span, gap: F64) -> Spot {
+  (from, to) = (of_point(span.from), of_point(span.to))
+  angle = (to.y - from.y).atan2(to.x - from.x)
+  away = if to.x < from.x { -gap } else { gap }
+  middle = from.toward(to, 0.5)
+  Spot { x: middle.x + away * angle.sin(), y: middle.y - away * angle.cos() }
+}
 
 pub fn Spot.toward(self, other: Spot, share: F64) -> Spot {
   Spot { x: @x + (other.x - @x) * share, y: @y + (other.y - @y) * share }

@@ -74,7 +74,7 @@ pub fn first_wet_square(flood: Flood, area: Area) -> Square? {
 
   area.squares()
     .filter(square => flood.is_wet(square))
-    .min_by(square => flood.steps_to(square) else 0)
+    .min_by(square => flood.distance_to(square) else 0)
 }
 
 proof fn every_way_in_ends_in_water(plan: Plan, flood: Flood, route: [Square]) {

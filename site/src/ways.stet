@@ -1,7 +1,7 @@
 // Explains how the water gets to the buildings that matter. No verdict depends on this file.
 import ./flood { Flood }
 import ./grid { Square, are_neighbors, column_of, columns, neighbors, row_of, squared_distance }
-import ./plan { Plan, line_letter }
+import ./plan { Plan, Wall, line_letter }
 import ./protection
 import ./units
 
@@ -14,17 +14,17 @@ pub type Cause =
   | round_line(Size, Square)
   | round_wall(Square)
   | corner_gap(Square)
-  | open_ground
+  | open_ground(Square)
 
 pub data Leak { cause: Cause, at: Square }
 
-// `routes` has one for each of `buildings`.
-pub data Way { leak: Leak, buildings: List<Size> = [], routes: List<List<Square>> = [] }
+// The route leads to the first building that the water reaches through this leak.
+pub data Way { leak: Leak, building: Size, route: List<Square> }
 
 // The shortest route hides any others, so each drain that's found is plugged, and the search is run
 // again until only routes over the ground are left.
 pub fn ways_in(plan: Plan, flood: Flood) -> List<Way> {
-  var ways = List<Way>(), trial = copy plan, water = flood
+  var ways = List<Way>(), trial = copy plan, water = copy flood
   loop {
     ends = loose_ends(trial, water)
     var drains = List<Size>()
@@ -33,7 +33,7 @@ pub fn ways_in(plan: Plan, flood: Flood) -> List<Way> {
       route = water.route_to(protection.first_wet_square(water, building.area) else continue)
       leak = leak_on(route, trial, water, ends)
       if leak.cause is :drain(drain) { drains.push(drain) }
-      record(edit ways, leak, index, route)
+      record(edit ways, Way { leak, building: index, route })
     }
 
     if drains.is_empty() { return ways }
@@ -42,13 +42,9 @@ pub fn ways_in(plan: Plan, flood: Flood) -> List<Way> {
   }
 }
 
-fn record(edit ways: List<Way>, leak: Leak, building: Size, route: [Square]) {
-  if not ways.any(way => way.leak.cause == leak.cause) { ways.push(Way { leak }) }
-  for edit way in ways {
-    if way.leak.cause != leak.cause or way.buildings.has(building) { continue }
-    way.buildings.push(building)
-    way.routes.push(route)
-  }
+fn record(edit ways: List<Way>, take way: Way) {
+  known = ways.find_where(other => other.leak.cause == way.leak.cause) else return ways.push(way)
+  if way.route.size < ways[known].route.size { ways[known] = way }
 }
 
 // A drain is named if the route has one, and otherwise the last defense that the route gets past.
@@ -70,10 +66,8 @@ fn leak_on(route: [Square], plan: Plan, flood: Flood, ends: [Leak]) -> Leak {
     if ends.first_where(end => squared_distance(end.at, square) <= 10) is some(end) { return end }
   }
 
-  Leak {
-    cause: :open_ground,
-    at: route.max_by(square => plan.ground[square]) else panic("a route has squares"),
-  }
+  highest = route.max_by(square => plan.ground[square]) else panic("a route has squares")
+  Leak { cause: :open_ground(highest), at: highest }
 }
 
 fn drain_between(plan: Plan, a: Square, b: Square) -> Size? {
@@ -84,14 +78,17 @@ fn drain_between(plan: Plan, a: Square, b: Square) -> Size? {
   })
 }
 
-// What it would mean for water to be on each square that has bags or a wall. A breakwater is left
-// out, since it was never meant to keep the town dry.
+// A wall that's mostly in the sea was never meant to keep the town dry, so it isn't blamed.
+fn is_breakwater(wall: Wall, plan: Plan) -> Bool {
+  2 * wall.span.squares().count(square => plan.ground[square] <= 0) > wall.span.square_count()
+}
+
+// What it would mean for water to be on each square that has bags or a wall.
 fn built_squares(plan: Plan) -> Map<Square, Cause> {
   var built = Map<Square, Cause>()
   for index, wall in plan.walls {
-    for square in wall.span.squares() {
-      if plan.ground[square] > 0 { built[square] = :over_wall(index) }
-    }
+    if is_breakwater(wall, plan) { continue }
+    for square in wall.span.squares() { built[square] = :over_wall(index) }
   }
 
   for index, line in plan.lines {
@@ -126,8 +123,9 @@ pub fn loose_ends(plan: Plan, flood: Flood) -> List<Leak> {
   }
 
   for wall in plan.walls {
+    if is_breakwater(wall, plan) { continue }
     for at in loose_ends_of(wall.span.squares(), flood) {
-      if plan.ground[at] > 0 { ends.push(Leak { cause: :round_wall(at), at }) }
+      ends.push(Leak { cause: :round_wall(at), at })
     }
   }
 
@@ -156,6 +154,6 @@ pub fn Cause.describe(self, plan: Plan) -> Text {
     :round_line(index, _) => "Round the end of line {line_letter(index)}"
     :round_wall(_) => "Round the end of a wall"
     :corner_gap(_) => "Between two corners that only just touch"
-    :open_ground => "Over open ground"
+    :open_ground(highest) => "Over open ground, which rises to {units.meters(plan.ground[highest])}"
   }
 }

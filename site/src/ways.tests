@@ -7,7 +7,7 @@ fn causes(plan: Plan) -> List<Text> { ways_of(plan).map(way => way.leak.cause.de
 fn with_lines(lines: List<Line>) -> Plan { Plan { ..valley(), lines } }
 
 test "each kind of leak is told apart" {
-  expect causes(valley()) == ["Over open ground"]
+  expect causes(valley()) == ["Over open ground, which rises to 1.00 m"]
   expect causes(with_lines([across(9, 21, 30)])).is_empty()
   expect causes(with_lines([across(30, 35, 20), across(9, 18, 30)])) == ["Round the end of line B"]
   expect causes(with_lines([across(9, 15, 30), across(16, 21, 31)]))
@@ -21,7 +21,7 @@ test "each kind of leak is told apart" {
     == ["Round the end of a wall"]
 }
 
-test "every drain that leads in is found, and so is the way over the ground" {
+test "one drain doesn't hide another, or the way over the ground" {
   drains: List<Drain> = [
     Drain { name: "the far drain", grate: point(12, 25), outfall: point(12, 44) },
     Drain { name: "the near drain", grate: point(15, 14), outfall: point(15, 44) },
@@ -51,22 +51,23 @@ test "once Saltby's leaks are mended, a higher sea comes over the saddle behind 
   plan.lines[1].corners.push(point(52, 26))
   plan.drains[0].is_plugged = true
   plan.forecast = 230
-  expect causes(plan) == ["Over open ground"]
+  expect ways_of(plan).map(way => way.leak.cause is :open_ground(_)) == [true]
   saddle = ways_of(plan)[0].leak.at
   expect 52 <= column_of(saddle) <= 57 and row_of(saddle) < 20
 }
 
-test "a way is given for just the buildings that flood, along wet squares" (
-  spans: List<grid.Span>,
-) {
+test "a way is given whenever a building that matters floods" (spans: List<grid.Span>) {
   var plan = towns.saltby()
   for it in spans[..min(spans.size, 6)] { plan.lines.push(Line { corners: [it.from, it.to] }) }
   outcome = protection.assess(plan)
   ways = ways_in(plan, outcome.flood)
   for index, building in plan.buildings {
-    expect ways.any(way => way.buildings.has(index))
-      == (building.matters and outcome.statuses[index] == :flooded)
+    if building.matters and outcome.statuses[index] == :flooded { expect not ways.is_empty() }
   }
 
-  expect ways.all(way => way.routes.all(route => route.all(square => outcome.flood.is_wet(square))))
+  for way in ways {
+    expect way.route.all(square => outcome.flood.is_wet(square))
+    expect plan.buildings[way.building].matters
+    expect plan.buildings[way.building].area.covers(way.route[way.route.size - 1])
+  }
 }

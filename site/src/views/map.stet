@@ -7,8 +7,9 @@ import ../grid { Point, columns, nearest_point, rows }
 import ../results
 import ../things
 import ./landscape { Ground, Water }
+import ./leaks { Leaks }
 import ./marks { Cursor, Grips, Selection }
-import ./works { BuildingShape, DrainShape, Sandbags, Walls }
+import ./works { BuildingShape, DrainShape, Sandbags, StretchLabels, Walls }
 
 // The square that the pointer is over, or that the arrow keys have moved to.
 pub var cursor: Point? = none
@@ -48,7 +49,9 @@ view Layers() {
   for i, building in editor.plan.buildings key i {
     <BuildingShape building={building} status={results.outcome.statuses[i]}/>
   }
+  <Leaks/>
   for i, drain in editor.plan.drains key i { <DrainShape drain={drain}/> }
+  <StretchLabels stretches={results.estimate.stretches}/>
   if editor.toolbox.tool == :adjust { <Grips grips={things.grips(editor.plan)}/> }
   if @cursor is some(point) { <Cursor point={point} toolbox={editor.toolbox}/> }
 }

@@ -26,3 +26,6 @@ text { text-anchor: middle; dominant-baseline: central }
 .stack { stroke: #6b4310; stroke-width: 25 }
 .bags { stroke: var(--map-bags); stroke-width: 17; stroke-dasharray: 5 19 }
 .bags.too-tall { stroke: #ff8a7a }
+
+.tag rect { fill: #fff8e8; stroke: #6b4310; stroke-width: 1.5 }
+.tag text { font-size: 16px; font-weight: 700; fill: #54330a }

@@ -68,3 +68,12 @@ pub view Sandbags(stretches: [Stretch]) {
     />
   }
 }
+
+pub view StretchLabels(stretches: [Stretch]) {
+  for i, stretch in stretches key i {
+    <g class="tag" transform="translate({geometry.beside(stretch.place.span, 30.0)})">
+      <rect x="-19" y="-12" width="38" height="24" rx="6"/>
+      <text>{stretch.place.name()}</text>
+    </g>
+  }
+}
