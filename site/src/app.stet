@@ -6,6 +6,7 @@ import ./views/forecast { Forecast }
 import ./views/inspector { Inspector }
 import ./views/leaks { WaysIn }
 import ./views/map { TownMap }
+import ./views/summary { Summary, SupplyFields }
 import ./views/toolbar { Toolbar }
 
 view Page() {
@@ -18,8 +19,10 @@ view Page() {
         <Inspector/>
       </section>
       <div class="report">
+        <Summary/>
         <Forecast/>
         <WaysIn/>
+        <SupplyFields/>
       </div>
     </main>
     <toasts.ToastList/>

@@ -43,6 +43,7 @@ pub data Plan {
 pub Plan is Json { is_saved = true }
 
 pub fn Plan.crest(self) -> Height { @forecast + @freeboard }
+pub fn Plan.plug_count(self) -> Size { @drains.count(drain => drain.is_plugged) }
 
 pub fn Line.span(self, i: Int) -> Span { Span { from: @corners[i], to: @corners[i + 1] } }
 

@@ -1,13 +1,16 @@
 // What follows from the plan as it's shown.
 import ./editor
-import ./estimate { Estimate }
-import ./protection
+import ./review
 import ./ways
 
-// These are values of their own so that what's drawn from them isn't redrawn at each other change.
-pub live ground = editor.plan.ground
+live reviewed = review.review(editor.plan)
 
-pub live outcome = protection.assess(editor.plan)
-pub live estimate = Estimate(editor.plan)
+// These are values of their own so that what's drawn from one isn't redrawn when another changes.
+pub live ground = editor.plan.ground
+pub live outcome = @reviewed.outcome
+pub live estimate = @reviewed.estimate
+pub live effort = @reviewed.effort
+pub live verdict = @reviewed.verdict
+
 pub live ways_in = ways.ways_in(editor.plan, @outcome.flood)
 pub live loose_ends = ways.loose_ends(editor.plan, @outcome.flood)

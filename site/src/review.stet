@@ -1,0 +1,58 @@
+// Puts the flood, the bags and the crew together into one answer about a plan.
+import ./estimate { Effort, Estimate }
+import ./plan { Plan }
+import ./protection { Outcome, Status, is_reachable }
+
+pub type Verdict = no_sea | nothing_marked | floods | short_of_bags | short_of_time | holds
+
+pub data Review { outcome: Outcome, estimate: Estimate, effort: Effort, verdict: Verdict }
+
+pub fn review(plan: Plan) -> Review {
+  claim result.outcome == protection.assess(plan) and result.estimate == Estimate(plan)
+
+  // Nobody is told that a plan holds if it lets the sea in, or if it can't be built.
+  spec supplies = plan.supplies
+  spec hours_for_bags =
+    supplies.crew * supplies.hours_left - plan.plug_count() * estimate.hours_to_plug
+  claim if result.verdict == :holds {
+    (every building in plan.buildings {
+      not (building.matters and is_reachable(plan, building.area))
+    })
+      and result.estimate.bags <= supplies.bags
+      and result.estimate.bags <= hours_for_bags * supplies.bags_per_hour
+  }
+
+  outcome = protection.assess(plan)
+  bill = Estimate(plan)
+  effort = estimate.effort(bill.bags, plan.plug_count(), plan.supplies)
+  verdict: Verdict = if outcome.flood.terrain.sea.is_empty() {
+    :no_sea
+  } else if not plan.buildings.any(building => building.matters) {
+    :nothing_marked
+  } else if count_marked(plan, outcome, :flooded) > 0 {
+    :floods
+  } else if bill.bags > plan.supplies.bags {
+    :short_of_bags
+  } else if not effort.is_in_time {
+    :short_of_time
+  } else {
+    :holds
+  }
+
+  Review { outcome, estimate: bill, effort, verdict }
+}
+
+// How many of the buildings that matter have this status.
+pub fn count_marked(plan: Plan, outcome: Outcome, status: Status) -> Size {
+  proved require outcome.statuses.size == plan.buildings.size
+  claim (result == 0) == every i, building in plan.buildings {
+    not (building.matters and outcome.statuses[i] == status)
+  }
+
+  var count: Size = 0
+  for i, building in plan.buildings {
+    if building.matters and outcome.statuses[i] == status { count += 1 }
+  }
+
+  count
+}

@@ -1,0 +1,67 @@
+// Page tests of the verdict and the totals. The valley's line takes 11 squares of 140 bags.
+import test_tabs { BrowserTab, css }
+
+import ./grid { Height, square_count }
+import ./helpers { enter, open_plan, protected_on_map, saved_plan }
+import ./plan { Drain, Plan, across, point, valley }
+
+with test_tabs
+
+fn closed_valley() -> Plan {
+  drain = Drain { name: "Drain", grate: point(12, 20), outfall: point(12, 42), is_plugged: true }
+  Plan { ..valley(), lines: [across(9, 21, 30)], drains: [drain] }
+}
+
+fn headline(tab: BrowserTab) -> Text { tab.texts(css(".verdict h2")).join("") }
+
+test "the totals are the bags, and the hours to lay them and plug the drain" {
+  tab = open_plan(closed_valley())
+  expect headline(tab) == "The plan holds"
+  expect tab.is_visible("Every key building is protected, with 4,460 bags to spare.")
+  expect tab.texts(css(".figure")) == ["1,540", "130.4"]
+  expect tab.texts(css(".note")) == ["of 6,000 in the pile", "5.5 of 24 h, with 24 people"]
+}
+
+test "the plan stops holding at the first bag or hour that's missing" {
+  tab = open_plan(closed_valley())
+  enter(tab, "Bags in the pile", "1540")
+  expect headline(tab) == "The plan holds" and tab.count(css(".over")) == 0
+  enter(tab, "Bags in the pile", "1539")
+  expect headline(tab) == "1 bag short" and tab.texts(css(".over dt")) == ["Sandbags"]
+
+  enter(tab, "Bags in the pile", "2000")
+  enter(tab, "Bags an hour each", "10")
+  enter(tab, "People in the crew", "13")
+  enter(tab, "Hours until the surge", "12")
+  expect headline(tab) == "The plan holds"
+  enter(tab, "People in the crew", "12")
+  expect headline(tab) == "1.0 hours too late" and tab.texts(css(".over dt")) == ["Crew hours"]
+}
+
+test "the forecast and the margin both add courses" {
+  tab = open_plan(closed_valley())
+  tab.type("Try a water level", "160")
+  expect tab.texts(css(".figure"))[0] == "2,054"
+  enter(tab, "Safety margin", "0.11")
+  expect tab.texts(css(".figure"))[0] == "2,640"
+  tab.click("Undo")
+  tab.click("Undo")
+  expect saved_plan(tab) == closed_valley()
+}
+
+test "a crew of nobody, or a pile that isn't a number, is turned down" {
+  tab = open_plan(closed_valley())
+  enter(tab, "People in the crew", "0")
+  enter(tab, "Bags in the pile", "lots")
+  expect saved_plan(tab) == closed_valley() and headline(tab) == "The plan holds"
+}
+
+test "only the buildings that matter are counted" {
+  expect headline(test_tabs.open_tab("/")) == "The sea reaches 3 of 4 key buildings"
+}
+
+test "a plan with no sea or no buildings isn't said to hold" {
+  dry = open_plan(Plan { ..valley(), ground: List<Height>.filled(square_count, 100) })
+  expect headline(dry) == "This map has no sea" and protected_on_map(dry).is_empty()
+  expect headline(open_plan(Plan { ..valley(), buildings: [] })) == "No building is marked"
+}

@@ -1,0 +1,126 @@
+// The answer at a glance, and the supplies that it's measured against.
+import icons { Icon }
+
+import ../editor
+import ../estimate
+import ../results
+import ../review { Verdict }
+import ../units
+
+table icon(verdict: Verdict) -> icons.Drawing {
+  :holds  => icons.shield_check
+  :floods => icons.waves
+  else    => icons.triangle_alert
+}
+
+// A headline, and a sentence on what to do about it.
+fn wording(verdict: Verdict) -> (Text, Text) {
+  plan = editor.plan
+  marked = plan.buildings.count(building => building.matters)
+  flooded = review.count_marked(plan, results.outcome, :flooded)
+  spare_bags = plan.supplies.bags - results.estimate.bags
+  late = results.effort.elapsed_tenths - plan.supplies.hours_left * 10
+  match verdict {
+    :no_sea => ("This map has no sea", "Lower the ground at an edge of the map to 0 m or below.")
+    :nothing_marked =>
+      ("No building is marked", "Add the ones that must stay dry with the Building tool.")
+    :floods => (
+      "The sea reaches {flooded} of {marked.with_noun("key building")}",
+      "Follow the red trails, and close each way in.",
+    )
+    :short_of_bags => (
+      "{units.bags(-spare_bags)} short",
+      "The lines would hold, but the pile won't build them. Try shorter lines, or higher ground.",
+    )
+    :short_of_time => (
+      "{units.tenths(late)} hours too late",
+      "The lines would hold, but the crew can't finish them before the surge.",
+    )
+    :holds =>
+      ("The plan holds", "Every key building is protected, with {units.bags(spare_bags)} to spare.")
+  }
+}
+
+pub view Summary() {
+  (headline, advice) = wording(results.verdict)
+  supplies = editor.plan.supplies
+
+  <section class="card summary" aria-label="Summary">
+    <div class="verdict" data-verdict={results.verdict.name} role="status">
+      <Icon name={icon(results.verdict)}/>
+      <div><h2>{headline}</h2><p>{advice}</p></div>
+    </div>
+    <dl class="gauges">
+      <Gauge
+        label="Sandbags"
+        figure={results.estimate.bags.with_commas()}
+        note="of {supplies.bags.with_commas()} in the pile"
+        used={results.estimate.bags}
+        limit={supplies.bags}
+      />
+      <Gauge
+        label="Crew hours"
+        figure={units.tenths(results.effort.crew_tenths)}
+        note="{units.tenths(results.effort.elapsed_tenths)} of {supplies.hours_left} h, with {supplies.crew.with_noun("person", "people")}"
+        used={results.effort.elapsed_tenths}
+        limit={supplies.hours_left * 10}
+      />
+    </dl>
+  </section>
+}
+
+view Gauge(label: Str, figure: Str, note: Str, used: Int, limit: Int) {
+  <div class.over={used > limit}>
+    <dt>{label}</dt>
+    <dd class="figure">{figure}</dd>
+    <dd class="track" aria-hidden="true">
+      <span style.width="{min(used * 100 / max(limit, 1), 100)}%"></span>
+    </dd>
+    <dd class="note">{note}</dd>
+  </div>
+}
+
+pub view SupplyFields() {
+  supplies = editor.plan.supplies
+
+  <section class="card stack" aria-labelledby="supplies-title">
+    <h2 id="supplies-title">"What you have"</h2>
+    <div class="pair">
+      <label class="field">
+        "Bags in the pile"
+        <input
+          inputmode="numeric"
+          value={supplies.bags}
+          on.change={editor.change(it => it.supplies.bags = value)}
+        />
+      </label>
+      <label class="field">
+        "Hours until the surge"
+        <input
+          inputmode="numeric"
+          value={supplies.hours_left}
+          on.change={editor.change(it => it.supplies.hours_left = value)}
+        />
+      </label>
+      <label class="field">
+        "People in the crew"
+        <input
+          inputmode="numeric"
+          value={supplies.crew}
+          on.change={editor.change(it => it.supplies.crew = value)}
+        />
+      </label>
+      <label class="field">
+        "Bags an hour each"
+        <input
+          inputmode="numeric"
+          value={supplies.bags_per_hour}
+          on.change={editor.change(it => it.supplies.bags_per_hour = value)}
+        />
+      </label>
+    </div>
+    <small class="muted">
+      "The rate covers filling, carrying and laying. Plugging a drain takes {estimate.hours_to_plug} crew hours, and no bags."
+    </small>
+  </section>
+}
