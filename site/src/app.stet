@@ -8,6 +8,7 @@ import ./views/leaks { WaysIn }
 import ./views/map { TownMap }
 import ./views/summary { Summary, SupplyFields }
 import ./views/toolbar { Toolbar }
+import ./views/town { Drains, KeyBuildings }
 
 view Page() {
   <div class="app" on.keydown={commands.press(event)}>
@@ -22,6 +23,8 @@ view Page() {
         <Summary/>
         <Forecast/>
         <WaysIn/>
+        <KeyBuildings/>
+        <Drains/>
         <SupplyFields/>
       </div>
     </main>

@@ -68,6 +68,11 @@ pub fn end_drag() {
 
 pub fn cancel_drag() { @gesture = none }
 
+pub fn select(thing: Thing) {
+  let_go()
+  @selection = thing
+}
+
 pub fn remove_selected() {
   if @is_dragging { return }
   thing = @selection.take() else return

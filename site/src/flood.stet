@@ -18,7 +18,7 @@ pub spec fn Terrain.is_route(self, level: Int, route: [Square]) -> Bool {
     and (every i in 1..route.size { @links(route[i - 1], route[i]) })
 }
 
-fn Terrain.exits(self, square: Square) -> List<Square> {
+pub fn Terrain.exits(self, square: Square) -> List<Square> {
   claim every other in 0..square_count { result.has(other) == @links(square, other) }
 
   var found = neighbors(square)

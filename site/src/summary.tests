@@ -1,9 +1,9 @@
 // Page tests of the verdict and the totals. The valley's line takes 11 squares of 140 bags.
 import test_tabs { BrowserTab, css }
 
-import ./grid { Height, square_count }
+import ./grid { Area, Height, square_count }
 import ./helpers { enter, open_plan, protected_on_map, saved_plan }
-import ./plan { Drain, Plan, across, point, valley }
+import ./plan { Building, Drain, Plan, across, point, valley }
 
 with test_tabs
 
@@ -64,4 +64,30 @@ test "a plan with no sea or no buildings isn't said to hold" {
   dry = open_plan(Plan { ..valley(), ground: List<Height>.filled(square_count, 100) })
   expect headline(dry) == "This map has no sea" and protected_on_map(dry).is_empty()
   expect headline(open_plan(Plan { ..valley(), buildings: [] })) == "No building is marked"
+}
+
+test "each key building says how deep it floods, or how high a sea it would stand" {
+  var plan = closed_valley()
+  plan.ground[point(16, 12).square()] = 80
+  plan.buildings.insert(0, Building {
+    name: "Shed",
+    area: Area { from: point(11, 35), to: point(12, 36) },
+    matters: false,
+  })
+
+  plan.buildings.push(Building {
+    name: "School",
+    area: Area { from: point(30, 5), to: point(35, 8) },
+  })
+
+  tab = open_plan(plan)
+  expect tab.texts(css(".buildings .name")) == ["Clinic", "School"]
+  expect tab.texts(css(".buildings small"))
+    == ["Dry up to a sea of 1.60 m", "Dry up to a sea of 4.00 m"]
+  tab.click("Drain is plugged")
+  expect tab.texts(css(".buildings .badge")) == ["Flooded", "Protected"]
+  expect tab.texts(css(".buildings small"))[0] == "Water up to 0.70 m deep"
+  expect tab.texts(css(".drains label")) == ["Open"] and tab.texts(css(".figure"))[1] == "128.4"
+  tab.click("School")
+  expect tab.value("Building's name") == "School"
 }

@@ -1,0 +1,79 @@
+// The lists of buildings and drains.
+import ../editor
+import ../margins { SafeLevels }
+import ../plan { Building }
+import ../protection { Status }
+import ../results
+import ../units
+
+live safe_levels = SafeLevels(results.outcome.flood.terrain)
+
+fn detail(building: Building, status: Status) -> Text {
+  match status {
+    :protected => "Dry up to a sea of {units.meters(@safe_levels.of_area(building.area) else panic("there's a sea"))}"
+    :flooded => "Water up to {units.meters(deepest(building))} deep"
+    :unknown => "There's no sea to check against"
+  }
+}
+
+fn deepest(building: Building) -> Int {
+  wet = building.area.squares().filter(square => results.outcome.flood.is_wet(square))
+  wet.map(square => editor.plan.forecast - results.ground[square]).max() else panic("it's flooded")
+}
+
+pub view KeyBuildings() {
+  <section class="card stack" aria-labelledby="buildings-title">
+    <h2 id="buildings-title">"Key buildings"</h2>
+    <ul class="roll buildings">
+      for index, building in editor.plan.buildings key index {
+        if not building.matters { continue }
+        status = results.outcome.statuses[index]
+        <li>
+          <div>
+            <button class="plain name" on.click={editor.select(:building(index))}>
+              {building.name}
+            </button>
+            <small class="muted">{detail(building, status)}</small>
+          </div>
+          match status {
+            :protected => <span class="badge success">"Protected"</span>
+            :flooded => <span class="badge danger">"Flooded"</span>
+            :unknown => <span class="badge">"Not known"</span>
+          }
+        </li>
+      }
+    </ul>
+    <small class="muted">
+      "To mark a building, click it on the map and turn on “Must stay dry”."
+    </small>
+  </section>
+}
+
+pub view Drains() {
+  if editor.plan.drains.is_empty() { return }
+
+  <section class="card stack" aria-labelledby="drains-title">
+    <h2 id="drains-title">"Drains"</h2>
+    <ul class="roll drains">
+      for index, drain in editor.plan.drains key index {
+        <li>
+          <div>
+            <button class="plain name" on.click={editor.select(:drain(index))}>{drain.name}</button>
+          </div>
+          <label>
+            <span class="muted">
+              if drain.is_plugged { "Plugged" } else { "Open" }
+            </span>
+            <input
+              type="checkbox"
+              role="switch"
+              aria-label="{drain.name} is plugged"
+              checked={drain.is_plugged}
+              on.change={editor.change(it => it.drains[index].is_plugged = checked)}
+            />
+          </label>
+        </li>
+      }
+    </ul>
+  </section>
+}
