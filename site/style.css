@@ -19,8 +19,9 @@ h2 { font-size: 1rem; margin: 0 }
 .top { display: flex; align-items: center; gap: 0.5rem; min-height: 3.5rem }
 .top h1 { font-size: 1.2rem; margin: 0 }
 
-.desk { display: grid; grid-template-columns: minmax(0, 1fr) 23rem; gap: 1rem; align-items: start }
-.report { display: grid; gap: 0.75rem }
+.desk { display: grid; grid-template-columns: minmax(0, 1fr) 23rem; grid-template-rows: auto 1fr; gap: 0.75rem; align-items: start }
+.report, .details { display: grid; grid-template-columns: minmax(0, 1fr); gap: 0.75rem }
+.report { grid-row: span 2 }
 .card { padding: 0.9rem 1rem; --gap: 0.6rem }
 .board { padding: 0; overflow: hidden }
 .pair { display: grid; grid-template-columns: 1fr 1fr; gap: 0.6rem 0.75rem }

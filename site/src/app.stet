@@ -6,6 +6,7 @@ import ./views/forecast { Forecast }
 import ./views/inspector { Inspector }
 import ./views/leaks { WaysIn }
 import ./views/map { TownMap }
+import ./views/stretches { Stretches }
 import ./views/summary { Summary, SupplyFields }
 import ./views/toolbar { Toolbar }
 import ./views/town { Drains, KeyBuildings }
@@ -26,6 +27,9 @@ view Page() {
         <KeyBuildings/>
         <Drains/>
         <SupplyFields/>
+      </div>
+      <div class="details">
+        <Stretches/>
       </div>
     </main>
     <toasts.ToastList/>

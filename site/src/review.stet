@@ -44,14 +44,18 @@ pub fn review(plan: Plan) -> Review {
 
 // How many of the buildings that matter have this status.
 pub fn count_marked(plan: Plan, outcome: Outcome, status: Status) -> Size {
-  proved require outcome.statuses.size == plan.buildings.size
+  require outcome.statuses.size == plan.buildings.size
   claim (result == 0) == every i, building in plan.buildings {
     not (building.matters and outcome.statuses[i] == status)
   }
 
   var count: Size = 0
-  for i, building in plan.buildings {
-    if building.matters and outcome.statuses[i] == status { count += 1 }
+  for at, building in plan.buildings {
+    invariant (count == 0) == every i in 0..at {
+      not (plan.buildings[i].matters and outcome.statuses[i] == status)
+    }
+
+    if building.matters and outcome.statuses[at] == status { count += 1 }
   }
 
   count

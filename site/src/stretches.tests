@@ -1,0 +1,40 @@
+// Page tests of the table of stretches.
+import test_tabs { BrowserTab, css }
+
+import ./helpers { open_plan }
+import ./plan { Line, Plan, across, point, valley }
+
+with test_tabs
+
+fn cells(tab: BrowserTab) -> List<Text> { tab.texts(css("tbody td, tbody th")) }
+
+fn bent_valley() -> Plan {
+  Plan { ..valley(), lines: [Line { corners: [point(9, 30), point(13, 30), point(16, 34)] }] }
+}
+
+test "each stretch is listed, and the total is their sum" {
+  tab = open_plan(bent_valley())
+  expect cells(tab) == [
+    "A1", "10.0 m", "0.60 m", "6 bags", "560", "",
+    "A2", "12.0 m", "0.60 m", "6 bags", "840", "Water gets round its end",
+  ]
+  expect tab.texts(css(".total")) == ["Total: 1,400 bags"]
+    and tab.texts(css("#map .tag")) == ["A1", "A2"]
+}
+
+test "a stretch that can't be relied on says why" {
+  tab = open_plan(Plan { ..valley(), forecast: 245, lines: [across(9, 21, 11)] })
+  expect cells(tab).last() == "Not trusted above 1.50 m. Runs through Clinic"
+  expect tab.count(css("#map .too-tall")) == 1
+}
+
+test "a stretch is picked from the table and removed, until there are none" {
+  tab = open_plan(bent_valley())
+  tab.click("A1")
+  tab.click("Remove")
+  expect tab.texts(css(".total")) == ["Total: 840 bags"]
+  tab.click("A1")
+  tab.press("delete")
+  expect tab.is_visible("There are no sandbags yet. Drag across the map to lay some.")
+  expect tab.texts(css(".total")) == ["Total: 0 bags"]
+}

@@ -1,0 +1,3 @@
+header { display: flex; justify-content: space-between; align-items: baseline }
+button { font-weight: 650 }
+section :global(tr:has([aria-current="true"])) { --row-background: light-dark(#fdf3dc, #3a3018) }
