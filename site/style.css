@@ -24,6 +24,7 @@ h2 { font-size: 1rem; margin: 0 }
 .report { grid-row: span 2 }
 .card { padding: 0.9rem 1rem; --gap: 0.6rem }
 .board { padding: 0; overflow: hidden }
+.charts { display: grid; grid-template-columns: repeat(auto-fit, minmax(min(22rem, 100%), 1fr)); gap: 0.75rem }
 .pair { display: grid; grid-template-columns: 1fr 1fr; gap: 0.6rem 0.75rem }
 .field { min-width: 0 }
 .field input { min-width: 0; width: 100% }

@@ -6,6 +6,8 @@ import ./views/forecast { Forecast }
 import ./views/inspector { Inspector }
 import ./views/leaks { WaysIn }
 import ./views/map { TownMap }
+import ./views/outlook { Outlook }
+import ./views/profile { Profile }
 import ./views/stretches { Stretches }
 import ./views/summary { Summary, SupplyFields }
 import ./views/toolbar { Toolbar }
@@ -30,6 +32,7 @@ view Page() {
       </div>
       <div class="details">
         <Stretches/>
+        <div class="charts"><Profile/><Outlook/></div>
       </div>
     </main>
     <toasts.ToastList/>

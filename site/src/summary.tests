@@ -57,7 +57,7 @@ test "a crew of nobody, or a pile that isn't a number, is turned down" {
 }
 
 test "only the buildings that matter are counted" {
-  expect headline(test_tabs.open_tab("/")) == "The sea reaches 3 of 4 key buildings"
+  expect headline(test_tabs.open_tab("/")) == "3 of 4 key buildings flooded"
 }
 
 test "a plan with no sea or no buildings isn't said to hold" {

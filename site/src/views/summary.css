@@ -4,7 +4,7 @@
 .verdict[data-verdict="holds"] { background: var(--map-safe) }
 .verdict[data-verdict="floods"] { background: var(--map-danger) }
 .verdict :global(svg) { flex: none; width: 2rem; height: 2rem }
-h2 { font-size: 1.1rem; line-height: 1.25; color: inherit }
+.verdict h2 { font-size: 1.1rem; line-height: 1.25; color: inherit }
 p { margin: 0.15rem 0 0; line-height: 1.3 }
 
 .gauges { display: grid; grid-template-columns: 1fr 1fr; gap: 1rem; margin: 0; padding: 0.8rem 1rem }

@@ -25,7 +25,7 @@ fn wording(verdict: Verdict) -> (Text, Text) {
     :nothing_marked =>
       ("No building is marked", "Add the ones that must stay dry with the Building tool.")
     :floods => (
-      "The sea reaches {flooded} of {marked.with_noun("key building")}",
+      "{flooded} of {marked.with_noun("key building")} flooded",
       "Follow the red trails, and close each way in.",
     )
     :short_of_bags => (
