@@ -3,6 +3,7 @@ import widgets/tooltips
 
 import ./commands
 import ./views/forecast { Forecast }
+import ./views/heights { HeightsDialog }
 import ./views/inspector { Inspector }
 import ./views/leaks { WaysIn }
 import ./views/map { TownMap }
@@ -14,13 +15,15 @@ import ./views/toolbar { Toolbar }
 import ./views/town { Drains, KeyBuildings }
 
 view Page() {
+  var is_entering_heights = false
+
   <div class="app" on.keydown={commands.press(event)}>
     <header class="top"><h1>"Sandbag Line Planner"</h1></header>
     <main class="desk">
       <section class="card board" aria-label="Plan">
         <Toolbar/>
         <TownMap/>
-        <Inspector/>
+        <Inspector on.enter_heights={@is_entering_heights = true}/>
       </section>
       <div class="report">
         <Summary/>
@@ -35,6 +38,7 @@ view Page() {
         <div class="charts"><Profile/><Outlook/></div>
       </div>
     </main>
+    if @is_entering_heights { <HeightsDialog on.close={@is_entering_heights = false}/> }
     <toasts.ToastList/>
     <tooltips.Tooltips/>
   </div>

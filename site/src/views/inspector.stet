@@ -18,7 +18,7 @@ table hint(tool: Tool) -> Str {
   :ground   => "Drag to shape the ground."
 }
 
-pub view Inspector() {
+pub view Inspector(on.enter_heights) {
   <div class="inspector" tabindex="-1">
     if editor.selected is some(thing) {
       <Selected key={thing} thing={thing}/>
@@ -33,7 +33,10 @@ pub view Inspector() {
           height={editor.toolbox.wall_top}
           on.change={editor.set_wall_top(value)}
         />
-        :ground => <BrushOptions brush={editor.toolbox.brush}/>
+        :ground => {
+          <BrushOptions brush={editor.toolbox.brush}/>
+          <button class="last" on.click={on.enter_heights()}>"Enter heights…"</button>
+        }
         else => {}
       }
     }

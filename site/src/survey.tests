@@ -1,0 +1,27 @@
+import ./towns
+
+test "a whole map reads back exactly" {
+  expect read(write(towns.saltby().ground)) == towns.saltby().ground
+}
+
+test "a small table is stretched from corner to corner" {
+  ground = read("4.7, 5.41\n\n0, 0.71\n")
+  expect [ground[0], ground[71], ground[47 * columns], ground[square_count - 1]]
+    == [470, 541, 0, 71]
+  expect ground[40 * columns + 30] == 70 + 30
+}
+
+test "a spreadsheet's separators and decimal commas are understood" {
+  expect read(each("1.5 -2\n3  4", "1,5\t-2\r\n3\t4", "1,5;-2\n3;4")) == read("1.5,-2\n3,4")
+}
+
+test "what can't be read is refused, with its row" {
+  expect read(each("", "1 2", "1\n2")) fails Problem.too_small
+  expect read("1 2\n".repeat(49)) fails Problem.too_large
+  expect read("1 2\n3 4 5") fails Problem.ragged(2, 3, 2)
+  expect read("1,2\n,4") fails Problem.not_a_height(2, "")
+  expect read("1,5 2,5\n3,5 4,5") fails Problem.not_a_height(1, "5 2")
+  for cell in ["high", "NaN", "1e99", "-9999"] {
+    expect read("1 2\n3 {cell}") fails Problem.not_a_height(2, cell)
+  }
+}

@@ -1,0 +1,62 @@
+// The dialog for entering ground heights as a table.
+import browser
+import uploads
+import widgets/dialog
+
+import ../editor
+import ../grid { columns, rows }
+import ../sandbags { SquareWidth }
+import ../survey
+import ../units { Meters }
+
+const example = "4.0  3.5  3.2  3.6  4.2\n3.1  1.4  1.2  1.5  3.0\n2.6  1.3  1.1  1.3  2.4\n-1   -1   -1   -1   -1"
+
+pub view HeightsDialog(on.close) {
+  var text = ""
+  var square_width: Meters? = Meters.units(editor.plan.square_width)
+  var problem = ""
+
+  fn apply() {
+    width = SquareWidth.of(@square_width?.units else 0) else {
+      @problem = "A square must be from 0.50 m to 20.00 m wide."
+      return
+    }
+
+    ground = if @text.is_blank() { editor.plan.ground } else {
+      survey.read(@text) catch found {
+        @problem = found.advice()
+        return
+      }
+    }
+
+    editor.change(it => (it.ground, it.square_width) = (ground, width))
+    on.close()
+  }
+
+  action load(file: File) {
+    restart if running
+
+    @problem = ""
+    if await Files.read_text(file) is some(read) { @text = read } else { @problem = "That file isn't text." }
+  }
+
+  <dialog.AlertDialog aria-labelledby="heights-title" on.close={on.close()}>
+    <form on.submit={apply()}>
+      <h2 id="heights-title">"Enter ground heights"</h2>
+      <p class="muted">
+        "Type or paste rows of heights in meters above normal sea level, with north at the top. A few will do, since they're stretched over the map's {columns} by {rows} squares. The sea is wherever the map's edge is at 0 or below."
+      </p>
+      <label>"Heights"<textarea autofocus wrap="off" spellcheck="false" placeholder={example} value={edit @text}></textarea></label>
+      <div class="row">
+        <uploads.FileButton class="small" accept=".csv,.tsv,.txt" multiple={false} on.files={for file in value { load(file) }}>"Load a CSV file"</uploads.FileButton>
+        <button type="button" class="small" on.click={@text = survey.write(editor.plan.ground)}>"Fill in the present heights"</button>
+      </div>
+      <label>"Width of a square, in meters"<input inputmode="decimal" value={edit @square_width}/></label>
+      if not @problem.is_empty() { <p class="alert danger" role="alert">{@problem}</p> }
+      <footer>
+        <button type="button" on.click={on.close()}>"Cancel"</button>
+        <button class="primary">"Apply"</button>
+      </footer>
+    </form>
+  </dialog.AlertDialog>
+}
