@@ -16,8 +16,6 @@ html, body { background: light-dark(#f4f1ea, #14181d) }
 h2 { font-size: 1rem; margin: 0 }
 
 .app { max-width: 100rem; margin-inline: auto; padding: 0 1rem 2rem }
-.top { display: flex; align-items: center; gap: 0.5rem; min-height: 3.5rem }
-.top h1 { font-size: 1.2rem; margin: 0 }
 
 .desk { display: grid; grid-template-columns: minmax(0, 1fr) 23rem; grid-template-rows: auto 1fr; gap: 0.75rem; align-items: start }
 .report, .details { display: grid; grid-template-columns: minmax(0, 1fr); gap: 0.75rem }

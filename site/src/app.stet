@@ -7,6 +7,7 @@ import ./views/heights { HeightsDialog }
 import ./views/inspector { Inspector }
 import ./views/leaks { WaysIn }
 import ./views/map { TownMap }
+import ./views/masthead { Masthead }
 import ./views/outlook { Outlook }
 import ./views/profile { Profile }
 import ./views/stretches { Stretches }
@@ -18,7 +19,7 @@ view Page() {
   var is_entering_heights = false
 
   <div class="app" on.keydown={commands.press(event)}>
-    <header class="top"><h1>"Sandbag Line Planner"</h1></header>
+    <Masthead/>
     <main class="desk">
       <section class="card board" aria-label="Plan">
         <Toolbar/>

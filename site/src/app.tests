@@ -1,4 +1,8 @@
+import json
 import test_tabs { css, open_tab }
+
+import ./helpers { enter, open_plan, saved_plan }
+import ./plan { valley }
 
 with test_tabs
 
@@ -20,4 +24,56 @@ test "a forecast is kept after a reload, and one that's out of range is turned d
   expect tab.value("Water level") == "2.13"
   tab.reload()
   expect tab.is_visible("Above normal sea level. Bags are stacked to 2.33 m.")
+}
+
+test "a plan that's downloaded opens again as it was" {
+  tab = open_tab("/")
+  enter(tab, "Plan's name", "Friday")
+  tab.click("Plug Market drain")
+  friday = saved_plan(tab)
+  tab.click("Download")
+  file = tab.downloads()[0]
+  expect file.name == "Friday.json"
+
+  tab.click("Clinic")
+  tab.click("New")
+  tab.click("An empty shore")
+  expect tab.is_visible("No building is marked") and tab.value("Plan's name") == "New plan"
+  tab.add_file(file.name, "application/json", file.body)
+  tab.type(css("input[type=file]"), file.name)
+  expect saved_plan(tab) == friday
+  tab.click("Undo")
+  expect tab.value("Plan's name") == "New plan"
+}
+
+test "a file that isn't a whole plan is refused" {
+  tab = open_plan(valley())
+  text = each(
+    "",
+    "[1, 2]",
+    `{"name":"Short","ground":[1,2,3]}`,
+    json.encode(valley()).replace(`"x":14`, `"x":99`),
+  )
+  tab.add_file("plan.json", "application/json", text.bytes)
+  tab.type(css("input[type=file]"), "plan.json")
+  expect tab.is_visible("That file isn't a plan that was saved from this page.")
+  expect saved_plan(tab) == valley()
+}
+
+test "a saved plan that's damaged is reported" {
+  tab = open_tab("/")
+  expect tab.count(css(".alert")) == 0
+  tab.store(:local, "plan", "damaged")
+  tab.reload()
+  expect tab.has_text(css(".alert"), "couldn't be read")
+    and tab.value("Plan's name") == "Saltby Harbor"
+}
+
+test "shortcuts pick tools, but not from behind the help" {
+  tab = open_tab("/")
+  tab.press("d")
+  tab.click("Help")
+  tab.press("w")
+  tab.click("Close")
+  expect tab.texts(css(".tools [aria-pressed=true]")) == ["Drain"]
 }

@@ -1,0 +1,23 @@
+// Opens and downloads whole plans.
+import browser
+import json
+import widgets/toasts
+
+import ./editor
+import ./plan { Plan }
+
+pub fn start(plan: Plan) {
+  editor.let_go()
+  editor.change(it => it = plan)
+  toasts.show("Opened “{plan.name}”. Undo brings back the plan that you had.")
+}
+
+pub action open(file: File) {
+  queue if running
+
+  text = await Files.read_text(file) else ""
+  if json.try_decode<Plan>(text) is some(plan) { return start(plan) }
+  toasts.show("That file isn't a plan that was saved from this page.", kind: :error)
+}
+
+pub fn download() { Files.download(File([json.encode(editor.plan)], "{editor.plan.name}.json")) }
