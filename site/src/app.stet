@@ -5,6 +5,7 @@ import ./commands
 import ./views/forecast { Forecast }
 import ./views/heights { HeightsDialog }
 import ./views/inspector { Inspector }
+import ./views/landscape { Legend }
 import ./views/leaks { WaysIn }
 import ./views/map { TownMap }
 import ./views/masthead { Masthead }
@@ -25,6 +26,7 @@ view Page() {
         <Toolbar/>
         <TownMap/>
         <Inspector on.enter_heights={@is_entering_heights = true}/>
+        <Legend/>
       </section>
       <div class="report">
         <Summary/>

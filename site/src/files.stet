@@ -20,4 +20,6 @@ pub action open(file: File) {
   toasts.show("That file isn't a plan that was saved from this page.", kind: :error)
 }
 
-pub fn download() { Files.download(File([json.encode(editor.plan)], "{editor.plan.name}.json")) }
+pub fn download() {
+  Files.download(File([json.encode(editor.plan)], "{editor.plan.name}.json"))
+}

@@ -1,5 +1,5 @@
 // Page tests of the ways in, as they're listed and drawn.
-import test_tabs { css, open_tab }
+import test_tabs { css, open_tab, wait }
 
 import ./helpers { drag, open_plan, protected_on_map }
 import ./plan { Drain, Plan, across, point, valley }
@@ -34,4 +34,17 @@ test "a trail follows a drain from its outfall to its grate" {
   drain = Drain { name: "Drain", grate: point(15, 20), outfall: point(30, 46) }
   tab = open_plan(Plan { ..valley(), lines: [across(9, 21, 30)], drains: [drain] })
   expect tab.attribute(css(".trail"), "d") == "M610 950L610 930L310 410L310 250"
+}
+
+test "the surge is played from the sea inward, and ends on the whole flood" {
+  tab = open_plan(valley())
+  tab.set_frame_rate(4)
+  whole = tab.attribute(css(".flood"), "d")
+  tab.click("Play the surge")
+  wait(1500ms)
+  expect tab.attribute(css(".flood"), "d") != whole and tab.count(css(".trail")) == 0
+  expect tab.attribute(css("#map .matters"), "data-status") == "unknown"
+  wait(3s)
+  expect tab.attribute(css(".flood"), "d") == whole and tab.count(css(".trail")) == 1
+  expect tab.attribute(css("#map .matters"), "data-status") == "flooded"
 }

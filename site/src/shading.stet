@@ -7,6 +7,13 @@ pub fn flood_depth(flood: Flood, ground: Heights, square: Square) -> Int {
   if depth <= 0 { depth } else { depth * side(flood, square) }
 }
 
+// The depth while the surge is still coming in, and has got as far as `front`.
+pub fn surge_depth(flood: Flood, ground: Heights, square: Square, front: Int) -> Int {
+  depth = flood_depth(flood, ground, square)
+  distance = flood.distance_to(square) else return min(depth, 0)
+  min(depth, 4 * (front - distance))
+}
+
 // How deep the water would be on ground that the sea can't get to.
 pub fn spared_depth(flood: Flood, ground: Heights, square: Square) -> Int {
   depth = flood.level - ground[square]

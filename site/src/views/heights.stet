@@ -22,7 +22,9 @@ pub view HeightsDialog(on.close) {
       return
     }
 
-    ground = if @text.is_blank() { editor.plan.ground } else {
+    ground = if @text.is_blank() {
+      editor.plan.ground
+    } else {
       survey.read(@text) catch found {
         @problem = found.advice()
         return
@@ -37,7 +39,11 @@ pub view HeightsDialog(on.close) {
     restart if running
 
     @problem = ""
-    if await Files.read_text(file) is some(read) { @text = read } else { @problem = "That file isn't text." }
+    if await Files.read_text(file) is some(read) {
+      @text = read
+    } else {
+      @problem = "That file isn't text."
+    }
   }
 
   <dialog.AlertDialog aria-labelledby="heights-title" on.close={on.close()}>
@@ -46,12 +52,32 @@ pub view HeightsDialog(on.close) {
       <p class="muted">
         "Type or paste rows of heights in meters above normal sea level, with north at the top. A few will do, since they're stretched over the map's {columns} by {rows} squares. The sea is wherever the map's edge is at 0 or below."
       </p>
-      <label>"Heights"<textarea autofocus wrap="off" spellcheck="false" placeholder={example} value={edit @text}></textarea></label>
+      <label>
+        "Heights"
+        <textarea
+          autofocus
+          wrap="off"
+          spellcheck="false"
+          placeholder={example}
+          value={edit @text}
+        ></textarea>
+      </label>
       <div class="row">
-        <uploads.FileButton class="small" accept=".csv,.tsv,.txt" multiple={false} on.files={for file in value { load(file) }}>"Load a CSV file"</uploads.FileButton>
-        <button type="button" class="small" on.click={@text = survey.write(editor.plan.ground)}>"Fill in the present heights"</button>
+        <uploads.FileButton
+          class="small"
+          accept=".csv,.tsv,.txt"
+          multiple={false}
+          on.files={for file in value { load(file) }}
+        >
+          "Load a CSV file"
+        </uploads.FileButton>
+        <button type="button" class="small" on.click={@text = survey.write(editor.plan.ground)}>
+          "Fill in the present heights"
+        </button>
       </div>
-      <label>"Width of a square, in meters"<input inputmode="decimal" value={edit @square_width}/></label>
+      <label>
+        "Width of a square, in meters"<input inputmode="decimal" value={edit @square_width}/>
+      </label>
       if not @problem.is_empty() { <p class="alert danger" role="alert">{@problem}</p> }
       <footer>
         <button type="button" on.click={on.close()}>"Cancel"</button>

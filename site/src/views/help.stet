@@ -12,13 +12,21 @@ pub view HelpDialog(on.close) {
       <li>"Follow the red trails, and close each way in without running out of bags or time."</li>
     </ol>
     <h3>"The water"</h3>
-    <p>"The sea spreads to all the ground below the water level that it can get to: round the ends of lines, between corners, along the map's edge, through buildings and either way through open drains. A building is protected only if none of it can be reached."</p>
+    <p>
+      "The sea spreads to all the ground below the water level that it can get to: round the ends of lines, between corners, along the map's edge, through buildings and either way through open drains. A building is protected only if none of it can be reached."
+    </p>
     <h3>"The bags"</h3>
-    <p>"Bags are stacked in courses of 10 cm, up to the water level plus the safety margin, in a pyramid that's one bag wider at each course down. Each bag covers 30 cm of the line, so a meter takes 20 bags at 30 cm high, and 70 at 60 cm. A stack isn't trusted above 1.5 m."</p>
+    <p>
+      "Bags are stacked in courses of 10 cm, up to the water level plus the safety margin, in a pyramid that's one bag wider at each course down. Each bag covers 30 cm of the line, so a meter takes 20 bags at 30 cm high, and 70 at 60 cm. A stack isn't trusted above 1.5 m."
+    </p>
     <h3>"What's left out"</h3>
-    <p>"Waves, rain, seepage and walls that give way. This is an aid to planning, and doesn't replace an engineer or an order to evacuate."</p>
+    <p>
+      "Waves, rain, seepage and walls that give way. This is an aid to planning, and doesn't replace an engineer or an order to evacuate."
+    </p>
     <h3>"Keys"</h3>
-    <p>"On the map, the arrows move the cursor, faster with Shift. Enter starts a drag, and Enter again ends it."</p>
+    <p>
+      "On the map, the arrows move the cursor, faster with Shift. Enter starts a drag, and Enter again ends it."
+    </p>
     <shortcuts.Sheet commands={commands.all}/>
     <footer><button class="primary" on.click={on.close()}>"Close"</button></footer>
   </dialog.Dialog>

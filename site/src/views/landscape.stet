@@ -1,9 +1,10 @@
 // The ground and the water, as layers of the map.
 import ../contours { Field }
 import ../flood { Flood }
-import ../geometry { map_height, map_width }
+import ../geometry { map_height, map_width, unit }
 import ../grid { Heights }
 import ../shading
+import ../units
 
 const contour_levels = [
   0, 50, 75, 100, 125, 150, 175, 200, 225, 250, 275, 300, 350, 400, 500, 600, 800, 1200, 2000,
@@ -33,8 +34,15 @@ pub view Ground(ground: Heights) {
   }
 }
 
-pub view Water(flood: Flood, ground: Heights) {
+// While the surge is played, `front` says how far it has come.
+pub view Water(flood: Flood, ground: Heights, front: Int?) {
   live depths = Field(square => shading.flood_depth(flood, ground, square))
+  live so_far = if front is some(distance) {
+    Field(square => shading.surge_depth(flood, ground, square, distance))
+  } else {
+    @depths
+  }
+
   live spared = Field(square => shading.spared_depth(flood, ground, square))
 
   <defs>
@@ -52,12 +60,40 @@ pub view Water(flood: Flood, ground: Heights) {
     </pattern>
   </defs>
   <path class="spared" fill="url(#spared)" d={@spared.path_above(0)}/>
-  <path class="flood" d={@depths.path_above(0)}/>
-  for deeper in [50, 100] { <path class="deeper" d={@depths.path_above(deeper)}/> }
+  <path class="flood" d={@so_far.path_above(0)}/>
+  for deeper in [50, 100] { <path class="deeper" d={@so_far.path_above(deeper)}/> }
 
   // The sea at its normal level is as deep as the surge is high.
   sea = @depths.path_above(flood.level)
 
   <path class="sea" d={sea}/>
   <path fill="url(#waves)" d={sea}/>
+}
+
+pub view Legend() {
+  <ul class="legend" aria-label="Legend">
+    <li>
+      "Ground 0 m"
+      <span class="ramp">
+        for band, level in contour_levels key level {
+          if level > 400 { continue }
+          (hue, saturation, lightness) = band_color(band)
+          <i style.background-color="hsl({hue} {saturation}% {lightness}%)"></i>
+        }
+      </span>
+      "4 m"
+    </li>
+    <li><i class="swatch wet"></i>"Flooded"</li>
+    <li><i class="swatch kept-dry"></i>"Low, but kept dry"</li>
+    <li><i class="swatch stone"></i>"Wall"</li>
+    <li><i class="swatch sand"></i>"Sandbags"</li>
+    <li><i class="ring"></i>"Loose end"</li>
+  </ul>
+}
+
+pub view ScaleBar(square_width: Int) {
+  <g class="scale" transform="translate(30 {map_height - 28.0})">
+    <path d="M0-8v8h{10.0 * unit}v-8"/>
+    <text x={5.0 * unit} y="-9">{units.distance(10 * square_width)}</text>
+  </g>
 }

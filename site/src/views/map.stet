@@ -5,8 +5,9 @@ import ../editor
 import ../geometry { map_height, map_width, unit }
 import ../grid { Point, columns, nearest_point, rows }
 import ../results
+import ../surge
 import ../things
-import ./landscape { Ground, Water }
+import ./landscape { Ground, ScaleBar, Water }
 import ./leaks { Leaks }
 import ./marks { Cursor, Grips, Selection }
 import ./works { BuildingShape, DrainShape, Sandbags, StretchLabels, Walls }
@@ -42,14 +43,18 @@ pub view TownMap() {
 
 view Layers() {
   <Ground ground={results.ground}/>
-  <Water flood={results.outcome.flood} ground={results.ground}/>
+  <Water flood={results.outcome.flood} ground={results.ground} front={surge.front}/>
+  <ScaleBar square_width={editor.plan.square_width}/>
   if editor.selected is some(thing) { <Selection plan={editor.plan} thing={thing}/> }
   <Walls walls={editor.plan.walls} level={editor.plan.forecast}/>
   <Sandbags stretches={results.estimate.stretches}/>
   for i, building in editor.plan.buildings key i {
-    <BuildingShape building={building} status={results.outcome.statuses[i]}/>
+    <BuildingShape
+      building={building}
+      status={surge.status_so_far(building, results.outcome.statuses[i])}
+    />
   }
-  <Leaks/>
+  if surge.front is none { <Leaks/> }
   for i, drain in editor.plan.drains key i { <DrainShape drain={drain}/> }
   <StretchLabels stretches={results.estimate.stretches}/>
   if editor.toolbox.tool == :adjust { <Grips grips={things.grips(editor.plan)}/> }

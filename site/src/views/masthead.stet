@@ -14,21 +14,42 @@ pub view Masthead() {
   <header>
     <img src="/icon.svg" alt="" width="32" height="32"/>
     <h1>"Sandbag Line Planner"</h1>
-    <input class="name" aria-label="Plan's name" maxlength="40" value={editor.plan.name} on.change={if not value.is_blank() { editor.change(it => it.name = value.trim()) }}/>
+    <input
+      class="name"
+      aria-label="Plan's name"
+      maxlength="40"
+      value={editor.plan.name}
+      on.change={if not value.is_blank() { editor.change(it => it.name = value.trim()) }}
+    />
     <div class="row">
       <menus.Menu class="ghost">
         view label() { <Icon name={icons.file_plus}/>"New" }
-        <menus.MenuItem on.click={files.start(towns.empty_shore())}>"An empty shore"</menus.MenuItem>
+        <menus.MenuItem on.click={files.start(towns.empty_shore())}>
+          "An empty shore"
+        </menus.MenuItem>
         <menus.MenuItem on.click={files.start(towns.saltby())}>"The sample town"</menus.MenuItem>
       </menus.Menu>
-      <uploads.FileButton class="ghost" accept=".json" multiple={false} on.files={for file in value { files.open(file) }}><Icon name={icons.folder_open}/>"Open"</uploads.FileButton>
-      <button class="ghost" on.click={files.download()}><Icon name={icons.download}/>"Download"</button>
-      <button class="ghost wide-only" on.click={Window.print()}><Icon name={icons.printer}/>"Print"</button>
+      <uploads.FileButton
+        class="ghost"
+        accept=".json"
+        multiple={false}
+        on.files={for file in value { files.open(file) }}
+      >
+        <Icon name={icons.folder_open}/>"Open"
+      </uploads.FileButton>
+      <button class="ghost" on.click={files.download()}>
+        <Icon name={icons.download}/>"Download"
+      </button>
+      <button class="ghost wide-only" on.click={Window.print()}>
+        <Icon name={icons.printer}/>"Print"
+      </button>
       <button class="ghost" on.click={@shows_help = true}><Icon name={icons.info}/>"Help"</button>
     </div>
   </header>
   if editor.is_unreadable {
-    <p class="alert warning" role="alert">"The plan that was saved in this browser couldn't be read, so this is the sample town."</p>
+    <p class="alert warning" role="alert">
+      "The plan that was saved in this browser couldn't be read, so this is the sample town."
+    </p>
   }
   if @shows_help { <HelpDialog on.close={@shows_help = false}/> }
 }

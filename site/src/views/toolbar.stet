@@ -4,6 +4,7 @@ import ../editor
 import ../gesture { Tool }
 import ../grid { Square }
 import ../results
+import ../surge
 import ../units
 import ./map
 
@@ -34,6 +35,9 @@ pub view Toolbar() {
       if map.cursor is some(point) { {readout(point.square())} }
     </output>
     <div class="row end">
+      <button class="ghost" disabled={surge.play.running} on.click={surge.play()}>
+        <Icon name={icons.play}/>"Play the surge"
+      </button>
       <button
         class="ghost icon"
         aria-label="Undo"
