@@ -77,3 +77,8 @@ test "shortcuts pick tools, but not from behind the help" {
   tab.click("Close")
   expect tab.texts(css(".tools [aria-pressed=true]")) == ["Drain"]
 }
+
+test "random use never breaks the page" {
+  set_time_limit(3m)
+  open_tab("/").run_random_steps(80)
+}

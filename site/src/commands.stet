@@ -18,13 +18,19 @@ pub const all: List<Command<Action>> = Tool.all.map(tool => Command {
     Command { id: Action.cancel, label: "Cancel a drag, or select nothing", keys: "escape" },
   ]
 
+// These are habits from other keyboards, and are left off the help sheet.
+const aliases: List<Command<Action>> = [
+  Command { id: Action.remove, label: "Remove", keys: "backspace" },
+  Command { id: Action.redo, label: "Redo", keys: "mod+y" },
+]
+
 var listener = shortcuts.Listener()
 
 pub fn press(event: KeyEvent) {
-  // Escape in a field would take the field away, with what had been typed in it.
+  // Even Escape is left to a field, which would go along with the selection.
   if event.in_text_field { return }
 
-  chosen = @listener.press(event, all) else return
+  chosen = @listener.press(event, all + aliases) else return
   match chosen {
     :pick(tool) => editor.pick_tool(tool)
     :undo => editor.undo()

@@ -96,3 +96,37 @@ test "a change in another tab ends a drag here, and can't be undone from here" {
     and tab.is_disabled("Undo")
     and tab.value("Water level") == "1.20"
 }
+
+test "a click that slips into the next square lays nothing" {
+  tab = open_plan(valley())
+  tab.point_at(css("#map"), 298.0, 610.0)
+  tab.pointer_down()
+  tab.point_at(css("#map"), 302.0, 610.0)
+  tab.pointer_up()
+  expect saved_plan(tab) == valley()
+}
+
+test "with the Adjust tool, bare ground pans a map that's zoomed in" {
+  tab = open_plan(valley())
+  tab.click("Zoom in")
+  test_tabs.wait(1s)
+  tab.click("Adjust")
+  before = tab.bounding_box(css("#map")).x
+  drag(tab, (30, 20), (40, 20))
+  expect tab.bounding_box(css("#map")).x > before + 100.0 and saved_plan(tab) == valley()
+}
+
+test "a drag of the slider is one step, and what it shows is saved even if it comes back" {
+  tab = open_plan(Plan { ..valley(), forecast: 182 })
+  slider = css("input[aria-label='Try a water level']")
+  middle = tab.bounding_box(slider).width / 2.0
+  tab.point_at(slider, middle, 8.0)
+  tab.pointer_down()
+  tab.point_at(slider, 2.0, 8.0)
+  expect protected_on_map(tab) == ["Clinic"] and saved_plan(tab).forecast == 182
+  tab.point_at(slider, middle, 8.0)
+  tab.pointer_up()
+  expect tab.value("Water level") == "1.80" and saved_plan(tab).forecast == 180
+  tab.click("Undo")
+  expect tab.value("Water level") == "1.82" and tab.is_disabled("Undo")
+}

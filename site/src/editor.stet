@@ -47,6 +47,12 @@ pub fn change(make_change: fn(edit Plan)) {
 
 pub fn try_forecast(level: WaterLevel) { @trial_forecast = level }
 
+// A slider that's let go where it started reports no change, though it may differ from the
+// forecast.
+pub fn keep_forecast() {
+  if @trial_forecast.take() is some(level) { change(it => it.forecast = level) }
+}
+
 pub fn pick_tool(tool: Tool) {
   let_go()
   @toolbox.tool = tool

@@ -29,6 +29,8 @@ pub view Forecast() {
       step="5"
       value={editor.plan.forecast}
       on.input={editor.try_forecast(value)}
+      on.pointerup={editor.keep_forecast()}
+      on.pointercancel={editor.keep_forecast()}
       on.change={editor.change(it => it.forecast = value)}
     />
     <small class="muted">

@@ -18,6 +18,10 @@ pub var cursor: Point? = none
 // The pointer that's making the drag. It's none if the keys are.
 var holder: Int? = none
 
+// Where that pointer went down, until it has moved far enough to mean a drag and not a click.
+var pressed_at: (F64, F64)? = none
+const slack_pixels = 5.0
+
 pub view TownMap() {
   <Zoomable label="Zoom and pan the map" most={4.0}>
     <svg
@@ -78,7 +82,7 @@ fn press(event: PointerEvent) {
   if is_for_panning(point) { return editor.let_go() }
 
   event.stop_propagation()
-  @holder = event.id
+  (@holder, @pressed_at) = (event.id, (event.x, event.y))
   editor.begin_drag(point)
 }
 
@@ -91,6 +95,8 @@ fn is_for_panning(point: Point) -> Bool {
 
 fn follow(event: PointerEvent) {
   if editor.is_dragging and event.id != @holder { return }
+  if @pressed_at is some((x, y)) and (event.x - x).hypot(event.y - y) < slack_pixels { return }
+  @pressed_at = none
   move_cursor(point_under(event))
 }
 
@@ -101,7 +107,7 @@ fn move_cursor(point: Point) {
 }
 
 fn release() {
-  @holder = none
+  (@holder, @pressed_at) = (none, none)
   editor.end_drag()
 }
 
