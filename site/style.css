@@ -12,10 +12,11 @@
   --map-bags: #f2b544;
 }
 
-html, body { background: light-dark(#f4f1ea, #14181d) }
+html, body { background: light-dark(#f4f1ea, #0f0d0b) }
 h2 { font-size: 1rem; margin: 0 }
 
-.app { max-width: 100rem; margin-inline: auto; padding: 0 1rem 2rem }
+/* The page is only as wide as lets the map, and the strip under it, fit in the window's height. */
+.app { max-width: calc(max(47rem, (100dvh - 10.5rem) * 1.5) + 25.75rem); margin-inline: auto; padding: 0 1rem 2rem }
 
 .desk { display: grid; grid-template-columns: minmax(0, 1fr) 23rem; grid-template-rows: auto 1fr; gap: 0.75rem; align-items: start }
 .report, .details { display: grid; grid-template-columns: minmax(0, 1fr); gap: 0.75rem }
@@ -27,7 +28,16 @@ h2 { font-size: 1rem; margin: 0 }
 .field { min-width: 0 }
 .field input { min-width: 0; width: 100% }
 
-@media (max-width: 60rem) {
+@media screen and (max-width: 60rem) {
   .app { padding-inline: 0.5rem }
   .desk { grid-template-columns: minmax(0, 1fr) }
+}
+
+@media print {
+  html, body { background: none; print-color-adjust: exact }
+  .app { max-width: none; padding: 0 }
+  .desk { display: block }
+  .report { grid-template-columns: 1fr 1fr; margin-block: 0.75rem }
+  .charts { grid-template-columns: 1fr 1fr }
+  .card { break-inside: avoid }
 }

@@ -82,3 +82,22 @@ test "random use never breaks the page" {
   set_time_limit(3m)
   open_tab("/").run_random_steps(80)
 }
+
+test "the page fits a phone, and the whole map and its strip fit a laptop" {
+  tab = open_tab("/")
+  tab.click("Ground")
+  tab.resize(360, 740)
+  expect not tab.overflows_horizontally(css("html"))
+  tab.resize(1366, 720)
+  tab.click("Sandbags")
+  strip = tab.bounding_box(css(".inspector"))
+  expect strip.y + strip.height <= 722.0
+}
+
+test "a printout has the map and the work, and none of the tools" {
+  tab = open_tab("/")
+  expect tab.is_visible("Adjust") and tab.is_visible("Download")
+  tab.set_printing(true)
+  expect tab.is_visible("Map") and tab.is_visible("Stretches")
+  expect not tab.is_visible("Adjust") and not tab.is_visible("Download")
+}

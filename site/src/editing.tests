@@ -51,7 +51,7 @@ test "a wall is built to the top that was set, and can be lowered" {
 test "a bank of ground is painted in one stroke, and read back under the cursor" {
   tab = open_plan(valley())
   point_at(tab, 15, 30)
-  expect tab.texts(css("output")) == ["Ground 1.00 m, under 0.50 m"]
+  expect tab.texts(css("output")) == ["Ground 1.00 m, under 0.50 m of water"]
   tab.click("Ground")
   enter(tab, "Height", "1.75")
   tab.type("Size", "0")

@@ -9,7 +9,7 @@ import ../sandbags { SquareWidth }
 import ../survey
 import ../units { Meters }
 
-const example = "4.0  3.5  3.2  3.6  4.2\n3.1  1.4  1.2  1.5  3.0\n2.6  1.3  1.1  1.3  2.4\n-1   -1   -1   -1   -1"
+const example = "For example:\n4.0  3.5  3.2  3.6  4.2\n3.1  1.4  1.2  1.5  3.0\n2.6  1.3  1.1  1.3  2.4\n-1   -1   -1   -1   -1"
 
 pub view HeightsDialog(on.close) {
   var text = ""
@@ -55,12 +55,14 @@ pub view HeightsDialog(on.close) {
       <label>
         "Heights"
         <textarea
+          aria-label="Heights"
           autofocus
           wrap="off"
           spellcheck="false"
           placeholder={example}
           value={edit @text}
         ></textarea>
+        <small>"Leave this blank to keep the present ground."</small>
       </label>
       <div class="row">
         <uploads.FileButton

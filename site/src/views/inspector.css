@@ -3,3 +3,7 @@
 .inspector :global(.field .input), input[type="range"] { width: 6.5rem }
 p { margin: 0 }
 .last { margin-inline-start: auto }
+
+@media print {
+  .inspector { display: none }
+}

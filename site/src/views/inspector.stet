@@ -15,7 +15,7 @@ table hint(tool: Tool) -> Str {
   :building => "Drag from corner to corner to add a building that matters, or click one to mark it."
   :drain    => "Drag from a drain's grate to its outfall, or click one to plug it."
   :wall     => "Drag to add a wall that's already standing. Its top is measured from sea level."
-  :ground   => "Drag to shape the ground."
+  :ground   => "Drag to:"
 }
 
 pub view Inspector(on.enter_heights) {

@@ -3,17 +3,18 @@ import extra/zoomable { Zoomable }
 
 import ../editor
 import ../geometry { map_height, map_width, unit }
-import ../grid { Point, columns, nearest_point, rows }
+import ../grid { Point, Square, columns, nearest_point, rows }
 import ../results
 import ../surge
 import ../things
+import ../units
 import ./landscape { Ground, ScaleBar, Water }
 import ./leaks { Leaks }
 import ./marks { Cursor, Grips, Selection }
 import ./works { BuildingShape, DrainShape, Sandbags, StretchLabels, Walls }
 
 // The square that the pointer is over, or that the arrow keys have moved to.
-pub var cursor: Point? = none
+var cursor: Point? = none
 
 // The pointer that's making the drag. It's none if the keys are.
 var holder: Int? = none
@@ -23,26 +24,31 @@ var pressed_at: (F64, F64)? = none
 const slack_pixels = 5.0
 
 pub view TownMap() {
-  <Zoomable label="Zoom and pan the map" most={4.0}>
-    <svg
-      id="map"
-      viewBox="0 0 {map_width} {map_height}"
-      role="application"
-      aria-label="Map"
-      tabindex="0"
-      aria-description="The arrow keys move the cursor. Enter starts a drag, and Enter again ends it."
-      data-tool={editor.toolbox.tool.name}
-      on.pointerdown={press(event)}
-      on.pointermove={follow(event)}
-      on.pointerup={if event.id == @holder { release() }}
-      on.pointercancel={editor.cancel_drag()}
-      on.pointerleave={if not editor.is_dragging { @cursor = none }}
-      on.keydown={press_key(event)}
-      on.blur={editor.cancel_drag()}
-    >
-      <Layers/>
-    </svg>
-  </Zoomable>
+  <div class="frame">
+    <Zoomable label="Zoom and pan the map" most={4.0}>
+      <svg
+        id="map"
+        viewBox="0 0 {map_width} {map_height}"
+        role="application"
+        aria-label="Map"
+        tabindex="0"
+        aria-description="The arrow keys move the cursor. Enter starts a drag, and Enter again ends it."
+        data-tool={editor.toolbox.tool.name}
+        on.pointerdown={press(event)}
+        on.pointermove={follow(event)}
+        on.pointerup={if event.id == @holder { release() }}
+        on.pointercancel={editor.cancel_drag()}
+        on.pointerleave={if not editor.is_dragging { @cursor = none }}
+        on.keydown={press_key(event)}
+        on.blur={editor.cancel_drag()}
+      >
+        <Layers/>
+      </svg>
+    </Zoomable>
+    if @cursor is some(point) {
+      <output aria-label="Under the cursor">{readout(point.square())}</output>
+    }
+  </div>
 }
 
 view Layers() {
@@ -63,6 +69,12 @@ view Layers() {
   <StretchLabels stretches={results.estimate.stretches}/>
   if editor.toolbox.tool == :adjust { <Grips grips={things.grips(editor.plan)}/> }
   if @cursor is some(point) { <Cursor point={point} toolbox={editor.toolbox}/> }
+}
+
+fn readout(square: Square) -> Text {
+  ground = "Ground {units.meters(results.ground[square])}"
+  if not results.outcome.flood.is_wet(square) { return "{ground}, dry" }
+  "{ground}, under {units.meters(editor.plan.forecast - results.ground[square])} of water"
 }
 
 fn point_under(event: PointerEvent) -> Point {

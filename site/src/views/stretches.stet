@@ -65,7 +65,7 @@ pub view Stretches() {
     column("height", "Tallest"),
     column("base", "Widest base"),
     column("bags", "Bags"),
-    column("warning", "Watch for", sortable: false, width: 300, cell_class: "wrap"),
+    column("warning", "Watch for", sortable: false, width: 220, cell_class: "wrap"),
   ]
   live table = data_table.table(
     results.estimate.stretches.map(stretch => row_for(stretch)),

@@ -2,11 +2,7 @@ import icons { Icon }
 
 import ../editor
 import ../gesture { Tool }
-import ../grid { Square }
-import ../results
 import ../surge
-import ../units
-import ./map
 
 table icon(tool: Tool) -> icons.Drawing {
   :sandbags => icons.pen_line
@@ -31,9 +27,6 @@ pub view Toolbar() {
         </button>
       }
     </div>
-    <output class="muted" aria-label="Under the cursor">
-      if map.cursor is some(point) { {readout(point.square())} }
-    </output>
     <div class="row end">
       <button class="ghost" disabled={surge.play.running} on.click={surge.play()}>
         <Icon name={icons.play}/>"Play the surge"
@@ -58,10 +51,4 @@ pub view Toolbar() {
       </button>
     </div>
   </div>
-}
-
-fn readout(square: Square) -> Text {
-  ground = "Ground {units.meters(results.ground[square])}"
-  if not results.outcome.flood.is_wet(square) { return "{ground}, dry" }
-  "{ground}, under {units.meters(editor.plan.forecast - results.ground[square])}"
 }

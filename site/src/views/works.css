@@ -29,3 +29,7 @@ text { text-anchor: middle; dominant-baseline: central }
 
 .tag rect { fill: #fff8e8; stroke: #6b4310; stroke-width: 1.5 }
 .tag text { font-size: 16px; font-weight: 700; fill: #54330a }
+
+@media screen and (max-width: 40rem) {
+  .matters text { font-size: 28px }
+}
