@@ -113,18 +113,20 @@ fn is_squeezed(flood: Flood, built: Map<Square, Cause>, from: Square, to: Square
   sides.all(side => not flood.is_wet(side)) and sides.any(side => built.has(side))
 }
 
-// The ends of lines and walls that the water has got right round.
+// The ends of lines and walls that the water has got right round. One that's tied to a drowned
+// wall isn't loose, since it's the wall that needs raising.
 pub fn loose_ends(plan: Plan, flood: Flood) -> List<Leak> {
+  built = built_squares(plan)
   var ends = List<Leak>()
   for index, line in plan.lines {
-    for at in loose_ends_of(line.squares(), flood) {
+    for at in loose_ends_of(line.squares(), flood, built) {
       ends.push(Leak { cause: :round_line(index, at), at })
     }
   }
 
   for wall in plan.walls {
     if is_breakwater(wall, plan) { continue }
-    for at in loose_ends_of(wall.span.squares(), flood) {
+    for at in loose_ends_of(wall.span.squares(), flood, built) {
       ends.push(Leak { cause: :round_wall(at), at })
     }
   }
@@ -132,12 +134,13 @@ pub fn loose_ends(plan: Plan, flood: Flood) -> List<Leak> {
   ends
 }
 
-fn loose_ends_of(squares: [Square], flood: Flood) -> List<Square> {
+fn loose_ends_of(squares: [Square], flood: Flood, built: Map<Square, Cause>) -> List<Square> {
   var ends = List<Square>()
   for run in [squares.list(), squares.reversed()] {
     (end, tail) = (run[0], run[..min(run.size, 5)])
     if not flood.is_wet(end)
-        and neighbors(end).all(other => flood.is_wet(other) or tail.has(other)) {
+        and neighbors(end)
+          .all(other => tail.has(other) or (flood.is_wet(other) and not built.has(other))) {
       ends.push(end)
     }
   }

@@ -71,3 +71,13 @@ test "a way is given whenever a building that matters floods" (spans: List<grid.
     expect plan.buildings[way.building].area.covers(way.route[way.route.size - 1])
   }
 }
+
+test "when a line is tied to a wall that's too low, the wall is blamed" {
+  plan = Plan {
+    ..with_lines([across(9, 14, 30)]),
+    walls: [Wall { span: span(14, 30, 21, 30), top: 140 }],
+  }
+
+  expect causes(plan) == ["Over a wall whose top is 1.40 m"]
+  expect loose_ends(plan, protection.assess(plan).flood).is_empty()
+}
