@@ -13,10 +13,17 @@ pub spec fn is_bagged(lines: [Line], square: Square) -> Bool {
   any line in lines { line.covers(square) }
 }
 
-// Buildings aren't watertight, and nothing can be built through one, so only the ground counts
-// there. Elsewhere, bags add up to 1.5 m to the ground or the wall that they stand on.
+pub spec fn is_open_mouth(drains: [Drain], square: Square) -> Bool {
+  any drain in drains { drain.is_open_at(square) }
+}
+
+// Nothing that's drawn over a building or an open drain seals it, so only the ground counts there.
+// Elsewhere, bags add up to 1.5 m to the ground or the wall that they stand on.
 pub spec fn stops_water(plan: Plan, square: Square) -> Bool {
-  if is_indoors(plan.buildings, square) { return plan.ground[square] >= plan.forecast }
+  if is_indoors(plan.buildings, square) or is_open_mouth(plan.drains, square) {
+    return plan.ground[square] >= plan.forecast
+  }
+
   bags = if is_bagged(plan.lines, square) { 150 } else { 0 }
   plan.ground[square] + bags >= plan.forecast or any wall in plan.walls {
     wall.span.covers(square) and wall.top + bags >= plan.forecast
@@ -53,7 +60,7 @@ pub fn footing(ground: Heights, walls: [Wall], buildings: [Building]) -> Heights
     raise(edit heights, wall.span.squares(), _ => wall.top)
   }
 
-  clear_buildings(edit heights, ground, buildings)
+  clear(edit heights, ground, indoor_squares(buildings))
   heights
 }
 
@@ -89,21 +96,41 @@ fn raise(edit heights: Heights, squares: [Square], top: pure fn(Square) -> Heigh
   }
 }
 
-fn clear_buildings(edit heights: Heights, ground: Heights, buildings: [Building]) {
+// Takes the squares back down to the bare ground.
+fn clear(edit heights: Heights, ground: Heights, squares: [Square]) {
   claim every square in 0..square_count {
-    heights[square]
-      == if is_indoors(buildings, square) { ground[square] } else { (old heights)[square] }
+    heights[square] == if squares.has(square) { ground[square] } else { (old heights)[square] }
   }
 
-  indoors = buildings.flat_map(building => building.area.squares())
-  for at, next in indoors {
+  for at, next in squares {
     invariant every square in 0..square_count {
       heights[square]
-        == if indoors[..at].has(square) { ground[square] } else { (old heights)[square] }
+        == if squares[..at].has(square) { ground[square] } else { (old heights)[square] }
     }
 
     heights[next] = ground[next]
   }
+}
+
+fn indoor_squares(buildings: [Building]) -> List<Square> {
+  claim every square in 0..square_count { result.has(square) == is_indoors(buildings, square) }
+
+  buildings.flat_map(building => building.area.squares())
+}
+
+fn open_mouths(drains: [Drain]) -> List<Square> {
+  claim every square in 0..square_count { result.has(square) == is_open_mouth(drains, square) }
+
+  var found = List<Square>()
+  for at, drain in drains {
+    invariant every square in 0..square_count {
+      found.has(square) == is_open_mouth(drains[..at], square)
+    }
+
+    if not drain.is_plugged { found.extend([drain.grate.square(), drain.outfall.square()]) }
+  }
+
+  found
 }
 
 fn bagged_squares(lines: [Line]) -> List<Square> {
@@ -134,7 +161,8 @@ fn surface(plan: Plan) -> Heights {
     bagged_squares(plan.lines),
     square => sandbags.trusted_top(base[square], plan.crest()),
   )
-  clear_buildings(edit heights, plan.ground, plan.buildings)
+  clear(edit heights, plan.ground, indoor_squares(plan.buildings))
+  clear(edit heights, plan.ground, open_mouths(plan.drains))
   heights
 }
 

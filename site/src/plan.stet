@@ -45,6 +45,10 @@ pub Plan is Json { is_saved = true }
 pub fn Plan.crest(self) -> Height { @forecast + @freeboard }
 pub fn Plan.plug_count(self) -> Size { @drains.count(drain => drain.is_plugged) }
 
+pub fn Drain.is_open_at(self, square: Square) -> Bool {
+  not @is_plugged and (@grate.square() == square or @outfall.square() == square)
+}
+
 pub fn Line.span(self, i: Int) -> Span { Span { from: @corners[i], to: @corners[i + 1] } }
 
 pub fn Line.spans(self) -> List<Span> {

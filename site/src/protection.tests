@@ -47,3 +47,18 @@ test "water goes round a line that ends at a low edge of the map" {
 test "nothing is called protected on a map that has no sea" {
   expect clinic(Plan { ..valley(), ground: List<Height>.filled(square_count, 100) }) == :unknown
 }
+
+test "an outfall that's drawn in a wall, or a grate under bags, still has to be plugged" {
+  drain = each(
+    Drain { name: "Outfall in the wall", grate: point(12, 20), outfall: point(12, 30) },
+    Drain { name: "Grate under the bags", grate: point(18, 30), outfall: point(18, 42) },
+  )
+  closed = Plan {
+    ..valley(),
+    walls: [Wall { span: span(9, 30, 15, 30), top: 200 }],
+    lines: [across(15, 21, 30)],
+  }
+
+  expect clinic(Plan { ..closed, drains: [drain] }) == :flooded
+  expect clinic(Plan { ..closed, drains: [Drain { ..drain, is_plugged: true }] }) == :protected
+}

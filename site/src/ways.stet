@@ -72,10 +72,7 @@ fn leak_on(route: [Square], plan: Plan, flood: Flood, ends: [Leak]) -> Leak {
 
 fn drain_between(plan: Plan, a: Square, b: Square) -> Size? {
   if are_neighbors(a, b) { return none }
-  plan.drains.find_where(drain => {
-    ends = [drain.grate.square(), drain.outfall.square()]
-    not drain.is_plugged and ends.has(a) and ends.has(b)
-  })
+  plan.drains.find_where(drain => drain.is_open_at(a) and drain.is_open_at(b))
 }
 
 // A wall that's mostly in the sea was never meant to keep the town dry, so it isn't blamed.
@@ -100,6 +97,10 @@ fn built_squares(plan: Plan) -> Map<Square, Cause> {
 
 fn crossing(plan: Plan, built: Map<Square, Cause>, square: Square) -> Cause? {
   overtopped = try built.get(square)
+  if plan.drains.find_where(drain => drain.is_open_at(square)) is some(drain) {
+    return :drain(drain)
+  }
+
   index = plan.buildings.find_where(building => building.area.covers(square)) else return overtopped
   :through_building(index)
 }

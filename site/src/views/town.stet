@@ -1,7 +1,7 @@
 // The lists of buildings and drains.
 import ../editor
 import ../margins { SafeLevels }
-import ../plan { Building }
+import ../plan { Building, Drain }
 import ../protection { Status }
 import ../results
 import ../units
@@ -49,6 +49,16 @@ pub view KeyBuildings() {
   </section>
 }
 
+// A drain that seems harmless may only have had its outfall drawn on the bank.
+fn flow_in(drain: Drain) -> Str {
+  is_wet = [drain.grate, drain.outfall].map(end => results.outcome.flood.is_wet(end.square()))
+  match is_wet.count(wet => wet) {
+    0 => "The sea doesn't reach either end"
+    1 => "One end is above the water"
+    else => "The sea runs through it"
+  }
+}
+
 pub view Drains() {
   if editor.plan.drains.is_empty() { return }
 
@@ -59,6 +69,7 @@ pub view Drains() {
         <li>
           <div>
             <button class="plain name" on.click={editor.select(:drain(index))}>{drain.name}</button>
+            if not drain.is_plugged { <small class="muted">{flow_in(drain)}</small> }
           </div>
           <label>
             <span class="muted">
