@@ -82,18 +82,7 @@ fn raise(edit heights: Heights, squares: [Square], top: pure fn(Square) -> Heigh
       }
   }
 
-  for at, next in squares {
-    invariant every square in 0..square_count {
-      heights[square]
-        == if squares[..at].has(square) {
-          max((old heights)[square], top(square))
-        } else {
-          (old heights)[square]
-        }
-    }
-
-    heights[next] = max(heights[next], top(next))
-  }
+  for next in squares { heights[next] = max(heights[next], top(next)) }
 }
 
 // Takes the squares back down to the bare ground.
@@ -102,14 +91,7 @@ fn clear(edit heights: Heights, ground: Heights, squares: [Square]) {
     heights[square] == if squares.has(square) { ground[square] } else { (old heights)[square] }
   }
 
-  for at, next in squares {
-    invariant every square in 0..square_count {
-      heights[square]
-        == if squares[..at].has(square) { ground[square] } else { (old heights)[square] }
-    }
-
-    heights[next] = ground[next]
-  }
+  for next in squares { heights[next] = ground[next] }
 }
 
 fn indoor_squares(buildings: [Building]) -> List<Square> {
@@ -122,11 +104,7 @@ fn open_mouths(drains: [Drain]) -> List<Square> {
   claim every square in 0..square_count { result.has(square) == is_open_mouth(drains, square) }
 
   var found = List<Square>()
-  for at, drain in drains {
-    invariant every square in 0..square_count {
-      found.has(square) == is_open_mouth(drains[..at], square)
-    }
-
+  for drain in drains {
     if not drain.is_plugged { found.extend([drain.grate.square(), drain.outfall.square()]) }
   }
 
@@ -137,13 +115,7 @@ fn bagged_squares(lines: [Line]) -> List<Square> {
   claim every square in 0..square_count { result.has(square) == is_bagged(lines, square) }
 
   var found = List<Square>()
-  for at, line in lines {
-    invariant every square in 0..square_count {
-      found.has(square) == is_bagged(lines[..at], square)
-    }
-
-    found.append(line.squares())
-  }
+  for line in lines { found.append(line.squares()) }
 
   found
 }

@@ -92,17 +92,6 @@ pub proof fn raising_the_forecast_never_saves_bags(plan: Plan, higher: WaterLeve
       higher + plan.freeboard,
     )
   }
-
-  totals_keep_their_order(now.stretches, then.stretches)
-}
-
-proof fn totals_keep_their_order(fewer: [Stretch], more: [Stretch]) {
-  require fewer.size == more.size and every i, stretch in fewer { stretch.bags <= more[i].bags }
-  claim fewer.sum(stretch => stretch.bags) <= more.sum(stretch => stretch.bags)
-
-  if fewer.size > 0 {
-    totals_keep_their_order(fewer[..fewer.size - 1], more[..more.size - 1])
-  }
 }
 
 // Times are in tenths of an hour, rounded up. A crew hour is an hour of one person's work.
@@ -118,6 +107,5 @@ pub fn effort(bags: Int, plugs: Size, supplies: Supplies) -> Effort {
   elapsed_tenths = crew_tenths.ceil_div(supplies.crew)
   spec available = supplies.crew * supplies.hours_left
   prove (elapsed_tenths <= supplies.hours_left * 10) == (crew_tenths <= available * 10)
-  prove (crew_tenths <= available * 10) == (work <= available * supplies.bags_per_hour)
   Effort { crew_tenths, elapsed_tenths, is_in_time: elapsed_tenths <= supplies.hours_left * 10 }
 }

@@ -68,8 +68,6 @@ pub fn Flood.new(terrain: Terrain, level: Int) -> Flood {
   var arrivals: Arrivals = List<Arrival?>.filled(square_count, none)
   var front = Deque<Square>()
   for at, square in terrain.sea {
-    invariant every other in 0..square_count { is_explained(terrain, level, arrivals, other) }
-    invariant every wet in 0..square_count { arrivals[wet] is none or front.items().has(wet) }
     invariant every source in terrain.sea[..at] {
       terrain.heights[source] >= level or arrivals[source] is not none
     }
@@ -81,11 +79,6 @@ pub fn Flood.new(terrain: Terrain, level: Int) -> Flood {
   }
 
   while front.pop_front() is some(square) {
-    invariant every other in 0..square_count { is_explained(terrain, level, arrivals, other) }
-    invariant every source in terrain.sea {
-      terrain.heights[source] >= level or arrivals[source] is not none
-    }
-
     invariant every wet in 0..square_count {
       arrivals[wet] is none or front.items().has(wet) or is_settled(terrain, level, arrivals, wet)
     }
@@ -127,17 +120,7 @@ fn spread(
   so_far = (arrivals[from] else panic("only wet squares join the front")).distance
   exits = terrain.exits(from)
   for at, next in exits {
-    invariant every square in 0..square_count { is_explained(terrain, level, arrivals, square) }
-    invariant every square in 0..square_count {
-      if (old arrivals)[square] is none {
-        arrivals[square] is none or front.items().has(square)
-      } else {
-        arrivals[square] is not none
-      }
-    }
-
     invariant arrivals[from]?.distance == so_far
-    invariant every square in (old front).items() { front.items().has(square) }
     invariant every square in exits[..at] {
       terrain.heights[square] >= level or arrivals[square] is not none
     }

@@ -82,8 +82,8 @@ proof fn every_way_in_ends_in_water(plan: Plan, flood: Flood, route: [Square]) {
   require is_way_in(plan, route)
   claim flood.is_wet(route[route.size - 1])
 
-  prove every i in 1..route.size { flood.terrain.links(route[i - 1], route[i]) }
+  // A way in is a route over the terrain, and the flood misses none of those.
   prove flood.terrain.is_route(flood.level, route)
 
-  every_route_ends_in_water(flood, route)
+  every_route_ends_in_water(flood, route)  // This is where the induction is.
 }

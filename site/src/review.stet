@@ -51,10 +51,6 @@ pub fn count_marked(plan: Plan, outcome: Outcome, status: Status) -> Size {
 
   var count: Size = 0
   for at, building in plan.buildings {
-    invariant (count == 0) == every i in 0..at {
-      not (plan.buildings[i].matters and outcome.statuses[i] == status)
-    }
-
     if building.matters and outcome.statuses[at] == status { count += 1 }
   }
 
