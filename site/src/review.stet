@@ -1,5 +1,7 @@
 // Puts the flood, the bags and the crew together into one answer about a plan.
+import ./defenses { is_sea }
 import ./estimate { Effort, Estimate }
+import ./grid { square_count }
 import ./plan { Plan }
 import ./protection { Outcome, Status, is_reachable }
 
@@ -10,17 +12,20 @@ pub data Review { outcome: Outcome, estimate: Estimate, effort: Effort, verdict:
 pub fn review(plan: Plan) -> Review {
   claim result.outcome == protection.assess(plan) and result.estimate == Estimate(plan)
 
-  // Nobody is told that a plan holds if it lets the sea in, or if it can't be built.
+  // Nobody is told that a plan holds if it lets the sea in or can't be built, and nobody is told
+  // otherwise without a reason.
   spec supplies = plan.supplies
   spec hours_for_bags =
     supplies.crew * supplies.hours_left - plan.plug_count() * estimate.hours_to_plug
-  claim if result.verdict == :holds {
-    (every building in plan.buildings {
-      not (building.matters and is_reachable(plan, building.area))
-    })
-      and result.estimate.bags <= supplies.bags
-      and result.estimate.bags <= hours_for_bags * supplies.bags_per_hour
+  spec has_sea = any square in 0..square_count { is_sea(plan.ground, square) }
+  spec has_key_building = any building in plan.buildings { building.matters }
+  spec is_dry = every building in plan.buildings {
+    not (building.matters and is_reachable(plan, building.area))
   }
+
+  spec can_be_built =
+    result.estimate.bags <= min(supplies.bags, hours_for_bags * supplies.bags_per_hour)
+  claim (result.verdict == :holds) == (has_sea and has_key_building and is_dry and can_be_built)
 
   outcome = protection.assess(plan)
   bill = Estimate(plan)

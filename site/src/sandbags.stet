@@ -53,6 +53,11 @@ pub fn bags(squares: [Square], stretch_length: Length, footing: Heights, crest: 
   spec needed = stretch_length * squares.sum(square => bags_across(footing[square], crest))
   claim (result - 1) * bag_length * squares.size < needed <= result * bag_length * squares.size
 
+  // No stretch that has to hold back water comes free.
+  claim every square in squares {
+    if footing[square] < crest and stretch_length > 0 { result > 0 }
+  }
+
   across = squares.sum(square => bags_across(footing[square], crest))
   (stretch_length * across).ceil_div(bag_length * squares.size)
 }
