@@ -1,12 +1,75 @@
 # Sandbag Line Planner
 
-A web page, written in Stet. Its tests and `stet run` need Node 22.15 or later.
+A storm surge is a day away. Draw sandbag lines across a harbor town, watch where the sea gets round
+them, and see whether the pile and the crew are enough. It's a web page with no server, written in
+Stet. Stet's pages are experimental, and this one has only been tried in Chromium.
 
-    stet run --watch    # serves it at http://127.0.0.1:8080, and shows each change that you save
-    stet test           # checks the code and runs its tests
+    stet run --watch    # serves it at http://127.0.0.1:8080
+    stet test           # needs Node 22.15 or later, and Chromium
+    stet prove
     stet release        # writes the site to site/dist
 
-- site/ is the page. There, src/app.stet is its code, src/app.tests has its tests, index.html has its title and style.css has its styles.
-- `stet new src server` adds a server, if you need one. `stet run --watch` then serves the app at http://127.0.0.1:8081, and the release is out/main.
-- package.stet limits what the page can access.
-- AGENTS.md has instructions for coding agents. `stet doc first page` prints the guide to the language and to pages.
+## Using it
+
+It opens on Saltby Harbor, whose plan is half done. Plug the market drain, and drag from the loose
+end of line B up onto the knoll. Then raise the water level, and see where it comes in next.
+
+- **Sandbags** lays a stretch, and **Adjust** moves corners, adds bends and pans a zoomed map.
+- **Building**, **Drain**, **Wall** and **Ground** enter a town of your own. Heights can be painted,
+  or typed, pasted or loaded as a table. Click a building to mark it as one that must stay dry.
+- Red trails show how the water gets in. The stretches, a side view of a line, and the bags at other
+  forecasts are under the map.
+- The plan is kept in the browser, and can be downloaded and printed. Help lists the keys.
+
+## The rules, and what's proved
+
+1. **A building is called protected only when no route below the water level joins it to the sea.**
+   It's proved that no route is missed, over the ground or through open drains, and that a building
+   is called flooded only if there is one. The proof runs from the plan's own ground, walls, lines
+   and drains. Which squares a straight line covers is only tested. (protection.stet)
+2. **Raising the forecast never lowers the bags for the same line.** That's proved for each stretch
+   and for the total. (estimate.stet)
+3. **The total is exactly the sum of each stretch's whole bags.** That's proved, and so is that each
+   stretch is counted once, is rounded up by less than a bag, and has just enough courses to reach
+   the water level and its margin. A stretch's length and the pyramid's size are only tested.
+   (estimate.stet, sandbags.stet)
+
+It's also proved that the verdict is "holds" exactly when the map has a sea and a key building, no
+key building can be reached, and the pile and the crew are enough (review.stet). The proofs are about
+calls that return, and don't show that nothing panics.
+
+Only tested are: all that the page draws and prints, the cause that's given for each leak, the sea
+that a building would stand, the editing tools, undo, saving, and reading heights.
+
+## What was decided
+
+The brief leaves these open. Where there was a doubt, the water wins.
+
+- The map is 72 by 48 squares, each 0.5 to 20 m wide, and a square has one height. A larger table of
+  heights is refused, since shrinking it could close a channel.
+- The sea comes from each edge square at or below 0 m. With no sea, nothing is called protected.
+- Water passes between squares that touch only at a corner. Nothing can be built on the outermost
+  squares, so it also goes round a line that ends at a low edge.
+- Buildings aren't watertight. A wall or a line is open where it's drawn through a building, or over
+  either end of an open drain. Ground or a wall that's exactly at the water level holds.
+- Bags are 10 cm high, cover 30 cm of line, and are stacked in a pyramid, which gives the usual 600,
+  2,100, 4,500 and 7,800 bags for 30 m at 30, 60, 90 and 120 cm. A stretch runs through both of its
+  end squares, so stretches lap at a corner.
+- A stack is trusted up to 1.5 m. A taller one is counted in full, but deeper water goes over it.
+- A plug takes two crew hours and no bags. A crew hour is an hour of one person's work, and the crew
+  is taken to work without a break.
+- A building's status supposes that the lines get built. The verdict says whether they can be.
+- The trails are the shortest ways to each key building, with and without the drains that they use.
+  A longer way round shows once the shorter one is closed.
+- The water is still: there are no waves, rain, seepage or walls that give way. This is an aid to
+  planning, and doesn't replace an engineer.
+
+## The code
+
+In site/src, editor.stet, results.stet, surge.stet, files.stet and commands.stet hold the page's
+state and actions. app.stet and views/ draw it. The other files are plain functions.
+
+Of Stet's parts it uses the look, data_table, zoomable, undo, uploads, icons, dialog, menus, toasts,
+tooltips and shortcuts. It leaves data_table's grid, since heights are pasted whole or painted, and
+not edited 3,456 cells at a time. It leaves panes and tabs, since the map's shape sets the layout and
+everything has to show at once.
