@@ -16,14 +16,31 @@ html, body { background: light-dark(#f4f1ea, #0f0d0b) }
 h2 { font-size: 1rem; margin: 0 }
 
 /* The page is only as wide as lets the map, and the strip under it, fit in the window's height. */
-.app { max-width: calc(max(47rem, (100dvh - 10.5rem) * 1.5) + 25.75rem); margin-inline: auto; padding: 0 1rem 2rem }
+.app {
+  max-width: calc(max(47rem, (100dvh - 10.5rem) * 1.5) + 25.75rem);
+  margin-inline: auto;
+  padding: 0 1rem 2rem;
+}
 
-.desk { display: grid; grid-template-columns: minmax(0, 1fr) 23rem; grid-template-rows: auto 1fr; gap: 0.75rem; align-items: start }
+.desk {
+  display: grid;
+  grid-template-columns: minmax(0, 1fr) 23rem;
+  grid-template-rows: auto 1fr;
+  gap: 0.75rem;
+  align-items: start;
+}
+
 .report, .details { display: grid; grid-template-columns: minmax(0, 1fr); gap: 0.75rem }
 .report { grid-row: span 2 }
 .card { padding: 0.9rem 1rem; --gap: 0.6rem }
 .board { padding: 0; overflow: hidden }
-.charts { display: grid; grid-template-columns: repeat(auto-fit, minmax(min(22rem, 100%), 1fr)); gap: 0.75rem }
+
+.charts {
+  display: grid;
+  grid-template-columns: repeat(auto-fit, minmax(min(22rem, 100%), 1fr));
+  gap: 0.75rem;
+}
+
 .pair { display: grid; grid-template-columns: 1fr 1fr; gap: 0.6rem 0.75rem }
 .field { min-width: 0 }
 .field input { min-width: 0; width: 100% }

@@ -1,2 +1,8 @@
 path { stroke: var(--border) }
-text { fill: var(--muted-foreground); font-size: 12px; text-anchor: end; dominant-baseline: central }
+
+text {
+  fill: var(--muted-foreground);
+  font-size: 12px;
+  text-anchor: end;
+  dominant-baseline: central;
+}

@@ -1,1 +1,6 @@
-textarea { height: 9rem; field-sizing: fixed; font-family: ui-monospace, monospace; white-space: pre }
+textarea {
+  height: 9rem;
+  field-sizing: fixed;
+  font-family: ui-monospace, monospace;
+  white-space: pre;
+}

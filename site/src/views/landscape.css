@@ -9,9 +9,28 @@ path { fill-rule: evenodd }
 .wave { fill: none; stroke: #fff; stroke-opacity: 0.16; stroke-width: 2; stroke-linecap: round }
 
 .scale path { fill: none; stroke: #fff; stroke-width: 3; filter: drop-shadow(0 0 2px #123) }
-.scale text { fill: #fff; stroke: #1b5489; stroke-width: 4; paint-order: stroke; font-size: 18px; text-anchor: middle }
 
-.legend { display: flex; flex-wrap: wrap; gap: 0.25rem 1.1rem; margin: 0; padding: 0.45rem 1rem; border-top: 1px solid var(--border); color: var(--muted-foreground); font-size: 0.8rem; list-style: none }
+.scale text {
+  fill: #fff;
+  stroke: #1b5489;
+  stroke-width: 4;
+  paint-order: stroke;
+  font-size: 18px;
+  text-anchor: middle;
+}
+
+.legend {
+  display: flex;
+  flex-wrap: wrap;
+  gap: 0.25rem 1.1rem;
+  margin: 0;
+  padding: 0.45rem 1rem;
+  border-top: 1px solid var(--border);
+  color: var(--muted-foreground);
+  font-size: 0.8rem;
+  list-style: none;
+}
+
 .legend li { display: flex; align-items: center; gap: 0.4rem; margin: 0 }
 .ramp { display: flex; border-radius: 3px; overflow: hidden }
 .ramp i { width: 0.4rem; height: 0.8rem }

@@ -4,7 +4,14 @@
 .arrow { fill: var(--map-danger); stroke: #fff; stroke-width: 1; stroke-linejoin: round }
 .loose-end { fill: none; stroke: var(--map-danger); stroke-width: 4 }
 .pin path { fill: var(--map-danger); stroke: #fff; stroke-width: 2.5; stroke-linejoin: round }
-.pin text { fill: #fff; font-size: 19px; font-weight: 700; text-anchor: middle; dominant-baseline: central }
+
+.pin text {
+  fill: #fff;
+  font-size: 19px;
+  font-weight: 700;
+  text-anchor: middle;
+  dominant-baseline: central;
+}
 
 @media (prefers-reduced-motion: no-preference) {
   .trail { animation: flow 0.9s linear infinite }
@@ -16,4 +23,15 @@
 .ways li { display: flex; align-items: center; gap: 0.6rem; margin: 0 }
 .ways div { display: grid; flex: 1; min-width: 0; line-height: 1.3; overflow-wrap: anywhere }
 .ways strong { font-weight: 550 }
-.numeral { display: grid; place-items: center; flex: none; width: 1.5rem; height: 1.5rem; border-radius: 50%; background: var(--map-danger); color: #fff; font-weight: 700 }
+
+.numeral {
+  display: grid;
+  place-items: center;
+  flex: none;
+  width: 1.5rem;
+  height: 1.5rem;
+  border-radius: 50%;
+  background: var(--map-danger);
+  color: #fff;
+  font-weight: 700;
+}

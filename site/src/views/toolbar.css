@@ -4,7 +4,14 @@
 
 @media (max-width: 40rem) {
   .tools { display: grid; grid-template-columns: repeat(6, 1fr); width: 100%; height: auto }
-  .tools button { flex-direction: column; gap: 0.1rem; height: auto; padding: 0.35rem 0; font-size: 0.75rem }
+
+  .tools button {
+    flex-direction: column;
+    gap: 0.1rem;
+    height: auto;
+    padding: 0.35rem 0;
+    font-size: 0.75rem;
+  }
 }
 
 @media print {

@@ -9,7 +9,17 @@ text { text-anchor: middle; dominant-baseline: central }
 .roof { fill: var(--roof); stroke: var(--edge); stroke-width: 1.5; transition: fill 0.3s }
 .building:not(.matters)[data-status="flooded"] { --roof: #cfe2ee; --edge: #5d83a0; --name: #35566f }
 .matters .roof { stroke-width: 3 }
-.building text { font-size: 17px; fill: var(--name); stroke: var(--roof); stroke-width: 5; paint-order: stroke; stroke-linejoin: round; transition: stroke 0.3s }
+
+.building text {
+  font-size: 17px;
+  fill: var(--name);
+  stroke: var(--roof);
+  stroke-width: 5;
+  paint-order: stroke;
+  stroke-linejoin: round;
+  transition: stroke 0.3s;
+}
+
 .matters text { font-size: 19px; font-weight: 650 }
 .sign { stroke: #fff; stroke-width: 4 }
 
