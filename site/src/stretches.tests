@@ -1,6 +1,7 @@
 // Page tests of the table of stretches.
 import test_tabs { BrowserTab, css }
 
+import ./grid
 import ./helpers { open_plan }
 import ./plan { Line, Plan, across, point, valley }
 
@@ -37,4 +38,30 @@ test "a stretch is picked from the table and removed, until there are none" {
   tab.press("delete")
   expect tab.is_visible("There are no sandbags yet. Drag across the map to lay some.")
   expect tab.texts(css(".total")) == ["Total: 0 bags"]
+}
+
+test "a long line's stretches can all be reached, and add up to the total" {
+  corners = List.filled_by(31, i => point(10 + i % 2 * 10, 8 + i))
+  tab = open_plan(Plan { ..valley(), buildings: [], lines: [Line { corners }] })
+  tab.set_printing(true)
+
+  // Each is 22.09 m long at 70 bags a meter, which rounds up to 1,547.
+  expect tab.texts(css("tbody strong")) == List<Text>.filled(30, "1,547")
+  expect tab.texts(css(".total")) == ["Total: 46,410 bags"]
+}
+
+test "the largest stretch in the deepest water is still counted exactly" {
+  ground = List<grid.Height>.filled(grid.square_count, grid.lowest)
+  tab = open_plan(Plan {
+    ..valley(),
+    ground,
+    square_width: 2000,
+    forecast: 1000,
+    freeboard: 100,
+    lines: [across(1, 70, 30)],
+  })
+
+  // It has 1,110 courses, so it's 616,605 bags across, for 1,400 m.
+  expect tab.texts(css(".total")) == ["Total: 2,877,490,000 bags"]
+  expect tab.count(css(".charts svg")) == 2
 }
