@@ -43,12 +43,15 @@ pub fn saltby() -> Plan {
   }
 }
 
-// A bare slope down to the sea, to shape into a town of one's own.
+// A bare cove between two headlands, to shape into a town of one's own.
 pub fn empty_shore() -> Plan {
-  Plan {
-    name: "New plan",
-    ground: heights((_, y) => if y > 38.0 { (39.0 - y) * 0.3 } else { 0.6 + (38.0 - y) * 0.07 }),
-  }
+  ground = heights((x, y) => {
+    inland = 41.0 - 6.0 * mound(x - 36.0, 0.0, 18.0, 1.0) - y
+    headlands = mound(x - 4.0, y - 24.0, 12.0, 12.0) + mound(x - 68.0, y - 22.0, 12.0, 12.0)
+    (inland / 4.0).tanh() * (0.9 + inland.abs() * 0.06 + 1.6 * headlands)
+  })
+
+  Plan { name: "New plan", ground }
 }
 
 const saltby_ground: Heights = heights((x, y) => {

@@ -60,12 +60,12 @@ fn warnings(stretch: Stretch) -> List<Text> {
 
 pub view Stretches() {
   live columns = [
-    column("name", "Stretch"),
-    column("length", "Length"),
-    column("height", "Tallest"),
-    column("base", "Widest base"),
-    column("bags", "Bags"),
-    column("warning", "Watch for", sortable: false, width: 220, cell_class: "wrap"),
+    column("name", "Stretch", width: 90),
+    column("length", "Length", width: 100),
+    column("height", "Tallest", width: 100),
+    column("base", "Widest base", width: 130),
+    column("bags", "Bags", width: 120),
+    column("warning", "Watch for", sortable: false, cell_class: "wrap"),
   ]
   live table = data_table.table(
     results.estimate.stretches.map(stretch => row_for(stretch)),

@@ -13,3 +13,4 @@
 .name { font-weight: 550; text-align: start }
 .name:hover { text-decoration: underline }
 label { display: flex; align-items: center; gap: 0.5rem }
+.roll:empty { display: none }

@@ -44,7 +44,11 @@ pub view KeyBuildings() {
       }
     </ul>
     <small class="muted">
-      "To mark a building, click it on the map and turn on “Must stay dry”."
+      if editor.plan.buildings.is_empty() {
+        "There are none yet. Draw one with the Building tool."
+      } else {
+        "To mark a building, click it on the map and turn on “Must stay dry”."
+      }
     </small>
   </section>
 }
