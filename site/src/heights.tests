@@ -1,0 +1,83 @@
+// Page tests of what the sea does with a table of heights. The water level starts at 1.90 m.
+import test_tabs { BrowserTab, css, open_tab }
+
+import ./helpers { drag, enter }
+
+with test_tabs
+
+// An empty shore that's been given these heights, and a key building near the north edge.
+fn surveyed(heights: Str) -> BrowserTab {
+  tab = open_tab("/")
+  tab.click("New")
+  tab.click("An empty shore")
+  tab.click("Ground")
+  tab.click("Enter heights…")
+  tab.paste("Heights", heights)
+  tab.click("Apply")
+  tab.click("Building")
+  drag(tab, (33, 2), (38, 5))
+  tab
+}
+
+// Rows and columns count from 1.
+fn written(width: Int, depth: Int, meters_at: fn(Int, Int) -> Int) -> Text {
+  var text = ""
+  for row in 1..=depth {
+    for column in 1..=width { text.add("{meters_at(row, column)} ") }
+    text.add("\n")
+  }
+
+  text
+}
+
+fn report(tab: BrowserTab) -> List<Text> {
+  tab.texts(css(".buildings .badge")) + tab.texts(css(".buildings small"))
+}
+
+test "the sea runs up a slipway that's one entry wide" {
+  tab = surveyed(written(60, 40, (row, column) => {
+    if row >= 35 { -1 } else if 19 <= row <= 23 and column != 28 { 4 } else { 1 }
+  }))
+
+  expect report(tab) == ["Flooded", "Water up to 0.90 m deep"]
+  expect not tab.is_visible("The plan holds")
+}
+
+test "the sea runs up a slipway in a table of the map's own size" {
+  tab = surveyed(written(72, 48, (row, column) => {
+    if row >= 41 { -1 } else if 23 <= row <= 27 and column != 31 { 4 } else { 1 }
+  }))
+
+  expect report(tab) == ["Flooded", "Water up to 0.90 m deep"]
+}
+
+test "the sea runs up a creek on a slant" {
+  tab = surveyed("1 1 1 1 1\n1 1 1 1 1\n4 1 4 4 4\n4 4 1 4 4\n-1 -1 -1 -1 -1")
+  expect report(tab) == ["Flooded", "Water up to 0.90 m deep"]
+}
+
+test "a low place in a bank lets the sea over, and holds one that's just as high" {
+  tab = surveyed("1 1 1 1 1\n1 1 1 1 1\n4 4 1.85 4 4\n4 4 1.85 4 4\n-1 -1 -1 -1 -1")
+  expect report(tab) == ["Flooded", "Water up to 0.90 m deep"]
+  enter(tab, "Water level", "1.85")
+  expect report(tab) == ["Protected", "Dry up to a sea of 1.85 m"]
+}
+
+test "a harbor mouth at exactly 0 m is sea" {
+  tab = surveyed("1 1 1 1 1\n1 1 1 1 1\n4 4 1 4 4\n4 4 1 4 4\n-1 4 0 4 4")
+  expect report(tab) == ["Flooded", "Water up to 0.90 m deep"]
+}
+
+test "a bank that's one entry thick holds up to its own height" {
+  tab = surveyed(written(60, 40, (row, _) => if row >= 35 {
+    -1
+  } else if row == 23 {
+    2
+  } else {
+    1
+  }))
+
+  expect report(tab) == ["Protected", "Dry up to a sea of 2.00 m"]
+  enter(tab, "Water level", "2.01")
+  expect report(tab) == ["Flooded", "Water up to 1.01 m deep"]
+}
