@@ -1,5 +1,6 @@
 // Reads and writes ground heights as a table of meters, with north at the top.
-import ./grid { Height, Heights, column_of, columns, row_of, rows, square_count }
+import ./grid { Height, Heights, columns, rows }
+import ./relief { Table }
 import ./units { Meters }
 
 pub type Problem =
@@ -24,7 +25,7 @@ pub fn read(text: Str) -> Heights {
   table = read_table(text)
   if table.size < 2 or table[0].size < 2 { fail Problem.too_small }
   if table.size > rows or table[0].size > columns { fail Problem.too_large }
-  List<Height>.filled_by(square_count, square => blend(table, column_of(square), row_of(square)))
+  Table { heights: table }.ground()
 }
 
 fn read_table(text: Str) -> List<List<Height>> {
@@ -52,23 +53,6 @@ fn read_table(text: Str) -> List<List<Height>> {
 fn read_height(cell: Str) -> Height? {
   meters = try cell.replace(",", ".").to_float()
   Height.of(try (meters * 100.0).round().to_int())
-}
-
-// The height at a square, mixed from the four entries round it.
-fn blend(table: [List<Height>], x: Int, y: Int) -> Height {
-  (across, down) = (columns - 1, rows - 1)
-  (west, east_share) = position(x * (table[0].size - 1), across)
-  (north, south_share) = position(y * (table.size - 1), down)
-  upper = table[north][west] * (across - east_share) + table[north][west + 1] * east_share
-  lower = table[north + 1][west] * (across - east_share) + table[north + 1][west + 1] * east_share
-  (upper * (down - south_share) + lower * south_share).floor_div(across * down)
-}
-
-// The entry before `scaled / parts`, and how many parts past it that is. The last entry is reached
-// from the one before, so that there's always a next one.
-fn position(scaled: Int, parts: Int) -> (Int, Int) {
-  before = max(scaled - 1, 0) / parts
-  (before, scaled - before * parts)
 }
 
 pub fn write(ground: Heights) -> Text {

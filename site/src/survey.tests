@@ -1,3 +1,4 @@
+import ./grid { square_count }
 import ./towns
 
 test "a whole map reads back exactly" {
