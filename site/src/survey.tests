@@ -12,6 +12,18 @@ test "a small table is stretched from corner to corner" {
   expect ground[40 * columns + 30] == 70 + 30
 }
 
+test "a creek on a slant has a level bed, and banks that slope" {
+  // These entries go to columns 0, 36 and 71, and rows 0, 24 and 47.
+  ground = read("1 4.6 1\n4.6 1 4.6\n4.6 4.6 4.6")
+  expect ground[12 * columns + 12..12 * columns + 25]
+    == [160, 150, 140, 130, 120, 110, 100, 110, 120, 130, 140, 150, 160]
+  expect ground[..37] == List.filled_by(37, x => 100 + 10 * x)
+}
+
+test "heights are rounded to the nearest centimeter" {
+  expect read("1.896 1.894\n0.004 -0.006") == read("1.90 1.89\n0 -0.01")
+}
+
 test "a spreadsheet's separators and decimal commas are understood" {
   expect read(each("1.5 -2\n3  4", "1,5\t-2\r\n3\t4", "1,5;-2\n3;4")) == read("1.5,-2\n3,4")
 }

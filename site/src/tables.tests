@@ -4,7 +4,8 @@ import random
 
 import ./defenses
 import ./flood { Flood }
-import ./grid { Height, Heights, Square, columns, rows }
+import ./grid { Area, Height, Heights, Square, columns, rows, square_count }
+import ./margins { SafeLevels }
 import ./plan { Plan }
 import ./survey
 import ./units { Meters }
@@ -41,12 +42,26 @@ fn Model.height(self, entry: Entry) -> Height { @heights[entry.0][entry.1] }
 
 // The nearest square, when `count` entries are spaced evenly from the first square to the last.
 fn nearest(index: Int, count: Int, squares: Int) -> Int {
-  (F64(index * (squares - 1)) / F64(count - 1)).round().to_int() else panic("it's on the map")
+  (F64(index * (squares - 1)) / F64(count - 1)).round().to_int() else panic("it's finite")
 }
 
 fn Model.x(self, column: Int) -> Int { nearest(column, @width, columns) }
 fn Model.y(self, row: Int) -> Int { nearest(row, @depth, rows) }
 fn Model.place(self, entry: Entry) -> Square { @y(entry.0) * columns + @x(entry.1) }
+
+// The entry that's at a square, or else the two or four that the square lies between.
+fn Model.around(self, square: Square) -> List<Entry> {
+  (x, y) = (square % columns, square / columns)
+  var found = List<Entry>()
+  for row in 0..@depth {
+    if not (@y(row - 1) < y < @y(row + 1)) { continue }
+    for column in 0..@width {
+      if @x(column - 1) < x < @x(column + 1) { found.push((row, column)) }
+    }
+  }
+
+  found
+}
 
 // The entries that the sea reaches, read in the table itself.
 fn Model.reached(self, level: Int) -> Set<Entry> {
@@ -69,6 +84,12 @@ fn Model.reached(self, level: Int) -> Set<Entry> {
   found
 }
 
+fn Model.floods(self, ground: Heights, area: Area, level: Int) -> Bool {
+  reached = @reached(level)
+  area.squares()
+    .any(square => ground[square] < level and @around(square).any(entry => reached.has(entry)))
+}
+
 // The only levels at which the answer can change: at each height, and a centimeter above it.
 fn Model.telling_levels(self) -> Set<Int> {
   Set.of(@heights.flat_map(row => row.flat_map(height => [Int(height), height + 1])))
@@ -89,4 +110,61 @@ test "the sea reaches an entry's place exactly when it reaches the entry" (draw:
       expect flood.is_wet(model.place(entry)) == reached.has(entry)
     }
   }
+}
+
+test "a square is no lower or higher than the entries round it" (draw: Draw) {
+  model = Model(draw)
+  for square, height in model.ground() {
+    heights = model.around(square).map(entry => model.height(entry))
+    expect heights.any(other => other <= height) and heights.any(other => other >= height)
+  }
+}
+
+// A building can stand anywhere, so stretching mustn't leave a dry hollow or a stray pool for it.
+test "low ground between entries floods just when one of those entries does" (draw: Draw) {
+  model = Model(draw)
+  ground = model.ground()
+  terrain = defenses.terrain(Plan { name: "Survey", ground })
+  around = List.filled_by(square_count, square => model.around(square))
+  for level in model.telling_levels() {
+    (flood, reached) = (Flood(terrain, level), model.reached(level))
+    for square, entries in around {
+      expect flood.is_wet(square)
+        == (ground[square] < level and entries.any(entry => reached.has(entry)))
+    }
+  }
+}
+
+test "the sea that a building would stand is the one that the table gives" (
+  draw: Draw,
+  area: Area,
+) {
+  model = Model(draw)
+  ground = model.ground()
+  safe_level = SafeLevels(defenses.terrain(Plan { name: "Survey", ground })).of_area(area)
+  if safe_level is some(level) {
+    expect not model.floods(ground, area, level) and model.floods(ground, area, level + 1)
+  } else {
+    expect model.reached(grid.highest + 1).is_empty()
+  }
+}
+
+test "the ground only rises or only falls from one entry to the next" (draw: Draw) {
+  model = Model(draw)
+  ground = model.ground()
+  for (row, column) in model.entries() {
+    here = model.place((row, column))
+    if column > 0 {
+      expect is_slope(ground, model.place((row, column - 1)), here, 1)
+    }
+
+    if row > 0 {
+      expect is_slope(ground, model.place((row - 1, column)), here, columns)
+    }
+  }
+}
+
+fn is_slope(ground: Heights, from: Square, to: Square, step: Int) -> Bool {
+  heights = List.filled_by((to - from) / step + 1, index => ground[from + index * step])
+  heights == heights.sorted() or heights == heights.sorted().reversed()
 }
