@@ -34,12 +34,17 @@ end of line B up onto the knoll. Then raise the water level, and see where it co
    the water level and its margin. A stretch's length and the pyramid's size are only tested.
    (estimate.stet, sandbags.stet)
 
+For a table of heights of any size that's accepted, it's proved that each entry is the height at its
+place on the map. With nothing built, it's proved that the sea floods the place of each entry that it
+reaches in the table, and has no route to the place of any other. Reading the table's text, the even
+spacing of the places, and the slopes and the flood between them are only tested. (relief.stet)
+
 It's also proved that the verdict is "holds" exactly when the map has a sea and a key building, no
 key building can be reached, and the pile and the crew are enough (review.stet). The proofs are about
 calls that return, and don't show that nothing panics.
 
 Only tested are: all that the page draws and prints, the cause that's given for each leak, the sea
-that a building would stand, the editing tools, undo, saving, and reading heights.
+that a building would stand, the editing tools, undo and saving.
 
 ## How a table becomes the map
 
@@ -82,7 +87,8 @@ The brief leaves these open. Where there was a doubt, the water wins.
 ## The code
 
 In site/src, editor.stet, results.stet, surge.stet, files.stet and commands.stet hold the page's
-state and actions. app.stet and views/ draw it. The other files are plain functions.
+state and actions. app.stet and views/ draw it. The other files are plain functions, and
+proofs/ has the longer proofs about them.
 
 Of Stet's parts it uses the look, data_table, zoomable, undo, uploads, icons, dialog, menus, toasts,
 tooltips and shortcuts. It leaves data_table's grid, since heights are pasted whole or painted, and

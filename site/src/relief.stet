@@ -1,6 +1,13 @@
 // Stretches a table of heights over the map, so that the water does just what the table says. Each
 // entry gets a square of its own, and the ground slopes from one to the next.
-import ./grid { Height, Heights, columns, rows, square_count }
+import ./defenses { is_terrain_of }
+import ./flood { Flood }
+import ./grid { Height, Heights, Square, column_of, columns, row_of, rows, square_count }
+import ./patch { Patch, low_corners_flood_together }
+import ./plan { Plan }
+import ./protection
+
+part proofs/relief
 
 pub data Table { heights: List<List<Height>> }
   where 2 <= heights.size <= rows
@@ -9,6 +16,39 @@ pub data Table { heights: List<List<Height>> }
 
 fn Table.width(self) -> Int { @heights[0].size }
 fn Table.depth(self) -> Int { @heights.size }
+
+pub fn Table.ground(self) -> Heights {
+  claim @is_stretched(result)
+
+  // Each patch lowers its squares, and between them they cover the map.
+  var ground: Heights = List<Height>.filled(square_count, grid.highest)
+  for row in 0..@depth() - 1 {
+    invariant every square in 0..square_count { @is_supported(square, ground[square]) }
+
+    for column in 0..@width() - 1 {
+      invariant every square in 0..square_count { @is_supported(square, ground[square]) }
+
+      proof patch_is_supported(self, row, column)
+      @patch(row, column).lay(edit ground)
+    }
+  }
+
+  ground
+}
+
+// The patch that has this entry at its north-west corner.
+fn Table.patch(self, row: Int, column: Int) -> Patch {
+  Patch {
+    west: @x(column),
+    north: @y(row),
+    width: @x(column + 1) - @x(column),
+    depth: @y(row + 1) - @y(row),
+    north_west: @heights[row][column],
+    north_east: @heights[row][column + 1],
+    south_west: @heights[row + 1][column],
+    south_east: @heights[row + 1][column + 1],
+  }
+}
 
 // Where on the map the table's columns and rows go.
 fn Table.x(self, column: Int) -> Int { nearest(column, @width(), columns) }
@@ -19,88 +59,75 @@ fn nearest(index: Int, count: Int, squares: Int) -> Int {
   (2 * index * (squares - 1) + count - 1).floor_div(2 * (count - 1))
 }
 
-pub fn Table.ground(self) -> Heights {
-  var ground: Heights = List<Height>.filled(square_count, grid.highest)
-  for row in 0..@depth() - 1 {
-    for column in 0..@width() - 1 {
-      @patch(row, column).lay(edit ground, @x(column), @y(row))
-    }
+// The rest of this file says what the stretching has to keep, in the table's own terms.
+pub data Entry { row: Int, column: Int }
+
+spec fn Table.has(self, entry: Entry) -> Bool {
+  0 <= entry.row < @depth() and 0 <= entry.column < @width()
+}
+
+spec fn Table.height(self, entry: Entry) -> Int {
+  require @has(entry)
+
+  @heights[entry.row][entry.column]
+}
+
+spec fn Table.place(self, entry: Entry) -> Int {
+  require @has(entry)
+  claim 0 <= result < square_count
+
+  @y(entry.row) * columns + @x(entry.column)
+}
+
+spec fn Table.is_sea(self, entry: Entry) -> Bool {
+  is_outermost =
+    entry.row == 0 or entry.row == @depth() - 1 or entry.column == 0 or entry.column == @width() - 1
+  @has(entry) and is_outermost and @height(entry) <= 0
+}
+
+spec fn are_close(a: Entry, b: Entry) -> Bool {
+  (a.row - b.row).abs() <= 1 and (a.column - b.column).abs() <= 1
+}
+
+// A way in, read in the table itself. It starts in the sea, and goes between entries that are below
+// the water level and touch at a side or a corner.
+spec fn Table.is_way_in(self, level: Int, way: [Entry]) -> Bool {
+  way.size > 0
+    and @is_sea(way[0])
+    and (every entry in way { @has(entry) and @height(entry) < level })
+    and (every i in 1..way.size { are_close(way[i - 1], way[i]) })
+}
+
+pub proof fn each_entry_keeps_its_height(table: Table, entry: Entry) {
+  require table.has(entry)
+  claim table.ground()[table.place(entry)] == table.height(entry)
+
+  place_has_height(table, table.ground(), entry)
+}
+
+spec fn has_nothing_built(plan: Plan) -> Bool {
+  plan.lines.is_empty() and plan.walls.is_empty() and plan.drains.is_empty()
+}
+
+// Wherever the sea gets to in the table, it gets to on the map.
+pub proof fn no_gap_is_closed(table: Table, plan: Plan, flood: Flood, way: List<Entry>) {
+  require plan.ground == table.ground() and has_nothing_built(plan)
+  require is_terrain_of(flood.terrain, plan) and flood.level == plan.forecast
+  require table.is_way_in(plan.forecast, way)
+  claim flood.is_wet(table.place(way[way.size - 1]))
+
+  flood_follows_way(table, plan, flood, way)
+}
+
+// If the sea can get to an entry's place on the map, it can get to that entry in the table.
+pub proof fn no_gap_is_opened(table: Table, plan: Plan, route: List<Square>, entry: Entry) {
+  require plan.ground == table.ground() and has_nothing_built(plan)
+  require protection.is_way_in(plan, route)
+  require table.has(entry) and route[route.size - 1] == table.place(entry)
+  claim any way: List<Entry> {
+    table.is_way_in(plan.forecast, way) and way[way.size - 1] == entry
   }
 
-  ground
-}
-
-// The ground between four entries, which are at its corners. Its width and depth are the steps from
-// one corner to the next, so it shares each side with the patch beside it.
-data Patch {
-  width: Int,
-  depth: Int,
-  north_west: Height,
-  north_east: Height,
-  south_west: Height,
-  south_east: Height,
-} where 0 < width < columns and 0 < depth < rows
-
-fn Table.patch(self, row: Int, column: Int) -> Patch {
-  Patch {
-    width: @x(column + 1) - @x(column),
-    depth: @y(row + 1) - @y(row),
-    north_west: @heights[row][column],
-    north_east: @heights[row][column + 1],
-    south_west: @heights[row + 1][column],
-    south_east: @heights[row + 1][column + 1],
-  }
-}
-
-// In a narrow patch a creek's bed runs along a side, so a shared square takes the lower height.
-fn Patch.lay(self, edit ground: Heights, west: Int, north: Int) {
-  for y in north..north + @depth + 1 {
-    for x in west..west + @width + 1 {
-      square = y * columns + x
-      ground[square] = min(ground[square], @height_at(x - west, y - north))
-    }
-  }
-}
-
-// `east` and `south` are steps from the north-west corner.
-fn Patch.height_at(self, east: Int, south: Int) -> Height {
-  if @has_creek() { return @creek_height(east, south) }
-  if @mirrored().has_creek() { return @mirrored().creek_height(@width - east, south) }
-  upper = @north_west * (@width - east) + @north_east * east
-  lower = @south_west * (@width - east) + @south_east * east
-  (upper * (@depth - south) + lower * south).floor_div(@width * @depth)
-}
-
-fn Patch.mirrored(self) -> Patch {
-  Patch {
-    ..self,
-    north_west: @north_east,
-    north_east: @north_west,
-    south_west: @south_east,
-    south_east: @south_west,
-  }
-}
-
-// Water passes from the north-west corner to the south-east one before it can go round by either of
-// the others. Mixing all four heights would dam it.
-fn Patch.has_creek(self) -> Bool { max(@north_west, @south_east) < min(@north_east, @south_west) }
-
-// The patch is folded along the creek, and a flat bank rises to each of the other corners. The bed
-// is the squares nearest to the fold, which are kept no higher than the creek's higher end.
-fn Patch.creek_height(self, east: Int, south: Int) -> Height {
-  (across, down, whole) = (east * @depth, south * @width, @width * @depth)
-  bank = if @is_creek_bed(east, south) {
-    max(@north_west, @south_east)
-  } else if across > down {
-    @north_east
-  } else {
-    @south_west
-  }
-
-  ends = @north_west * (whole - max(across, down)) + @south_east * min(across, down)
-  (ends + bank * (across - down).abs()).floor_div(whole)
-}
-
-fn Patch.is_creek_bed(self, east: Int, south: Int) -> Bool {
-  2 * (east * @depth - south * @width).abs() <= max(@width, @depth)
+  way_follows_route(table, plan, route)
+  alone_at_its_place(table, entry)
 }
