@@ -25,6 +25,8 @@ proof fn along_a_column(patch: Patch, flood: Flood, east: Int, south: Int) {
 
   if south > 0 {
     along_a_column(patch, flood, east, south - 1)
+
+    // A side is nowhere higher than its higher end.
     low_neighbors_flood_together(patch, flood, east, south - 1, east, south)
   }
 }

@@ -62,8 +62,6 @@ proof fn square_is_supported(table: Table, row: Int, column: Int, square: Square
 
   claim table.is_supported(square, height)
 
-  prove table.x(column - 1) < table.x(column) and table.x(column + 1) < table.x(column + 2)
-  prove table.y(row - 1) < table.y(row) and table.y(row + 1) < table.y(row + 2)
   prove table.supports(Entry { row, column }, square, height)
     or table.supports(Entry { row, column: column + 1 }, square, height)
     or table.supports(Entry { row: row + 1, column }, square, height)
@@ -96,8 +94,6 @@ proof fn is_a_corner(table: Table, row: Int, column: Int, entry: Entry) {
   spec patch = table.patch(row, column)
   claim patch.is_corner(table.place(entry))
     and patch.height_of(table.place(entry)) == table.height(entry)
-
-  places_are_in_order(table)
 }
 
 proof fn flood_follows_way(table: Table, plan: Plan, flood: Flood, way: [Entry]) {
@@ -110,7 +106,6 @@ proof fn flood_follows_way(table: Table, plan: Plan, flood: Flood, way: [Entry])
   if way.size == 1 {
     place_has_height(table, plan.ground, to)
     places_are_in_order(table)
-    prove defenses.is_sea(plan.ground, table.place(to))
   } else {
     flood_follows_way(table, plan, flood, way[..way.size - 1])
     from = way[way.size - 2]
@@ -139,7 +134,6 @@ proof fn way_follows_route(table: Table, plan: Plan, route: [Square]) {
 
   if route.size > 1 { way_follows_route(table, plan, route[..route.size - 1]) }
 
-  prove plan.ground[last] < plan.forecast and table.is_supported(last, plan.ground[last])
   prove every entry: Entry {
     if table.supports(entry, last, plan.ground[last]) {
       table.leads_to(plan.forecast, last, route.size)
@@ -191,9 +185,7 @@ proof fn entries_are_close(table: Table, a: Entry, from: Square, b: Entry, to: S
   require table.is_around(a, from) and table.is_around(b, to) and grid.touches(from, to)
   claim are_close(a, b)
 
-  places_are_in_order(table)
+  // An entry between the two would have its own squares, which would part `from` and `to`.
   prove if a.column + 1 < b.column { table.x(a.column + 1) <= table.x(b.column - 1) }
-  prove if b.column + 1 < a.column { table.x(b.column + 1) <= table.x(a.column - 1) }
   prove if a.row + 1 < b.row { table.y(a.row + 1) <= table.y(b.row - 1) }
-  prove if b.row + 1 < a.row { table.y(b.row + 1) <= table.y(a.row - 1) }
 }
