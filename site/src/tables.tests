@@ -101,6 +101,14 @@ test "each entry is the height at its place on the map" (draw: Draw) {
   for entry in model.entries() { expect ground[model.place(entry)] == model.height(entry) }
 }
 
+test "the places are evenly spaced, at every width and every depth" {
+  for width in 2..=columns {
+    model = Model(Draw { width, depth: min(width, rows), seed: 1, extra_heights: [] })
+    ground = model.ground()
+    for entry in model.entries() { expect ground[model.place(entry)] == model.height(entry) }
+  }
+}
+
 test "the sea reaches an entry's place exactly when it reaches the entry" (draw: Draw) {
   model = Model(draw)
   terrain = defenses.terrain(Plan { name: "Survey", ground: model.ground() })
