@@ -48,9 +48,9 @@ that a building would stand, the editing tools, undo and saving.
 
 ## How a table becomes the map
 
-A table of 72 by 48 heights is taken as it is. A smaller one is stretched to fill the map:
+Heights are read to the nearest centimeter, so a bank of 1.896 m holds a sea of 1.90 m. A table of
+72 by 48 is taken as it is. A smaller one is stretched to fill the map:
 
-- Heights are rounded to the nearest centimeter as they're read.
 - The entries are spaced evenly from edge to edge, and each goes to the nearest square, with a tie
   going east or south. That square is the entry's *place*, and has exactly its height.
 - Between four entries the ground slopes, as a mix of their heights.
@@ -58,8 +58,9 @@ A table of 72 by 48 heights is taken as it is. A smaller one is stretched to fil
   Its bed is no higher than the higher of its ends, and its banks slope up to the other two.
 
 So with nothing built, the sea reaches an entry's place exactly when it reaches that entry in the
-table. There the sea is each outermost entry at or below 0 m, and it spreads between entries that are
-below the water level and touch at a side or a corner. A plan keeps the map and not the table.
+table. There the sea is each outermost entry at or below 0 m, and it spreads between entries that
+are below the water level and touch at a side or a corner. A plan keeps the map and not the table,
+so opening a saved plan never changes its ground.
 
 ## What was decided
 
