@@ -1,6 +1,8 @@
 // The map is a grid of squares, numbered row by row from its north-west corner.
 import json { Json }
 
+part proofs/grid
+
 pub const columns = 72
 pub const rows = 48
 pub const square_count = columns * rows
@@ -45,6 +47,10 @@ pub spec fn touches(a: Square, b: Square) -> Bool {
   a != b and (a % columns - b % columns).abs() <= 1 and (a / columns - b / columns).abs() <= 1
 }
 
+pub spec fn share_a_side(a: Square, b: Square) -> Bool {
+  (a % columns - b % columns).abs() + (a / columns - b / columns).abs() == 1
+}
+
 pub fn are_neighbors(a: Square, b: Square) -> Bool { 0 < squared_distance(a, b) <= 2 }
 
 pub fn squared_distance(a: Square, b: Square) -> Int {
@@ -80,7 +86,10 @@ pub fn Span.square_count(self) -> Int { (@to.x - @from.x).abs() + (@to.y - @from
 pub fn Span.squares(self) -> List<Square> {
   claim result.size == @square_count()
   claim every square in 0..square_count { result.has(square) == @covers(square) }
+  claim result[0] == @from.square() and result[result.size - 1] == @to.square()
+  claim every i in 1..result.size { share_a_side(result[i - 1], result[i]) }
 
+  proof steps_join_the_ends(self)
   List.filled_by(@square_count(), step => @point_at(step).square())
 }
 
@@ -95,6 +104,64 @@ fn Span.point_at(self, step: Int) -> Point {
   x = (2 * (@from.x * (steps - step) + @to.x * step) + steps - 1) / (2 * steps)
   rest = step - (x - @from.x).abs()
   nearest_point(x, if @to.y < @from.y { @from.y - rest } else { @from.y + rest })
+}
+
+// How far a square's middle is to one side of the line through two others, times their distance.
+spec fn offset_from(from: Square, to: Square, square: Square) -> Int {
+  (square % columns - from % columns) * (to / columns - from / columns)
+    - (square / columns - from / columns) * (to % columns - from % columns)
+}
+
+// A span's line is drawn from the middle of one end square to the middle of the other.
+spec fn Span.offset(self, square: Square) -> Int {
+  offset_from(@from.square(), @to.square(), square)
+}
+
+// The drawn line only grazes a square's corner when twice the square's offset is this much.
+spec fn Span.grazing_offset(self) -> Int { (@to.x - @from.x).abs() + (@to.y - @from.y).abs() }
+
+spec fn Span.is_between_ends(self, square: Square) -> Bool {
+  min(@from.x, @to.x) <= square % columns <= max(@from.x, @to.x)
+    and min(@from.y, @to.y) <= square / columns <= max(@from.y, @to.y)
+}
+
+// A span covers each square that its line passes through, and none that the line doesn't touch.
+pub proof fn a_span_keeps_to_its_line(span: Span, square: Square) {
+  spec offset = 2 * span.offset(square).abs()
+  claim if span.is_between_ends(square) and offset < span.grazing_offset() { span.covers(square) }
+  claim if span.covers(square) {
+    span.is_between_ends(square) and offset <= span.grazing_offset()
+  }
+
+  covers_what_is_nearest(span, square)
+}
+
+// The straight way from one square's middle to another's cuts the drawn line, or touches it.
+pub spec fn Span.is_crossed(self, a: Square, b: Square) -> Bool {
+  @offset(a) != @offset(b)
+    and straddle(@offset(a), @offset(b))
+    and straddle(offset_from(a, b, @from.square()), offset_from(a, b, @to.square()))
+}
+
+spec fn straddle(a: Int, b: Int) -> Bool { min(a, b) <= 0 <= max(a, b) }
+
+// Water can't get across the drawn line without standing on one of the span's squares.
+pub proof fn nothing_slips_across(span: Span, a: Square, b: Square) {
+  require touches(a, b) and span.is_crossed(a, b)
+  claim span.covers(a) or span.covers(b)
+
+  covers_what_is_nearest(span, a)
+  covers_what_is_nearest(span, b)
+  crossing_is_between_ends(span, a, b)
+}
+
+pub proof fn a_span_is_the_same_both_ways(span: Span, square: Square) {
+  spec backward = Span { from: span.to, to: span.from }
+  claim span.covers(square) == backward.covers(square)
+
+  covers_what_is_nearest(span, square)
+  covers_what_is_nearest(backward, square)
+  prove span.east_offset(square) == backward.east_offset(square) or not span.is_between_ends(square)
 }
 
 // A rectangle of squares, given by two opposite corners.

@@ -15,6 +15,11 @@ test "a slanted span climbs in steps" {
   expect places(span(3, 3, 3, 3).squares()) == [(3, 3)]
 }
 
+test "a span that goes through the corners of squares takes those to the west" {
+  expect places(span(1, 1, 3, 3).squares()) == [(1, 1), (1, 2), (2, 2), (2, 3), (3, 3)]
+  expect places(span(3, 1, 1, 3).squares()) == [(3, 1), (2, 1), (2, 2), (1, 2), (1, 3)]
+}
+
 test "a span joins its ends with no gap at a corner" (drawn: Span) {
   covered = places(drawn.squares())
   expect covered.first() == (drawn.from.x, drawn.from.y)

@@ -1,6 +1,6 @@
 // Everything that a planner enters. This is what's saved, and all else is worked out from it.
 import json { Json }
-import ./grid { Area, Height, Heights, Point, Span, Square, square_count }
+import ./grid { Area, Height, Heights, Point, Span, Square, share_a_side, square_count }
 import ./sandbags { SquareWidth }
 
 pub type WaterLevel = Int where 10 <= it <= 1000
@@ -62,15 +62,29 @@ pub spec fn Line.covers(self, square: Square) -> Bool {
   any i in 0..@corners.size - 1 { @span(i).covers(square) }
 }
 
+spec fn is_unbroken(squares: [Square]) -> Bool {
+  every i in 1..squares.size {
+    squares[i - 1] == squares[i] or share_a_side(squares[i - 1], squares[i])
+  }
+}
+
 // The squares under the whole line. A corner's square comes twice.
 pub fn Line.squares(self) -> List<Square> {
   claim every square in 0..square_count { result.has(square) == @covers(square) }
+  claim result.first() == @corners[0].square()
+  claim result.last() == @corners[@corners.size - 1].square()
+  claim is_unbroken(result) and every corner in @corners { result.has(corner.square()) }
 
   var found = List<Square>()
   for at, span in @spans() {
     invariant every square in 0..square_count {
       found.has(square) == any i in 0..at { @span(i).covers(square) }
     }
+
+    invariant at == 0 or every i in 0..at + 1 { found.has(@corners[i].square()) }
+    invariant is_unbroken(found) and found.is_empty() == (at == 0)
+    invariant at == 0
+      or (found.first() == @corners[0].square() and found.last() == @corners[at].square())
 
     found.append(span.squares())
   }

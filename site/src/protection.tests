@@ -62,3 +62,33 @@ test "an outfall that's drawn in a wall, or a grate under bags, still has to be 
   expect clinic(Plan { ..closed, drains: [drain] }) == :flooded
   expect clinic(Plan { ..closed, drains: [Drain { ..drain, is_plugged: true }] }) == :protected
 }
+
+// How far `at` is to the left of the way from one point to another, times that way's length.
+fn leftward(from: Point, to: Point, at: Point) -> Int {
+  (at.x - from.x) * (to.y - from.y) - (at.y - from.y) * (to.x - from.x)
+}
+
+test "a triangle of bags or of walls keeps the sea from all that's inside it" (
+  a: Point,
+  b: Point,
+  c: Point,
+  is_wall: Bool,
+) {
+  ring = Line { corners: [a, b, c, a] }
+  var plan = Plan { ..valley(), ground: List<Height>.filled(square_count, 0), buildings: [] }
+  if is_wall {
+    plan.walls = ring.spans().map(it => Wall { span: it, top: 150 })
+  } else {
+    plan.lines = [ring]
+  }
+
+  flood = assess(plan).flood
+  expect flood.is_wet(0)
+  for square in 0..square_count {
+    if grid.is_on_edge(square) { continue }
+    sides = ring.spans().map(it => leftward(it.from, it.to, grid.point_of(square)))
+    if sides.all(side => side > 0) or sides.all(side => side < 0) {
+      expect not flood.is_wet(square)
+    }
+  }
+}
