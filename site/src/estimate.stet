@@ -1,8 +1,8 @@
 // Adds up the bags and the work for a plan.
-import ./defenses
-import ./grid { Height, Heights, Span }
+import ./defenses { is_indoors, is_open_mouth, stops_water }
+import ./grid { Height, Heights, Span, Square }
 import ./plan { Line, Plan, Supplies, WaterLevel, line_letter }
-import ./sandbags { Courses, Length, SquareWidth }
+import ./sandbags { Courses, Length, SquareWidth, courses_needed, is_bag_count, is_length_of }
 
 // A drain is stopped with a plug, which takes time but no bags.
 pub const hours_to_plug = 2
@@ -14,11 +14,35 @@ pub fn Place.name(self) -> Text { "{line_letter(@line)}{@position + 1}" }
 
 pub data Stretch { place: Place, length: Length, tallest: Courses, bags: Int }
 
-pub fn Stretch.height(self) -> Int { @tallest * sandbags.course_height }
-pub fn Stretch.is_too_tall(self) -> Bool { @tallest > sandbags.trusted_courses }
+pub fn Stretch.height(self) -> Int {
+  claim result == @tallest * 10
+
+  @tallest * sandbags.course_height
+}
+
+pub fn Stretch.is_too_tall(self) -> Bool {
+  claim result == (@height() > 150)
+
+  @tallest > sandbags.trusted_courses
+}
+
+// Each of a stretch's figures is the right one for its span, on this footing.
+spec fn is_sized(stretch: Stretch, plan: Plan, footing: Heights) -> Bool {
+  (span, crest) = (stretch.place.span, plan.forecast + plan.freeboard)
+  squares = span.squares()
+  is_length_of(stretch.length, span, plan.square_width)
+    and is_bag_count(stretch.bags, squares, stretch.length, footing, crest)
+    and (every square in squares { courses_needed(footing[square], crest) <= stretch.tallest })
+    and (any square in squares { courses_needed(footing[square], crest) == stretch.tallest })
+}
 
 pub type Estimate { pub readonly stretches: List<Stretch>, pub readonly bags: Int }
   claim @bags == @stretches.sum(stretch => stretch.bags)
+
+spec fn is_place_in(lines: [Line], place: Place) -> Bool {
+  line = lines.get(place.line) else return false
+  place.position < line.corners.size - 1 and place.span == line.span(place.position)
+}
 
 // Every stretch of every line, once each.
 fn places(lines: [Line]) -> List<Place> {
@@ -28,6 +52,8 @@ fn places(lines: [Line]) -> List<Place> {
       result.has(Place { line: index, position, span: line.span(position) })
     }
   }
+
+  claim every place in result { is_place_in(lines, place) }
 
   var found = List<Place>()
   for index, line in lines {
@@ -42,7 +68,7 @@ fn bags_for(span: Span, square_width: SquareWidth, footing: Heights, crest: Heig
 }
 
 fn size_stretch(plan: Plan, footing: Heights, place: Place) -> Stretch {
-  claim result.place == place
+  claim result.place == place and is_sized(result, plan, footing)
   claim result.bags == bags_for(place.span, plan.square_width, footing, plan.crest())
 
   lowest =
@@ -63,12 +89,20 @@ pub fn Estimate.new(plan: Plan) -> Estimate {
       and stretch.bags == bags_for(stretch.place.span, plan.square_width, base, plan.crest())
   }
 
+  claim every stretch in result.stretches { is_sized(stretch, plan, base) }
+
   footing = defenses.footing(plan.ground, plan.walls, plan.buildings)
   stretches = places(plan.lines).map(place => size_stretch(plan, footing, place))
   Estimate { stretches, bags: stretches.sum(stretch => stretch.bags) }
 }
 
 pub fn Estimate.stretch(self, line: Size, position: Size) -> Stretch? {
+  claim match result {
+    some(found) =>
+      @stretches.has(found) and (found.place.line, found.place.position) == (line, position)
+    none => every it in @stretches { (it.place.line, it.place.position) != (line, position) }
+  }
+
   @stretches.first_where(it => it.place.line == line and it.place.position == position)
 }
 
@@ -94,14 +128,35 @@ pub proof fn raising_the_forecast_never_saves_bags(plan: Plan, higher: WaterLeve
   }
 }
 
+// Unless it's marked as too tall, a stretch holds back the forecast all along it, except where it
+// runs through a building or over an open drain.
+pub proof fn no_stretch_is_overtopped_unmarked(plan: Plan, stretch: Stretch, square: Square) {
+  require Estimate(plan).stretches.has(stretch) and stretch.place.span.covers(square)
+  require not is_indoors(plan.buildings, square) and not is_open_mouth(plan.drains, square)
+  claim stretch.is_too_tall() or stops_water(plan, square)
+
+  spec footing = defenses.footing(plan.ground, plan.walls, plan.buildings)
+  prove is_place_in(plan.lines, stretch.place)
+  prove plan.lines[stretch.place.line].covers(square)
+  prove defenses.is_bagged(plan.lines, square)
+  prove is_sized(stretch, plan, footing)
+  prove stretch.place.span.squares().has(square)
+  prove courses_needed(footing[square], plan.crest()) <= stretch.tallest
+}
+
 // Times are in tenths of an hour, rounded up. A crew hour is an hour of one person's work.
 pub data Effort { crew_tenths: Int, elapsed_tenths: Int, is_in_time: Bool }
 
 pub fn effort(bags: Int, plugs: Size, supplies: Supplies) -> Effort {
   // All of the work, counted in the bags that could be laid in that time.
-  spec work = bags + plugs * hours_to_plug * supplies.bags_per_hour
+  spec work = bags + plugs * 2 * supplies.bags_per_hour
   claim 0 <= result.crew_tenths * supplies.bags_per_hour - work * 10 < supplies.bags_per_hour
   claim result.is_in_time == (work <= supplies.crew * supplies.hours_left * supplies.bags_per_hour)
+
+  // The time that's shown is the first tenth of an hour by which the whole crew would be done.
+  spec crew_rate = supplies.crew * supplies.bags_per_hour
+  claim (result.elapsed_tenths - 1) * crew_rate < work * 10 <= result.elapsed_tenths * crew_rate
+  claim result.is_in_time == (result.elapsed_tenths <= supplies.hours_left * 10)
 
   crew_tenths = (bags * 10).ceil_div(supplies.bags_per_hour) + plugs * hours_to_plug * 10
   elapsed_tenths = crew_tenths.ceil_div(supplies.crew)

@@ -24,6 +24,14 @@ test "topping up a low wall takes only the courses above it" {
   expect rows(plan) == [("A1", 2200, 2, 220)]
 }
 
+test "a stretch is as tall as the stack in its deepest dip, wherever that is" {
+  var plan = Plan { ..valley(), lines: [across(10, 14, 30)] }
+  plan.ground[point(each(10..=14), 30).square()] = 9
+
+  // The dip takes 16 courses, which are 136 bags across, and the other four squares take 21 each.
+  expect rows(plan) == [("A1", 1000, 16, 1467)]
+}
+
 test "a stretch that's too tall to trust is still counted in full" {
   plan = Plan { ..valley(), forecast: each(240, 241), lines: [across(10, 12, 30)] }
   stretch = Estimate(plan).stretches[0]

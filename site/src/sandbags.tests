@@ -23,6 +23,7 @@ test "a stretch follows the ground, and is rounded up once" {
 test "a stretch is a square longer than the distance between its ends" {
   expect length(span(1, 1, 4, 5), 200) == 1200
   expect length(span(9, 9, 9, 9), 200) == 200
+  expect length(span(70, 46, 1, 1), 2000) == 166_754  // The ends are 1,647.544 m apart.
 }
 
 test "a stack is trusted to its crest, up to 1.5 m" {
