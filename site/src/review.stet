@@ -12,11 +12,13 @@ pub data Review { outcome: Outcome, estimate: Estimate, effort: Effort, verdict:
 pub fn review(plan: Plan) -> Review {
   claim result.outcome == protection.assess(plan) and result.estimate == Estimate(plan)
 
+  spec plugs = plan.drains.count(drain => drain.is_plugged)
+  claim result.effort == estimate.effort(result.estimate.bags, plugs, plan.supplies)
+
   // Nobody is told that a plan holds if it lets the sea in or can't be built, and nobody is told
   // otherwise without a reason.
   spec supplies = plan.supplies
-  spec hours_for_bags =
-    supplies.crew * supplies.hours_left - plan.plug_count() * estimate.hours_to_plug
+  spec hours_for_bags = supplies.crew * supplies.hours_left - plugs * estimate.hours_to_plug
   spec has_sea = any square in 0..square_count { is_sea(plan.ground, square) }
   spec has_key_building = any building in plan.buildings { building.matters }
   spec is_dry = every building in plan.buildings {
@@ -26,6 +28,16 @@ pub fn review(plan: Plan) -> Review {
   spec can_be_built =
     result.estimate.bags <= min(supplies.bags, hours_for_bags * supplies.bags_per_hour)
   claim (result.verdict == :holds) == (has_sea and has_key_building and is_dry and can_be_built)
+
+  // Each other verdict names the first thing that's wrong. So "short of bags" and "short of time",
+  // which say that the lines would hold, are only given if they would.
+  spec would_hold = has_sea and has_key_building and is_dry
+  spec has_enough_bags = result.estimate.bags <= supplies.bags
+  claim (result.verdict == :no_sea) == not has_sea
+  claim (result.verdict == :nothing_marked) == (has_sea and not has_key_building)
+  claim (result.verdict == :floods) == not is_dry
+  claim (result.verdict == :short_of_bags) == (would_hold and not has_enough_bags)
+  claim (result.verdict == :short_of_time) == (would_hold and has_enough_bags and not can_be_built)
 
   outcome = protection.assess(plan)
   bill = Estimate(plan)
@@ -50,6 +62,8 @@ pub fn review(plan: Plan) -> Review {
 // How many of the buildings that matter have this status.
 pub fn count_marked(plan: Plan, outcome: Outcome, status: Status) -> Size {
   require outcome.statuses.size == plan.buildings.size
+  claim result == range_list(0, plan.buildings.size)
+    .count(i => plan.buildings[i].matters and outcome.statuses[i] == status)
   claim (result == 0) == every i, building in plan.buildings {
     not (building.matters and outcome.statuses[i] == status)
   }

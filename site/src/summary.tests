@@ -3,7 +3,7 @@ import test_tabs { BrowserTab, css }
 
 import ./grid { Area, Height, square_count }
 import ./helpers { enter, open_plan, protected_on_map, saved_plan }
-import ./plan { Building, Drain, Plan, across, point, valley }
+import ./plan { Building, Drain, Plan, Supplies, across, point, valley }
 
 with test_tabs
 
@@ -38,6 +38,19 @@ test "the plan stops holding at the first bag or hour that's missing" {
   expect headline(tab) == "1.0 hours too late" and tab.texts(css(".over dt")) == ["Crew hours"]
 }
 
+test "a plan that's short is only told that its lines would hold if they would" {
+  tab = open_plan(Plan { ..closed_valley(), supplies: Supplies { bags: 1000, crew: 1 } })
+  tab.click("Drain is plugged")
+  expect headline(tab) == "1 of 1 key building flooded"
+  expect not tab.has_text(css(".verdict"), "would hold")
+
+  tab.click("Drain is plugged")
+  expect headline(tab) == "540 bags short" and tab.has_text(css(".verdict"), "the pile won't build")
+  enter(tab, "Bags in the pile", "1540")
+  expect headline(tab) == "106.4 hours too late"
+  expect tab.has_text(css(".verdict"), "the crew can't finish")
+}
+
 test "the forecast and the margin both add courses" {
   tab = open_plan(closed_valley())
   tab.type("Try a water level", "160")
@@ -64,6 +77,10 @@ test "a plan with no sea or no buildings isn't said to hold" {
   dry = open_plan(Plan { ..valley(), ground: List<Height>.filled(square_count, 100) })
   expect headline(dry) == "This map has no sea" and protected_on_map(dry).is_empty()
   expect headline(open_plan(Plan { ..valley(), buildings: [] })) == "No building is marked"
+
+  var unmarked = closed_valley()
+  unmarked.buildings[0].matters = false
+  expect headline(open_plan(unmarked)) == "No building is marked"
 }
 
 test "each key building says how deep it floods, or how high a sea it would stand" {
