@@ -18,16 +18,17 @@ pub spec fn is_open_mouth(drains: [Drain], square: Square) -> Bool {
 }
 
 // Nothing that's drawn over a building or an open drain seals it, so only the ground counts there.
-// Elsewhere, bags add up to 1.5 m to the ground or the wall that they stand on.
-pub spec fn stops_water(plan: Plan, square: Square) -> Bool {
+// Elsewhere, bags add up to 1.5 m to the ground or the wall that they stand on, but they're only
+// stacked for the plan's own forecast and margin, whatever level the sea comes to.
+pub spec fn stops_water(plan: Plan, level: Int, square: Square) -> Bool {
   if is_indoors(plan.buildings, square) or is_open_mouth(plan.drains, square) {
-    return plan.ground[square] >= plan.forecast
+    return plan.ground[square] >= level
   }
 
-  bags = if is_bagged(plan.lines, square) { 150 } else { 0 }
-  plan.ground[square] + bags >= plan.forecast or any wall in plan.walls {
-    wall.span.covers(square) and wall.top + bags >= plan.forecast
-  }
+  is_below_crest = level <= plan.forecast + plan.freeboard
+  bags = if is_bagged(plan.lines, square) and is_below_crest { 150 } else { 0 }
+  plan.ground[square] + bags >= level
+    or any wall in plan.walls { wall.span.covers(square) and wall.top + bags >= level }
 }
 
 pub spec fn is_drained(drains: [Drain], from: Square, to: Square) -> Bool {
@@ -123,7 +124,9 @@ fn bagged_squares(lines: [Line]) -> List<Square> {
 // The top of whatever stands in each square, once every line has been built.
 fn surface(plan: Plan) -> Heights {
   claim every square in 0..square_count {
-    (result[square] >= plan.forecast) == stops_water(plan, square)
+    every level: Int {
+      (result[square] >= level) == stops_water(plan, level, square)
+    }
   }
 
   base = footing(plan.ground, plan.walls, plan.buildings)
@@ -164,8 +167,9 @@ fn sea(ground: Heights) -> List<Square> {
 
 pub spec fn is_terrain_of(terrain: Terrain, plan: Plan) -> Bool {
   (every square in 0..square_count {
-    (terrain.heights[square] >= plan.forecast) == stops_water(plan, square)
-      and terrain.sea.has(square) == is_sea(plan.ground, square)
+    (every level: Int {
+      (terrain.heights[square] >= level) == stops_water(plan, level, square)
+    }) and terrain.sea.has(square) == is_sea(plan.ground, square)
   })
     and (every pipe: Pipe {
       terrain.pipes.has(pipe) == is_drained(plan.drains, pipe.from, pipe.to)

@@ -133,7 +133,7 @@ pub proof fn raising_the_forecast_never_saves_bags(plan: Plan, higher: WaterLeve
 pub proof fn no_stretch_is_overtopped_unmarked(plan: Plan, stretch: Stretch, square: Square) {
   require Estimate(plan).stretches.has(stretch) and stretch.place.span.covers(square)
   require not is_indoors(plan.buildings, square) and not is_open_mouth(plan.drains, square)
-  claim stretch.is_too_tall() or stops_water(plan, square)
+  claim stretch.is_too_tall() or stops_water(plan, plan.forecast, square)
 
   spec footing = defenses.footing(plan.ground, plan.walls, plan.buildings)
   prove is_place_in(plan.lines, stretch.place)

@@ -7,11 +7,11 @@ import ./plan { Plan }
 // On a map that has no sea, nothing floods, but that's no reason to call anything protected.
 pub type Status = protected | flooded | unknown
 
-// A route below the water level from the sea, over the ground and through open drains.
-pub spec fn is_way_in(plan: Plan, route: [Square]) -> Bool {
+// A route below a water level from the sea, over the ground and through open drains.
+pub spec fn is_way_in(plan: Plan, level: Int, route: [Square]) -> Bool {
   route.size > 0
     and is_sea(plan.ground, route[0])
-    and (every square in route { not stops_water(plan, square) })
+    and (every square in route { not stops_water(plan, level, square) })
     and (every i in 1..route.size {
       touches(route[i - 1], route[i])
         or is_drained(plan.drains, route[i - 1], route[i])
@@ -19,9 +19,9 @@ pub spec fn is_way_in(plan: Plan, route: [Square]) -> Bool {
     })
 }
 
-pub spec fn is_reachable(plan: Plan, area: Area) -> Bool {
+pub spec fn is_reachable(plan: Plan, level: Int, area: Area) -> Bool {
   any route: List<Square> {
-    is_way_in(plan, route) and area.covers(route[route.size - 1])
+    is_way_in(plan, level, route) and area.covers(route[route.size - 1])
   }
 }
 
@@ -32,11 +32,12 @@ pub fn assess(plan: Plan) -> Outcome {
   spec has_sea = any square in 0..square_count { is_sea(plan.ground, square) }
   claim result.statuses.size == plan.buildings.size
   claim every i, building in plan.buildings {
-    (result.statuses[i] == :protected) == (has_sea and not is_reachable(plan, building.area))
+    (result.statuses[i] == :protected)
+      == (has_sea and not is_reachable(plan, plan.forecast, building.area))
   }
 
   claim every i, building in plan.buildings {
-    (result.statuses[i] == :flooded) == is_reachable(plan, building.area)
+    (result.statuses[i] == :flooded) == is_reachable(plan, plan.forecast, building.area)
   }
 
   flood = Flood(defenses.terrain(plan), plan.forecast)
@@ -47,17 +48,17 @@ pub fn assess(plan: Plan) -> Outcome {
 
 fn status(plan: Plan, flood: Flood, area: Area) -> Status {
   proved require is_terrain_of(flood.terrain, plan) and flood.level == plan.forecast
-  claim (result == :flooded) == is_reachable(plan, area)
+  claim (result == :flooded) == is_reachable(plan, plan.forecast, area)
   claim (result == :unknown) == flood.terrain.sea.is_empty()
 
   if first_wet_square(flood, area) is some(square) {
     route = flood.route_to(square)
-    prove is_way_in(plan, route) and area.covers(route[route.size - 1])
+    prove is_way_in(plan, plan.forecast, route) and area.covers(route[route.size - 1])
     return :flooded
   }
 
   prove every route: List<Square> {
-    if is_way_in(plan, route) { flood.is_wet(route[route.size - 1]) }
+    if is_way_in(plan, plan.forecast, route) { flood.is_wet(route[route.size - 1]) }
   } by {
     every_way_in_ends_in_water(plan, flood, route)
   }
@@ -79,7 +80,7 @@ pub fn first_wet_square(flood: Flood, area: Area) -> Square? {
 
 proof fn every_way_in_ends_in_water(plan: Plan, flood: Flood, route: [Square]) {
   require is_terrain_of(flood.terrain, plan) and flood.level == plan.forecast
-  require is_way_in(plan, route)
+  require is_way_in(plan, plan.forecast, route)
   claim flood.is_wet(route[route.size - 1])
 
   // A way in is a route over the terrain, and the flood misses none of those.

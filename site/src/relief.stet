@@ -122,7 +122,7 @@ pub proof fn no_gap_is_closed(table: Table, plan: Plan, flood: Flood, way: List<
 // If the sea can get to an entry's place on the map, it can get to that entry in the table.
 pub proof fn no_gap_is_opened(table: Table, plan: Plan, route: List<Square>, entry: Entry) {
   require plan.ground == table.ground() and has_nothing_built(plan)
-  require protection.is_way_in(plan, route)
+  require protection.is_way_in(plan, plan.forecast, route)
   require table.has(entry) and route[route.size - 1] == table.place(entry)
   claim any way: List<Entry> {
     table.is_way_in(plan.forecast, way) and way[way.size - 1] == entry

@@ -22,7 +22,7 @@ pub fn review(plan: Plan) -> Review {
   spec has_sea = any square in 0..square_count { is_sea(plan.ground, square) }
   spec has_key_building = any building in plan.buildings { building.matters }
   spec is_dry = every building in plan.buildings {
-    not (building.matters and is_reachable(plan, building.area))
+    not (building.matters and is_reachable(plan, plan.forecast, building.area))
   }
 
   spec can_be_built =

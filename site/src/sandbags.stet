@@ -58,6 +58,7 @@ pub fn trusted_top(footing: Height, crest: Height) -> Height {
   claim footing <= result <= footing + 150
   claim result <= footing + courses(footing, crest) * course_height
   claim result >= min(crest, footing + 150)
+  claim result <= max(crest, footing)
 
   min(footing + trusted_courses * course_height, max(footing, crest))
 }

@@ -96,12 +96,22 @@ proof fn is_a_corner(table: Table, row: Int, column: Int, entry: Entry) {
     and patch.height_of(table.place(entry)) == table.height(entry)
 }
 
+proof fn terrain_is_bare(plan: Plan, flood: Flood) {
+  require has_nothing_built(plan) and is_terrain_of(flood.terrain, plan)
+  claim every square in 0..square_count {
+    (flood.terrain.heights[square] < flood.level) == (plan.ground[square] < flood.level)
+  } by {
+    prove defenses.stops_water(plan, flood.level, square) == (plan.ground[square] >= flood.level)
+  }
+}
+
 proof fn flood_follows_way(table: Table, plan: Plan, flood: Flood, way: [Entry]) {
   require table.is_stretched(plan.ground) and has_nothing_built(plan)
   require is_terrain_of(flood.terrain, plan) and flood.level == plan.forecast
   require table.is_way_in(flood.level, way)
   claim flood.is_wet(table.place(way[way.size - 1]))
 
+  terrain_is_bare(plan, flood)
   to = way[way.size - 1]
   if way.size == 1 {
     place_has_height(table, plan.ground, to)
@@ -127,7 +137,7 @@ spec fn Table.leads_to(self, level: Int, square: Square, size: Int) -> Bool {
 
 proof fn way_follows_route(table: Table, plan: Plan, route: [Square]) {
   require table.is_stretched(plan.ground) and has_nothing_built(plan)
-  require protection.is_way_in(plan, route) and route.size <= Size.max_items()
+  require protection.is_way_in(plan, plan.forecast, route) and route.size <= Size.max_items()
 
   spec last = route[route.size - 1]
   claim table.leads_to(plan.forecast, last, route.size)
