@@ -111,7 +111,16 @@ fn spill(
 
 fn is_lower(a: (Int, Square), b: (Int, Square)) -> Bool { a.0 < b.0 }
 
-spec fn reaches(terrain: Terrain, level: Int, area: Area) -> Bool {
+pub fn SafeLevels.is_wet_at(self, level: Int, square: Square) -> Bool {
+  claim result == any route: List<Square> {
+    @terrain.is_route(level, route) and route[route.size - 1] == square
+  }
+
+  proof has_route_if_above(self, level, square)
+  @levels[square] is some(safe) and level > safe
+}
+
+pub spec fn reaches(terrain: Terrain, level: Int, area: Area) -> Bool {
   any route: List<Square> {
     terrain.is_route(level, route) and area.covers(route[route.size - 1])
   }

@@ -30,6 +30,7 @@ pub data Outcome { flood: Flood, statuses: List<Status> }
 
 pub fn assess(plan: Plan) -> Outcome {
   spec has_sea = any square in 0..square_count { is_sea(plan.ground, square) }
+  claim is_terrain_of(result.flood.terrain, plan) and result.flood.level == plan.forecast
   claim result.statuses.size == plan.buildings.size
   claim every i, building in plan.buildings {
     (result.statuses[i] == :protected)

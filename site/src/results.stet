@@ -8,6 +8,7 @@ live reviewed = review.review(editor.plan)
 // These are values of their own so that what's drawn from one isn't redrawn when another changes.
 pub live ground = editor.plan.ground
 pub live outcome = @reviewed.outcome
+pub live exposures = @reviewed.exposures
 pub live estimate = @reviewed.estimate
 pub live effort = @reviewed.effort
 pub live verdict = @reviewed.verdict

@@ -1,16 +1,28 @@
 // Puts the flood, the bags and the crew together into one answer about a plan.
 import ./defenses { is_sea }
 import ./estimate { Effort, Estimate }
+import ./exposure { Exposure, is_exposure_of }
 import ./grid { square_count }
 import ./plan { Plan }
 import ./protection { Outcome, Status, is_reachable }
 
 pub type Verdict = no_sea | nothing_marked | floods | short_of_bags | short_of_time | holds
 
-pub data Review { outcome: Outcome, estimate: Estimate, effort: Effort, verdict: Verdict }
+// `exposures` has one for each of the plan's buildings.
+pub data Review {
+  outcome: Outcome,
+  exposures: List<Exposure>,
+  estimate: Estimate,
+  effort: Effort,
+  verdict: Verdict,
+}
 
 pub fn review(plan: Plan) -> Review {
   claim result.outcome == protection.assess(plan) and result.estimate == Estimate(plan)
+  claim result.exposures.size == plan.buildings.size
+  claim every i, building in plan.buildings {
+    is_exposure_of(result.exposures[i], plan, building.area)
+  }
 
   spec plugs = plan.drains.count(drain => drain.is_plugged)
   claim result.effort == estimate.effort(result.estimate.bags, plugs, plan.supplies)
@@ -56,7 +68,8 @@ pub fn review(plan: Plan) -> Review {
     :holds
   }
 
-  Review { outcome, estimate: bill, effort, verdict }
+  exposures = exposure.exposures(plan, outcome.flood.terrain)
+  Review { outcome, exposures, estimate: bill, effort, verdict }
 }
 
 // How many of the buildings that matter have this status.

@@ -76,6 +76,7 @@ test "only the buildings that matter are counted" {
 test "a plan with no sea or no buildings isn't said to hold" {
   dry = open_plan(Plan { ..valley(), ground: List<Height>.filled(square_count, 100) })
   expect headline(dry) == "This map has no sea" and protected_on_map(dry).is_empty()
+  expect dry.texts(css(".buildings small")) == ["There's no sea to check against"]
   expect headline(open_plan(Plan { ..valley(), buildings: [] })) == "No building is marked"
 
   var unmarked = closed_valley()

@@ -72,6 +72,27 @@ proof fn no_route_is_missed(safe: SafeLevels, level: Int, route: [Square]) {
   if route.size > 1 { no_route_is_missed(safe, level, route[..route.size - 1]) }
 }
 
+proof fn has_route_if_above(safe: SafeLevels, level: Int, square: Square) {
+  claim is_at_most(safe.levels[square], level - 1) == any route: List<Square> {
+    safe.terrain.is_route(level, route) and route[route.size - 1] == square
+  }
+
+  prove every route: List<Square> {
+    if safe.terrain.is_route(level, route) {
+      is_at_most(safe.levels[route[route.size - 1]], level - 1)
+    }
+  } by {
+    no_route_is_missed(safe, level, route)
+  }
+
+  if safe.levels[square] is some(top) and level > top {
+    prove has_route(safe.terrain, top + 1, square, square_count)
+    prove every route: List<Square> {
+      if safe.terrain.is_route(top + 1, route) { safe.terrain.is_route(level, route) }
+    }
+  }
+}
+
 // The squares are all joined, so if one has a level then they all do.
 proof fn levels_are_everywhere(safe: SafeLevels, square: Square) {
   claim (safe.levels[square] is none) == (safe.levels[0] is none)

@@ -1,24 +1,16 @@
 // The lists of buildings and drains.
 import ../editor
-import ../margins { SafeLevels }
-import ../plan { Building, Drain }
-import ../protection { Status }
+import ../exposure { Exposure }
+import ../plan { Drain }
 import ../results
 import ../units
 
-live safe_levels = SafeLevels(results.outcome.flood.terrain)
-
-fn detail(building: Building, status: Status) -> Text {
-  match status {
-    :protected => "Dry up to a sea of {units.meters(@safe_levels.of_area(building.area) else panic("there's a sea"))}"
-    :flooded => "Water up to {units.meters(deepest(building))} deep"
-    :unknown => "There's no sea to check against"
+fn detail(exposure: Exposure) -> Text {
+  match exposure {
+    :dry_up_to(level) => "Dry up to a sea of {units.meters(level)}"
+    :water_up_to(depth) => "Water up to {units.meters(depth)} deep"
+    :no_sea => "There's no sea to check against"
   }
-}
-
-fn deepest(building: Building) -> Int {
-  wet = building.area.squares().filter(square => results.outcome.flood.is_wet(square))
-  wet.map(square => editor.plan.forecast - results.ground[square]).max() else panic("it's flooded")
 }
 
 pub view KeyBuildings() {
@@ -33,7 +25,7 @@ pub view KeyBuildings() {
             <button class="plain name" on.click={editor.select(:building(index))}>
               {building.name}
             </button>
-            <small class="muted">{detail(building, status)}</small>
+            <small class="muted">{detail(results.exposures[index])}</small>
           </div>
           match status {
             :protected => <span class="badge success">"Protected"</span>

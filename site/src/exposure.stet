@@ -1,0 +1,131 @@
+// How near each building is to flooding, or how badly it floods, with the plan's defenses in place.
+import ./defenses { is_sea, is_terrain_of }
+import ./flood { Terrain }
+import ./grid { Area, Square, square_count }
+import ./margins { SafeLevels }
+import ./plan { Plan, WaterLevel }
+import ./protection { is_reachable, is_way_in }
+
+// The first is a water level, and the second is a depth above the ground.
+pub type Exposure = dry_up_to(Int) | water_up_to(Int) | no_sea
+
+pub spec fn is_exposure_of(exposure: Exposure, plan: Plan, area: Area) -> Bool {
+  has_sea = any square in 0..square_count { is_sea(plan.ground, square) }
+  match exposure {
+    :dry_up_to(safe) => has_sea and safe >= plan.forecast and is_highest_safe_sea(safe, plan, area)
+    :water_up_to(depth) => depth > 0 and is_greatest_depth(depth, plan, area)
+    :no_sea => not has_sea
+  }
+}
+
+// No sea up to this level has a way in, and every higher one does.
+spec fn is_highest_safe_sea(safe: Int, plan: Plan, area: Area) -> Bool {
+  every level: Int { is_reachable(plan, level, area) == (level > safe) }
+}
+
+// Of the area's squares that the forecast reaches, one is this deep and none is deeper.
+spec fn is_greatest_depth(depth: Int, plan: Plan, area: Area) -> Bool {
+  (every square in 0..square_count {
+    if area.covers(square) and floods(plan, square) { plan.forecast - plan.ground[square] <= depth }
+  })
+    and any square in 0..square_count {
+      area.covers(square) and floods(plan, square) and plan.forecast - plan.ground[square] == depth
+    }
+}
+
+spec fn floods(plan: Plan, square: Square) -> Bool {
+  any route: List<Square> {
+    is_way_in(plan, plan.forecast, route) and route[route.size - 1] == square
+  }
+}
+
+pub fn exposures(plan: Plan, terrain: Terrain) -> List<Exposure> {
+  proved require is_terrain_of(terrain, plan)
+  claim result.size == plan.buildings.size
+  claim every i, building in plan.buildings { is_exposure_of(result[i], plan, building.area) }
+
+  levels = SafeLevels(terrain)
+  var found = List<Exposure>()
+  for building in plan.buildings { found.push(exposure(plan, levels, building.area)) }
+  found
+}
+
+fn exposure(plan: Plan, levels: SafeLevels, area: Area) -> Exposure {
+  proved require is_terrain_of(levels.terrain, plan)
+  claim is_exposure_of(result, plan, area)
+
+  if deepest(plan, levels, area) is some(depth) { return :water_up_to(depth) }
+  safe = levels.of_area(area) else return :no_sea
+  prove every level: Int {
+    is_reachable(plan, level, area) == margins.reaches(levels.terrain, level, area)
+  } by {
+    ways_in_are_routes(plan, levels.terrain, level)
+  }
+
+  :dry_up_to(safe)
+}
+
+fn deepest(plan: Plan, levels: SafeLevels, area: Area) -> Int? {
+  proved require is_terrain_of(levels.terrain, plan)
+  claim match result {
+    some(depth) => depth > 0 and is_greatest_depth(depth, plan, area)
+    none => not is_reachable(plan, plan.forecast, area)
+  }
+
+  proof ways_in_are_routes(plan, levels.terrain, plan.forecast)
+  prove every square in 0..square_count {
+    levels.is_wet_at(plan.forecast, square) == floods(plan, square)
+  }
+
+  prove every square in 0..square_count {
+    if floods(plan, square) { plan.ground[square] < plan.forecast }
+  }
+
+  prove every route: List<Square> {
+    if is_way_in(plan, plan.forecast, route) { floods(plan, route[route.size - 1]) }
+  }
+
+  wet = area.squares().filter(square => levels.is_wet_at(plan.forecast, square))
+  prove every square in 0..square_count {
+    wet.has(square) == (area.covers(square) and floods(plan, square))
+  }
+
+  wet.map(square => plan.forecast - plan.ground[square]).max()
+}
+
+proof fn ways_in_are_routes(plan: Plan, terrain: Terrain, level: Int) {
+  require is_terrain_of(terrain, plan)
+  claim every route: List<Square> {
+    is_way_in(plan, level, route) == terrain.is_route(level, route)
+  }
+}
+
+// A planner who's told "dry up to" a level can raise the forecast that far, and the building is
+// still protected.
+pub proof fn stays_protected_up_to_its_level(
+  plan: Plan,
+  area: Area,
+  safe: Int,
+  forecast: WaterLevel,
+) {
+  require is_exposure_of(:dry_up_to(safe), plan, area) and forecast <= safe
+  claim not is_reachable(Plan { ..plan, forecast }, forecast, area)
+
+  prove every route: List<Square> {
+    if is_way_in(Plan { ..plan, forecast }, forecast, route) { is_way_in(plan, forecast, route) }
+  }
+
+  prove not is_reachable(plan, forecast, area)
+}
+
+// A building has a safe level just when it's protected, and a depth just when it's flooded.
+pub proof fn agrees_with_its_status(plan: Plan, i: Size, exposure: Exposure) {
+  require i < plan.buildings.size and is_exposure_of(exposure, plan, plan.buildings[i].area)
+  claim if protection.assess(plan) returns outcome {
+    (exposure is :dry_up_to(_)) == (outcome.statuses[i] == :protected)
+      and (exposure is :water_up_to(_)) == (outcome.statuses[i] == :flooded)
+  }
+
+  spec area = plan.buildings[i].area
+  prove (exposure is :water_up_to(_)) == is_reachable(plan, plan.forecast, area)
+}
