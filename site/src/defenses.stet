@@ -1,7 +1,7 @@
 // Turns a plan into the terrain that the water meets. The spec functions say what should stop
 // water in the plan's own terms, and the code below is proved against them.
 import ./flood { Pipe, Terrain }
-import ./grid { Height, Heights, Square, is_on_edge, square_count }
+import ./grid { Height, Heights, Square, columns, is_on_edge, rows, square_count }
 import ./plan { Building, Drain, Line, Plan, Wall }
 import ./sandbags
 
@@ -14,7 +14,9 @@ pub spec fn is_bagged(lines: [Line], square: Square) -> Bool {
 }
 
 pub spec fn is_open_mouth(drains: [Drain], square: Square) -> Bool {
-  any drain in drains { drain.is_open_at(square) }
+  any drain in drains {
+    not drain.is_plugged and (drain.grate.square() == square or drain.outfall.square() == square)
+  }
 }
 
 // Nothing that's drawn over a building or an open drain seals it, so only the ground counts there.
@@ -39,6 +41,9 @@ pub spec fn is_drained(drains: [Drain], from: Square, to: Square) -> Bool {
 
 // The sea comes from the edge of the map, so that a hollow inland isn't taken for it.
 pub fn is_sea(ground: Heights, square: Square) -> Bool {
+  spec is_outermost = not (0 < square % columns < columns - 1 and 0 < square / columns < rows - 1)
+  claim result == (is_outermost and ground[square] <= 0)
+
   is_on_edge(square) and ground[square] <= 0
 }
 

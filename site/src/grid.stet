@@ -23,7 +23,11 @@ pub type Row = Int where 1 <= it <= rows - 2
 pub data Point { x: Column, y: Row }
 pub Point is Json
 
-pub fn Point.square(self) -> Square { @y * columns + @x }
+pub fn Point.square(self) -> Square {
+  claim result % columns == @x and result / columns == @y
+
+  @y * columns + @x
+}
 
 // The point that's nearest to a column and a row, which may be off the map.
 pub fn nearest_point(x: Int, y: Int) -> Point {
@@ -75,6 +79,12 @@ pub fn neighbors(square: Square) -> List<Square> {
   found
 }
 
+// The square is in the rectangle that has these two points at opposite corners.
+spec fn is_between(a: Point, b: Point, square: Square) -> Bool {
+  min(a.x, b.x) <= square % columns <= max(a.x, b.x)
+    and min(a.y, b.y) <= square / columns <= max(a.y, b.y)
+}
+
 // A straight run from one point to another.
 pub data Span { from: Point, to: Point }
 pub Span is Json
@@ -120,10 +130,7 @@ spec fn Span.offset(self, square: Square) -> Int {
 // The drawn line only grazes a square's corner when twice the square's offset is this much.
 spec fn Span.grazing_offset(self) -> Int { (@to.x - @from.x).abs() + (@to.y - @from.y).abs() }
 
-spec fn Span.is_between_ends(self, square: Square) -> Bool {
-  min(@from.x, @to.x) <= square % columns <= max(@from.x, @to.x)
-    and min(@from.y, @to.y) <= square / columns <= max(@from.y, @to.y)
-}
+spec fn Span.is_between_ends(self, square: Square) -> Bool { is_between(@from, @to, square) }
 
 // A span covers each square that its line passes through, and none that the line doesn't touch.
 pub proof fn a_span_keeps_to_its_line(span: Span, square: Square) {
@@ -174,6 +181,8 @@ pub fn Area.north(self) -> Row { min(@from.y, @to.y) }
 pub fn Area.south(self) -> Row { max(@from.y, @to.y) }
 
 pub fn Area.covers(self, square: Square) -> Bool {
+  claim result == is_between(@from, @to, square)
+
   @west() <= column_of(square) <= @east() and @north() <= row_of(square) <= @south()
 }
 
