@@ -35,6 +35,8 @@ test "the outlook marks the forecast, and says how far the pile goes" {
   expect (tab.attribute(css(".curve"), "d") else "").contains("L247 71L259 41L")
   enter(tab, "Bags in the pile", "2639")
   expect tab.has_text(css(".reach"), "for a forecast of up to 1.60 m.")
+  enter(tab, "Bags in the pile", "10000000")
+  expect tab.has_text(css(".reach"), "for a forecast of up to 3.50 m and perhaps more.")
 }
 
 test "a line in the sea is beyond an empty pile at any forecast" {

@@ -1,7 +1,7 @@
 // Adds up the bags and the work for a plan.
 import ./defenses { is_indoors, is_open_mouth, stops_water }
 import ./grid { Height, Heights, Span, Square }
-import ./plan { Line, Plan, Supplies, WaterLevel, line_letter }
+import ./plan { Line, Plan, Supplies, WaterLevel, line_letter, lowest_forecast }
 import ./sandbags { Courses, Length, SquareWidth, courses_needed, is_bag_count, is_length_of }
 
 // A drain is stopped with a plug, which takes time but no bags.
@@ -126,6 +126,25 @@ pub proof fn raising_the_forecast_never_saves_bags(plan: Plan, higher: WaterLeve
       higher + plan.freeboard,
     )
   }
+}
+
+pub fn bags_at(plan: Plan, forecast: WaterLevel) -> Int { Estimate(Plan { ..plan, forecast }).bags }
+
+// The highest forecast, up to `limit`, for which the pile builds the plan's lines. Since a higher
+// forecast never takes fewer bags, it's enough that the pile covers this one and not the next.
+pub fn reach_of_pile(plan: Plan, limit: WaterLevel) -> WaterLevel? {
+  spec pile = plan.supplies.bags
+  claim match result {
+    none => bags_at(plan, lowest_forecast) > pile
+    some(reach) => reach <= limit
+      and bags_at(plan, reach) <= pile
+      and (reach == limit or bags_at(plan, reach + 1) > pile)
+  }
+
+  covered = (limit - lowest_forecast + 1).partition_point(
+    i => bags_at(plan, lowest_forecast + i) <= plan.supplies.bags
+  )
+  if covered == 0 { none } else { lowest_forecast + covered - 1 }
 }
 
 // Unless it's marked as too tall, a stretch holds back the forecast all along it, except where it

@@ -6,6 +6,8 @@ import ./sandbags { SquareWidth }
 pub type WaterLevel = Int where 10 <= it <= 1000
 pub type Freeboard = Int where 0 <= it <= 100
 
+pub const lowest_forecast: WaterLevel = 10
+
 pub type BagCount = Int where 0 <= it <= 10_000_000, "Enter from 0 to 10,000,000 bags."
 pub type CrewSize = Int where 1 <= it <= 10_000, "Enter from 1 to 10,000 people."
 pub type WorkRate = Int where 1 <= it <= 200, "Enter from 1 to 200 bags."

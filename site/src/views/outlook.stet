@@ -1,33 +1,22 @@
 // How the bags for the same lines grow with the forecast.
 import ../editor
-import ../estimate { Estimate }
-import ../plan { Plan, WaterLevel }
+import ../estimate { bags_at }
+import ../plan { Plan, lowest_forecast }
 import ../results
 import ../units
 import ./axes { Gridline, Scale, bottom, left, right, top, view_box }
-
-const lowest_forecast = 10
 
 // The curve doesn't depend on the forecast, so it isn't worked out again as the slider moves.
 live lines_only = Plan { ..editor.plan, forecast: lowest_forecast }
 live along = Scale { low: lowest_forecast, high: editor.highest_forecast, start: left, end: right }
 
-live samples =
-  @along.ticks(if @along.high > 500 { 25 } else { 10 }).map(level => (level, bags_at(level)))
+live samples = @along.ticks(if @along.high > 500 { 25 } else { 10 })
+  .map(level => (level, bags_at(@lines_only, level)))
 
-// Since a higher forecast never takes fewer bags, the levels that the pile covers all come first.
-live levels_covered = (@along.high - @along.low + 1).partition_point(
-  i => bags_at(@along.low + i) <= @lines_only.supplies.bags
-)
-
-fn bags_at(level: WaterLevel) -> Int { Estimate(Plan { ..@lines_only, forecast: level }).bags }
+live reach = estimate.reach_of_pile(@lines_only, @along.high)
 
 fn reach_of_pile() -> Text {
-  if @levels_covered == 0 {
-    return "The pile is too small for these lines at any forecast."
-  }
-
-  level = @along.low + @levels_covered - 1
+  level = @reach else return "The pile is too small for these lines at any forecast."
   limit = if level == @along.high {
     "{units.meters(level)} and perhaps more"
   } else {
