@@ -156,9 +156,6 @@ pub proof fn no_stretch_is_overtopped_unmarked(plan: Plan, stretch: Stretch, squ
 
   spec footing = defenses.footing(plan.ground, plan.walls, plan.buildings)
   prove is_place_in(plan.lines, stretch.place)
-  prove plan.lines[stretch.place.line].covers(square)
-  prove defenses.is_bagged(plan.lines, square)
-  prove is_sized(stretch, plan, footing)
   prove stretch.place.span.squares().has(square)
   prove courses_needed(footing[square], plan.crest()) <= stretch.tallest
 }

@@ -58,8 +58,6 @@ fn exposure(plan: Plan, levels: SafeLevels, area: Area) -> Exposure {
   safe = levels.of_area(area) else return :no_sea
   prove every level: Int {
     is_reachable(plan, level, area) == margins.reaches(levels.terrain, level, area)
-  } by {
-    ways_in_are_routes(plan, levels.terrain, level)
   }
 
   :dry_up_to(safe)
@@ -114,8 +112,6 @@ pub proof fn stays_protected_up_to_its_level(
   prove every route: List<Square> {
     if is_way_in(Plan { ..plan, forecast }, forecast, route) { is_way_in(plan, forecast, route) }
   }
-
-  prove not is_reachable(plan, forecast, area)
 }
 
 // A building has a safe level just when it's protected, and a depth just when it's flooded.
@@ -125,7 +121,4 @@ pub proof fn agrees_with_its_status(plan: Plan, i: Size, exposure: Exposure) {
     (exposure is :dry_up_to(_)) == (outcome.statuses[i] == :protected)
       and (exposure is :water_up_to(_)) == (outcome.statuses[i] == :flooded)
   }
-
-  spec area = plan.buildings[i].area
-  prove (exposure is :water_up_to(_)) == is_reachable(plan, plan.forecast, area)
 }

@@ -168,7 +168,6 @@ pub proof fn a_span_is_the_same_both_ways(span: Span, square: Square) {
 
   covers_what_is_nearest(span, square)
   covers_what_is_nearest(backward, square)
-  prove span.east_offset(square) == backward.east_offset(square) or not span.is_between_ends(square)
 }
 
 // A rectangle of squares, given by two opposite corners.

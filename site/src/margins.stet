@@ -40,9 +40,8 @@ pub fn SafeLevels.new(terrain: Terrain) -> SafeLevels {
 
   var levels: Levels = List<Int?>.filled(square_count, none)
   var rising = Heap<(Int, Square)>()
-  for at, square in terrain.sea {
+  for square in terrain.sea {
     invariant is_heap(rising.items(), is_lower)
-    invariant every source in terrain.sea[..at] { levels[source] is not none }
     invariant every wet in 0..square_count {
       levels[wet] is none
         or (levels[wet] == terrain.heights[wet]
@@ -97,7 +96,6 @@ fn spill(
 
   exits = terrain.exits(from)
   for at, next in exits {
-    invariant is_rising(terrain, levels, rising.items())
     invariant levels[from] == level and is_lowest(terrain, levels, rising.items(), level)
     invariant every square in exits[..at] { levels[square] is not none }
 
@@ -111,6 +109,7 @@ fn spill(
 
 fn is_lower(a: (Int, Square), b: (Int, Square)) -> Bool { a.0 < b.0 }
 
+// Whether a sea at this level gets to the square.
 pub fn SafeLevels.is_wet_at(self, level: Int, square: Square) -> Bool {
   claim result == any route: List<Square> {
     @terrain.is_route(level, route) and route[route.size - 1] == square

@@ -49,10 +49,7 @@ proof fn point_is_its_share(span: Span, step: Int) {
   claim is_share(square % columns - span.from.x, across, step, steps)
 
   x = (2 * (span.from.x * (steps - step) + span.to.x * step) + steps - 1) / (2 * steps)
-  prove span.from.x * (steps - step) + span.to.x * step >= 0
-  prove is_share(x - span.from.x, across, step, steps)
   share_is_in_range(x - span.from.x, across, step, steps)
-  prove span.point_at(step).x == x
 }
 
 proof fn nearest_is_its_share(span: Span, square: Square) {
@@ -63,7 +60,6 @@ proof fn nearest_is_its_share(span: Span, square: Square) {
   claim span.is_nearest(square) == is_share(x, across, span.steps_to(square), span.grazing_offset())
 
   prove span.east_offset(square) == x * span.grazing_offset() - across * span.steps_to(square) by {
-    cases across < 0
     cases span.to.y < span.from.y
   }
 }
@@ -71,9 +67,7 @@ proof fn nearest_is_its_share(span: Span, square: Square) {
 proof fn covers_what_is_nearest(span: Span, square: Square) {
   claim span.covers(square) == span.is_nearest(square)
 
-  if span.from == span.to {
-    prove span.point_at(0) == span.from
-  } else {
+  if span.from != span.to {
     prove every step in 0..span.square_count() {
       span.is_nearest(span.point_at(step).square())
     } by {
@@ -84,7 +78,6 @@ proof fn covers_what_is_nearest(span: Span, square: Square) {
     if span.is_nearest(square) {
       step = span.steps_to(square)
       point_is_its_share(span, step)
-      nearest_is_its_share(span, square)
       share_is_unique(
         square % columns - span.from.x,
         span.point_at(step).square() % columns - span.from.x,
@@ -113,10 +106,7 @@ proof fn steps_join_the_ends(span: Span) {
     )
   }
 
-  if span.from != span.to {
-    point_is_its_share(span, 0)
-    point_is_its_share(span, span.square_count() - 1)
-  }
+  if span.from != span.to { point_is_its_share(span, span.square_count() - 1) }
 }
 
 // A step that crosses the line has both feet between its ends, unless the other foot is on it.
@@ -134,8 +124,6 @@ proof fn crossing_is_between_ends(span: Span, a: Square, b: Square) {
   whole = east * down - south * across
   (along_step, along_span) = (y * across - x * down, y * east - x * south)
   prove span.offset(a) == -along_step and span.offset(b) == whole - along_step
-  prove offset_from(a, b, span.from.square()) == along_span
-  prove offset_from(a, b, span.to.square()) == along_span - whole
   meeting_is_in_range(x, east, across, along_step, along_span, whole)
   meeting_is_in_range(y, south, down, along_step, along_span, whole)
 }

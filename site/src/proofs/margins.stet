@@ -2,6 +2,7 @@
 // one comes with a route, whose size is bounded by the number of squares that have a level.
 part of margins
 
+// How many squares have a level so far.
 spec fn known(levels: Levels) -> Int { levels.count(level => level is not none) }
 
 spec fn is_waiting(levels: Levels, waiting: [(Int, Square)], square: Square) -> Bool {
@@ -84,13 +85,6 @@ proof fn has_route_if_above(safe: SafeLevels, level: Int, square: Square) {
   } by {
     no_route_is_missed(safe, level, route)
   }
-
-  if safe.levels[square] is some(top) and level > top {
-    prove has_route(safe.terrain, top + 1, square, square_count)
-    prove every route: List<Square> {
-      if safe.terrain.is_route(top + 1, route) { safe.terrain.is_route(level, route) }
-    }
-  }
 }
 
 // The squares are all joined, so if one has a level then they all do.
@@ -100,7 +94,6 @@ proof fn levels_are_everywhere(safe: SafeLevels, square: Square) {
   if square > 0 {
     earlier = if square % grid.columns > 0 { square - 1 } else { square - grid.columns }
     levels_are_everywhere(safe, earlier)
-    prove safe.terrain.links(earlier, square) and safe.terrain.links(square, earlier)
   }
 }
 
@@ -119,8 +112,6 @@ proof fn lowest_level_is_safe(safe: SafeLevels, area: Area, lowest: Int?) {
     every level: Int { reaches(safe.terrain, level, area) == (level > top) }
   }
 
-  prove area.covers(area.from.square())
-
   levels_are_everywhere(safe, area.from.square())
   if safe.terrain.sea.size > 0 { levels_are_everywhere(safe, safe.terrain.sea[0]) }
   if lowest is some(top) {
@@ -138,10 +129,5 @@ proof fn reaches_if_above(safe: SafeLevels, area: Area, top: Int, level: Int) {
     if safe.terrain.is_route(level, route) and area.covers(route[route.size - 1]) { level > top }
   } by {
     no_route_is_missed(safe, level, route)
-  }
-
-  prove reaches(safe.terrain, top + 1, area)
-  prove every route: List<Square> {
-    if safe.terrain.is_route(top + 1, route) and level > top { safe.terrain.is_route(level, route) }
   }
 }
