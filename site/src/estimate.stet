@@ -130,15 +130,18 @@ pub proof fn raising_the_forecast_never_saves_bags(plan: Plan, higher: WaterLeve
 
 pub fn bags_at(plan: Plan, forecast: WaterLevel) -> Int { Estimate(Plan { ..plan, forecast }).bags }
 
+spec fn is_covered(plan: Plan, forecast: WaterLevel) -> Bool {
+  Estimate(Plan { ..plan, forecast }).bags <= plan.supplies.bags
+}
+
 // The highest forecast, up to `limit`, for which the pile builds the plan's lines. Since a higher
 // forecast never takes fewer bags, it's enough that the pile covers this one and not the next.
 pub fn reach_of_pile(plan: Plan, limit: WaterLevel) -> WaterLevel? {
-  spec pile = plan.supplies.bags
   claim match result {
-    none => bags_at(plan, lowest_forecast) > pile
+    none => not is_covered(plan, 10)
     some(reach) => reach <= limit
-      and bags_at(plan, reach) <= pile
-      and (reach == limit or bags_at(plan, reach + 1) > pile)
+      and is_covered(plan, reach)
+      and (reach == limit or not is_covered(plan, reach + 1))
   }
 
   covered = (limit - lowest_forecast + 1).partition_point(
