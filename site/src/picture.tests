@@ -3,7 +3,7 @@ import test_tabs { BrowserTab, css }
 
 import ./grid { span }
 import ./helpers { open_plan }
-import ./plan { Drain, Plan, Wall, across, point, valley }
+import ./plan { Drain, Line, Plan, Wall, across, point, valley }
 
 with test_tabs
 
@@ -29,6 +29,14 @@ test "buildings, walls and drains are drawn where they are, with a scale to matc
   expect tab.attribute(css(".pipe"), "d") == "M250 410L270 850"
   expect tab.attribute(css(".drain g"), "transform") == "translate(250 410)"
   expect tab.texts(css(".scale")) == ["35.0 m"]
+}
+
+// What's proved about a stretch's squares is about this line.
+test "a slanted stretch is drawn from the middle of one end square to the middle of the other" {
+  tab = open_plan(Plan { ..valley(), lines: [Line { corners: [point(21, 24), point(9, 31)] }] })
+  for layer in [".stack", ".bags"] {
+    expect tab.attribute(css("#map {layer}"), "d") == "M430 490L190 630"
+  }
 }
 
 test "the flood is drawn up to the line, and the ground behind it as kept dry" {
