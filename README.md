@@ -26,25 +26,46 @@ end of line B up onto the knoll. Then raise the water level, and see where it co
 1. **A building is called protected only when no route below the water level joins it to the sea.**
    It's proved that no route is missed, over the ground or through open drains, and that a building
    is called flooded only if there is one. The proof runs from the plan's own ground, walls, lines
-   and drains. Which squares a straight line covers is only tested. (protection.stet)
+   and drains. (protection.stet)
+
+   It's also proved that the squares of a stretch or a wall join side to side from one end to the
+   other, and are the same whichever way it's drawn. They include each square that the straight line
+   between its ends passes through, and none that it doesn't touch. Over the ground, water can't
+   cross that line without standing on one of them. That the map draws this same line is only
+   tested. (grid.stet)
 2. **Raising the forecast never lowers the bags for the same line.** That's proved for each stretch
-   and for the total. (estimate.stet)
+   and for the total. So is the highest forecast that the pile is said to cover. (estimate.stet)
 3. **The total is exactly the sum of each stretch's whole bags.** That's proved, and so is that each
-   stretch is counted once, is rounded up by less than a bag, and has just enough courses to reach
-   the water level and its margin. A stretch's length and the pyramid's size are only tested.
-   (estimate.stet, sandbags.stet)
+   stretch is counted once, and has the right figures (estimate.stet, sandbags.stet):
+   - Its length is the distance between its ends, rounded down to a centimeter, and one square more.
+   - Each square has just enough courses to reach the water level and its margin, in a full pyramid.
+   - Its bags are the fewest that build those pyramids, each for an equal share of the length.
+   - "Tallest" is the tallest of those stacks. Unless the stretch is marked as too tall, it stops
+     the forecast on all its squares, apart from any in a building or at an open drain.
+
+These are proved too, from the plan with its lines, walls and drains in place:
+
+- **"Dry up to a sea of"** is exact. No sea up to that level has a route to the building, and every
+  higher one does, with the bags stacked for the present forecast and margin. If the forecast is
+  changed to any level up to that one, the sea still has no route. (exposure.stet)
+- **"Water up to"** is the greatest depth on any of the building's squares that the sea reaches. A
+  flooded building always gets this figure, and a protected one the other. (exposure.stet)
+- **The verdict** is the first of these that's true: there's no sea, no building is marked, a key
+  building floods, the pile is too small, or the crew is too slow. Otherwise the plan holds. So
+  "the lines would hold" is only said if no key building can be reached. The number of key buildings
+  that flood is proved as well. (review.stet)
+- **The crew hours and the time that they take** are those of all the bags and plugs, rounded up to
+  a tenth of an hour. (estimate.stet)
 
 For a table of heights of any size that's accepted, it's proved that each entry is the height at its
 place on the map. With nothing built, it's proved that the sea floods the place of each entry that it
 reaches in the table, and has no route to the place of any other. Reading the table's text, the even
 spacing of the places, and the slopes and the flood between them are only tested. (relief.stet)
 
-It's also proved that the verdict is "holds" exactly when the map has a sea and a key building, no
-key building can be reached, and the pile and the crew are enough (review.stet). The proofs are about
-calls that return, and don't show that nothing panics.
-
-Only tested are: all that the page draws and prints, the cause that's given for each leak, the sea
-that a building would stand, the editing tools, undo and saving.
+The proofs are about calls that return, and don't show that nothing panics. They stop at the figures
+that the page is given. Only tested are: all that the page draws and prints, including by how many
+bags or hours a plan falls short and the depth under the cursor, the cause that's given for each
+leak, the warnings of a loose end or a building in the way, the editing tools, undo and saving.
 
 ## How a table becomes the map
 
@@ -77,6 +98,7 @@ The brief leaves these open. Where there was a doubt, the water wins.
   2,100, 4,500 and 7,800 bags for 30 m at 30, 60, 90 and 120 cm. A stretch runs through both of its
   end squares, so stretches lap at a corner.
 - A stack is trusted up to 1.5 m. A taller one is counted in full, but deeper water goes over it.
+  Nor is it trusted above the forecast and its margin, though its last course may stand higher.
 - A plug takes two crew hours and no bags. A crew hour is an hour of one person's work, and the crew
   is taken to work without a break.
 - A building's status supposes that the lines get built. The verdict says whether they can be.
