@@ -63,6 +63,13 @@ test "a low place in a bank lets the sea over, and holds one that's just as high
   expect report(tab) == ["Protected", "Dry up to a sea of 1.85 m"]
 }
 
+test "a bank that's a few millimeters too low lets the sea over" {
+  tab = surveyed("1 1 1 1 1\n1 1 1 1 1\n4 4 1.896 4 4\n4 4 1.896 4 4\n-1 -1 -1 -1 -1")
+  expect report(tab) == ["Flooded", "Water up to 0.90 m deep"]
+  enter(tab, "Water level", "1.89")
+  expect report(tab) == ["Protected", "Dry up to a sea of 1.89 m"]
+}
+
 test "a harbor mouth at exactly 0 m is sea" {
   tab = surveyed("1 1 1 1 1\n1 1 1 1 1\n4 4 1 4 4\n4 4 1 4 4\n-1 4 0 4 4")
   expect report(tab) == ["Flooded", "Water up to 0.90 m deep"]
