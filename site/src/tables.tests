@@ -14,6 +14,7 @@ import ./units { Meters }
 data Draw { width: Width, depth: Depth, seed: u32, extra_heights: List<Height> }
 type Width = Int where 2 <= it <= columns
 type Depth = Int where 2 <= it <= rows
+type FineMeters = Decimal(3)
 
 // An entry's row and column.
 type Entry = (Int, Int)
@@ -114,6 +115,23 @@ test "the sea reaches an entry's place exactly when it reaches the entry" (draw:
   terrain = defenses.terrain(Plan { name: "Survey", ground: model.ground() })
   for level in model.telling_levels() {
     (flood, reached) = (Flood(terrain, level), model.reached(level))
+    for entry in model.entries() {
+      expect flood.is_wet(model.place(entry)) == reached.has(entry)
+    }
+  }
+}
+
+// This model's heights are in millimeters, and many lie close to 0 m or to a water level.
+test "a table that's finer than the map floods just as its own heights say" (draw: Draw) {
+  var rng = random.new(draw.seed), model = Model(draw)
+  for edit row in model.heights {
+    for edit height in row { height = height.clamp(-100, 400) * 10 + rng.below(19) - 9 }
+  }
+
+  lines = model.heights.map(row => row.map(height => "{FineMeters.units(height)}").join(" "))
+  terrain = defenses.terrain(Plan { name: "Survey", ground: survey.read(lines.join("\n")) })
+  for level in [99, 100, 101, 189, 190, 191, 399, 400, 401] {
+    (flood, reached) = (Flood(terrain, level), model.reached(level * 10))
     for entry in model.entries() {
       expect flood.is_wet(model.place(entry)) == reached.has(entry)
     }
