@@ -69,8 +69,9 @@ leak, the warnings of a loose end or a building in the way, the editing tools, u
 
 ## How a table becomes the map
 
-Heights are read to the nearest centimeter, so a bank of 1.896 m holds a sea of 1.90 m. A table of
-72 by 48 is taken as it is. A smaller one is stretched to fill the map:
+Heights are rounded down to a centimeter, so a bank of 1.896 m lets in a sea of 1.90 m. One that's
+just above 0 m becomes 0.01 m, so that it stays land. A table of 72 by 48 is taken as it is. A
+smaller one is stretched to fill the map:
 
 - The entries are spaced evenly from edge to edge, and each goes to the nearest square, with a tie
   going east or south. That square is the entry's *place*, and has exactly its height.

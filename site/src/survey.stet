@@ -52,7 +52,11 @@ fn read_table(text: Str) -> List<List<Height>> {
 // Where tabs or semicolons part the cells, a comma is a decimal mark.
 fn read_height(cell: Str) -> Height? {
   meters = try cell.replace(",", ".").to_float()
-  Height.of(try (meters * 100.0).round().to_int())
+  nearest = try Height.of(try (meters * 100.0).round().to_int())
+
+  // Rounding mustn't turn land into sea, or lift ground that's under water up to the water level.
+  if 0.0 < meters < 0.01 { return 1 }
+  if F64(nearest) / 100.0 > meters { max(nearest - 1, grid.lowest) } else { nearest }
 }
 
 pub fn write(ground: Heights) -> Text {

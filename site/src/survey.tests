@@ -20,8 +20,15 @@ test "a creek on a slant has a level bed, and banks that slope" {
   expect ground[..37] == List.filled_by(37, x => 100 + 10 * x)
 }
 
-test "heights are rounded to the nearest centimeter" {
-  expect read("1.896 1.894\n0.004 -0.006") == read("1.90 1.89\n0 -0.01")
+test "heights are rounded down to a centimeter, but land stays above 0 m" {
+  expect read("1.896 1.894\n0.004 -0.004") == read("1.89 1.89\n0.01 -0.01")
+  expect read("-100.004 1000.004\n0 0") == read("-100 1000\n0 0")
+}
+
+test "every height in whole centimeters is read exactly" {
+  for height in grid.lowest..=grid.highest {
+    expect read_height("{Meters.units(height)}") == height
+  }
 }
 
 test "a spreadsheet's separators and decimal commas are understood" {
