@@ -1,4 +1,4 @@
-import ./grid { span }
+import ./grid { Area, span }
 import ./plan { Wall, across, point, valley }
 
 fn rows(plan: Plan) -> List<(Text, Int, Int, Int)> {
@@ -30,6 +30,17 @@ test "a stretch is as tall as the stack in its deepest dip, wherever that is" {
 
   // The dip takes 16 courses, which are 136 bags across, and the other four squares take 21 each.
   expect rows(plan) == [("A1", 1000, 16, 1467)]
+}
+
+test "a slipway takes no fewer bags on a slant than straight across" {
+  var plan = valley()
+  for square in Area { from: point(10, 20), to: point(20, 39) }.squares() {
+    if grid.column_of(square) != 15 { plan.ground[square] = 400 }
+  }
+
+  expect Estimate(Plan { ..plan, lines: [across(10, 20, 30)] }).bags == 140
+  slanted = Line { corners: [point(15, 30), point(25, 21)] }
+  expect Estimate(Plan { ..plan, lines: [slanted] }).bags >= 140
 }
 
 test "a stretch that's too tall to trust is still counted in full" {
