@@ -163,6 +163,15 @@ pub proof fn no_stretch_is_overtopped_unmarked(plan: Plan, stretch: Stretch, squ
   prove courses_needed(footing[square], plan.crest()) <= stretch.tallest
 }
 
+// However a stretch slants, it has the bags to close the whole width of any square that it's on.
+pub proof fn no_gap_is_short_of_bags(plan: Plan, stretch: Stretch, square: Square) {
+  require Estimate(plan).stretches.has(stretch) and stretch.place.span.covers(square)
+
+  spec footing = defenses.footing(plan.ground, plan.walls, plan.buildings)
+  spec across = sandbags.pyramid(courses_needed(footing[square], plan.forecast + plan.freeboard))
+  claim stretch.bags * 30 >= across * plan.square_width
+}
+
 // Times are in tenths of an hour, rounded up. A crew hour is an hour of one person's work.
 pub data Effort { crew_tenths: Int, elapsed_tenths: Int, is_in_time: Bool }
 

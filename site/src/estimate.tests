@@ -1,3 +1,5 @@
+import random
+
 import ./grid { Area, span }
 import ./plan { Wall, across, point, valley }
 
@@ -41,6 +43,34 @@ test "a slipway takes no fewer bags on a slant than straight across" {
   expect Estimate(Plan { ..plan, lines: [across(10, 20, 30)] }).bags == 140
   slanted = Line { corners: [point(15, 30), point(25, 21)] }
   expect Estimate(Plan { ..plan, lines: [slanted] }).bags >= 140
+}
+
+// Walks the drawn line in small steps, and builds a pyramid on whatever ground is underfoot.
+fn bags_along(drawn: Span, plan: Plan) -> F64 {
+  (across, down, steps) = (F64(drawn.to.x - drawn.from.x), F64(drawn.to.y - drawn.from.y), 5000)
+  bags_a_step = across.hypot(down) * F64(plan.square_width) / 30.0 / F64(steps)
+  var total = 0.0
+  for step in 0..steps {
+    share = (F64(step) + 0.5) / F64(steps)
+    x = (F64(drawn.from.x) + across * share).round().to_int() else panic("it's finite")
+    y = (F64(drawn.from.y) + down * share).round().to_int() else panic("it's finite")
+    courses = max(plan.crest() - plan.ground[y * grid.columns + x], 0).ceil_div(10)
+    total += bags_a_step * F64(courses * (courses + 1) / 2)
+  }
+
+  total
+}
+
+test "on any ground, a stretch has the bags to build the line as it's drawn" (
+  drawn: Span,
+  seed: u32,
+) {
+  var rng = random.new(seed), plan = Plan { ..valley(), buildings: [] }
+  for edit height in plan.ground { height = [-100, 20, 100, 400, 400, 400][rng.below(6)] }
+  plan.lines = [Line { corners: [drawn.from, drawn.to] }]
+
+  // The walk may be out by a step at each side of a square, and the page by a centimeter.
+  expect F64(Estimate(plan).bags) >= 0.98 * bags_along(drawn, plan)
 }
 
 test "a stretch that's too tall to trust is still counted in full" {
