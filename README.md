@@ -38,8 +38,13 @@ end of line B up onto the knoll. Then raise the water level, and see where it co
 3. **The total is exactly the sum of each stretch's whole bags.** That's proved, and so is that each
    stretch is counted once, and has the right figures (estimate.stet, sandbags.stet):
    - Its length is the distance between its ends, rounded down to a centimeter, and one square more.
-   - Each square has just enough courses to reach the water level and its margin, in a full pyramid.
-   - Its bags are the fewest that build those pyramids, each for an equal share of the length.
+   - It's cut into a piece for each column that it runs along, or for each row if it's steep. Each
+     is as long as the drawn line is there, to a centimeter, and the outer two run on half a square.
+   - Each piece has just enough courses to reach the water level and its margin, in a full pyramid,
+     from the lowest of the stretch's squares in that column or row.
+   - Its bags are the fewest that build those pyramids. However it slants, they're enough to close
+     the whole width of any square that it's on. That they build the drawn line on the ground that's
+     under each point of it is only tested.
    - "Tallest" is the tallest of those stacks. Unless the stretch is marked as too tall, it stops
      the forecast on all its squares, apart from any in a building or at an open drain.
 

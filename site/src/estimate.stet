@@ -31,7 +31,12 @@ spec fn is_sized(stretch: Stretch, plan: Plan, footing: Heights) -> Bool {
   (span, crest) = (stretch.place.span, plan.forecast + plan.freeboard)
   squares = span.squares()
   is_length_of(stretch.length, span, plan.square_width)
-    and is_bag_count(stretch.bags, squares, stretch.length, footing, crest)
+    and is_bag_count(
+      stretch.bags,
+      sandbags.pieces(span, plan.square_width, footing),
+      footing,
+      crest,
+    )
     and (every square in squares { courses_needed(footing[square], crest) <= stretch.tallest })
     and (any square in squares { courses_needed(footing[square], crest) == stretch.tallest })
 }
@@ -64,7 +69,7 @@ fn places(lines: [Line]) -> List<Place> {
 }
 
 fn bags_for(span: Span, square_width: SquareWidth, footing: Heights, crest: Height) -> Int {
-  sandbags.bags(span.squares(), sandbags.length(span, square_width), footing, crest)
+  sandbags.bags(sandbags.pieces(span, square_width, footing), footing, crest)
 }
 
 fn size_stretch(plan: Plan, footing: Heights, place: Place) -> Stretch {
@@ -117,10 +122,8 @@ pub proof fn raising_the_forecast_never_saves_bags(plan: Plan, higher: WaterLeve
 
   spec footing = defenses.footing(plan.ground, plan.walls, plan.buildings)
   prove every i, stretch in now.stretches { stretch.bags <= then.stretches[i].bags } by {
-    spec span = stretch.place.span
     sandbags.higher_crest_takes_no_fewer_bags(
-      span.squares(),
-      sandbags.length(span, plan.square_width),
+      sandbags.pieces(stretch.place.span, plan.square_width, footing),
       footing,
       plan.crest(),
       higher + plan.freeboard,
@@ -170,6 +173,18 @@ pub proof fn no_gap_is_short_of_bags(plan: Plan, stretch: Stretch, square: Squar
   spec footing = defenses.footing(plan.ground, plan.walls, plan.buildings)
   spec across = sandbags.pyramid(courses_needed(footing[square], plan.forecast + plan.freeboard))
   claim stretch.bags * 30 >= across * plan.square_width
+
+  spec span = stretch.place.span
+  spec pieces = sandbags.pieces(span, plan.square_width, footing)
+  prove span.squares().has(square)
+  sandbags.each_piece_has_its_bags(
+    pieces,
+    pieces[span.slice_of(square)],
+    footing,
+    plan.crest(),
+    square,
+    plan.square_width,
+  )
 }
 
 // Times are in tenths of an hour, rounded up. A crew hour is an hour of one person's work.

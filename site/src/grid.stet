@@ -107,6 +107,17 @@ pub spec fn Span.covers(self, square: Square) -> Bool {
   any step in 0..@square_count() { @point_at(step).square() == square }
 }
 
+// A span is sliced into the columns that it runs along, or into the rows if there are more of them.
+pub fn Span.slice_count(self) -> Int { max((@to.x - @from.x).abs(), (@to.y - @from.y).abs()) + 1 }
+
+pub fn Span.slice_of(self, square: Square) -> Int {
+  if (@to.x - @from.x).abs() >= (@to.y - @from.y).abs() {
+    (column_of(square) - @from.x).abs()
+  } else {
+    (row_of(square) - @from.y).abs()
+  }
+}
+
 fn Span.point_at(self, step: Int) -> Point {
   steps = max(@square_count() - 1, 1)
 

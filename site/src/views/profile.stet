@@ -9,7 +9,7 @@ import ../sandbags
 import ../units
 import ./axes { Gridline, Scale, bottom, left, right, top, view_box }
 
-// One square of the line. `from` and `to` are distances along it, and the rest are heights.
+// One piece of the line. `from` and `to` are distances along it, and the rest are heights.
 data Slice { from: Int, to: Int, ground: Int, footing: Int, courses: Int }
 
 fn Slice.top(self) -> Int { @footing + @courses * sandbags.course_height }
@@ -18,18 +18,17 @@ fn slices(plan: Plan, stretches: [Stretch]) -> List<Slice> {
   footing: Heights = defenses.footing(plan.ground, plan.walls, plan.buildings)
   var found = List<Slice>(), start = 0
   for stretch in stretches {
-    squares = stretch.place.span.squares()
-    for i, square in squares {
+    for piece in sandbags.pieces(stretch.place.span, plan.square_width, footing) {
       found.push(Slice {
-        from: start + stretch.length * i / squares.size,
-        to: start + stretch.length * (i + 1) / squares.size,
-        ground: plan.ground[square],
-        footing: footing[square],
-        courses: sandbags.courses(footing[square], plan.crest()),
+        from: start,
+        to: start + piece.length,
+        ground: plan.ground[piece.square],
+        footing: footing[piece.square],
+        courses: sandbags.courses(footing[piece.square], plan.crest()),
       })
-    }
 
-    start += stretch.length
+      start += piece.length
+    }
   }
 
   found
