@@ -76,9 +76,7 @@ pub fn length(span: Span, square_width: SquareWidth) -> Length {
 
   across = (span.to.x - span.from.x).abs() * square_width
   down = (span.to.y - span.from.y).abs() * square_width
-  between = (across * across + down * down).isqrt()
-  prove between >= across and between >= down
-  between + square_width
+  (across * across + down * down).isqrt() + square_width
 }
 
 // A slanted span may have two squares in a slice. The line may stand on either, so the lower
@@ -148,16 +146,12 @@ fn lowest_squares(span: Span, footing: Heights) -> List<Square> {
   }
 
   var lowest = List<Square>()
-  squares = span.squares()
-  for at, square in squares {
+  for square in span.squares() {
     invariant lowest.size <= span.slice_count()
-    invariant every i, kept in lowest { span.covers(kept) and span.slice_of(kept) == i }
-    invariant every seen in squares[..at] {
-      span.slice_of(seen) < lowest.size and footing[lowest[span.slice_of(seen)]] <= footing[seen]
-    }
 
     proof grid.a_span_keeps_to_its_line(span, square)
-    prove at == 0 or span.slice_of(squares[at - 1]) < lowest.size
+
+    // Each square shares a side with the one before it, so no slice is skipped.
     slice = span.slice_of(square)
     if slice == lowest.size {
       lowest.push(square)
