@@ -1,10 +1,11 @@
 // Page tests of what becomes of an entry that's been typed, when nobody presses Enter.
+import json
 import test_tabs { BrowserTab, css }
 
 import ./geometry
 import ./grid { span }
-import ./helpers { open_plan, protected_on_map, saved_plan }
-import ./plan { Wall, valley }
+import ./helpers { click_square, open_plan, protected_on_map, saved_plan }
+import ./plan { Plan, Wall, valley }
 
 with test_tabs
 
@@ -23,4 +24,30 @@ test "a wall that's drawn with a finger has the top that was just typed" {
   swipe(tab, (9, 30), (21, 30))
   expect saved_plan(tab).walls == [Wall { span: span(9, 30, 21, 30), top: 120 }]
   expect protected_on_map(tab).is_empty()
+}
+
+test "an entry counts, whatever a finger does next" {
+  set_time_limit(3m)
+
+  // Each has a square to click first, and how the entry looks once it's saved.
+  (square, field, text, saved) = each(
+    ((40, 10), "Water level", "2.8", `"forecast":280`),
+    ((40, 10), "Bags in the pile", "777", `"bags":777`),
+    ((15, 30), "Top of this wall", "1.2", `"top":120`),
+    ((15, 11), "Building's name", "Surgery", `"name":"Surgery"`),
+  )
+  next = each("draw", "select", "pan", "tool")
+
+  tab = open_plan(Plan { ..valley(), walls: [Wall { span: span(9, 30, 21, 30), top: 250 }] })
+  if next == "pan" { tab.click("Adjust") }
+  click_square(tab, square.0, square.1)
+  tab.type(field, text)
+  match next {
+    "draw" | "pan" => swipe(tab, (30, 20), (40, 20))
+    "select" => swipe(tab, (50, 10), (50, 10))
+    else => tab.tap("Drain")
+  }
+
+  expect json.encode(saved_plan(tab)).contains(saved)
+  expect saved_plan(tab).lines.size == if next == "draw" { 1 } else { 0 }
 }
