@@ -1,4 +1,5 @@
 // The map, and the pointer and keys that work on it.
+import browser
 import extra/zoomable { Zoomable }
 
 import ../editor
@@ -34,7 +35,7 @@ pub view TownMap() {
         tabindex="0"
         aria-description="The arrow keys move the cursor. Enter starts a drag, and Enter again ends it."
         data-tool={editor.toolbox.tool.name}
-        on.pointerdown={press(event)}
+        on.pointerdown={await press(event)}
         on.pointermove={follow(event)}
         on.pointerup={if event.id == @holder { release() }}
         on.pointercancel={editor.cancel_drag()}
@@ -91,11 +92,20 @@ fn press(event: PointerEvent) {
 
   point = point_under(event)
   @cursor = point
-  if is_for_panning(point) { return editor.let_go() }
+  is_panning = is_for_panning(point)
+  if not is_panning { event.stop_propagation() }
+  await leave_field()
+  if is_panning { return editor.let_go() }
 
-  event.stop_propagation()
   (@holder, @pressed_at) = (event.id, (event.x, event.y))
   editor.begin_drag(point)
+}
+
+// A finger doesn't take the focus as it lands, so a field would keep its entry from the plan.
+fn leave_field() {
+  field = document.active_element?.as<HTMLInputElement>() else return
+  field.blur()
+  await next_draw()
 }
 
 // With the Adjust tool, a press on bare ground is left to the frame, which pans and pinches.
