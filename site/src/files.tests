@@ -1,8 +1,10 @@
 // Page tests of what becomes of a plan when another takes its place.
-import test_tabs { BrowserTab }
+import json
+import test_tabs { BrowserTab, css }
 
 import ./helpers { drag, open_plan, saved_plan }
 import ./plan { across, valley }
+import ./towns
 
 with test_tabs
 
@@ -18,4 +20,34 @@ test "a plan that's replaced by the sample town can be had back after a reload" 
   tab.reload()
   pick_from_new(tab, "Back to “Valley”")
   expect saved_plan(tab) == Plan { ..valley(), lines: [across(9, 21, 30)] }
+}
+
+fn open_file(tab: BrowserTab, plan: Plan) {
+  tab.add_file("plan.json", "application/json", json.encode(plan).bytes)
+  tab.type(css("input[type=file]"), "plan.json")
+}
+
+test "however a plan is replaced, and however Undo is lost, the plan can be had back" {
+  set_time_limit(3m)
+
+  (replacement, mishap) = (each("shore", "sample", "file"), each("reload", "other tab", "more"))
+  tab = open_plan(valley())
+  match replacement {
+    "shore" => pick_from_new(tab, "An empty shore")
+    "sample" => pick_from_new(tab, "The sample town")
+    else => open_file(tab, Plan { ..valley(), name: "Friday" })
+  }
+
+  match mishap {
+    "reload" => tab.reload()
+    "other tab" => tab.store(:local, "plan", json.encode(Plan { ..towns.saltby(), forecast: 120 }))
+    else => {
+      for name in ["Saturday", "Sunday"] { open_file(tab, Plan { ..valley(), name }) }
+      tab.reload()
+    }
+  }
+
+  expect tab.is_disabled("Undo")
+  pick_from_new(tab, "Back to “Valley”")
+  expect saved_plan(tab) == valley()
 }
