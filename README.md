@@ -20,6 +20,7 @@ end of line B up onto the knoll. Then raise the water level, and see where it co
 - Red trails show how the water gets in. The stretches, a side view of a line, and the bags at other
   forecasts are under the map.
 - The plan is kept in the browser, and can be downloaded and printed. Help lists the keys.
+- **New** also lists the last ten plans that New or Open replaced, with the latest first.
 
 ## The rules, and what's proved
 

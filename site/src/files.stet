@@ -1,13 +1,24 @@
 // Opens and downloads whole plans.
 import browser
 import json
+import storage
 import widgets/toasts
 
 import ./editor
 import ./plan { Plan }
+import ./shelf { Shelf }
+import ./towns
+
+live shelf = storage.slot("earlier plans", Shelf {})
+pub live earlier_plans = @shelf.value.plans
 
 pub fn start(plan: Plan) {
   editor.let_go()
+  replaced = copy editor.plan
+  if not [plan, towns.saltby(), towns.empty_shore()].has(replaced) {
+    @shelf.change(it => it.put(replaced))
+  }
+
   editor.change(it => it = plan)
   toasts.show("Opened “{plan.name}”. Undo brings back the plan that you had.")
 }

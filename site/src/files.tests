@@ -51,3 +51,15 @@ test "however a plan is replaced, and however Undo is lost, the plan can be had 
   pick_from_new(tab, "Back to “Valley”")
   expect saved_plan(tab) == valley()
 }
+
+test "going back to a plan keeps the one that it replaces, but not a town that nobody changed" {
+  tab = open_plan(valley())
+  pick_from_new(tab, "The sample town")
+  pick_from_new(tab, "An empty shore")
+  drag(tab, (9, 30), (21, 30))
+  pick_from_new(tab, "Back to “Valley”")
+  expect saved_plan(tab) == valley()
+  tab.click("New")
+  expect tab.texts(css("[role=menuitem]"))
+    == ["An empty shore", "The sample town", "Back to “New plan”", "Back to “Valley”"]
+}
