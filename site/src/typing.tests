@@ -51,3 +51,13 @@ test "an entry counts, whatever a finger does next" {
   expect json.encode(saved_plan(tab)).contains(saved)
   expect saved_plan(tab).lines.size == if next == "draw" { 1 } else { 0 }
 }
+
+test "a table that's half typed is still there after Escape" {
+  tab = open_plan(valley())
+  tab.click("Ground")
+  tab.click("Enter heights…")
+  tab.type("Heights", "4 4 4\n-1 -1")
+  tab.press("escape")
+  tab.click("Enter heights…")
+  expect tab.value("Heights") == "4 4 4\n-1 -1"
+}
