@@ -61,3 +61,25 @@ test "a table that's half typed is still there after Escape" {
   tab.click("Enter heights…")
   expect tab.value("Heights") == "4 4 4\n-1 -1"
 }
+
+test "only Apply or Cancel clears a table, whether it's typed or loaded" {
+  (is_loaded, way_out) = (each(false, true), each("escape", "Cancel", "Apply"))
+  heights = "4,4\n-1,-1"
+  tab = open_plan(valley())
+  tab.click("Ground")
+  tab.click("Enter heights…")
+  if is_loaded {
+    tab.add_file("survey.csv", "text/csv", heights.bytes)
+    tab.type(css("dialog input[type=file]"), "survey.csv")
+  } else {
+    tab.type("Heights", heights)
+  }
+
+  if way_out == "escape" { tab.press(way_out) } else { tab.click(way_out) }
+  expect (saved_plan(tab) == valley()) == (way_out != "Apply")
+
+  tab.click("Wall")
+  tab.click("Ground")
+  tab.click("Enter heights…")
+  expect tab.value("Heights") == if way_out == "escape" { heights } else { "" }
+}
