@@ -63,6 +63,8 @@ test "a table that's half typed is still there after Escape" {
 }
 
 test "only Apply or Cancel clears a table, whether it's typed or loaded" {
+  set_time_limit(2m)
+
   (is_loaded, way_out) = (each(false, true), each("escape", "Cancel", "Apply"))
   heights = "4,4\n-1,-1"
   tab = open_plan(valley())

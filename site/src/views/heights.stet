@@ -11,8 +11,10 @@ import ../units { Meters }
 
 const example = "For example:\n4.0  3.5  3.2  3.6  4.2\n3.1  1.4  1.2  1.5  3.0\n2.6  1.3  1.1  1.3  2.4\n-1   -1   -1   -1   -1"
 
+// A table can take a long time to type, so it outlasts a dialog that's closed by Escape.
+var text = ""
+
 pub view HeightsDialog(on.close) {
-  var text = ""
   var square_width: Meters? = Meters.units(editor.plan.square_width)
   var problem = ""
 
@@ -32,6 +34,11 @@ pub view HeightsDialog(on.close) {
     }
 
     editor.change(it => (it.ground, it.square_width) = (ground, width))
+    clear_and_close()
+  }
+
+  fn clear_and_close() {
+    @text = ""
     on.close()
   }
 
@@ -82,7 +89,7 @@ pub view HeightsDialog(on.close) {
       </label>
       if not @problem.is_empty() { <p class="alert danger" role="alert">{@problem}</p> }
       <footer>
-        <button type="button" on.click={on.close()}>"Cancel"</button>
+        <button type="button" on.click={clear_and_close()}>"Cancel"</button>
         <button class="primary">"Apply"</button>
       </footer>
     </form>
