@@ -81,3 +81,12 @@ test "when a line is tied to a wall that's too low, the wall is blamed" {
   expect causes(plan) == ["Over a wall whose top is 1.40 m"]
   expect loose_ends(plan, protection.assess(plan).flood).is_empty()
 }
+
+test "a sea wall that's too low is blamed, though the town behind it is below sea level" {
+  var plan = Plan { ..valley(), walls: [Wall { span: span(9, 39, 21, 39), top: 140 }] }
+  for edit height in plan.ground {
+    if height == 100 { height = -50 }
+  }
+
+  expect causes(plan) == ["Over a wall whose top is 1.40 m"]
+}
