@@ -90,3 +90,33 @@ test "a sea wall that's too low is blamed, though the town behind it is below se
 
   expect causes(plan) == ["Over a wall whose top is 1.40 m"]
 }
+
+type Floor = Int where -100 <= it <= 100
+type Front = Int where 20 <= it <= 45
+type Top = Int where 101 <= it <= 149
+
+test "the one wall that the sea comes over is blamed, wherever it stands" (
+  floor: Floor,
+  front: Front,
+  top: Top,
+) {
+  var plan = valley()
+  for edit height in plan.ground {
+    if height == 100 { height = floor }
+  }
+
+  // High walls run down from the hills to each end of the low one, which may be out at sea.
+  plan.walls = [
+    Wall { span: span(9, front, 21, front), top },
+    Wall { span: span(9, 19, 9, front), top: 300 },
+    Wall { span: span(21, 19, 21, front), top: 300 },
+  ]
+  expect ways_of(plan).map(way => way.leak.cause) == [:over_wall(0)]
+}
+
+test "a breakwater isn't blamed, whether the sea goes over it or round it" {
+  breakwater = Wall { span: span(8, 42, each(14, 22), 42), top: each(140, 300) }
+  plan = Plan { ..valley(), walls: [breakwater] }
+  expect causes(plan) == ["Over open ground, which rises to 1.00 m"]
+  expect loose_ends(plan, protection.assess(plan).flood).is_empty()
+}
