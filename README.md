@@ -111,7 +111,8 @@ The brief leaves these open. Where there was a doubt, the water wins.
   is taken to work without a break.
 - A building's status supposes that the lines get built. The verdict says whether they can be.
 - The trails are the shortest ways to each key building, with and without the drains that they use.
-  A longer way round shows once the shorter one is closed.
+  A longer way round shows once the shorter one is closed. A wall that has the everyday sea on both
+  sides is taken for a breakwater. It stops water like any other, but is never named as the cause.
 - The water is still: there are no waves, rain, seepage or walls that give way. This is an aid to
   planning, and doesn't replace an engineer.
 

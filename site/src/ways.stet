@@ -1,7 +1,8 @@
 // Explains how the water gets to the buildings that matter. No verdict depends on this file.
+import ./defenses
 import ./flood { Flood }
 import ./grid { Square, are_neighbors, column_of, columns, neighbors, row_of, squared_distance }
-import ./plan { Plan, Wall, line_letter }
+import ./plan { Plan, line_letter }
 import ./protection
 import ./units
 
@@ -25,13 +26,15 @@ pub data Way { leak: Leak, building: Size, route: List<Square> }
 // again until only routes over the ground are left.
 pub fn ways_in(plan: Plan, flood: Flood) -> List<Way> {
   var ways = List<Way>(), trial = copy plan, water = copy flood
+  walls = defending_walls(plan)
+  built = built_squares(plan, walls)
   loop {
-    ends = loose_ends(trial, water)
+    ends = loose_ends_among(trial, walls, water)
     var drains = List<Size>()
     for index, building in plan.buildings {
       if not building.matters { continue }
       route = water.route_to(protection.first_wet_square(water, building.area) else continue)
-      leak = leak_on(route, trial, water, ends)
+      leak = leak_on(route, trial, water, built, ends)
       if leak.cause is :drain(drain) { drains.push(drain) }
       record(edit ways, Way { leak, building: index, route })
     }
@@ -48,14 +51,19 @@ fn record(edit ways: List<Way>, take way: Way) {
 }
 
 // A drain is named if the route has one, and otherwise the last defense that the route gets past.
-fn leak_on(route: [Square], plan: Plan, flood: Flood, ends: [Leak]) -> Leak {
+fn leak_on(
+  route: [Square],
+  plan: Plan,
+  flood: Flood,
+  built: Map<Square, Cause>,
+  ends: [Leak],
+) -> Leak {
   for i in reverse 1..route.size {
     if drain_between(plan, route[i - 1], route[i]) is some(drain) {
       return Leak { cause: :drain(drain), at: route[i] }
     }
   }
 
-  built = built_squares(plan)
   for i in reverse 1..route.size {
     square = route[i]
     if crossing(plan, built, square) is some(cause) { return Leak { cause, at: square } }
@@ -75,17 +83,28 @@ fn drain_between(plan: Plan, a: Square, b: Square) -> Size? {
   plan.drains.find_where(drain => drain.is_open_at(a) and drain.is_open_at(b))
 }
 
-// A wall that's mostly in the sea was never meant to keep the town dry, so it isn't blamed.
-fn is_breakwater(wall: Wall, plan: Plan) -> Bool {
-  2 * wall.span.squares().count(square => plan.ground[square] <= 0) > wall.span.square_count()
+// A wall that's mostly in the sea, with the everyday tide on both sides, is a breakwater. It was
+// never meant to keep the town dry, so it's left out, and isn't blamed.
+fn defending_walls(plan: Plan) -> List<Size> {
+  everyday = Flood(defenses.terrain(Plan { ..plan, drains: [] }), 1)
+  walled = Set.of(plan.walls.flat_map(wall => wall.span.squares()))
+  var found = List<Size>()
+  for index, wall in plan.walls {
+    low = wall.span.squares().filter(square => plan.ground[square] <= 0)
+    surrounded =
+      low.count(square => neighbors(square).all(it => everyday.is_wet(it) or walled.has(it)))
+    is_breakwater = 2 * low.size > wall.span.square_count() and 2 * surrounded > low.size
+    if not is_breakwater { found.push(index) }
+  }
+
+  found
 }
 
-// What it would mean for water to be on each square that has bags or a wall.
-fn built_squares(plan: Plan) -> Map<Square, Cause> {
+// What it would mean for water to be on each square that has bags or one of these walls.
+fn built_squares(plan: Plan, walls: [Size]) -> Map<Square, Cause> {
   var built = Map<Square, Cause>()
-  for index, wall in plan.walls {
-    if is_breakwater(wall, plan) { continue }
-    for square in wall.span.squares() { built[square] = :over_wall(index) }
+  for index in walls {
+    for square in plan.walls[index].span.squares() { built[square] = :over_wall(index) }
   }
 
   for index, line in plan.lines {
@@ -117,7 +136,11 @@ fn is_squeezed(flood: Flood, built: Map<Square, Cause>, from: Square, to: Square
 // The ends of lines and walls that the water has got right round. One that's tied to a drowned
 // wall isn't loose, since it's the wall that needs raising.
 pub fn loose_ends(plan: Plan, flood: Flood) -> List<Leak> {
-  built = built_squares(plan)
+  loose_ends_among(plan, defending_walls(plan), flood)
+}
+
+fn loose_ends_among(plan: Plan, walls: [Size], flood: Flood) -> List<Leak> {
+  built = built_squares(plan, walls)
   var ends = List<Leak>()
   for index, line in plan.lines {
     for at in loose_ends_of(line.squares(), flood, built) {
@@ -125,9 +148,8 @@ pub fn loose_ends(plan: Plan, flood: Flood) -> List<Leak> {
     }
   }
 
-  for wall in plan.walls {
-    if is_breakwater(wall, plan) { continue }
-    for at in loose_ends_of(wall.span.squares(), flood, built) {
+  for index in walls {
+    for at in loose_ends_of(plan.walls[index].span.squares(), flood, built) {
       ends.push(Leak { cause: :round_wall(at), at })
     }
   }
