@@ -1,8 +1,9 @@
 // Page tests of entering the town itself: its buildings, drains, walls and ground.
 import test_tabs { css }
 
+import ./grid { Area, Point, span }
 import ./helpers { click_square, drag, enter, open_plan, point_at, protected_on_map, saved_plan }
-import ./plan { Plan, across, point, valley }
+import ./plan { Building, Line, Plan, Wall, across, point, valley }
 
 with test_tabs
 
@@ -46,6 +47,26 @@ test "a wall is built to the top that was set, and can be lowered" {
   enter(tab, "Top of this wall", "1.49")
   expect protected_on_map(tab).is_empty() and tab.is_visible("It's below the water level.")
   expect tab.count(css("#map .drowned")) == 1
+}
+
+test "a small building that's ringed with bags can be clicked and marked" {
+  area = Area { from: point(12, 20), to: point(13, 21) }
+  corners: List<Point> = [point(11, 19), point(14, 19), point(14, 22), point(11, 22), point(11, 19)]
+  hut = Building { name: "Pump house", area, matters: false }
+  tab = open_plan(Plan { ..valley(), buildings: [hut], lines: [Line { corners }] })
+  tab.click("Building")
+  click_square(tab, 12, 20)
+  tab.click("Must stay dry")
+  expect protected_on_map(tab) == ["Pump house"]
+}
+
+test "a wall that's been topped with bags can be clicked and corrected" {
+  walls: List<Wall> = [Wall { span: span(9, 30, 21, 30), top: 140 }]
+  tab = open_plan(Plan { ..valley(), walls, lines: [across(9, 21, 30)] })
+  tab.click("Wall")
+  click_square(tab, 15, 30)
+  enter(tab, "Top of this wall", "1.2")
+  expect saved_plan(tab).walls[0].top == 120
 }
 
 test "a bank of ground is painted in one stroke, and read back under the cursor" {
