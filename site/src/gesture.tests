@@ -72,5 +72,40 @@ test "whatever is dragged, what's selected is there to be removed" (drags: List<
   }
 }
 
+// The last that the map draws of this tool's own things, among those that are on the square.
+fn topmost(plan: Plan, tool: Tool, square: grid.Square) -> Thing? {
+  match tool {
+    :building => :building(try plan.buildings.find_last_where(it => it.area.covers(square)))
+    :wall => :wall(try plan.walls.find_last_where(it => it.span.squares().has(square)))
+    :drain => :drain(
+      try plan.drains.find_last_where(
+        it => square == it.grate.square() or square == it.outfall.square()
+      )
+    )
+    :sandbags => {
+      line = try plan.lines.find_last_where(it => it.squares().has(square))
+      :stretch(line, try plan.lines[line].spans().find_last_where(it => it.squares().has(square)))
+    }
+    else => none
+  }
+}
+
+test "a click with a tool selects its own kind of thing, whatever else is there" (
+  drags: List<(Tool, u8, u8)>,
+) {
+  var plan = half_closed(), places = List<Point>()
+  for (tool, from, to) in drags[..min(drags.size, 12)] {
+    plan = dragged(plan, tool, [crowded_point(from), crowded_point(to)]).draft
+    places.extend([crowded_point(from), crowded_point(to)])
+  }
+
+  for place in places {
+    for tool in [Tool.building, Tool.wall, Tool.drain, Tool.sandbags] {
+      thing = topmost(plan, tool, place.square()) else continue
+      expect dragged(plan, tool, [place]).thing == thing
+    }
+  }
+}
+
 // These are close together, so that drags often meet what earlier ones made.
 fn crowded_point(number: u8) -> Point { point(8 + Int(number) % 16, 22 + Int(number) / 16) }
