@@ -18,6 +18,7 @@ end of line B up onto the knoll. Then raise the water level, and see where it co
 - **Building**, **Drain**, **Wall** and **Ground** enter a town of your own. Heights can be painted,
   or typed, pasted or loaded as a table. Escape puts a table aside until the page is reloaded, and
   Cancel drops it. Click a building to mark it as one that must stay dry.
+- Where things share a square, a click selects the kind that the tool makes.
 - Red trails show how the water gets in. The stretches, a side view of a line, and the bags at other
   forecasts are under the map.
 - The plan is kept in the browser, and can be downloaded and printed. Help lists the keys.

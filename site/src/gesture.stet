@@ -30,7 +30,7 @@ pub fn Gesture.new(plan: Plan, toolbox: Toolbox, start: Point) -> Gesture {
   if toolbox.tool == :ground {
     toolbox.brush.touch(edit gesture.draft.ground, start)
   } else {
-    gesture.thing = things.thing_at(plan, start)
+    gesture.thing = picked(plan, toolbox.tool, start)
   }
 
   gesture
@@ -42,10 +42,25 @@ pub fn Gesture.move(edit self, to: Point) {
     @toolbox.brush.stroke(edit @draft.ground, Span { from: @at, to })
   } else {
     @draft = @before
-    @thing = drag(edit @draft, @toolbox, Span { from: @start, to }) else things.thing_at(@draft, to)
+    @thing =
+      drag(edit @draft, @toolbox, Span { from: @start, to }) else picked(@draft, @toolbox.tool, to)
   }
 
   @at = to
+}
+
+// Where things share a square, a tool picks its own kind, so that nothing is buried by another
+// kind.
+fn picked(plan: Plan, tool: Tool, point: Point) -> Thing? {
+  nearest = things.things_at(plan, point)
+  nearest.first_where(thing => maker(thing) == tool) else nearest.first()
+}
+
+table maker(thing: Thing) -> Tool {
+  :stretch(_, _) => :sandbags
+  :wall(_)       => :wall
+  :building(_)   => :building
+  :drain(_)      => :drain
 }
 
 // Returns the thing that the drag made or moved, if it can tell.

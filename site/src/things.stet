@@ -56,10 +56,12 @@ pub fn grip_at(plan: Plan, point: Point) -> Grip? {
     .min_by(grip => squared_distance(grip.point, point))
 }
 
-// The nearest thing, and of those that are equally near, the one that's drawn on top.
-pub fn thing_at(plan: Plan, point: Point) -> Thing? {
+pub fn thing_at(plan: Plan, point: Point) -> Thing? { things_at(plan, point).first() }
+
+// The things that are nearest to a point. Of each kind, the one that's drawn on top comes first.
+pub fn things_at(plan: Plan, point: Point) -> List<Thing> {
   var found = List<(Thing, Int)>()
-  for index, drain in plan.drains {
+  for index, drain in reverse plan.drains {
     found.push(
       (
         :drain(index),
@@ -68,23 +70,22 @@ pub fn thing_at(plan: Plan, point: Point) -> Thing? {
     )
   }
 
-  for index, line in plan.lines {
-    for position, span in line.spans() {
+  for index, line in reverse plan.lines {
+    for position, span in reverse line.spans() {
       found.push((:stretch(index, position), squared_distance(nearest_on(span, point), point)))
     }
   }
 
-  for index, wall in plan.walls {
+  for index, wall in reverse plan.walls {
     found.push((:wall(index), squared_distance(nearest_on(wall.span, point), point)))
   }
 
   for index, building in reverse plan.buildings {
-    if building.area.covers(point.square()) { found.push((:building(index), 1)) }
+    if building.area.covers(point.square()) { found.push((:building(index), 0)) }
   }
 
-  (thing, _) =
-    try found.filter(((_, distance)) => distance <= 2).min_by(((_, distance)) => distance)
-  thing
+  nearest = found.map(((_, distance)) => distance).min()
+  found.filter(((_, distance)) => distance <= 2 and distance == nearest).map(((thing, _)) => thing)
 }
 
 fn nearest_on(span: Span, point: Point) -> Point {
