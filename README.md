@@ -9,6 +9,23 @@ Stet. Stet's pages are experimental, and this one has only been tried in Chromiu
     stet prove
     stet release        # writes the site to site/dist
 
+## Open questions for the owner
+
+The brief doesn't settle these. In the first three, the page can say that a plan holds where a real
+town would flood, so they should be answered before anyone relies on it.
+
+1. **How deep is a drain's end?** Each end is taken to be at ground level. So a drain carries nothing
+   if its outfall is drawn on a high quay, one square short of the water. Nor do two drains that
+   meet under a hill, though one that passes under it does. The list of drains says when an end is
+   dry, and Help says to draw each one to the water. The alternative is to give each end a height.
+2. **Can the sea come from beyond the map?** It only starts at an edge that's at or below 0 m, so an
+   edge at 0.20 m behind the town lets nothing in. The alternative is to flood from every edge
+   that's below the forecast, or to warn of one.
+3. **Should the safety margin apply to walls and banks?** It only raises the bags. A wall that's
+   exactly at the water level holds, whatever the margin. The alternative is a warning.
+4. **Should an empty row of a table be refused?** A row of nothing but tabs is skipped like a blank
+   line, so the rows after it move north. One of nothing but commas is refused.
+
 ## Using it
 
 It opens on Saltby Harbor, whose plan is half done. Plug the market drain, and drag from the loose
@@ -74,6 +91,7 @@ The proofs are about calls that return, and don't show that nothing panics. They
 that the page is given. Only tested are: all that the page draws and prints, including by how many
 bags or hours a plan falls short and the depth under the cursor, the cause that's given for each
 leak, the warnings of a loose end or a building in the way, the editing tools, undo and saving.
+A browser that's killed can lose its last minute of saves, so download a plan that matters.
 
 ## How a table becomes the map
 

@@ -15,6 +15,9 @@ pub view HelpDialog(on.close) {
     <p>
       "The sea spreads to all the ground below the water level that it can get to: round the ends of lines, between corners, along the map's edge, through buildings and either way through open drains. A building is protected only if none of it can be reached."
     </p>
+    <p>
+      "A drain's ends are at ground level, and drains don't join underground. So draw each one from its grate all the way to the water."
+    </p>
     <h3>"The bags"</h3>
     <p>
       "Bags are stacked in courses of 10 cm, up to the water level plus the safety margin, in a pyramid that's one bag wider at each course down. Each bag covers 30 cm of the line, so a meter takes 20 bags at 30 cm high, and 70 at 60 cm. A stack isn't trusted above 1.5 m."

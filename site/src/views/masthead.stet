@@ -29,7 +29,9 @@ pub view Masthead() {
         </menus.MenuItem>
         <menus.MenuItem on.click={files.start(towns.saltby())}>"The sample town"</menus.MenuItem>
         for i, earlier in files.earlier_plans key i {
-          <menus.MenuItem on.click={files.start(earlier)}>"Back to “{earlier.name}”"</menus.MenuItem>
+          <menus.MenuItem on.click={files.start(earlier)}>
+            "Back to “{earlier.name}”"
+          </menus.MenuItem>
         }
       </menus.Menu>
       <uploads.FileButton
