@@ -64,7 +64,7 @@ end of line B up onto the knoll. Then raise the water level, and see where it co
      from the lowest of the stretch's squares in that column or row.
    - Its bags are the fewest that build those pyramids. However it slants, they're enough to close
      the whole width of any square that it's on. That they build the drawn line on the ground that's
-     under each point of it is only tested.
+     under each point of it is only tested, to within 2%.
    - "Tallest" is the tallest of those stacks. Unless the stretch is marked as too tall, it stops
      the forecast on all its squares, apart from any in a building or at an open drain.
 
