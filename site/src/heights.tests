@@ -1,7 +1,8 @@
 // Page tests of what the sea does with a table of heights. The water level starts at 1.90 m.
 import test_tabs { BrowserTab, css, open_tab }
 
-import ./helpers { drag, enter }
+import ./helpers { drag, enter, open_plan, saved_plan }
+import ./plan { valley }
 
 with test_tabs
 
@@ -87,4 +88,19 @@ test "a bank that's one entry thick holds up to its own height" {
   expect report(tab) == ["Protected", "Dry up to a sea of 2.00 m"]
   enter(tab, "Water level", "2.01")
   expect report(tab) == ["Flooded", "Water up to 1.01 m deep"]
+}
+
+test "a row of nothing but tabs is refused between rows of heights, and skipped after them" {
+  tab = open_plan(valley())
+  tab.click("Ground")
+  tab.click("Enter heights…")
+  tab.type("Heights", "1\t1\n\t\n-1\t-1")
+  tab.click("Apply")
+  expect saved_plan(tab) == valley()
+  expect tab.texts(css(".alert")) == ["Row 2 has “”, which isn't a height from -100 to 1000 m."]
+
+  tab.type("Heights", "1\t1\n-1\t-1\n\t")
+  tab.click("Apply")
+  ground = saved_plan(tab).ground
+  expect ground.first() == 100 and ground.last() == -100 and tab.count(css(".alert")) == 0
 }
