@@ -45,3 +45,45 @@ test "what can't be read is refused, with its row" {
     expect read("1 2\n3 {cell}") fails Problem.not_a_height(2, cell)
   }
 }
+
+table Separator | mark: Str {
+  tab           | "\t"
+  comma         | ","
+  semicolon     | ";"
+  space         | " "
+}
+
+// What stands between tabs is a cell, even if it's empty. The other blank lines have no cells.
+table Blank  | text: Str | has_cells: Bool {
+  empty      | ""        | false
+  spaces     | "  "      | false
+  one_tab    | "\t"      | true
+  many_tabs  | "\t\t\t"  | true
+  padded_tab | " \t "    | true
+}
+
+type Gap = Int where 0 <= it <= 4
+
+test "blank lines never move a row: the table reads as it would without them, or is refused" (
+  separator: Separator,
+  blanks: List<(Gap, Blank)>,
+  is_from_windows: Bool,
+) {
+  heights = List.filled_by(4, row => "{row}{separator.mark}{-row}")
+  var lines = List<Text>()
+  for gap in 0..=4 {
+    for (at, blank) in blanks {
+      if at == gap { lines.push(blank.text) }
+    }
+
+    if gap < 4 { lines.push(heights[gap]) }
+  }
+
+  text = lines.join(if is_from_windows { "\r\n" } else { "\n" })
+  holes = blanks.filter(((at, blank)) => 0 < at < 4 and blank.has_cells).map(((at, _)) => at)
+  if holes.min() is some(rows_before) {
+    expect read(text) fails Problem.not_a_height(rows_before + 1, "")
+  } else {
+    expect read(text) == read(heights.join("\n"))
+  }
+}
