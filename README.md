@@ -23,8 +23,6 @@ town would flood, so they should be answered before anyone relies on it.
    that's below the forecast, or to warn of one.
 3. **Should the safety margin apply to walls and banks?** It only raises the bags. A wall that's
    exactly at the water level holds, whatever the margin. The alternative is a warning.
-4. **Should an empty row of a table be refused?** A row of nothing but tabs is skipped like a blank
-   line, so the rows after it move north. One of nothing but commas is refused.
 
 ## Using it
 
@@ -94,6 +92,9 @@ leak, the warnings of a loose end or a building in the way, the editing tools, u
 A browser that's killed can lose its last minute of saves, so download a plan that matters.
 
 ## How a table becomes the map
+
+Between rows of heights, a row of nothing but tabs is refused by its number, as one of commas is,
+even if it has spaces too. Other blank lines are skipped, and don't count as rows.
 
 Heights are rounded down to a centimeter, so a bank of 1.896 m lets in a sea of 1.90 m. One that's
 just above 0 m becomes 0.01 m, so that it stays land. A table of 72 by 48 is taken as it is. A

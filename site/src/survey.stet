@@ -30,10 +30,16 @@ pub fn read(text: Str) -> Heights {
 
 fn read_table(text: Str) -> List<List<Height>> {
   var table = List<List<Height>>()
-  separator = "\t;,".bytes.first_where(mark => text.has(mark))
+  filled = text.lines().filter(line => not line.is_blank())
+  separator = "\t;,".bytes.first_where(mark => filled.any(line => line.has(mark)))
   for line in text.lines() {
-    if line.is_blank() { continue }
     row = table.size + 1
+    if line.is_blank() {
+      // Tabs part empty cells. To skip such a row would move the ground after it north.
+      if line.has('\t') and 0 < table.size < filled.size { fail Problem.not_a_height(row, "") }
+      continue
+    }
+
     cells = if separator is some(mark) { line.split(mark).list() } else { line.words().list() }
     heights = cells.map(
       cell => read_height(cell.trim())
