@@ -14,6 +14,26 @@ pub fn valley() -> Plan {
   Plan { name: "Valley", ground, forecast: 150, freeboard: 10, buildings: [clinic] }
 }
 
+// A town 1 m high, with a quay in rows 36 to 39 and a rim round the rest, both of 3 m. The sea is
+// beyond the quay. The forecast is 1.9 m, and the margin 0.2 m.
+pub fn quay_town() -> Plan {
+  ground = List<Height>.filled_by(square_count, square => {
+    if row_of(square) >= 40 { return -100 }
+    if row_of(square) >= 36 or grid.is_on_edge(square) { 300 } else { 100 }
+  })
+
+  clinic = Building { name: "Clinic", area: Area { from: point(30, 10), to: point(35, 13) } }
+  Plan { name: "Quay town", ground, forecast: 190, freeboard: 20, buildings: [clinic] }
+}
+
+// Open drains from each point to the next, called "Drain 1" and so on.
+pub fn drains_through(points: [Point]) -> List<Drain> {
+  List.filled_by(
+    points.size - 1,
+    i => Drain { name: "Drain {i + 1}", grate: points[i], outfall: points[i + 1] },
+  )
+}
+
 pub fn across(from_x: Column, to_x: Column, y: Row) -> Line {
   Line { corners: [point(from_x, y), point(to_x, y)] }
 }
