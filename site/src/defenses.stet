@@ -1,7 +1,7 @@
 // Turns a plan into the terrain that the water meets. The spec functions say what should stop
 // water in the plan's own terms, and the code below is proved against them.
 import ./flood { Pipe, Terrain }
-import ./grid { Height, Heights, Square, columns, is_on_edge, rows, square_count }
+import ./grid { Chain, Height, Heights, Square, columns, is_on_edge, rows, square_count }
 import ./plan { Building, Drain, Line, Plan, Wall }
 import ./sandbags
 
@@ -33,9 +33,20 @@ pub spec fn stops_water(plan: Plan, level: Int, square: Square) -> Bool {
     or any wall in plan.walls { wall.span.covers(square) and wall.top + bags >= level }
 }
 
+// Open drains lead from one square to the other. Each has an end where the next has one, and it
+// doesn't matter how high the ground is there.
 pub spec fn is_drained(drains: [Drain], from: Square, to: Square) -> Bool {
+  is_open_mouth(drains, from) and any chain: Chain {
+    chain.leads(from, to) and every i in 1..chain.squares.size {
+      is_one_drain(drains, chain.squares[i - 1], chain.squares[i])
+    }
+  }
+}
+
+spec fn is_one_drain(drains: [Drain], a: Square, b: Square) -> Bool {
   any drain in drains {
-    not drain.is_plugged and drain.grate.square() == from and drain.outfall.square() == to
+    ends = (drain.grate.square(), drain.outfall.square())
+    not drain.is_plugged and (ends == (a, b) or ends == (b, a))
   }
 }
 

@@ -55,6 +55,13 @@ pub spec fn share_a_side(a: Square, b: Square) -> Bool {
   (a % columns - b % columns).abs() + (a / columns - b / columns).abs() == 1
 }
 
+// Squares in order. Unlike a list in code it has no longest size, so any two can be put end to end.
+pub spec data Chain { squares: List<Square> }
+
+pub spec fn Chain.leads(self, from: Square, to: Square) -> Bool {
+  @squares.size > 0 and @squares[0] == from and @squares[@squares.size - 1] == to
+}
+
 pub fn are_neighbors(a: Square, b: Square) -> Bool { 0 < squared_distance(a, b) <= 2 }
 
 pub fn squared_distance(a: Square, b: Square) -> Int {

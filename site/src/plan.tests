@@ -28,10 +28,11 @@ pub fn quay_town() -> Plan {
 
 // Open drains from each point to the next, called "Drain 1" and so on.
 pub fn drains_through(points: [Point]) -> List<Drain> {
-  List.filled_by(
-    points.size - 1,
-    i => Drain { name: "Drain {i + 1}", grate: points[i], outfall: points[i + 1] },
-  )
+  List.filled_by(points.size - 1, i => Drain {
+    name: "Drain {i + 1}",
+    grate: points[i],
+    outfall: points[i + 1],
+  })
 }
 
 pub fn across(from_x: Column, to_x: Column, y: Row) -> Line {

@@ -13,9 +13,7 @@ pub spec fn is_way_in(plan: Plan, level: Int, route: [Square]) -> Bool {
     and is_sea(plan.ground, route[0])
     and (every square in route { not stops_water(plan, level, square) })
     and (every i in 1..route.size {
-      touches(route[i - 1], route[i])
-        or is_drained(plan.drains, route[i - 1], route[i])
-        or is_drained(plan.drains, route[i], route[i - 1])
+      touches(route[i - 1], route[i]) or is_drained(plan.drains, route[i - 1], route[i])
     })
 }
 

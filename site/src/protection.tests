@@ -1,4 +1,5 @@
 import ./grid { Height, Point, span }
+import ./model { Model, drawn_town }
 import ./plan { Building, Drain, Line, Wall, across, point, valley }
 
 fn clinic(plan: Plan) -> Status { assess(plan).statuses[0] }
@@ -90,5 +91,18 @@ test "a triangle of bags or of walls keeps the sea from all that's inside it" (
     if sides.all(side => side > 0) or sides.all(side => side < 0) {
       expect not flood.is_wet(square)
     }
+  }
+}
+
+test "the flood is just where water gets to, over the ground and from drain to drain" (seed: u32) {
+  plan = drawn_town(seed)
+  (town, outcome) = (Model(plan), assess(plan))
+  reached = town.reached(plan.forecast, town.sea)
+  for i, building in plan.buildings {
+    expect (outcome.statuses[i] == :protected) == not model.is_wet(building.area, reached)
+  }
+
+  for square in 0..square_count {
+    expect outcome.flood.is_wet(square) == reached.has(:on(square))
   }
 }
