@@ -15,9 +15,9 @@ The brief doesn't settle these. In the first three, the page can say that a plan
 town would flood, so they should be answered before anyone relies on it.
 
 1. **How deep is a drain's end?** Each end is taken to be at ground level. So a drain carries nothing
-   if its outfall is drawn on a high quay, one square short of the water. Nor do two drains that
-   meet under a hill, though one that passes under it does. The list of drains says when an end is
-   dry, and Help says to draw each one to the water. The alternative is to give each end a height.
+   if its outfall is drawn on a high quay, one square short of the water. The list of drains says
+   when an end is dry, and Help says to draw each one to the water. The alternative is to give each
+   end a height.
 2. **Can the sea come from beyond the map?** It only starts at an edge that's at or below 0 m, so an
    edge at 0.20 m behind the town lets nothing in. The alternative is to flood from every edge
    that's below the forecast, or to warn of one.
@@ -42,9 +42,9 @@ end of line B up onto the knoll. Then raise the water level, and see where it co
 ## The rules, and what's proved
 
 1. **A building is called protected only when no route below the water level joins it to the sea.**
-   It's proved that no route is missed, over the ground or through open drains, and that a building
-   is called flooded only if there is one. The proof runs from the plan's own ground, walls, lines
-   and drains. (protection.stet)
+   It's proved that no route is missed, over the ground or through open drains, counting those that
+   join underground, and that a building is called flooded only if there is one. The proof runs from
+   the plan's own ground, walls, lines and drains. (protection.stet)
 
    It's also proved that the squares of a stretch or a wall join side to side from one end to the
    other, and are the same whichever way it's drawn. They include each square that the straight line
@@ -118,6 +118,9 @@ The brief leaves these open. Where there was a doubt, the water wins.
 - The map is 72 by 48 squares, each 0.5 to 20 m wide, and a square has one height. A larger table of
   heights is refused, since shrinking it could close a channel.
 - The sea comes from each edge square at or below 0 m. With no sea, nothing is called protected.
+- Open drains that have an end on the same square are joined, however high the ground is there.
+  Drains that merely cross aren't, and a plugged one carries nothing. A drain's ends are at ground
+  level, so water only goes in or out at one that's below the water level.
 - Water passes between squares that touch only at a corner. Nothing can be built on the outermost
   squares, so it also goes round a line that ends at a low edge.
 - Buildings aren't watertight. A wall or a line is open where it's drawn through a building, or over
@@ -131,6 +134,7 @@ The brief leaves these open. Where there was a doubt, the water wins.
   is taken to work without a break.
 - A building's status supposes that the lines get built. The verdict says whether they can be.
 - The trails are the shortest ways to each key building, with and without the drains that they use.
+  Of a run of joined drains, the one that the water comes up through is named.
   A longer way round shows once the shorter one is closed. A wall that has the everyday sea on both
   sides is taken for a breakwater. It stops water like any other, but is never named as the cause.
 - The water is still: there are no waves, rain, seepage or walls that give way. This is an aid to

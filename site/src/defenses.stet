@@ -1,7 +1,8 @@
 // Turns a plan into the terrain that the water meets. The spec functions say what should stop
 // water in the plan's own terms, and the code below is proved against them.
-import ./flood { Pipe, Terrain }
+import ./flood { Terrain }
 import ./grid { Chain, Height, Heights, Square, columns, is_on_edge, rows, square_count }
+import ./groups { Exits }
 import ./plan { Building, Drain, Line, Plan, Wall }
 import ./sandbags
 
@@ -43,7 +44,7 @@ pub spec fn is_drained(drains: [Drain], from: Square, to: Square) -> Bool {
   }
 }
 
-spec fn is_one_drain(drains: [Drain], a: Square, b: Square) -> Bool {
+pub spec fn is_one_drain(drains: [Drain], a: Square, b: Square) -> Bool {
   any drain in drains {
     ends = (drain.grate.square(), drain.outfall.square())
     not drain.is_plugged and (ends == (a, b) or ends == (b, a))
@@ -157,17 +158,37 @@ fn surface(plan: Plan) -> Heights {
   heights
 }
 
-fn open_pipes(drains: [Drain]) -> List<Pipe> {
-  claim every pipe: Pipe { result.has(pipe) == is_drained(drains, pipe.from, pipe.to) }
+// For each square, the other end of each open drain that has an end there.
+pub fn far_ends(drains: [Drain]) -> Exits {
+  claim every a in 0..square_count {
+    every b in 0..square_count { result[a].has(b) == is_one_drain(drains, a, b) }
+  }
 
-  var pipes = List<Pipe>()
+  var ends: Exits = List<List<Square>>.filled(square_count, [])
   for drain in drains {
-    if not drain.is_plugged {
-      pipes.push(Pipe { from: drain.grate.square(), to: drain.outfall.square() })
+    if drain.is_plugged { continue }
+    ends[drain.grate.square()].push(drain.outfall.square())
+    ends[drain.outfall.square()].push(drain.grate.square())
+  }
+
+  ends
+}
+
+fn networks(drains: [Drain]) -> List<List<Square>> {
+  claim every a in 0..square_count {
+    every b in 0..square_count {
+      (any ends in result { ends.has(a) and ends.has(b) }) == is_drained(drains, a, b)
     }
   }
 
-  pipes
+  exits = far_ends(drains)
+  prove every a in 0..square_count {
+    every b in 0..square_count {
+      is_drained(drains, a, b) == (is_open_mouth(drains, a) and groups.are_joined(a, b, exits))
+    }
+  }
+
+  groups.of(open_mouths(drains), exits)
 }
 
 fn sea(ground: Heights) -> List<Square> {
@@ -187,13 +208,13 @@ pub spec fn is_terrain_of(terrain: Terrain, plan: Plan) -> Bool {
       (terrain.heights[square] >= level) == stops_water(plan, level, square)
     }) and terrain.sea.has(square) == is_sea(plan.ground, square)
   })
-    and (every pipe: Pipe {
-      terrain.pipes.has(pipe) == is_drained(plan.drains, pipe.from, pipe.to)
+    and (every a in 0..square_count {
+      every b in 0..square_count { terrain.is_piped(a, b) == is_drained(plan.drains, a, b) }
     })
 }
 
 pub fn terrain(plan: Plan) -> Terrain {
   claim is_terrain_of(result, plan)
 
-  Terrain { heights: surface(plan), sea: sea(plan.ground), pipes: open_pipes(plan.drains) }
+  Terrain { heights: surface(plan), sea: sea(plan.ground), networks: networks(plan.drains) }
 }

@@ -1,5 +1,5 @@
 // Page tests of drains that join underground.
-import test_tabs { css }
+import test_tabs { BrowserTab, css }
 
 import ./helpers { open_plan, point_at }
 import ./plan { Plan, drains_through, point, quay_town }
@@ -18,4 +18,25 @@ test "the sea comes through two drains that meet under the quay, whichever way e
   expect tab.texts(css(".ways strong")) == ["Up through Drain 1"]
   point_at(tab, 20, 37)
   expect tab.texts(css("output")) == ["Ground 3.00 m, dry"]
+}
+
+fn flows(tab: BrowserTab) -> List<Text> { tab.texts(css(".drains small")) }
+
+test "a run of three drains is traced through its bends, and a plug in any of them stops it" {
+  drains = drains_through([point(20, 20), point(20, 37), point(25, 38), point(25, 43)])
+  tab = open_plan(Plan { ..quay_town(), drains })
+  expect tab.texts(css(".buildings .badge")) == ["Flooded"]
+  expect (tab.attribute(css(".trail"), "d") else "").contains("L510 870L510 770L410 750L410 410L")
+  expect flows(tab) == List.filled(3, "The sea runs through it")
+  tab.click("Drain {each(1, 2, 3)} is plugged")
+  expect tab.texts(css(".buildings .badge")) == ["Protected"]
+}
+
+test "a drain that's dry at both ends says so if the sea is in it" {
+  drains = drains_through([point(20, 37), point(25, 38), point(25, 43)])
+  tab = open_plan(Plan { ..quay_town(), drains })
+  expect flows(tab)
+    == ["The sea is in it, but both ends are above the water", "One end is above the water"]
+  tab.click("Drain 2 is plugged")
+  expect flows(tab) == ["The sea doesn't reach either end"]
 }

@@ -1,14 +1,15 @@
 // Where the sea gets to. This file knows nothing of walls or sandbags, which are just heights here.
 import ./grid { Heights, Square, neighbors, square_count, touches }
 
-// Water runs either way through a pipe, under whatever is above it.
-pub data Pipe { from: Square, to: Square }
+// A network is the ends of pipes that are joined. Water runs from any of them to any other, under
+// whatever is between.
+pub data Terrain { heights: Heights, sea: List<Square>, networks: List<List<Square>> }
 
-pub data Terrain { heights: Heights, sea: List<Square>, pipes: List<Pipe> }
-
-pub spec fn Terrain.links(self, a: Square, b: Square) -> Bool {
-  touches(a, b) or @pipes.has(Pipe { from: a, to: b }) or @pipes.has(Pipe { from: b, to: a })
+pub spec fn Terrain.is_piped(self, a: Square, b: Square) -> Bool {
+  any ends in @networks { ends.has(a) and ends.has(b) }
 }
+
+pub spec fn Terrain.links(self, a: Square, b: Square) -> Bool { touches(a, b) or @is_piped(a, b) }
 
 // A route starts in the sea, and goes from square to square without ever rising to the water level.
 pub spec fn Terrain.is_route(self, level: Int, route: [Square]) -> Bool {
@@ -22,9 +23,17 @@ pub fn Terrain.exits(self, square: Square) -> List<Square> {
   claim every other in 0..square_count { result.has(other) == @links(square, other) }
 
   var found = neighbors(square)
-  for pipe in @pipes {
-    if pipe.from == square { found.push(pipe.to) }
-    if pipe.to == square { found.push(pipe.from) }
+  found.append(@network_at(square))
+  found
+}
+
+// All the ends of the network that has an end on this square. It's empty if none has.
+pub fn Terrain.network_at(self, square: Square) -> List<Square> {
+  claim every other in 0..square_count { result.has(other) == @is_piped(square, other) }
+
+  var found = List<Square>()
+  for ends in @networks {
+    if ends.has(square) { found.extend(ends) }
   }
 
   found
@@ -89,8 +98,8 @@ pub fn Flood.new(terrain: Terrain, level: Int) -> Flood {
   Flood { terrain, level, arrivals }
 }
 
-// Distances are in fifths of a square, so that a diagonal can count for more than a side. A pipe
-// counts as one step however long it is, which brings open drains to light first.
+// Distances are in fifths of a square, so that a diagonal can count for more than a side. A run of
+// pipes counts as one step however long it is, which brings open drains to light first.
 fn step_length(from: Square, to: Square) -> Int {
   if grid.squared_distance(from, to) == 1 { 5 } else { 7 }
 }

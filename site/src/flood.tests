@@ -1,7 +1,7 @@
 import ./grid { Height, Point, columns }
 
 // High ground, with a picture of lower ground in its corner. A digit is a height, and ~ is the sea.
-fn pictured(lines: [Str], pipes: List<Pipe> = []) -> Terrain {
+fn pictured(lines: [Str], networks: List<List<Square>> = []) -> Terrain {
   var heights = List<Height>.filled(square_count, 99)
   var sea = List<Square>()
   for y, line in lines {
@@ -11,7 +11,7 @@ fn pictured(lines: [Str], pipes: List<Pipe> = []) -> Terrain {
     }
   }
 
-  Terrain { heights, sea, pipes }
+  Terrain { heights, sea, networks }
 }
 
 fn at(x: Int, y: Int) -> Square { y * columns + x }
@@ -25,10 +25,9 @@ test "a hollow behind higher ground stays dry until the water is above that grou
 test "water slips between two corners" { expect Flood(pictured(["~9", "91"]), 5).is_wet(at(1, 1)) }
 
 test "water runs through a pipe in either direction, but not up to a high end" {
-  for pipe in [Pipe { from: 1, to: 3 }, Pipe { from: 3, to: 1 }] {
-    expect Flood(pictured(["~1921"], pipes: [pipe]), 5).route_to(4) == [0, 1, 3, 4]
-    expect not Flood(pictured(["~1961"], pipes: [pipe]), 5).is_wet(4)
-  }
+  ends: List<Square> = each([1, 3], [3, 1])
+  expect Flood(pictured(["~1921"], networks: [ends]), 5).route_to(4) == [0, 1, 3, 4]
+  expect not Flood(pictured(["~1961"], networks: [ends]), 5).is_wet(4)
 }
 
 test "the route is the shortest one" {

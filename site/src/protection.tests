@@ -1,6 +1,6 @@
 import ./grid { Height, Point, span }
 import ./model { Model, drawn_town }
-import ./plan { Building, Drain, Line, Wall, across, point, valley }
+import ./plan { Building, Drain, Line, Wall, across, drains_through, point, quay_town, valley }
 
 fn clinic(plan: Plan) -> Status { assess(plan).statuses[0] }
 
@@ -105,4 +105,10 @@ test "the flood is just where water gets to, over the ground and from drain to d
   for square in 0..square_count {
     expect outcome.flood.is_wet(square) == reached.has(:on(square))
   }
+}
+
+test "drains that only cross, or that end a square apart, don't join" {
+  from_town = drains_through([point(20, 20), point(20, 38)])
+  to_sea = drains_through([each(point(18, 36), point(20, 37), point(21, 38)), point(25, 43)])
+  expect clinic(Plan { ..quay_town(), drains: from_town + to_sea }) == :protected
 }

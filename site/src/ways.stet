@@ -2,7 +2,8 @@
 import ./defenses
 import ./flood { Flood }
 import ./grid { Square, are_neighbors, column_of, columns, neighbors, row_of, squared_distance }
-import ./plan { Plan, line_letter }
+import ./groups
+import ./plan { Drain, Plan, line_letter }
 import ./protection
 import ./units
 
@@ -19,7 +20,8 @@ pub type Cause =
 
 pub data Leak { cause: Cause, at: Square }
 
-// The route leads to the first building that the water reaches through this leak.
+// The route leads to the first building that the water reaches through this leak. It includes the
+// squares where it passes from one drain to the next, which may be dry.
 pub data Way { leak: Leak, building: Size, route: List<Square> }
 
 // The shortest route hides any others, so each drain that's found is plugged, and the search is run
@@ -33,7 +35,8 @@ pub fn ways_in(plan: Plan, flood: Flood) -> List<Way> {
     var drains = List<Size>()
     for index, building in plan.buildings {
       if not building.matters { continue }
-      route = water.route_to(protection.first_wet_square(water, building.area) else continue)
+      entry = protection.first_wet_square(water, building.area) else continue
+      route = with_joints(water.route_to(entry), trial.drains)
       leak = leak_on(route, trial, water, built, ends)
       if leak.cause is :drain(drain) { drains.push(drain) }
       record(edit ways, Way { leak, building: index, route })
@@ -43,6 +46,30 @@ pub fn ways_in(plan: Plan, flood: Flood) -> List<Way> {
     for drain in drains { trial.drains[drain].is_plugged = true }
     water = protection.assess(trial).flood
   }
+}
+
+// The flood takes a run of drains as one step, so this fills in the way from each to the next.
+fn with_joints(route: [Square], drains: [Drain]) -> List<Square> {
+  var filled = route[..1].list()
+  for i in 1..route.size {
+    (from, to) = (route[i - 1], route[i])
+    if are_neighbors(from, to) { filled.push(to) } else { filled.append(joints(drains, from, to)) }
+  }
+
+  filled
+}
+
+// The far end of each of the fewest drains that lead from one square to another.
+fn joints(drains: [Drain], from: Square, to: Square) -> List<Square> {
+  far_ends = defenses.far_ends(drains)
+  nearest_first = groups.around(to, far_ends)
+  var ends = List<Square>()
+  while ends.last() != to {
+    choices = far_ends[ends.last() else from]
+    ends.push(nearest_first.first_where(end => choices.has(end)) else panic("the two are joined"))
+  }
+
+  ends
 }
 
 fn record(edit ways: List<Way>, take way: Way) {
@@ -59,7 +86,7 @@ fn leak_on(
   ends: [Leak],
 ) -> Leak {
   for i in reverse 1..route.size {
-    if drain_between(plan, route[i - 1], route[i]) is some(drain) {
+    if drain_between(plan, flood, route[i - 1], route[i]) is some(drain) {
       return Leak { cause: :drain(drain), at: route[i] }
     }
   }
@@ -78,8 +105,8 @@ fn leak_on(
   Leak { cause: :open_ground(highest), at: highest }
 }
 
-fn drain_between(plan: Plan, a: Square, b: Square) -> Size? {
-  if are_neighbors(a, b) { return none }
+fn drain_between(plan: Plan, flood: Flood, a: Square, b: Square) -> Size? {
+  if are_neighbors(a, b) and flood.is_wet(a) and flood.is_wet(b) { return none }
   plan.drains.find_where(drain => drain.is_open_at(a) and drain.is_open_at(b))
 }
 

@@ -1,5 +1,6 @@
 import ./grid { span }
-import ./plan { Drain, Line, Wall, across, point, valley }
+import ./model { drawn_town }
+import ./plan { Drain, Line, Wall, across, drains_through, point, quay_town, valley }
 import ./towns
 
 fn ways_of(plan: Plan) -> List<Way> { ways_in(plan, protection.assess(plan).flood) }
@@ -119,4 +120,21 @@ test "a breakwater isn't blamed, whether the sea goes over it or round it" {
   plan = Plan { ..valley(), walls: [breakwater] }
   expect causes(plan) == ["Over open ground, which rises to 1.00 m"]
   expect loose_ends(plan, protection.assess(plan).flood).is_empty()
+}
+
+test "joined drains are named, even if each is only a square long" {
+  drains = drains_through(List.filled_by(6, i => point(20, 35 + i)))
+  expect causes(Plan { ..quay_town(), drains }) == ["Up through Drain 1"]
+}
+
+test "a way goes over wet ground, or along one open drain at a time" (seed: u32) {
+  plan = drawn_town(seed)
+  flood = protection.assess(plan).flood
+  for way in ways_in(plan, flood) {
+    for i in 1..way.route.size {
+      (from, to) = (way.route[i - 1], way.route[i])
+      expect (are_neighbors(from, to) and flood.is_wet(from) and flood.is_wet(to))
+        or plan.drains.any(drain => drain.is_open_at(from) and drain.is_open_at(to))
+    }
+  }
 }

@@ -16,7 +16,7 @@ pub view HelpDialog(on.close) {
       "The sea spreads to all the ground below the water level that it can get to: round the ends of lines, between corners, along the map's edge, through buildings and either way through open drains. A building is protected only if none of it can be reached."
     </p>
     <p>
-      "A drain's ends are at ground level, and drains don't join underground. So draw each one from its grate all the way to the water."
+      "Open drains that have an end on the same square are joined, however high the ground is there. Drains that merely cross aren't, and a plugged one carries nothing. A drain's ends are at ground level, so water only goes in or out at one that's below the water level. Draw each run of drains all the way to the water."
     </p>
     <h3>"The bags"</h3>
     <p>

@@ -47,10 +47,13 @@ pub view KeyBuildings() {
 
 // A drain that seems harmless may only have had its outfall drawn on the bank.
 fn flow_in(drain: Drain) -> Str {
-  is_wet = [drain.grate, drain.outfall].map(end => results.outcome.flood.is_wet(end.square()))
-  match is_wet.count(wet => wet) {
-    0 => "The sea doesn't reach either end"
-    1 => "One end is above the water"
+  flood = results.outcome.flood
+  own = [drain.grate, drain.outfall].count(end => flood.is_wet(end.square()))
+  joined = flood.terrain.network_at(drain.grate.square()).count(end => flood.is_wet(end))
+  match (own, joined) {
+    (_, 0) => "The sea doesn't reach either end"
+    (1, 1) => "One end is above the water"
+    (0, 1) => "The sea is in it, but both ends are above the water"
     else => "The sea runs through it"
   }
 }
