@@ -71,8 +71,9 @@ These are proved too, from the plan with its lines, walls and drains in place:
 - **"Dry up to a sea of"** is exact. No sea up to that level has a route to the building, and every
   higher one does, with the bags stacked for the present forecast and margin. If the forecast is
   changed to any level up to that one, the sea still has no route. (exposure.stet)
-- **"Water up to"** is the greatest depth on any of the building's squares that the sea reaches. A
-  flooded building always gets this figure, and a protected one the other. (exposure.stet)
+- **"Water up to"** is the greatest depth on any of the building's squares that the sea reaches.
+  **"Floods above a sea of"** is exact, by the same rule as "Dry up to". A flooded building always
+  gets these two figures, and a protected one the other. (exposure.stet)
 - **The verdict** is the first of these that's true: there's no sea, no building is marked, a key
   building floods, the pile is too small, or the crew is too slow. Otherwise the plan holds. So
   "the lines would hold" is only said if no key building can be reached. The number of key buildings

@@ -14,7 +14,8 @@ test "the sea comes through two drains that meet under the quay, whichever way e
 
   tab = open_plan(Plan { ..quay_town(), drains })
   expect tab.texts(css(".buildings .badge")) == ["Flooded"]
-  expect tab.texts(css(".buildings small")) == ["Water up to 0.90 m deep"]
+  expect tab.texts(css(".buildings small"))
+    == ["Water up to 0.90 m deep", "Floods above a sea of 1.00 m"]
   expect tab.texts(css(".ways strong")) == ["Up through Drain 1"]
   point_at(tab, 20, 37)
   expect tab.texts(css("output")) == ["Ground 3.00 m, dry"]

@@ -6,14 +6,15 @@ import ./margins { SafeLevels }
 import ./plan { Plan, WaterLevel }
 import ./protection { is_reachable, is_way_in }
 
-// The first is a water level, and the second is a depth above the ground.
-pub type Exposure = dry_up_to(Int) | water_up_to(Int) | no_sea
+// `safe` is the highest sea that has no way in, and `depth` is measured from the ground.
+pub type Exposure = dry_up_to(safe: Int) | water_up_to(depth: Int, safe: Int) | no_sea
 
 pub spec fn is_exposure_of(exposure: Exposure, plan: Plan, area: Area) -> Bool {
   has_sea = any square in 0..square_count { is_sea(plan.ground, square) }
   match exposure {
     :dry_up_to(safe) => has_sea and safe >= plan.forecast and is_highest_safe_sea(safe, plan, area)
-    :water_up_to(depth) => depth > 0 and is_greatest_depth(depth, plan, area)
+    :water_up_to(depth, safe) =>
+      depth > 0 and is_greatest_depth(depth, plan, area) and is_highest_safe_sea(safe, plan, area)
     :no_sea => not has_sea
   }
 }
@@ -54,13 +55,16 @@ fn exposure(plan: Plan, levels: SafeLevels, area: Area) -> Exposure {
   proved require is_terrain_of(levels.terrain, plan)
   claim is_exposure_of(result, plan, area)
 
-  if deepest(plan, levels, area) is some(depth) { return :water_up_to(depth) }
   safe = levels.of_area(area) else return :no_sea
   prove every level: Int {
     is_reachable(plan, level, area) == margins.reaches(levels.terrain, level, area)
   }
 
-  :dry_up_to(safe)
+  if deepest(plan, levels, area) is some(depth) {
+    :water_up_to(depth, safe)
+  } else {
+    :dry_up_to(safe)
+  }
 }
 
 fn deepest(plan: Plan, levels: SafeLevels, area: Area) -> Int? {
@@ -119,6 +123,6 @@ pub proof fn agrees_with_its_status(plan: Plan, i: Size, exposure: Exposure) {
   require i < plan.buildings.size and is_exposure_of(exposure, plan, plan.buildings[i].area)
   claim if protection.assess(plan) returns outcome {
     (exposure is :dry_up_to(_)) == (outcome.statuses[i] == :protected)
-      and (exposure is :water_up_to(_)) == (outcome.statuses[i] == :flooded)
+      and (exposure is :water_up_to(_, _)) == (outcome.statuses[i] == :flooded)
   }
 }

@@ -37,10 +37,10 @@ test "the depth is that of the lowest square that the water gets to" {
 
   plan.ground[point(15, 11).square()] = -50  // It's a cellar, with higher ground all round.
   expect clinic(plan) == :dry_up_to(150)
-  expect clinic(Plan { ..plan, forecast: 151 }) == :water_up_to(201)
+  expect clinic(Plan { ..plan, forecast: 151 }) == :water_up_to(201, 150)
 
   plan.buildings[0].area.to = point(16, 13)
-  expect clinic(plan) == :water_up_to(50)
+  expect clinic(plan) == :water_up_to(50, 100)
 }
 
 test "a map with no sea gives no level" {

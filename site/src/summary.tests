@@ -104,7 +104,8 @@ test "each key building says how deep it floods, or how high a sea it would stan
     == ["Dry up to a sea of 1.60 m", "Dry up to a sea of 4.00 m"]
   tab.click("Drain is plugged")
   expect tab.texts(css(".buildings .badge")) == ["Flooded", "Protected"]
-  expect tab.texts(css(".buildings small"))[0] == "Water up to 0.70 m deep"
+  expect tab.texts(css(".buildings small"))
+    == ["Water up to 0.70 m deep", "Floods above a sea of 1.00 m", "Dry up to a sea of 4.00 m"]
   expect tab.texts(css(".drains label")) == ["Open"] and tab.texts(css(".figure"))[1] == "128.4"
   tab.click("School")
   expect tab.value("Building's name") == "School"

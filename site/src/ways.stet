@@ -207,6 +207,6 @@ pub fn Cause.describe(self, plan: Plan) -> Text {
     :round_line(index, _) => "Round the end of line {line_letter(index)}"
     :round_wall(_) => "Round the end of a wall"
     :corner_gap(_) => "Between two corners that only just touch"
-    :open_ground(highest) => "Over open ground, which rises to {units.meters(plan.ground[highest])}"
+    :open_ground(_) => "Over open ground"
   }
 }

@@ -8,7 +8,7 @@ fn causes(plan: Plan) -> List<Text> { ways_of(plan).map(way => way.leak.cause.de
 fn with_lines(lines: List<Line>) -> Plan { Plan { ..valley(), lines } }
 
 test "each kind of leak is told apart" {
-  expect causes(valley()) == ["Over open ground, which rises to 1.00 m"]
+  expect causes(valley()) == ["Over open ground"]
   expect causes(with_lines([across(9, 21, 30)])).is_empty()
   expect causes(with_lines([across(30, 35, 20), across(9, 18, 30)])) == ["Round the end of line B"]
   expect causes(with_lines([across(9, 15, 30), across(16, 21, 31)]))
@@ -118,7 +118,7 @@ test "the one wall that the sea comes over is blamed, wherever it stands" (
 test "a breakwater isn't blamed, whether the sea goes over it or round it" {
   breakwater = Wall { span: span(8, 42, each(14, 22), 42), top: each(140, 300) }
   plan = Plan { ..valley(), walls: [breakwater] }
-  expect causes(plan) == ["Over open ground, which rises to 1.00 m"]
+  expect causes(plan) == ["Over open ground"]
   expect loose_ends(plan, protection.assess(plan).flood).is_empty()
 }
 

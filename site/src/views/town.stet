@@ -8,7 +8,7 @@ import ../units
 fn detail(exposure: Exposure) -> Text {
   match exposure {
     :dry_up_to(level) => "Dry up to a sea of {units.meters(level)}"
-    :water_up_to(depth) => "Water up to {units.meters(depth)} deep"
+    :water_up_to(depth, _) => "Water up to {units.meters(depth)} deep"
     :no_sea => "There's no sea to check against"
   }
 }
@@ -26,6 +26,9 @@ pub view KeyBuildings() {
               {building.name}
             </button>
             <small class="muted">{detail(results.exposures[index])}</small>
+            if results.exposures[index] is :water_up_to(_, safe) {
+              <small class="muted">"Floods above a sea of {units.meters(safe)}"</small>
+            }
           </div>
           match status {
             :protected => <span class="badge success">"Protected"</span>
