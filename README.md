@@ -9,20 +9,27 @@ Stet. Stet's pages are experimental, and this one has only been tried in Chromiu
     stet prove
     stet release        # writes the site to site/dist
 
-## Open questions for the owner
+## What the map can't settle
 
-The brief doesn't settle these. In the first three, the page can say that a plan holds where a real
-town would flood, so they should be answered before anyone relies on it.
+A drain's ends are at ground level, so one whose outfall is drawn on a high quay carries nothing. The
+sea only starts at an edge that's at or below 0 m. A wall or a bank that's exactly at the water level
+holds, since the safety margin only raises the bags. A real town could flood in any of these ways, so
+a protected key building gets a *caution* for each of these that's true:
 
-1. **How deep is a drain's end?** Each end is taken to be at ground level. So a drain carries nothing
-   if its outfall is drawn on a high quay, one square short of the water. The list of drains says
-   when an end is dry, and Help says to draw each one to the water. The alternative is to give each
-   end a height.
-2. **Can the sea come from beyond the map?** It only starts at an edge that's at or below 0 m, so an
-   edge at 0.20 m behind the town lets nothing in. The alternative is to flood from every edge
-   that's below the forecast, or to warn of one.
-3. **Should the safety margin apply to walls and banks?** It only raises the bags. A wall that's
-   exactly at the water level holds, whatever the margin. The alternative is a warning.
+- **An open drain.** The building would flood if the sea were inside that drain, and so inside those
+  that join it. The caution names the drain, and offers to plug it.
+- **A low edge.** A route below the water level joins the building to an outermost square, so the sea
+  might come from beyond the map. The lowest such square is marked.
+- **A thin margin.** Its "Dry up to" is below the water level plus the safety margin. The caution
+  says how much it has to spare, and marks a place where a sea 1 cm above its "Dry up to" gets over
+  on the way to it. Other places may be just as low.
+
+Cautions are listed whatever the verdict is, and buildings that have the same drain or the same mark
+share an entry. A plan that holds and has any reads "The plan holds, with cautions", and isn't green.
+They change no status, bag count, crew hours or other verdict.
+
+Each doubt is tried alone, and only on what's drawn. So there's no caution for a drain or an edge
+that only a sea above the water level could use, or for a drain that was left off the map.
 
 ## Using it
 
