@@ -20,7 +20,7 @@ pub spec fn is_exposure_of(exposure: Exposure, plan: Plan, area: Area) -> Bool {
 }
 
 // No sea up to this level has a way in, and every higher one does.
-spec fn is_highest_safe_sea(safe: Int, plan: Plan, area: Area) -> Bool {
+pub spec fn is_highest_safe_sea(safe: Int, plan: Plan, area: Area) -> Bool {
   every level: Int { is_reachable(plan, level, area) == (level > safe) }
 }
 
@@ -40,12 +40,11 @@ spec fn floods(plan: Plan, square: Square) -> Bool {
   }
 }
 
-pub fn exposures(plan: Plan, terrain: Terrain) -> List<Exposure> {
-  proved require is_terrain_of(terrain, plan)
+pub fn exposures(plan: Plan, levels: SafeLevels) -> List<Exposure> {
+  proved require is_terrain_of(levels.terrain, plan)
   claim result.size == plan.buildings.size
   claim every i, building in plan.buildings { is_exposure_of(result[i], plan, building.area) }
 
-  levels = SafeLevels(terrain)
   var found = List<Exposure>()
   for building in plan.buildings { found.push(exposure(plan, levels, building.area)) }
   found
@@ -55,16 +54,24 @@ fn exposure(plan: Plan, levels: SafeLevels, area: Area) -> Exposure {
   proved require is_terrain_of(levels.terrain, plan)
   claim is_exposure_of(result, plan, area)
 
-  safe = levels.of_area(area) else return :no_sea
-  prove every level: Int {
-    is_reachable(plan, level, area) == margins.reaches(levels.terrain, level, area)
-  }
-
+  safe = highest_safe_sea(plan, levels, area) else return :no_sea
   if deepest(plan, levels, area) is some(depth) {
     :water_up_to(depth, safe)
   } else {
     :dry_up_to(safe)
   }
+}
+
+pub fn highest_safe_sea(plan: Plan, levels: SafeLevels, area: Area) -> Int? {
+  proved require is_terrain_of(levels.terrain, plan)
+  claim (result is not none) == any square in 0..square_count { is_sea(plan.ground, square) }
+  claim if result is some(safe) { is_highest_safe_sea(safe, plan, area) }
+
+  prove every level: Int {
+    is_reachable(plan, level, area) == margins.reaches(levels.terrain, level, area)
+  }
+
+  levels.of_area(area)
 }
 
 fn deepest(plan: Plan, levels: SafeLevels, area: Area) -> Int? {

@@ -1,8 +1,10 @@
 // Puts the flood, the bags and the crew together into one answer about a plan.
+import ./cautions { Cautions }
 import ./defenses { is_sea }
 import ./estimate { Effort, Estimate }
 import ./exposure { Exposure, is_exposure_of }
 import ./grid { square_count }
+import ./margins { SafeLevels }
 import ./plan { Plan }
 import ./protection { Outcome, Status, is_reachable }
 
@@ -12,6 +14,7 @@ pub type Verdict = no_sea | nothing_marked | floods | short_of_bags | short_of_t
 pub data Review {
   outcome: Outcome,
   exposures: List<Exposure>,
+  cautions: Cautions,
   estimate: Estimate,
   effort: Effort,
   verdict: Verdict,
@@ -52,6 +55,8 @@ pub fn review(plan: Plan) -> Review {
   claim (result.verdict == :short_of_time) == (would_hold and has_enough_bags and not can_be_built)
 
   outcome = protection.assess(plan)
+  levels = SafeLevels(outcome.flood.terrain)
+  warnings = cautions.gather(cautions.doubts(plan, levels))
   bill = Estimate(plan)
   effort = estimate.effort(bill.bags, plan.plug_count(), plan.supplies)
   verdict: Verdict = if outcome.flood.terrain.sea.is_empty() {
@@ -68,8 +73,8 @@ pub fn review(plan: Plan) -> Review {
     :holds
   }
 
-  exposures = exposure.exposures(plan, outcome.flood.terrain)
-  Review { outcome, exposures, estimate: bill, effort, verdict }
+  exposures = exposure.exposures(plan, levels)
+  Review { outcome, exposures, cautions: warnings, estimate: bill, effort, verdict }
 }
 
 // How many of the buildings that matter have this status.

@@ -1,0 +1,167 @@
+// What a planner should go and check, where a key building is protected only as far as the map can
+// tell.
+import ./catchment { Zones, catchments }
+import ./defenses { is_drained, is_sea, is_terrain_of, stops_water }
+import ./exposure
+import ./flood { Terrain }
+import ./grid { Area, Chain, Square, square_count, touches }
+import ./margins { SafeLevels }
+import ./plan { Building, Plan }
+import ./protection { is_reachable }
+
+// A drain is given by its position in the plan's list.
+pub type Doubt = open_drain(Size)
+
+// For each doubt, the positions of the buildings that share it.
+pub type Cautions = Map<Doubt, List<Size>>
+
+// Only a key building that's protected gets cautions.
+pub spec fn is_relied_on(plan: Plan, building: Building) -> Bool {
+  building.matters
+    and (any square in 0..square_count { is_sea(plan.ground, square) })
+    and not is_reachable(plan, plan.forecast, building.area)
+}
+
+// A route below a water level, over the ground and through open drains, that can start anywhere.
+spec fn is_low(plan: Plan, level: Int, route: Chain) -> Bool {
+  (every square in route.squares { not stops_water(plan, level, square) })
+    and every i in 1..route.squares.size {
+      touches(route.squares[i - 1], route.squares[i])
+        or is_drained(plan.drains, route.squares[i - 1], route.squares[i])
+    }
+}
+
+// If the forecast's water were on this square, it would get to the area.
+spec fn would_flood(plan: Plan, from: Square, area: Area) -> Bool {
+  any to in 0..square_count {
+    area.covers(to)
+      and any route: Chain { route.leads(from, to) and is_low(plan, plan.forecast, route) }
+  }
+}
+
+pub spec fn is_true_of(doubt: Doubt, plan: Plan, area: Area) -> Bool {
+  match doubt {
+    :open_drain(index) => index < plan.drains.size
+      and not plan.drains[index].is_plugged
+      and any end in 0..square_count {
+        is_drained(plan.drains, plan.drains[index].grate.square(), end)
+          and would_flood(plan, end, area)
+      }
+  }
+}
+
+// Every one of these doubts is true of the building, and none that's called for is left out.
+pub spec fn are_doubts_of(doubts: [Doubt], plan: Plan, building: Building) -> Bool {
+  if not is_relied_on(plan, building) { return doubts.is_empty() }
+
+  area = building.area
+  (every doubt in doubts { is_true_of(doubt, plan, area) })
+    and (every index in 0..plan.drains.size {
+      if is_true_of(:open_drain(index), plan, area) { doubts.has(:open_drain(index)) }
+    })
+}
+
+// The doubts about each of the plan's buildings.
+pub fn doubts(plan: Plan, levels: SafeLevels) -> List<List<Doubt>> {
+  proved require is_terrain_of(levels.terrain, plan)
+  claim result.size == plan.buildings.size
+  claim every i, building in plan.buildings { are_doubts_of(result[i], plan, building) }
+
+  var areas = List<List<Square>>()
+  for building in plan.buildings {
+    areas.push(
+      if safe_level(plan, levels, building) is none { [] } else { building.area.squares() }
+    )
+  }
+
+  hollows = catchments(levels.terrain, low_ground(levels.terrain, plan.forecast), areas)
+  proof runs_are_low(plan, levels.terrain, low_ground(levels.terrain, plan.forecast))
+  var found = List<List<Doubt>>()
+  for i, building in plan.buildings {
+    prove every square in 0..square_count {
+      hollows[i].has(square)
+        == (is_relied_on(plan, building) and would_flood(plan, square, building.area))
+    }
+
+    found.push(open_drains(plan, levels.terrain, hollows[i]))
+  }
+
+  found
+}
+
+// A building's "Dry up to", if it's one that gets cautions.
+fn safe_level(plan: Plan, levels: SafeLevels, building: Building) -> Int? {
+  proved require is_terrain_of(levels.terrain, plan)
+  claim (result is not none) == is_relied_on(plan, building)
+
+  if not building.matters { return none }
+  safe = try exposure.highest_safe_sea(plan, levels, building.area)
+  if safe < plan.forecast { none } else { safe }
+}
+
+fn low_ground(terrain: Terrain, level: Int) -> Zones {
+  claim every square in 0..square_count {
+    result[square] == if terrain.heights[square] < level { some(level) } else { none }
+  }
+
+  List<Int?>.filled_by(square_count, square => if terrain.heights[square] < level {
+    level
+  } else {
+    none
+  })
+}
+
+// The drains whose water would come out in a hollow.
+fn open_drains(plan: Plan, terrain: Terrain, hollow: [Square]) -> List<Doubt> {
+  proved require is_terrain_of(terrain, plan)
+  claim every doubt: Doubt {
+    result.has(doubt)
+      == (doubt is :open_drain(index)
+        and index < plan.drains.size
+        and not plan.drains[index].is_plugged
+        and any end in hollow {
+          is_drained(plan.drains, plan.drains[index].grate.square(), end)
+        })
+  }
+
+  low = Set.of(hollow)
+  var found = List<Doubt>()
+  for index, drain in plan.drains {
+    if not drain.is_plugged and terrain.network_at(drain.grate.square()).any(end => low.has(end)) {
+      found.push(:open_drain(index))
+    }
+  }
+
+  found
+}
+
+// Gives each doubt one entry, with all the buildings that have it.
+pub fn gather(doubts_of_each: [List<Doubt>]) -> Cautions {
+  claim every doubt, buildings in result {
+    not buildings.is_empty()
+      and every i in buildings { i < doubts_of_each.size and doubts_of_each[i].has(doubt) }
+  }
+
+  claim every i, own in doubts_of_each {
+    every doubt in own { result.get(doubt) is some(buildings) and buildings.has(i) }
+  }
+
+  var found: Cautions = Map()
+  for i, own in doubts_of_each {
+    for doubt in own { found.get_or_insert(doubt, []).push(i) }
+  }
+
+  found
+}
+
+proof fn runs_are_low(plan: Plan, terrain: Terrain, zones: Zones) {
+  require is_terrain_of(terrain, plan)
+  require every square in 0..square_count {
+    zones[square]
+      == if terrain.heights[square] < plan.forecast { some(plan.forecast) } else { none }
+  }
+
+  claim every route: Chain {
+    catchment.keeps_to_a_zone(terrain, zones, route) == is_low(plan, plan.forecast, route)
+  }
+}
