@@ -4,13 +4,13 @@ import ./catchment { Zones, catchments }
 import ./defenses { is_drained, is_sea, is_terrain_of, stops_water }
 import ./exposure
 import ./flood { Terrain }
-import ./grid { Area, Chain, Square, square_count, touches }
+import ./grid { Area, Chain, Square, is_on_edge, square_count, touches }
 import ./margins { SafeLevels }
 import ./plan { Building, Plan }
 import ./protection { is_reachable }
 
 // A drain is given by its position in the plan's list.
-pub type Doubt = open_drain(Size)
+pub type Doubt = open_drain(Size) | low_edge(Square)
 
 // For each doubt, the positions of the buildings that share it.
 pub type Cautions = Map<Doubt, List<Size>>
@@ -47,6 +47,7 @@ pub spec fn is_true_of(doubt: Doubt, plan: Plan, area: Area) -> Bool {
         is_drained(plan.drains, plan.drains[index].grate.square(), end)
           and would_flood(plan, end, area)
       }
+    :low_edge(square) => is_on_edge(square) and would_flood(plan, square, area)
   }
 }
 
@@ -58,6 +59,9 @@ pub spec fn are_doubts_of(doubts: [Doubt], plan: Plan, building: Building) -> Bo
   (every doubt in doubts { is_true_of(doubt, plan, area) })
     and (every index in 0..plan.drains.size {
       if is_true_of(:open_drain(index), plan, area) { doubts.has(:open_drain(index)) }
+    })
+    and (every square in 0..square_count {
+      if is_true_of(:low_edge(square), plan, area) { doubts.any(doubt => doubt is :low_edge(_)) }
     })
 }
 
@@ -83,7 +87,9 @@ pub fn doubts(plan: Plan, levels: SafeLevels) -> List<List<Doubt>> {
         == (is_relied_on(plan, building) and would_flood(plan, square, building.area))
     }
 
-    found.push(open_drains(plan, levels.terrain, hollows[i]))
+    var own = open_drains(plan, levels.terrain, hollows[i])
+    if lowest_edge(plan, hollows[i]) is some(square) { own.push(:low_edge(square)) }
+    found.push(own)
   }
 
   found
@@ -133,6 +139,10 @@ fn open_drains(plan: Plan, terrain: Terrain, hollow: [Square]) -> List<Doubt> {
   }
 
   found
+}
+
+fn lowest_edge(plan: Plan, hollow: [Square]) -> Square? {
+  hollow.filter(square => is_on_edge(square)).min_by(square => plan.ground[square])
 }
 
 // Gives each doubt one entry, with all the buildings that have it.
