@@ -2,15 +2,15 @@
 // tell.
 import ./catchment { Zones, catchments }
 import ./defenses { is_drained, is_sea, is_terrain_of, stops_water }
-import ./exposure
+import ./exposure { floods, is_highest_safe_sea }
 import ./flood { Terrain }
-import ./grid { Area, Chain, Square, is_on_edge, square_count, touches }
+import ./grid { Area, Chain, Square, is_on_edge, square_count }
 import ./margins { SafeLevels }
 import ./plan { Building, Plan }
-import ./protection { is_reachable }
+import ./protection { is_reachable, is_step }
 
-// A drain is given by its position in the plan's list.
-pub type Doubt = open_drain(Size) | low_edge(Square)
+// A drain is given by its position in the plan's list. `safe` is the buildings' "Dry up to".
+pub type Doubt = open_drain(Size) | low_edge(Square) | thin_margin(safe: Int, at: Square)
 
 // For each doubt, the positions of the buildings that share it.
 pub type Cautions = Map<Doubt, List<Size>>
@@ -25,10 +25,7 @@ pub spec fn is_relied_on(plan: Plan, building: Building) -> Bool {
 // A route below a water level, over the ground and through open drains, that can start anywhere.
 spec fn is_low(plan: Plan, level: Int, route: Chain) -> Bool {
   (every square in route.squares { not stops_water(plan, level, square) })
-    and every i in 1..route.squares.size {
-      touches(route.squares[i - 1], route.squares[i])
-        or is_drained(plan.drains, route.squares[i - 1], route.squares[i])
-    }
+    and every i in 1..route.squares.size { is_step(plan, route.squares[i - 1], route.squares[i]) }
 }
 
 // If the forecast's water were on this square, it would get to the area.
@@ -37,6 +34,20 @@ spec fn would_flood(plan: Plan, from: Square, area: Area) -> Bool {
     area.covers(to)
       and any route: Chain { route.leads(from, to) and is_low(plan, plan.forecast, route) }
   }
+}
+
+// A sea at the safe level comes right up to this square, and is stopped by it. One that's 1 cm
+// higher goes on from there to the area, without passing anywhere that the first one floods.
+spec fn gets_over(plan: Plan, safe: Int, at: Square, area: Area) -> Bool {
+  stops_water(plan, safe, at)
+    and (any wet in 0..square_count { floods(plan, safe, wet) and is_step(plan, at, wet) })
+    and any to in 0..square_count {
+      area.covers(to) and any route: Chain {
+        route.leads(at, to)
+          and is_low(plan, safe + 1, route)
+          and every square in route.squares { not floods(plan, safe, square) }
+      }
+    }
 }
 
 pub spec fn is_true_of(doubt: Doubt, plan: Plan, area: Area) -> Bool {
@@ -48,6 +59,9 @@ pub spec fn is_true_of(doubt: Doubt, plan: Plan, area: Area) -> Bool {
           and would_flood(plan, end, area)
       }
     :low_edge(square) => is_on_edge(square) and would_flood(plan, square, area)
+    :thin_margin(safe, at) => is_highest_safe_sea(safe, plan, area)
+      and safe < plan.forecast + plan.freeboard
+      and gets_over(plan, safe, at, area)
   }
 }
 
@@ -63,6 +77,9 @@ pub spec fn are_doubts_of(doubts: [Doubt], plan: Plan, building: Building) -> Bo
     and (every square in 0..square_count {
       if is_true_of(:low_edge(square), plan, area) { doubts.any(doubt => doubt is :low_edge(_)) }
     })
+    and if is_reachable(plan, plan.forecast + plan.freeboard, area) {
+      doubts.any(doubt => doubt is :thin_margin(_, _))
+    }
 }
 
 // The doubts about each of the plan's buildings.
@@ -71,24 +88,25 @@ pub fn doubts(plan: Plan, levels: SafeLevels) -> List<List<Doubt>> {
   claim result.size == plan.buildings.size
   claim every i, building in plan.buildings { are_doubts_of(result[i], plan, building) }
 
-  var areas = List<List<Square>>()
-  for building in plan.buildings {
-    areas.push(
-      if safe_level(plan, levels, building) is none { [] } else { building.area.squares() }
-    )
+  terrain = levels.terrain
+  safe_levels = plan.buildings.map(building => safe_level(plan, levels, building))
+  var floors = List<List<Square>>(), first_wet = List<List<Square>>()
+  for i, building in plan.buildings {
+    floor = if safe_levels[i] is none { [] } else { building.area.squares() }
+    first_wet.push(floor.filter(square => levels.of_square(square) == safe_levels[i]))
+    floors.push(floor)
   }
 
-  hollows = catchments(levels.terrain, low_ground(levels.terrain, plan.forecast), areas)
-  proof runs_are_low(plan, levels.terrain, low_ground(levels.terrain, plan.forecast))
+  hollows = catchments(terrain, low_ground(terrain, plan.forecast), floors)
+  pools = catchments(terrain, thin_ground(plan, levels), first_wet)
   var found = List<List<Doubt>>()
   for i, building in plan.buildings {
-    prove every square in 0..square_count {
-      hollows[i].has(square)
-        == (is_relied_on(plan, building) and would_flood(plan, square, building.area))
+    var own = open_drains(plan, terrain, hollows[i])
+    if lowest_edge(plan, hollows[i]) is some(square) { own.push(:low_edge(square)) }
+    if safe_levels[i] is some(safe) and safe < plan.crest() {
+      own.push(:thin_margin(safe, brim(levels, safe, pools[i])))
     }
 
-    var own = open_drains(plan, levels.terrain, hollows[i])
-    if lowest_edge(plan, hollows[i]) is some(square) { own.push(:low_edge(square)) }
     found.push(own)
   }
 
@@ -114,6 +132,14 @@ fn low_ground(terrain: Terrain, level: Int) -> Zones {
     level
   } else {
     none
+  })
+}
+
+// The ground that floods within the margin, in pools that each fill at one level.
+fn thin_ground(plan: Plan, levels: SafeLevels) -> Zones {
+  List<Int?>.filled_by(square_count, square => {
+    safe = try levels.of_square(square)
+    if plan.forecast <= safe < plan.crest() { safe } else { none }
   })
 }
 
@@ -145,6 +171,15 @@ fn lowest_edge(plan: Plan, hollow: [Square]) -> Square? {
   hollow.filter(square => is_on_edge(square)).min_by(square => plan.ground[square])
 }
 
+// The first place where the sea stands ready to spill into a pool. The pool's squares work outward
+// from a building, so this isn't the far end of a pier that happens to be just as high.
+fn brim(levels: SafeLevels, safe: Int, pool: [Square]) -> Square {
+  pool.first_where(
+    square => levels.terrain.heights[square] == safe
+      and levels.terrain.exits(square).any(other => levels.is_wet_at(safe, other))
+  ) else panic("the sea gets into each pool somewhere")
+}
+
 // Gives each doubt one entry, with all the buildings that have it.
 pub fn gather(doubts_of_each: [List<Doubt>]) -> Cautions {
   claim every doubt, buildings in result {
@@ -162,16 +197,4 @@ pub fn gather(doubts_of_each: [List<Doubt>]) -> Cautions {
   }
 
   found
-}
-
-proof fn runs_are_low(plan: Plan, terrain: Terrain, zones: Zones) {
-  require is_terrain_of(terrain, plan)
-  require every square in 0..square_count {
-    zones[square]
-      == if terrain.heights[square] < plan.forecast { some(plan.forecast) } else { none }
-  }
-
-  claim every route: Chain {
-    catchment.keeps_to_a_zone(terrain, zones, route) == is_low(plan, plan.forecast, route)
-  }
 }

@@ -1,6 +1,6 @@
-import ./grid { Height, Point, columns }
+import ./grid { Height, Point, column_of, columns, row_of, span }
 import ./model { Model, Place, drawn_town }
-import ./plan { Building, drains_through, point, quay_town }
+import ./plan { Building, Wall, drains_through, point, quay_town, slipway_town }
 import ./review
 
 fn listed(plan: Plan) -> List<(Doubt, List<Size>)> {
@@ -40,6 +40,38 @@ test "buildings in one hollow share its lowest edge, though each is nearer to an
   plan.buildings.push(school())
   (plan.ground[33], plan.ground[62], plan.ground[30 * columns]) = (50, 50, 40)
   expect listed(plan) == [(:low_edge(30 * columns), [0, 1])]
+}
+
+fn is_on_slipway_wall(square: Square) -> Bool {
+  row_of(square) == 37 and 30 <= column_of(square) <= 33
+}
+
+test "a wall is in doubt if it holds the water level, but not its margin" {
+  top = each<Height>(190, 209)
+  expect listed(slipway_town(top)) is [(:thin_margin(safe, at), [0])]
+    and safe == top
+    and is_on_slipway_wall(at)
+  expect listed(slipway_town(210)).is_empty() and listed(slipway_town(189)).is_empty()
+  expect listed(Plan { ..slipway_town(190), freeboard: 0 }).is_empty()
+}
+
+test "a pier or a breakwater that's just as high as the wall isn't marked" {
+  var plan = slipway_town(200)
+  plan.walls.push(Wall { span: each(span(31, 37, 31, 45), span(20, 42, 45, 42)), top: 200 })
+  expect listed(plan) is [(:thin_margin(200, at), [0])] and is_on_slipway_wall(at)
+}
+
+test "buildings share a thin margin if it's the same place that would let the sea in" {
+  var plan = slipway_town(200)
+  plan.buildings.push(school())
+  expect listed(plan) is [(:thin_margin(200, _), [0, 1])]
+
+  // The school is parted from the clinic, and has a low place of its own in the quay.
+  for row in 1..36 { plan.ground[row * columns + 50] = 300 }
+  for row in 36..40 { plan.ground[row * columns + 60] = 200 }
+  expect listed(plan) is [(:thin_margin(200, at), [0]), (:thin_margin(200, other), [1])]
+    and is_on_slipway_wall(at)
+    and other == point(60, 39).square()
 }
 
 // The key buildings that the sea doesn't reach, by their positions.
@@ -82,5 +114,29 @@ test "a protected key building that's joined to an edge has one such square mark
     } else {
       expect marks.is_empty()
     }
+  }
+}
+
+test "a thin margin is marked where the lowest sea that floods the building gets over" (seed: u32) {
+  plan = drawn_town(seed)
+  (town, given) = (Model(plan), review.review(plan).cautions)
+  buildings = relied_on(plan, town)
+  at_margin = town.reached(plan.forecast + plan.freeboard, town.sea)
+  for i, building in plan.buildings {
+    marks = doubts_about(given, i).filter(doubt => doubt is :thin_margin(_, _))
+    expect marks.size
+      == if buildings.has(i) and model.is_wet(building.area, at_margin) { 1 } else { 0 }
+    [:thin_margin(safe, at)] = marks else continue
+    held = town.reached(safe, town.sea)
+    expect not model.is_wet(building.area, held) and town.heights[at] == safe
+    expect town.next_to(:on(at)).any(place => held.has(place))
+
+    // The water goes on from there to the building, and not by going back to the sea.
+    var mended = copy town
+    for place in held {
+      if place is :on(square) { mended.heights[square] = grid.highest }
+    }
+
+    expect model.is_wet(building.area, mended.reached(safe + 1, [:on(at)]))
   }
 }

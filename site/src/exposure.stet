@@ -27,16 +27,16 @@ pub spec fn is_highest_safe_sea(safe: Int, plan: Plan, area: Area) -> Bool {
 // Of the area's squares that the forecast reaches, one is this deep and none is deeper.
 spec fn is_greatest_depth(depth: Int, plan: Plan, area: Area) -> Bool {
   (every square in 0..square_count {
-    if area.covers(square) and floods(plan, square) { plan.forecast - plan.ground[square] <= depth }
+    if area.covers(square) and floods(plan, plan.forecast, square) { plan.forecast - plan.ground[square] <= depth }
   })
     and any square in 0..square_count {
-      area.covers(square) and floods(plan, square) and plan.forecast - plan.ground[square] == depth
+      area.covers(square) and floods(plan, plan.forecast, square) and plan.forecast - plan.ground[square] == depth
     }
 }
 
-spec fn floods(plan: Plan, square: Square) -> Bool {
+pub spec fn floods(plan: Plan, level: Int, square: Square) -> Bool {
   any route: List<Square> {
-    is_way_in(plan, plan.forecast, route) and route[route.size - 1] == square
+    is_way_in(plan, level, route) and route[route.size - 1] == square
   }
 }
 
@@ -83,26 +83,26 @@ fn deepest(plan: Plan, levels: SafeLevels, area: Area) -> Int? {
 
   proof ways_in_are_routes(plan, levels.terrain, plan.forecast)
   prove every square in 0..square_count {
-    levels.is_wet_at(plan.forecast, square) == floods(plan, square)
+    levels.is_wet_at(plan.forecast, square) == floods(plan, plan.forecast, square)
   }
 
   prove every square in 0..square_count {
-    if floods(plan, square) { plan.ground[square] < plan.forecast }
+    if floods(plan, plan.forecast, square) { plan.ground[square] < plan.forecast }
   }
 
   prove every route: List<Square> {
-    if is_way_in(plan, plan.forecast, route) { floods(plan, route[route.size - 1]) }
+    if is_way_in(plan, plan.forecast, route) { floods(plan, plan.forecast, route[route.size - 1]) }
   }
 
   wet = area.squares().filter(square => levels.is_wet_at(plan.forecast, square))
   prove every square in 0..square_count {
-    wet.has(square) == (area.covers(square) and floods(plan, square))
+    wet.has(square) == (area.covers(square) and floods(plan, plan.forecast, square))
   }
 
   wet.map(square => plan.forecast - plan.ground[square]).max()
 }
 
-proof fn ways_in_are_routes(plan: Plan, terrain: Terrain, level: Int) {
+pub proof fn ways_in_are_routes(plan: Plan, terrain: Terrain, level: Int) {
   require is_terrain_of(terrain, plan)
   claim every route: List<Square> {
     is_way_in(plan, level, route) == terrain.is_route(level, route)

@@ -119,6 +119,9 @@ pub fn SafeLevels.is_wet_at(self, level: Int, square: Square) -> Bool {
   @levels[square] is some(safe) and level > safe
 }
 
+// The highest water level that leaves the square dry.
+pub fn SafeLevels.of_square(self, square: Square) -> Int? { @levels[square] }
+
 pub spec fn reaches(terrain: Terrain, level: Int, area: Area) -> Bool {
   any route: List<Square> {
     terrain.is_route(level, route) and area.covers(route[route.size - 1])

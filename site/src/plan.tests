@@ -26,6 +26,14 @@ pub fn quay_town() -> Plan {
   Plan { name: "Quay town", ground, forecast: 190, freeboard: 20, buildings: [clinic] }
 }
 
+// The quay town, with a slipway through its quay in columns 30 to 33, and a wall across that.
+pub fn slipway_town(top: Height) -> Plan {
+  var plan = quay_town()
+  for square in Area { from: point(30, 36), to: point(33, 39) }.squares() { plan.ground[square] = 100 }
+  plan.walls = [Wall { span: Span { from: point(29, 37), to: point(34, 37) }, top }]
+  plan
+}
+
 // Open drains from each point to the next, called "Drain 1" and so on.
 pub fn drains_through(points: [Point]) -> List<Drain> {
   List.filled_by(points.size - 1, i => Drain {

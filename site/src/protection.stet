@@ -7,14 +7,16 @@ import ./plan { Plan }
 // On a map that has no sea, nothing floods, but that's no reason to call anything protected.
 pub type Status = protected | flooded | unknown
 
+pub spec fn is_step(plan: Plan, from: Square, to: Square) -> Bool {
+  touches(from, to) or is_drained(plan.drains, from, to)
+}
+
 // A route below a water level from the sea, over the ground and through open drains.
 pub spec fn is_way_in(plan: Plan, level: Int, route: [Square]) -> Bool {
   route.size > 0
     and is_sea(plan.ground, route[0])
     and (every square in route { not stops_water(plan, level, square) })
-    and (every i in 1..route.size {
-      touches(route[i - 1], route[i]) or is_drained(plan.drains, route[i - 1], route[i])
-    })
+    and (every i in 1..route.size { is_step(plan, route[i - 1], route[i]) })
 }
 
 pub spec fn is_reachable(plan: Plan, level: Int, area: Area) -> Bool {
