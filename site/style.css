@@ -10,6 +10,8 @@
   --map-safe: #14794f;
   --map-danger: #c9302c;
   --map-bags: #f2b544;
+  --map-caution: #ffdf2b;
+  --map-ink: #1d2b3a;
 }
 
 html, body { background: light-dark(#f4f1ea, #0f0d0b) }

@@ -2,6 +2,7 @@ import widgets/toasts
 import widgets/tooltips
 
 import ./commands
+import ./views/cautions { Cautions }
 import ./views/forecast { Forecast }
 import ./views/heights { HeightsDialog }
 import ./views/inspector { Inspector }
@@ -31,6 +32,7 @@ view Page() {
       <div class="report">
         <Summary/>
         <Forecast/>
+        <Cautions/>
         <WaysIn/>
         <KeyBuildings/>
         <Drains/>

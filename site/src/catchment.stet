@@ -13,7 +13,9 @@ pub spec fn keeps_to_a_zone(terrain: Terrain, zones: Zones, chain: Chain) -> Boo
 }
 
 pub spec fn runs_to(terrain: Terrain, zones: Zones, from: Square, to: Square) -> Bool {
-  any chain: Chain { chain.leads(from, to) and keeps_to_a_zone(terrain, zones, chain) }
+  any chain: Chain {
+    chain.leads(from, to) and keeps_to_a_zone(terrain, zones, chain)
+  }
 }
 
 // For each target, the squares from which water would run to some square of it. Targets that are
@@ -41,7 +43,9 @@ fn exits_within(terrain: Terrain, zones: Zones) -> Exits {
   var exits = List<List<Square>>()
   for square in 0..square_count {
     zone = zones[square]
-    exits.push(if zone is none { [] } else { terrain.exits(square).filter(it => zones[it] == zone) })
+    exits.push(
+      if zone is none { [] } else { terrain.exits(square).filter(it => zones[it] == zone) }
+    )
   }
 
   exits

@@ -65,8 +65,15 @@ pub spec fn is_true_of(doubt: Doubt, plan: Plan, area: Area) -> Bool {
   }
 }
 
+// An area has a thin margin just when a sea at the top of the margin would reach it.
+pub spec fn is_in_doubt(plan: Plan, area: Area) -> Bool {
+  (any index in 0..plan.drains.size { is_true_of(:open_drain(index), plan, area) })
+    or (any square in 0..square_count { is_true_of(:low_edge(square), plan, area) })
+    or is_reachable(plan, plan.forecast + plan.freeboard, area)
+}
+
 // Every one of these doubts is true of the building, and none that's called for is left out.
-pub spec fn are_doubts_of(doubts: [Doubt], plan: Plan, building: Building) -> Bool {
+spec fn are_doubts_of(doubts: [Doubt], plan: Plan, building: Building) -> Bool {
   if not is_relied_on(plan, building) { return doubts.is_empty() }
 
   area = building.area
@@ -82,8 +89,29 @@ pub spec fn are_doubts_of(doubts: [Doubt], plan: Plan, building: Building) -> Bo
     }
 }
 
+// The cautions name each building for its own doubts, and for no others.
+pub spec fn are_cautions_of(cautions: Cautions, plan: Plan) -> Bool {
+  (every _, buildings in cautions {
+    not buildings.is_empty() and every i in buildings { i < plan.buildings.size }
+  })
+    and every i, building in plan.buildings {
+      are_doubts_of(cautions.keys().filter(doubt => names(cautions, doubt, i)), plan, building)
+    }
+}
+
+spec fn names(cautions: Cautions, doubt: Doubt, building: Size) -> Bool {
+  cautions.get(doubt) is some(buildings) and buildings.has(building)
+}
+
+pub fn of(plan: Plan, levels: SafeLevels) -> Cautions {
+  proved require is_terrain_of(levels.terrain, plan)
+  claim are_cautions_of(result, plan)
+
+  gather(doubts_of_each(plan, levels))
+}
+
 // The doubts about each of the plan's buildings.
-pub fn doubts(plan: Plan, levels: SafeLevels) -> List<List<Doubt>> {
+fn doubts_of_each(plan: Plan, levels: SafeLevels) -> List<List<Doubt>> {
   proved require is_terrain_of(levels.terrain, plan)
   claim result.size == plan.buildings.size
   claim every i, building in plan.buildings { are_doubts_of(result[i], plan, building) }
@@ -181,18 +209,17 @@ fn brim(levels: SafeLevels, safe: Int, pool: [Square]) -> Square {
 }
 
 // Gives each doubt one entry, with all the buildings that have it.
-pub fn gather(doubts_of_each: [List<Doubt>]) -> Cautions {
+fn gather(doubts: [List<Doubt>]) -> Cautions {
   claim every doubt, buildings in result {
-    not buildings.is_empty()
-      and every i in buildings { i < doubts_of_each.size and doubts_of_each[i].has(doubt) }
+    not buildings.is_empty() and every i in buildings { i < doubts.size and doubts[i].has(doubt) }
   }
 
-  claim every i, own in doubts_of_each {
+  claim every i, own in doubts {
     every doubt in own { result.get(doubt) is some(buildings) and buildings.has(i) }
   }
 
   var found: Cautions = Map()
-  for i, own in doubts_of_each {
+  for i, own in doubts {
     for doubt in own { found.get_or_insert(doubt, []).push(i) }
   }
 

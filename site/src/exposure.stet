@@ -27,10 +27,14 @@ pub spec fn is_highest_safe_sea(safe: Int, plan: Plan, area: Area) -> Bool {
 // Of the area's squares that the forecast reaches, one is this deep and none is deeper.
 spec fn is_greatest_depth(depth: Int, plan: Plan, area: Area) -> Bool {
   (every square in 0..square_count {
-    if area.covers(square) and floods(plan, plan.forecast, square) { plan.forecast - plan.ground[square] <= depth }
+    if area.covers(square) and floods(plan, plan.forecast, square) {
+      plan.forecast - plan.ground[square] <= depth
+    }
   })
     and any square in 0..square_count {
-      area.covers(square) and floods(plan, plan.forecast, square) and plan.forecast - plan.ground[square] == depth
+      area.covers(square)
+        and floods(plan, plan.forecast, square)
+        and plan.forecast - plan.ground[square] == depth
     }
 }
 

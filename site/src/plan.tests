@@ -29,7 +29,10 @@ pub fn quay_town() -> Plan {
 // The quay town, with a slipway through its quay in columns 30 to 33, and a wall across that.
 pub fn slipway_town(top: Height) -> Plan {
   var plan = quay_town()
-  for square in Area { from: point(30, 36), to: point(33, 39) }.squares() { plan.ground[square] = 100 }
+  for square in Area { from: point(30, 36), to: point(33, 39) }.squares() {
+    plan.ground[square] = 100
+  }
+
   plan.walls = [Wall { span: Span { from: point(29, 37), to: point(34, 37) }, top }]
   plan
 }

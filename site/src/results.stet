@@ -9,6 +9,7 @@ live reviewed = review.review(editor.plan)
 pub live ground = editor.plan.ground
 pub live outcome = @reviewed.outcome
 pub live exposures = @reviewed.exposures
+pub live cautions = @reviewed.cautions.map((doubt, buildings) => (doubt, buildings))
 pub live estimate = @reviewed.estimate
 pub live effort = @reviewed.effort
 pub live verdict = @reviewed.verdict

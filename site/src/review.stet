@@ -1,5 +1,5 @@
 // Puts the flood, the bags and the crew together into one answer about a plan.
-import ./cautions { Cautions }
+import ./cautions { Cautions, are_cautions_of, is_in_doubt }
 import ./defenses { is_sea }
 import ./estimate { Effort, Estimate }
 import ./exposure { Exposure, is_exposure_of }
@@ -8,7 +8,14 @@ import ./margins { SafeLevels }
 import ./plan { Plan }
 import ./protection { Outcome, Status, is_reachable }
 
-pub type Verdict = no_sea | nothing_marked | floods | short_of_bags | short_of_time | holds
+pub type Verdict =
+  | no_sea
+  | nothing_marked
+  | floods
+  | short_of_bags
+  | short_of_time
+  | holds_with_cautions
+  | holds
 
 // `exposures` has one for each of the plan's buildings.
 pub data Review {
@@ -27,6 +34,8 @@ pub fn review(plan: Plan) -> Review {
     is_exposure_of(result.exposures[i], plan, building.area)
   }
 
+  claim are_cautions_of(result.cautions, plan)
+
   spec plugs = plan.drains.count(drain => drain.is_plugged)
   claim result.effort == estimate.effort(result.estimate.bags, plugs, plan.supplies)
 
@@ -42,7 +51,13 @@ pub fn review(plan: Plan) -> Review {
 
   spec can_be_built =
     result.estimate.bags <= min(supplies.bags, hours_for_bags * supplies.bags_per_hour)
-  claim (result.verdict == :holds) == (has_sea and has_key_building and is_dry and can_be_built)
+  spec is_sound = has_sea and has_key_building and is_dry and can_be_built
+  spec has_doubts = any building in plan.buildings {
+    building.matters and is_in_doubt(plan, building.area)
+  }
+
+  claim (result.verdict == :holds) == (is_sound and not has_doubts)
+  claim (result.verdict == :holds_with_cautions) == (is_sound and has_doubts)
 
   // Each other verdict names the first thing that's wrong. So "short of bags" and "short of time",
   // which say that the lines would hold, are only given if they would.
@@ -56,7 +71,7 @@ pub fn review(plan: Plan) -> Review {
 
   outcome = protection.assess(plan)
   levels = SafeLevels(outcome.flood.terrain)
-  warnings = cautions.gather(cautions.doubts(plan, levels))
+  warnings = cautions.of(plan, levels)
   bill = Estimate(plan)
   effort = estimate.effort(bill.bags, plan.plug_count(), plan.supplies)
   verdict: Verdict = if outcome.flood.terrain.sea.is_empty() {
@@ -69,6 +84,8 @@ pub fn review(plan: Plan) -> Review {
     :short_of_bags
   } else if not effort.is_in_time {
     :short_of_time
+  } else if not warnings.is_empty() {
+    :holds_with_cautions
   } else {
     :holds
   }

@@ -12,6 +12,7 @@
 }
 
 .verdict[data-verdict="holds"] { background: var(--map-safe) }
+.verdict[data-verdict="holds_with_cautions"] { background: var(--map-caution); color: var(--map-ink) }
 .verdict[data-verdict="floods"] { background: var(--map-danger) }
 .verdict :global(svg) { flex: none; width: 2rem; height: 2rem }
 .verdict h2 { font-size: 1.1rem; line-height: 1.25; color: inherit }

@@ -36,6 +36,10 @@ fn wording(verdict: Verdict) -> (Text, Text) {
       "{units.tenths(late)} hours too late",
       "The lines would hold, but the crew can't finish them before the surge.",
     )
+    :holds_with_cautions => (
+      "The plan holds, with cautions",
+      "It has {units.bags(spare_bags)} to spare, but check each caution below before you rely on it.",
+    )
     :holds =>
       ("The plan holds", "Every key building is protected, with {units.bags(spare_bags)} to spare.")
   }

@@ -1,0 +1,81 @@
+// Page tests of the cautions, and of the verdict that goes with them.
+import test_tabs { BrowserTab, css, open_tab }
+
+import ./helpers { drag, enter, open_plan }
+import ./plan { Plan, drains_through, point, quay_town, slipway_town }
+
+with test_tabs
+
+fn headline(tab: BrowserTab) -> Text { tab.texts(css(".verdict h2")).join("") }
+fn listed(tab: BrowserTab) -> List<Text> { tab.texts(css(".cautions strong, .cautions small")) }
+
+fn with_drain_to_the_quay() -> Plan {
+  Plan { ..quay_town(), drains: drains_through([point(20, 20), point(20, 39)]) }
+}
+
+test "the quay town holds, with no caution" {
+  tab = open_plan(quay_town())
+  expect headline(tab) == "The plan holds" and tab.count(css(".cautions")) == 0
+  expect tab.texts(css(".buildings small")) == ["Dry up to a sea of 3.00 m"]
+}
+
+test "a drain that ends on the quay is a caution, until it's plugged from there" {
+  tab = open_plan(with_drain_to_the_quay())
+  expect headline(tab) == "The plan holds, with cautions"
+  expect tab.attribute(css(".verdict"), "data-verdict") == "holds_with_cautions"
+  expect tab.texts(css(".buildings .badge")) == ["Protected"]
+  expect listed(tab) == ["An open drain: Drain 1", "Clinic would flood if the sea were inside it."]
+  tab.click("Plug Drain 1")
+  expect headline(tab) == "The plan holds" and listed(tab).is_empty()
+  expect tab.texts(css(".figure")) == ["0", "2.0"]
+}
+
+test "a low edge is a caution" {
+  var plan = quay_town()
+  plan.ground[33] = 20
+  tab = open_plan(plan)
+  expect headline(tab) == "The plan holds, with cautions"
+  expect listed(tab)
+    == ["A low edge, at 0.20 m", "Clinic would flood if the sea came from beyond the map."]
+}
+
+test "a wall within the margin says how much it has to spare, and one that's too low floods" {
+  tab = open_plan(slipway_town(190))
+  expect listed(tab)
+    == ["A thin margin: 0.00 m to spare", "Clinic would flood above a sea of 1.90 m."]
+  enter(tab, "Safety margin", "0")
+  expect headline(tab) == "The plan holds" and listed(tab).is_empty()
+  expect listed(open_plan(slipway_town(209)))[0] == "A thin margin: 0.19 m to spare"
+
+  low = open_plan(slipway_town(189))
+  expect low.is_visible("Floods above a sea of 1.89 m") and listed(low).is_empty()
+}
+
+fn mended_saltby() -> BrowserTab {
+  tab = open_tab("/")
+  tab.click("Plug Market drain")
+  drag(tab, (45, 27), (53, 28))
+  tab
+}
+
+test "three of Saltby's buildings share a thin margin, which is listed whatever the verdict is" {
+  tab = mended_saltby()
+  expect headline(tab) == "The plan holds" and tab.texts(css(".figure"))[0] == "3,729"
+  enter(tab, "Water level", "1.98")
+  expect headline(tab) == "The plan holds" and listed(tab).is_empty()
+
+  meaning = "Clinic, Care home and Substation would flood above a sea of 2.18 m."
+  enter(tab, "Water level", "1.99")
+  expect headline(tab) == "The plan holds, with cautions"
+  expect listed(tab) == ["A thin margin: 0.19 m to spare", meaning]
+  enter(tab, "Water level", "2.15")
+  expect headline(tab) == "1,716 bags short"
+  expect listed(tab) == ["A thin margin: 0.03 m to spare", meaning]
+}
+
+test "a printout has the cautions, without their buttons" {
+  tab = open_plan(with_drain_to_the_quay())
+  expect tab.is_visible("Plug Drain 1")
+  tab.set_printing(true)
+  expect tab.is_visible("An open drain: Drain 1") and not tab.is_visible("Plug Drain 1")
+}

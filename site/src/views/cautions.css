@@ -1,0 +1,20 @@
+.cautions { display: grid; gap: 0.6rem; margin: 0; padding: 0; list-style: none; outline: none }
+.cautions li { display: flex; align-items: center; gap: 0.6rem; margin: 0 }
+.cautions div { display: grid; flex: 1; min-width: 0; line-height: 1.3; overflow-wrap: anywhere }
+.cautions strong { font-weight: 550 }
+
+.diamond {
+  display: grid;
+  place-items: center;
+  flex: none;
+  width: 1.9rem;
+  height: 1.9rem;
+  clip-path: polygon(50% 0, 100% 50%, 50% 100%, 0 50%);
+  background: var(--map-caution);
+  color: var(--map-ink);
+  font-weight: 700;
+}
+
+@media print {
+  button { display: none }
+}
