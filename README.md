@@ -41,8 +41,8 @@ end of line B up onto the knoll. Then raise the water level, and see where it co
   or typed, pasted or loaded as a table. Escape puts a table aside until the page is reloaded, and
   Cancel drops it. Click a building to mark it as one that must stay dry.
 - Where things share a square, a click selects the kind that the tool makes.
-- Red trails show how the water gets in. The stretches, a side view of a line, and the bags at other
-  forecasts are under the map.
+- Red trails show how the water gets in, and yellow diamonds mark the cautions. The stretches, a side
+  view of a line, and the bags at other forecasts are under the map.
 - The plan is kept in the browser, and can be downloaded and printed. Help lists the keys.
 - **New** also lists the last ten plans that New or Open replaced, with the latest first.
 

@@ -9,6 +9,14 @@ with test_tabs
 fn headline(tab: BrowserTab) -> Text { tab.texts(css(".verdict h2")).join("") }
 fn listed(tab: BrowserTab) -> List<Text> { tab.texts(css(".cautions strong, .cautions small")) }
 
+// The square that the one caution is marked on.
+fn marked(tab: BrowserTab) -> (Int, Int) {
+  [x, y] = ["cx", "cy"].map(
+    name => (tab.attribute(css(".caution circle"), name) else "").to_int() else -20
+  ) else panic("there are two")
+  (x / 20, y / 20)
+}
+
 fn with_drain_to_the_quay() -> Plan {
   Plan { ..quay_town(), drains: drains_through([point(20, 20), point(20, 39)]) }
 }
@@ -25,9 +33,10 @@ test "a drain that ends on the quay is a caution, until it's plugged from there"
   expect tab.attribute(css(".verdict"), "data-verdict") == "holds_with_cautions"
   expect tab.texts(css(".buildings .badge")) == ["Protected"]
   expect listed(tab) == ["An open drain: Drain 1", "Clinic would flood if the sea were inside it."]
+  expect tab.attribute(css(".doubted"), "d") == "M410 410L410 790" and marked(tab).0 == 20
   tab.click("Plug Drain 1")
   expect headline(tab) == "The plan holds" and listed(tab).is_empty()
-  expect tab.texts(css(".figure")) == ["0", "2.0"]
+  expect tab.texts(css(".figure")) == ["0", "2.0"] and tab.count(css(".caution, .doubted")) == 0
 }
 
 test "a low edge is a caution" {
@@ -37,12 +46,14 @@ test "a low edge is a caution" {
   expect headline(tab) == "The plan holds, with cautions"
   expect listed(tab)
     == ["A low edge, at 0.20 m", "Clinic would flood if the sea came from beyond the map."]
+  expect marked(tab) == (33, 0) and tab.count(css(".pin, .trail")) == 0
 }
 
 test "a wall within the margin says how much it has to spare, and one that's too low floods" {
   tab = open_plan(slipway_town(190))
   expect listed(tab)
     == ["A thin margin: 0.00 m to spare", "Clinic would flood above a sea of 1.90 m."]
+  expect marked(tab) is (30..=33, 37)
   enter(tab, "Safety margin", "0")
   expect headline(tab) == "The plan holds" and listed(tab).is_empty()
   expect listed(open_plan(slipway_town(209)))[0] == "A thin margin: 0.19 m to spare"
@@ -68,6 +79,7 @@ test "three of Saltby's buildings share a thin margin, which is listed whatever 
   enter(tab, "Water level", "1.99")
   expect headline(tab) == "The plan holds, with cautions"
   expect listed(tab) == ["A thin margin: 0.19 m to spare", meaning]
+  expect marked(tab) is (52..=57, 10..=19)  // The knoll is at (55, 25).
   enter(tab, "Water level", "2.15")
   expect headline(tab) == "1,716 bags short"
   expect listed(tab) == ["A thin margin: 0.03 m to spare", meaning]
@@ -78,4 +90,15 @@ test "a printout has the cautions, without their buttons" {
   expect tab.is_visible("Plug Drain 1")
   tab.set_printing(true)
   expect tab.is_visible("An open drain: Drain 1") and not tab.is_visible("Plug Drain 1")
+  expect tab.is_visible(css(".caution"))
+}
+
+test "a building gets each kind of caution, and each has its number on the map" {
+  var plan = Plan { ..slipway_town(200), drains: with_drain_to_the_quay().drains }
+  plan.ground[33] = 20
+  tab = open_plan(plan)
+  expect tab.texts(css(".cautions strong"))
+    == ["An open drain: Drain 1", "A low edge, at 0.20 m", "A thin margin: 0.10 m to spare"]
+  expect tab.texts(css(".caution")) == ["1", "2", "3"]
+  expect tab.texts(css(".diamond")) == ["1", "2", "3"]
 }

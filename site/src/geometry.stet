@@ -30,6 +30,12 @@ pub fn beside(span: Span, gap: F64) -> Spot {
   Spot { x: middle.x + away * angle.sin(), y: middle.y - away * angle.cos() }
 }
 
+// A spot that's `gap` from another, on the way to the middle of the map.
+pub fn inward_from(spot: Spot, gap: F64) -> Spot {
+  angle = (map_height / 2.0 - spot.y).atan2(map_width / 2.0 - spot.x)
+  Spot { x: spot.x + gap * angle.cos(), y: spot.y + gap * angle.sin() }
+}
+
 pub fn Spot.toward(self, other: Spot, share: F64) -> Spot {
   Spot { x: @x + (other.x - @x) * share, y: @y + (other.y - @y) * share }
 }

@@ -1,3 +1,20 @@
+.doubted { fill: none; stroke: var(--map-caution); stroke-width: 12; opacity: 0.55 }
+
+.caution path, .caution circle {
+  fill: var(--map-caution);
+  stroke: var(--map-ink);
+  stroke-width: 3;
+  stroke-linejoin: round;
+}
+
+.caution text {
+  fill: var(--map-ink);
+  font-size: 19px;
+  font-weight: 700;
+  text-anchor: middle;
+  dominant-baseline: central;
+}
+
 .cautions { display: grid; gap: 0.6rem; margin: 0; padding: 0; list-style: none; outline: none }
 .cautions li { display: flex; align-items: center; gap: 0.6rem; margin: 0 }
 .cautions div { display: grid; flex: 1; min-width: 0; line-height: 1.3; overflow-wrap: anywhere }

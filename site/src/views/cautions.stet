@@ -1,8 +1,37 @@
-// The cautions, as a list of what to go and check.
+// The cautions, both as signs on the map and as a list with the same numbers.
 import ../cautions { Doubt }
 import ../editor
+import ../geometry { Spot }
 import ../results
 import ../units
+
+pub view CautionSigns() {
+  for i, (doubt, _) in results.cautions key i {
+    match doubt {
+      :open_drain(index) => {
+        drain = editor.plan.drains[index]
+        (grate, outfall) = (geometry.of_point(drain.grate), geometry.of_point(drain.outfall))
+        <path class="doubted" d={geometry.path_through([grate, outfall])}/>
+        <Sign number={i + 1} spot={grate.toward(outfall, 0.5)}/>
+      }
+      :low_edge(square) | :thin_margin(_, square) => <Sign
+        number={i + 1}
+        spot={geometry.of_square(square)}
+      />
+    }
+  }
+}
+
+// The diamond stands off from its place, so that it neither hides that nor falls off the map.
+view Sign(number: Int, spot: Spot) {
+  post = geometry.inward_from(spot, 50.0)
+
+  <g class="caution">
+    <path d={geometry.path_through([spot, post])}/>
+    <circle cx={spot.x} cy={spot.y} r="8"/>
+    <g transform="translate({post})"><path d="M0-23L23 0L0 23L-23 0Z"/><text>"{number}"</text></g>
+  </g>
+}
 
 // A heading, and a sentence on what it means for the buildings.
 fn wording(doubt: Doubt, buildings: [Size]) -> (Text, Text) {

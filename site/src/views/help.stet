@@ -10,6 +10,7 @@ pub view HelpDialog(on.close) {
       <li>"Set the water level, and enter the ground, walls, drains and key buildings."</li>
       <li>"Drag sandbag lines from wall to wall, or up onto high ground."</li>
       <li>"Follow the red trails, and close each way in without running out of bags or time."</li>
+      <li>"Go and check each caution, which has a yellow diamond on the map."</li>
     </ol>
     <h3>"The water"</h3>
     <p>
@@ -17,6 +18,30 @@ pub view HelpDialog(on.close) {
     </p>
     <p>
       "Open drains that have an end on the same square are joined, however high the ground is there. Drains that merely cross aren't, and a plugged one carries nothing. A drain's ends are at ground level, so water only goes in or out at one that's below the water level. Draw each run of drains all the way to the water."
+    </p>
+    <p>
+      "“Dry up to” and “Floods above” both give the highest sea that has no route to a building, with the bags stacked as they're planned."
+    </p>
+    <h3>"Cautions"</h3>
+    <p>
+      "The sea only starts at an edge that's at or below 0 m, and a wall that's exactly at the water level holds. A real town may not be so lucky, so a protected key building gets a caution for each of these:"
+    </p>
+    <ul>
+      <li>
+        <strong>"An open drain"</strong>
+        " that would flood it if the sea were inside. Find out where the drain goes, or plug it."
+      </li>
+      <li>
+        <strong>"A low edge"</strong>
+        " of the map that's joined to it below the water level. Find out whether the sea can come from beyond."
+      </li>
+      <li>
+        <strong>"A thin margin,"</strong>
+        " if its “Dry up to” is below the water level plus the safety margin. One place where the sea would get over is marked, and others may be as low."
+      </li>
+    </ul>
+    <p>
+      "Cautions change no status, bag count or crew hours, but a plan that has any only “holds, with cautions”."
     </p>
     <h3>"The bags"</h3>
     <p>

@@ -40,3 +40,11 @@ path { fill-rule: evenodd }
 .stone { background: #a3a09d; border: 2px solid #4b4a4d }
 .sand { background: var(--map-bags); border: 2px solid #6b4310 }
 .ring { width: 0.9rem; height: 0.9rem; border: 2px solid var(--map-danger); border-radius: 50% }
+
+.lozenge {
+  width: 0.75rem;
+  height: 0.75rem;
+  border: 1px solid var(--map-ink);
+  background: var(--map-caution);
+  rotate: 45deg;
+}

@@ -88,6 +88,7 @@ pub view Legend() {
     <li><i class="swatch stone"></i>"Wall"</li>
     <li><i class="swatch sand"></i>"Sandbags"</li>
     <li><i class="ring"></i>"Loose end"</li>
+    <li><i class="lozenge"></i>"Caution"</li>
   </ul>
 }
 

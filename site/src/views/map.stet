@@ -9,6 +9,7 @@ import ../results
 import ../surge
 import ../things
 import ../units
+import ./cautions { CautionSigns }
 import ./landscape { Ground, ScaleBar, Water }
 import ./leaks { Leaks }
 import ./marks { Cursor, Grips, Selection }
@@ -68,6 +69,7 @@ view Layers() {
   if surge.front is none { <Leaks/> }
   for i, drain in editor.plan.drains key i { <DrainShape drain={drain}/> }
   <StretchLabels stretches={results.estimate.stretches}/>
+  if surge.front is none { <CautionSigns/> }
   if editor.toolbox.tool == :adjust { <Grips grips={things.grips(editor.plan)}/> }
   if @cursor is some(point) { <Cursor point={point} toolbox={editor.toolbox}/> }
 }
