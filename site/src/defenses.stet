@@ -1,6 +1,6 @@
 // Turns a plan into the terrain that the water meets. The spec functions say what should stop
 // water in the plan's own terms, and the code below is proved against them.
-import ./flood { Terrain }
+import ./flood { Networks, Terrain, is_piped }
 import ./grid { Chain, Height, Heights, Square, columns, is_on_edge, rows, square_count }
 import ./groups { Exits }
 import ./plan { Building, Drain, Line, Plan, Wall }
@@ -174,11 +174,9 @@ pub fn far_ends(drains: [Drain]) -> Exits {
   ends
 }
 
-fn networks(drains: [Drain]) -> List<List<Square>> {
+fn networks(drains: [Drain]) -> Networks {
   claim every a in 0..square_count {
-    every b in 0..square_count {
-      (any ends in result { ends.has(a) and ends.has(b) }) == is_drained(drains, a, b)
-    }
+    every b in 0..square_count { is_piped(result, a, b) == is_drained(drains, a, b) }
   }
 
   exits = far_ends(drains)
@@ -188,7 +186,12 @@ fn networks(drains: [Drain]) -> List<List<Square>> {
     }
   }
 
-  groups.of(open_mouths(drains), exits)
+  var found: Networks = Map()
+  for ends in groups.of(open_mouths(drains), exits) {
+    for end in ends { found[end] = ends }
+  }
+
+  found
 }
 
 fn sea(ground: Heights) -> List<Square> {
@@ -209,7 +212,9 @@ pub spec fn is_terrain_of(terrain: Terrain, plan: Plan) -> Bool {
     }) and terrain.sea.has(square) == is_sea(plan.ground, square)
   })
     and (every a in 0..square_count {
-      every b in 0..square_count { terrain.is_piped(a, b) == is_drained(plan.drains, a, b) }
+      every b in 0..square_count {
+        is_piped(terrain.networks, a, b) == is_drained(plan.drains, a, b)
+      }
     })
 }
 

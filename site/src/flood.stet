@@ -1,15 +1,19 @@
 // Where the sea gets to. This file knows nothing of walls or sandbags, which are just heights here.
 import ./grid { Heights, Square, neighbors, square_count, touches }
 
-// A network is the ends of pipes that are joined. Water runs from any of them to any other, under
-// whatever is between.
-pub data Terrain { heights: Heights, sea: List<Square>, networks: List<List<Square>> }
+// For each end of a pipe, all the ends that it's joined to, and itself. Water runs from any of them
+// to any other, under whatever is between.
+pub type Networks = Map<Square, List<Square>>
 
-pub spec fn Terrain.is_piped(self, a: Square, b: Square) -> Bool {
-  any ends in @networks { ends.has(a) and ends.has(b) }
+pub data Terrain { heights: Heights, sea: List<Square>, networks: Networks }
+
+pub spec fn is_piped(networks: Networks, a: Square, b: Square) -> Bool {
+  networks.get(a) is some(ends) and ends.has(b)
 }
 
-pub spec fn Terrain.links(self, a: Square, b: Square) -> Bool { touches(a, b) or @is_piped(a, b) }
+pub spec fn Terrain.links(self, a: Square, b: Square) -> Bool {
+  touches(a, b) or is_piped(@networks, a, b)
+}
 
 // A route starts in the sea, and goes from square to square without ever rising to the water level.
 pub spec fn Terrain.is_route(self, level: Int, route: [Square]) -> Bool {
@@ -23,21 +27,11 @@ pub fn Terrain.exits(self, square: Square) -> List<Square> {
   claim every other in 0..square_count { result.has(other) == @links(square, other) }
 
   var found = neighbors(square)
-  found.append(@network_at(square))
+  if @networks.get(square) is some(ends) { found.extend(ends) }
   found
 }
 
-// All the ends of the network that has an end on this square. It's empty if none has.
-pub fn Terrain.network_at(self, square: Square) -> List<Square> {
-  claim every other in 0..square_count { result.has(other) == @is_piped(square, other) }
-
-  var found = List<Square>()
-  for ends in @networks {
-    if ends.has(square) { found.extend(ends) }
-  }
-
-  found
-}
+pub fn Terrain.network_at(self, square: Square) -> List<Square> { @networks.get(square) else [] }
 
 // How the water first came to a square. In the sea itself, `distance` is 0.
 data Arrival { distance: Size, from: Square }

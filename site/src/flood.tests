@@ -1,7 +1,7 @@
 import ./grid { Height, Point, columns }
 
 // High ground, with a picture of lower ground in its corner. A digit is a height, and ~ is the sea.
-fn pictured(lines: [Str], networks: List<List<Square>> = []) -> Terrain {
+fn pictured(lines: [Str], joined: [Square] = []) -> Terrain {
   var heights = List<Height>.filled(square_count, 99)
   var sea = List<Square>()
   for y, line in lines {
@@ -11,7 +11,7 @@ fn pictured(lines: [Str], networks: List<List<Square>> = []) -> Terrain {
     }
   }
 
-  Terrain { heights, sea, networks }
+  Terrain { heights, sea, networks: Map.of(joined, end => (end, joined.list())) }
 }
 
 fn at(x: Int, y: Int) -> Square { y * columns + x }
@@ -26,8 +26,8 @@ test "water slips between two corners" { expect Flood(pictured(["~9", "91"]), 5)
 
 test "water runs through a pipe in either direction, but not up to a high end" {
   ends: List<Square> = each([1, 3], [3, 1])
-  expect Flood(pictured(["~1921"], networks: [ends]), 5).route_to(4) == [0, 1, 3, 4]
-  expect not Flood(pictured(["~1961"], networks: [ends]), 5).is_wet(4)
+  expect Flood(pictured(["~1921"], joined: ends), 5).route_to(4) == [0, 1, 3, 4]
+  expect not Flood(pictured(["~1961"], joined: ends), 5).is_wet(4)
 }
 
 test "the route is the shortest one" {

@@ -2,8 +2,8 @@
 import ./defenses
 import ./flood { Flood }
 import ./grid { Square, are_neighbors, column_of, columns, neighbors, row_of, squared_distance }
-import ./groups
-import ./plan { Drain, Plan, line_letter }
+import ./groups { Exits }
+import ./plan { Plan, line_letter }
 import ./protection
 import ./units
 
@@ -32,11 +32,12 @@ pub fn ways_in(plan: Plan, flood: Flood) -> List<Way> {
   built = built_squares(plan, walls)
   loop {
     ends = loose_ends_among(trial, walls, water)
+    far_ends = defenses.far_ends(trial.drains)
     var drains = List<Size>()
     for index, building in plan.buildings {
       if not building.matters { continue }
       entry = protection.first_wet_square(water, building.area) else continue
-      route = with_joints(water.route_to(entry), trial.drains)
+      route = with_joints(water.route_to(entry), far_ends)
       leak = leak_on(route, trial, water, built, ends)
       if leak.cause is :drain(drain) { drains.push(drain) }
       record(edit ways, Way { leak, building: index, route })
@@ -49,19 +50,22 @@ pub fn ways_in(plan: Plan, flood: Flood) -> List<Way> {
 }
 
 // The flood takes a run of drains as one step, so this fills in the way from each to the next.
-fn with_joints(route: [Square], drains: [Drain]) -> List<Square> {
+fn with_joints(route: [Square], far_ends: Exits) -> List<Square> {
   var filled = route[..1].list()
   for i in 1..route.size {
     (from, to) = (route[i - 1], route[i])
-    if are_neighbors(from, to) { filled.push(to) } else { filled.append(joints(drains, from, to)) }
+    if are_neighbors(from, to) {
+      filled.push(to)
+    } else {
+      filled.append(joints(far_ends, from, to))
+    }
   }
 
   filled
 }
 
 // The far end of each of the fewest drains that lead from one square to another.
-fn joints(drains: [Drain], from: Square, to: Square) -> List<Square> {
-  far_ends = defenses.far_ends(drains)
+fn joints(far_ends: Exits, from: Square, to: Square) -> List<Square> {
   nearest_first = groups.around(to, far_ends)
   var ends = List<Square>()
   while ends.last() != to {
