@@ -1,7 +1,9 @@
 // Where water could come from, if it were there. This file takes no notice of the sea.
-import ./flood { Terrain }
+import ./flood { Terrain, run_both_ways }
 import ./grid { Chain, Square, square_count }
 import ./groups { Exits }
+
+part proofs/catchment
 
 // Water keeps to squares that have the same number here, and stays off those that have none.
 pub type Zones = List<Int?> where it.size == square_count
@@ -18,22 +20,38 @@ pub spec fn runs_to(terrain: Terrain, zones: Zones, from: Square, to: Square) ->
   }
 }
 
+pub spec fn is_catchment(
+  squares: [Square],
+  terrain: Terrain,
+  zones: Zones,
+  target: [Square],
+) -> Bool {
+  every from in 0..square_count {
+    squares.has(from) == any to in target { runs_to(terrain, zones, from, to) }
+  }
+}
+
 // For each target, the squares from which water would run to some square of it. Targets that are
 // joined get those squares in the same order, which starts at the first target and works outward.
 pub fn catchments(terrain: Terrain, zones: Zones, targets: [List<Square>]) -> List<List<Square>> {
+  proved require run_both_ways(terrain.networks)
   claim result.size == targets.size
-  claim every i, target in targets {
-    every from in 0..square_count {
-      result[i].has(from) == any to in target { runs_to(terrain, zones, from, to) }
-    }
-  }
+  claim every i, target in targets { is_catchment(result[i], terrain, zones, target) }
 
   exits = exits_within(terrain, zones)
   seeds = targets.flat_map(target => target).filter(square => zones[square] is not none)
   regions = groups.of(seeds, exits)
-  proof runs_are_joins(terrain, zones, exits)
   var found = List<List<Square>>()
-  for target in targets { found.push(all_that_meet(regions, target)) }
+  for at, target in targets {
+    invariant found.size == at
+    invariant every i in 0..at { is_catchment(found[i], terrain, zones, targets[i]) }
+
+    joined = all_that_meet(regions, target)
+    prove every square in target { zones[square] is none or seeds.has(square) }
+    proof regions_make_a_catchment(terrain, zones, exits, seeds, regions, target, joined)
+    found.push(joined)
+  }
+
   found
 }
 
@@ -73,20 +91,4 @@ fn all_that_meet(regions: [List<Square>], target: [Square]) -> List<Square> {
   }
 
   found
-}
-
-proof fn runs_are_joins(terrain: Terrain, zones: Zones, exits: Exits) {
-  require are_exits_within(exits, terrain, zones)
-  claim every a in 0..square_count {
-    every b in 0..square_count {
-      runs_to(terrain, zones, a, b) == (zones[b] is not none and groups.are_joined(a, b, exits))
-        and if groups.are_joined(a, b, exits) { zones[a] == zones[b] }
-    }
-  }
-
-  prove every chain: Chain {
-    if groups.follows(chain, exits) {
-      every i in 0..chain.squares.size { zones[chain.squares[i]] == zones[chain.squares[0]] }
-    }
-  }
 }

@@ -9,6 +9,8 @@ import ./margins { SafeLevels }
 import ./plan { Building, Plan }
 import ./protection { is_reachable, is_step }
 
+part proofs/cautions
+
 // A drain is given by its position in the plan's list. `safe` is the buildings' "Dry up to".
 pub type Doubt = open_drain(Size) | low_edge(Square) | thin_margin(safe: Int, at: Square)
 
@@ -36,18 +38,22 @@ spec fn would_flood(plan: Plan, from: Square, area: Area) -> Bool {
   }
 }
 
-// A sea at the safe level comes right up to this square, and is stopped by it. One that's 1 cm
-// higher goes on from there to the area, without passing anywhere that the first one floods.
-spec fn gets_over(plan: Plan, safe: Int, at: Square, area: Area) -> Bool {
-  stops_water(plan, safe, at)
-    and (any wet in 0..square_count { floods(plan, safe, wet) and is_step(plan, at, wet) })
-    and any to in 0..square_count {
-      area.covers(to) and any route: Chain {
-        route.leads(at, to)
-          and is_low(plan, safe + 1, route)
-          and every square in route.squares { not floods(plan, safe, square) }
-      }
+// A sea at this level comes right up to the square, and is stopped by it.
+spec fn is_barrier(plan: Plan, level: Int, square: Square) -> Bool {
+  stops_water(plan, level, square)
+    and any wet in 0..square_count { floods(plan, level, wet) and is_step(plan, square, wet) }
+}
+
+// Water that's 1 cm above the safe level would go on from this square to the area, without passing
+// anywhere that the safe level floods.
+spec fn is_on_the_way(plan: Plan, safe: Int, from: Square, area: Area) -> Bool {
+  any to in 0..square_count {
+    area.covers(to) and any route: Chain {
+      route.leads(from, to)
+        and is_low(plan, safe + 1, route)
+        and every square in route.squares { not floods(plan, safe, square) }
     }
+  }
 }
 
 pub spec fn is_true_of(doubt: Doubt, plan: Plan, area: Area) -> Bool {
@@ -61,7 +67,8 @@ pub spec fn is_true_of(doubt: Doubt, plan: Plan, area: Area) -> Bool {
     :low_edge(square) => is_on_edge(square) and would_flood(plan, square, area)
     :thin_margin(safe, at) => is_highest_safe_sea(safe, plan, area)
       and safe < plan.forecast + plan.freeboard
-      and gets_over(plan, safe, at, area)
+      and is_barrier(plan, safe, at)
+      and is_on_the_way(plan, safe, at, area)
   }
 }
 
@@ -93,10 +100,11 @@ spec fn are_doubts_of(doubts: [Doubt], plan: Plan, building: Building) -> Bool {
 pub spec fn are_cautions_of(cautions: Cautions, plan: Plan) -> Bool {
   (every _, buildings in cautions {
     not buildings.is_empty() and every i in buildings { i < plan.buildings.size }
-  })
-    and every i, building in plan.buildings {
-      are_doubts_of(cautions.keys().filter(doubt => names(cautions, doubt, i)), plan, building)
-    }
+  }) and every i, building in plan.buildings { are_doubts_of(naming(cautions, i), plan, building) }
+}
+
+spec fn naming(cautions: Cautions, building: Size) -> [Doubt] {
+  cautions.keys().filter(doubt => names(cautions, doubt, building))
 }
 
 spec fn names(cautions: Cautions, doubt: Doubt, building: Size) -> Bool {
@@ -106,38 +114,38 @@ spec fn names(cautions: Cautions, doubt: Doubt, building: Size) -> Bool {
 pub fn of(plan: Plan, levels: SafeLevels) -> Cautions {
   proved require is_terrain_of(levels.terrain, plan)
   claim are_cautions_of(result, plan)
+  claim result.is_empty() == every building in plan.buildings {
+    not (is_relied_on(plan, building) and is_in_doubt(plan, building.area))
+  }
 
-  gather(doubts_of_each(plan, levels))
+  (low, thin) = (hollows(plan, levels), thin_margins(plan, levels))
+  var doubts = List<List<Doubt>>()
+  for at, building in plan.buildings {
+    invariant doubts.size == at
+    invariant every i in 0..at { are_doubts_of(doubts[i], plan, plan.buildings[i]) }
+
+    doubts.push(doubts_about(plan, levels.terrain, building, low[at], thin[at]))
+  }
+
+  found = gather(doubts)
+  proof gathering_keeps_each_doubt(found, doubts, plan)
+  found
 }
 
-// The doubts about each of the plan's buildings.
-fn doubts_of_each(plan: Plan, levels: SafeLevels) -> List<List<Doubt>> {
-  proved require is_terrain_of(levels.terrain, plan)
-  claim result.size == plan.buildings.size
-  claim every i, building in plan.buildings { are_doubts_of(result[i], plan, building) }
+fn doubts_about(
+  plan: Plan,
+  terrain: Terrain,
+  building: Building,
+  hollow: [Square],
+  thin: Doubt?,
+) -> List<Doubt> {
+  proved require is_terrain_of(terrain, plan)
+  proved require is_hollow_of(hollow, plan, building) and is_thin_margin_of(thin, plan, building)
+  claim are_doubts_of(result, plan, building)
 
-  terrain = levels.terrain
-  safe_levels = plan.buildings.map(building => safe_level(plan, levels, building))
-  var floors = List<List<Square>>(), first_wet = List<List<Square>>()
-  for i, building in plan.buildings {
-    floor = if safe_levels[i] is none { [] } else { building.area.squares() }
-    first_wet.push(floor.filter(square => levels.of_square(square) == safe_levels[i]))
-    floors.push(floor)
-  }
-
-  hollows = catchments(terrain, low_ground(terrain, plan.forecast), floors)
-  pools = catchments(terrain, thin_ground(plan, levels), first_wet)
-  var found = List<List<Doubt>>()
-  for i, building in plan.buildings {
-    var own = open_drains(plan, terrain, hollows[i])
-    if lowest_edge(plan, hollows[i]) is some(square) { own.push(:low_edge(square)) }
-    if safe_levels[i] is some(safe) and safe < plan.crest() {
-      own.push(:thin_margin(safe, brim(levels, safe, pools[i])))
-    }
-
-    found.push(own)
-  }
-
+  var found = open_drains(plan, terrain, hollow)
+  if lowest_edge(plan, hollow) is some(square) { found.push(:low_edge(square)) }
+  if thin is some(doubt) { found.push(doubt) }
   found
 }
 
@@ -145,82 +153,165 @@ fn doubts_of_each(plan: Plan, levels: SafeLevels) -> List<List<Doubt>> {
 fn safe_level(plan: Plan, levels: SafeLevels, building: Building) -> Int? {
   proved require is_terrain_of(levels.terrain, plan)
   claim (result is not none) == is_relied_on(plan, building)
+  claim if result is some(safe) { is_highest_safe_sea(safe, plan, building.area) }
 
   if not building.matters { return none }
   safe = try exposure.highest_safe_sea(plan, levels, building.area)
   if safe < plan.forecast { none } else { safe }
 }
 
-fn low_ground(terrain: Terrain, level: Int) -> Zones {
-  claim every square in 0..square_count {
-    result[square] == if terrain.heights[square] < level { some(level) } else { none }
+// For each building that gets cautions, the ground that's joined to it below the water level.
+fn hollows(plan: Plan, levels: SafeLevels) -> List<List<Square>> {
+  proved require is_terrain_of(levels.terrain, plan)
+  claim result.size == plan.buildings.size
+  claim every i, building in plan.buildings { is_hollow_of(result[i], plan, building) }
+
+  var floors = List<List<Square>>()
+  for at, building in plan.buildings {
+    invariant floors.size == at
+    invariant every i in 0..at { is_floor_of(floors[i], plan, plan.buildings[i]) }
+
+    floors.push(
+      if safe_level(plan, levels, building) is none { [] } else { building.area.squares() }
+    )
   }
 
-  List<Int?>.filled_by(square_count, square => if terrain.heights[square] < level {
-    level
-  } else {
-    none
-  })
-}
+  low: Zones = List<Int?>.filled_by(
+    square_count,
+    square => if levels.terrain.heights[square] < plan.forecast { 0 } else { none },
+  )
+  found = catchments(levels.terrain, low, floors)
+  prove every i, building in plan.buildings { is_hollow_of(found[i], plan, building) } by {
+    catchment_is_hollow(plan, levels.terrain, low, building, floors[i], found[i])
+  }
 
-// The ground that floods within the margin, in pools that each fill at one level.
-fn thin_ground(plan: Plan, levels: SafeLevels) -> Zones {
-  List<Int?>.filled_by(square_count, square => {
-    safe = try levels.of_square(square)
-    if plan.forecast <= safe < plan.crest() { safe } else { none }
-  })
+  found
 }
 
 // The drains whose water would come out in a hollow.
 fn open_drains(plan: Plan, terrain: Terrain, hollow: [Square]) -> List<Doubt> {
   proved require is_terrain_of(terrain, plan)
-  claim every doubt: Doubt {
-    result.has(doubt)
-      == (doubt is :open_drain(index)
-        and index < plan.drains.size
-        and not plan.drains[index].is_plugged
-        and any end in hollow {
-          is_drained(plan.drains, plan.drains[index].grate.square(), end)
-        })
+  claim every doubt in result {
+    doubt is :open_drain(index) and comes_out_in(plan, index, hollow)
+  }
+
+  claim every index in 0..plan.drains.size {
+    if comes_out_in(plan, index, hollow) { result.has(:open_drain(index)) }
   }
 
   low = Set.of(hollow)
   var found = List<Doubt>()
-  for index, drain in plan.drains {
-    if not drain.is_plugged and terrain.network_at(drain.grate.square()).any(end => low.has(end)) {
-      found.push(:open_drain(index))
+  for at, drain in plan.drains {
+    invariant every doubt in found {
+      doubt is :open_drain(index) and comes_out_in(plan, index, hollow)
     }
+
+    invariant every index in 0..at {
+      if comes_out_in(plan, index, hollow) { found.has(:open_drain(index)) }
+    }
+
+    ends = terrain.network_at(drain.grate.square())
+    prove every end in 0..square_count {
+      ends.has(end) == is_drained(plan.drains, drain.grate.square(), end)
+    }
+
+    if not drain.is_plugged and ends.any(end => low.has(end)) { found.push(:open_drain(at)) }
   }
 
   found
 }
 
 fn lowest_edge(plan: Plan, hollow: [Square]) -> Square? {
+  claim match result {
+    some(square) => hollow.has(square) and is_on_edge(square)
+    none => every square in hollow { not is_on_edge(square) }
+  }
+
   hollow.filter(square => is_on_edge(square)).min_by(square => plan.ground[square])
 }
 
-// The first place where the sea stands ready to spill into a pool. The pool's squares work outward
-// from a building, so this isn't the far end of a pier that happens to be just as high.
-fn brim(levels: SafeLevels, safe: Int, pool: [Square]) -> Square {
-  pool.first_where(
-    square => levels.terrain.heights[square] == safe
-      and levels.terrain.exits(square).any(other => levels.is_wet_at(safe, other))
-  ) else panic("the sea gets into each pool somewhere")
+// A building's pool is the ground that's joined to it, and floods at just the same level as it
+// does.
+fn thin_margins(plan: Plan, levels: SafeLevels) -> List<Doubt?> {
+  proved require is_terrain_of(levels.terrain, plan)
+  claim result.size == plan.buildings.size
+  claim every i, building in plan.buildings { is_thin_margin_of(result[i], plan, building) }
+
+  var first_wet = List<List<Square>>()
+  for at, building in plan.buildings {
+    invariant first_wet.size == at
+    invariant every i in 0..at {
+      are_first_wet(first_wet[i], plan, levels, plan.buildings[i].area)
+    }
+
+    first_wet.push(first_wet_squares(plan, levels, building))
+  }
+
+  thin: Zones = List<Int?>.filled_by(square_count, square => {
+    safe = try levels.of_square(square)
+    if plan.forecast <= safe < plan.crest() { safe } else { none }
+  })
+
+  pools = catchments(levels.terrain, thin, first_wet)
+  var found = List<Doubt?>()
+  for at, building in plan.buildings {
+    invariant found.size == at
+    invariant every i in 0..at { is_thin_margin_of(found[i], plan, plan.buildings[i]) }
+
+    proof catchment_is_pool(plan, levels, thin, building.area, first_wet[at], pools[at])
+    found.push(thin_margin(plan, levels, building, pools[at]))
+  }
+
+  found
+}
+
+fn first_wet_squares(plan: Plan, levels: SafeLevels, building: Building) -> List<Square> {
+  proved require is_terrain_of(levels.terrain, plan)
+  claim are_first_wet(result, plan, levels, building.area)
+
+  safe = safe_level(plan, levels, building) else return []
+  building.area.squares().filter(square => levels.of_square(square) == safe)
+}
+
+// The pool's squares work outward from a building, so the first that holds the sea back isn't the
+// far end of a pier that happens to be just as high.
+fn thin_margin(plan: Plan, levels: SafeLevels, building: Building, pool: [Square]) -> Doubt? {
+  proved require is_terrain_of(levels.terrain, plan) and is_pool_of(pool, plan, building.area)
+  claim is_thin_margin_of(result, plan, building)
+
+  safe = try safe_level(plan, levels, building)
+  if safe >= plan.crest() { return none }
+  at = pool.first_where(square => holds_back(plan, levels, safe, square))
+    else panic("the sea gets into each pool somewhere")
+  :thin_margin(safe, at)
+}
+
+fn holds_back(plan: Plan, levels: SafeLevels, level: Int, square: Square) -> Bool {
+  proved require is_terrain_of(levels.terrain, plan)
+  claim result == is_barrier(plan, level, square)
+
+  proof exposure.ways_in_are_routes(plan, levels.terrain, level)
+  prove every other in 0..square_count {
+    levels.is_wet_at(level, other) == floods(plan, level, other)
+  }
+
+  levels.terrain.heights[square] >= level
+    and levels.terrain.exits(square).any(other => levels.is_wet_at(level, other))
 }
 
 // Gives each doubt one entry, with all the buildings that have it.
 fn gather(doubts: [List<Doubt>]) -> Cautions {
-  claim every doubt, buildings in result {
-    not buildings.is_empty() and every i in buildings { i < doubts.size and doubts[i].has(doubt) }
-  }
-
-  claim every i, own in doubts {
-    every doubt in own { result.get(doubt) is some(buildings) and buildings.has(i) }
-  }
+  claim is_gathered(result, doubts, doubts.size, [])
 
   var found: Cautions = Map()
   for i, own in doubts {
-    for doubt in own { found.get_or_insert(doubt, []).push(i) }
+    invariant is_gathered(found, doubts, i, [])
+
+    for at, doubt in own {
+      invariant is_gathered(found, doubts, i, own[..at])
+
+      found.get_or_insert(doubt, []).push(i)
+    }
   }
 
   found

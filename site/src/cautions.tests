@@ -95,7 +95,7 @@ test "a drain's caution names just the key buildings that the sea would flood fr
   }
 }
 
-fn doubts_about(given: Cautions, building: Size) -> List<Doubt> {
+fn given_to(given: Cautions, building: Size) -> List<Doubt> {
   given.keys().filter(doubt => (given.get(doubt) else []).has(building))
 }
 
@@ -106,7 +106,7 @@ test "a protected key building that's joined to an edge has one such square mark
   for i, building in plan.buildings {
     joined = town.reached(plan.forecast, building.area.squares().map(square => Place.on(square)))
     edges = model.outermost().filter(square => joined.has(:on(square)))
-    marks = doubts_about(given, i).filter(doubt => doubt is :low_edge(_))
+    marks = given_to(given, i).filter(doubt => doubt is :low_edge(_))
     if buildings.has(i) and not edges.is_empty() {
       expect marks is [:low_edge(mark)]
         and edges.has(mark)
@@ -123,7 +123,7 @@ test "a thin margin is marked where the lowest sea that floods the building gets
   buildings = relied_on(plan, town)
   at_margin = town.reached(plan.forecast + plan.freeboard, town.sea)
   for i, building in plan.buildings {
-    marks = doubts_about(given, i).filter(doubt => doubt is :thin_margin(_, _))
+    marks = given_to(given, i).filter(doubt => doubt is :thin_margin(_, _))
     expect marks.size
       == if buildings.has(i) and model.is_wet(building.area, at_margin) { 1 } else { 0 }
     [:thin_margin(safe, at)] = marks else continue

@@ -1,6 +1,6 @@
 // Turns a plan into the terrain that the water meets. The spec functions say what should stop
 // water in the plan's own terms, and the code below is proved against them.
-import ./flood { Networks, Terrain, is_piped }
+import ./flood { Networks, Terrain, is_piped, run_both_ways }
 import ./grid { Chain, Height, Heights, Square, columns, is_on_edge, rows, square_count }
 import ./groups { Exits }
 import ./plan { Building, Drain, Line, Plan, Wall }
@@ -179,6 +179,8 @@ fn networks(drains: [Drain]) -> Networks {
     every b in 0..square_count { is_piped(result, a, b) == is_drained(drains, a, b) }
   }
 
+  claim run_both_ways(result)
+
   exits = far_ends(drains)
   prove every a in 0..square_count {
     every b in 0..square_count {
@@ -186,8 +188,17 @@ fn networks(drains: [Drain]) -> Networks {
     }
   }
 
+  by_each_end(groups.of(open_mouths(drains), exits))
+}
+
+fn by_each_end(joined: [List<Square>]) -> Networks {
+  claim every end, ends in result { joined.has(ends) and ends.has(end) }
+  claim every ends in joined {
+    every end in ends { result.has(end) }
+  }
+
   var found: Networks = Map()
-  for ends in groups.of(open_mouths(drains), exits) {
+  for ends in joined {
     for end in ends { found[end] = ends }
   }
 
@@ -216,6 +227,7 @@ pub spec fn is_terrain_of(terrain: Terrain, plan: Plan) -> Bool {
         is_piped(terrain.networks, a, b) == is_drained(plan.drains, a, b)
       }
     })
+    and run_both_ways(terrain.networks)
 }
 
 pub fn terrain(plan: Plan) -> Terrain {

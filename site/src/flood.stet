@@ -11,6 +11,12 @@ pub spec fn is_piped(networks: Networks, a: Square, b: Square) -> Bool {
   networks.get(a) is some(ends) and ends.has(b)
 }
 
+pub spec fn run_both_ways(networks: Networks) -> Bool {
+  every a in 0..square_count {
+    every b in 0..square_count { is_piped(networks, a, b) == is_piped(networks, b, a) }
+  }
+}
+
 pub spec fn Terrain.links(self, a: Square, b: Square) -> Bool {
   touches(a, b) or is_piped(@networks, a, b)
 }

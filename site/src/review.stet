@@ -72,6 +72,8 @@ pub fn review(plan: Plan) -> Review {
   outcome = protection.assess(plan)
   levels = SafeLevels(outcome.flood.terrain)
   warnings = cautions.of(plan, levels)
+  prove outcome.flood.terrain.sea.is_empty() == not has_sea
+  prove if has_sea and is_dry { warnings.is_empty() == not has_doubts }
   bill = Estimate(plan)
   effort = estimate.effort(bill.bags, plan.plug_count(), plan.supplies)
   verdict: Verdict = if outcome.flood.terrain.sea.is_empty() {

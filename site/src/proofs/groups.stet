@@ -43,7 +43,7 @@ proof fn chains_meet(seed: Square, a: Square, b: Square, exits: Exits) {
   if are_joined(seed, b, exits) { chains_go_on(a, seed, b, exits) }
 }
 
-proof fn chain_turns_round(a: Square, b: Square, exits: Exits) {
+pub proof fn chain_turns_round(a: Square, b: Square, exits: Exits) {
   require is_two_way(exits) and are_joined(a, b, exits)
   claim are_joined(b, a, exits)
 
