@@ -42,10 +42,7 @@ pub fn catchments(terrain: Terrain, zones: Zones, targets: [List<Square>]) -> Li
   seeds = targets.flat_map(target => target).filter(square => zones[square] is not none)
   regions = groups.of(seeds, exits)
   var found = List<List<Square>>()
-  for at, target in targets {
-    invariant found.size == at
-    invariant every i in 0..at { is_catchment(found[i], terrain, zones, targets[i]) }
-
+  for target in targets {
     joined = all_that_meet(regions, target)
     prove every square in target { zones[square] is none or seeds.has(square) }
     proof regions_make_a_catchment(terrain, zones, exits, seeds, regions, target, joined)

@@ -122,7 +122,6 @@ pub fn of(plan: Plan, levels: SafeLevels) -> Cautions {
   var doubts = List<List<Doubt>>()
   for at, building in plan.buildings {
     invariant doubts.size == at
-    invariant every i in 0..at { are_doubts_of(doubts[i], plan, plan.buildings[i]) }
 
     doubts.push(doubts_about(plan, levels.terrain, building, low[at], thin[at]))
   }
@@ -169,7 +168,6 @@ fn hollows(plan: Plan, levels: SafeLevels) -> List<List<Square>> {
   var floors = List<List<Square>>()
   for at, building in plan.buildings {
     invariant floors.size == at
-    invariant every i in 0..at { is_floor_of(floors[i], plan, plan.buildings[i]) }
 
     floors.push(
       if safe_level(plan, levels, building) is none { [] } else { building.area.squares() }
@@ -256,7 +254,6 @@ fn thin_margins(plan: Plan, levels: SafeLevels) -> List<Doubt?> {
   var found = List<Doubt?>()
   for at, building in plan.buildings {
     invariant found.size == at
-    invariant every i in 0..at { is_thin_margin_of(found[i], plan, plan.buildings[i]) }
 
     proof catchment_is_pool(plan, levels, thin, building.area, first_wet[at], pools[at])
     found.push(thin_margin(plan, levels, building, pools[at]))
@@ -305,8 +302,6 @@ fn gather(doubts: [List<Doubt>]) -> Cautions {
 
   var found: Cautions = Map()
   for i, own in doubts {
-    invariant is_gathered(found, doubts, i, [])
-
     for at, doubt in own {
       invariant is_gathered(found, doubts, i, own[..at])
 

@@ -27,7 +27,6 @@ pub fn around(seed: Square, exits: Exits) -> List<Square> {
   var found: List<Square> = [seed], seen = Set.of([seed]), at: Size = 0
   proof chain_starts(seed, exits)
   while at < found.size {
-    invariant found.has(seed) and at <= found.size
     invariant every square in 0..square_count { seen.has(square) == found.has(square) }
     invariant every square in found { are_joined(seed, square, exits) }
     invariant every square in found[..at] {
@@ -61,8 +60,7 @@ pub fn of(seeds: [Square], exits: Exits) -> List<List<Square>> {
   claim every group in result { is_whole(group, exits) }
 
   var found = List<List<Square>>(), seen = Set<Square>()
-  for at, seed in seeds {
-    invariant every square in seeds[..at] { seen.has(square) }
+  for seed in seeds {
     invariant every square in 0..square_count {
       if seen.has(square) {
         any group in found { group.has(square) }

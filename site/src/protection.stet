@@ -58,6 +58,7 @@ fn status(plan: Plan, flood: Flood, area: Area) -> Status {
     return :flooded
   }
 
+  // Any way in would end on a wet square, and the area has none.
   prove every route: List<Square> {
     if is_way_in(plan, plan.forecast, route) { flood.is_wet(route[route.size - 1]) }
   } by {

@@ -78,7 +78,6 @@ proof fn catchment_is_pool(
       every square in found { is_on_the_way(plan, safe, square, area) }
     }
   } by {
-    prove every to in first_wet { levels.of_square(to) == safe }
     prove every to in first_wet {
       every square in found {
         if catchment.runs_to(levels.terrain, thin, square, to) {
@@ -122,7 +121,6 @@ proof fn floods_just_above(plan: Plan, levels: SafeLevels, safe: Int, square: Sq
   claim not stops_water(plan, safe + 1, square) and not floods(plan, safe, square)
 
   exposure.ways_in_are_routes(plan, levels.terrain, safe)
-  prove levels.terrain.heights[square] <= safe
   prove not levels.is_wet_at(safe, square)
 }
 
@@ -178,8 +176,6 @@ proof fn gathering_keeps_each_doubt(cautions: Cautions, doubts: [List<Doubt>], p
 proof fn any_doubt_will_do(doubts: [Doubt], plan: Plan, building: Building) {
   require are_doubts_of(doubts, plan, building)
   claim doubts.is_empty() == not (is_relied_on(plan, building) and is_in_doubt(plan, building.area))
-
-  if doubts.size > 0 { prove is_true_of(doubts[0], plan, building.area) }
 }
 
 proof fn none_are_gathered(cautions: Cautions, doubts: [List<Doubt>]) {
@@ -187,5 +183,4 @@ proof fn none_are_gathered(cautions: Cautions, doubts: [List<Doubt>]) {
   claim cautions.is_empty() == every own in doubts { own.is_empty() }
 
   prove every i, own in doubts { own.is_empty() or names(cautions, own[0], i) }
-  prove every doubt, buildings in cautions { names(cautions, doubt, buildings[0]) }
 }

@@ -40,6 +40,8 @@ proof fn chains_meet(seed: Square, a: Square, b: Square, exits: Exits) {
 
   chain_turns_round(seed, a, exits)
   if are_joined(a, b, exits) { chains_go_on(seed, a, b, exits) }
+
+  // The other way goes from a back to the seed, and on from there.
   if are_joined(seed, b, exits) { chains_go_on(a, seed, b, exits) }
 }
 
