@@ -72,6 +72,12 @@ end of line B up onto the knoll. Then raise the water level, and see where it co
      under each point of it is only tested, to within 2%.
    - "Tallest" is the tallest of those stacks. Unless the stretch is marked as too tall, it stops
      the forecast on all its squares, apart from any in a building or at an open drain.
+4. **The plain "The plan holds" is shown only when no key building has any of the three cautions,
+   and no caution is given without its reason.** Both are proved. So is that each caution names only
+   protected key buildings that it's true of, with a true mark and "Dry up to", and that none is left
+   out, whatever the verdict. That a thin margin has a place to mark is checked on every call. Which
+   of several true places is marked, and so which buildings share it, is only tested.
+   (cautions.stet, review.stet)
 
 These are proved too, from the plan with its lines, walls and drains in place:
 
@@ -82,9 +88,9 @@ These are proved too, from the plan with its lines, walls and drains in place:
   **"Floods above a sea of"** is exact, by the same rule as "Dry up to". A flooded building always
   gets these two figures, and a protected one the other. (exposure.stet)
 - **The verdict** is the first of these that's true: there's no sea, no building is marked, a key
-  building floods, the pile is too small, or the crew is too slow. Otherwise the plan holds. So
-  "the lines would hold" is only said if no key building can be reached. The number of key buildings
-  that flood is proved as well. (review.stet)
+  building floods, the pile is too small, or the crew is too slow. Otherwise the plan holds, with or
+  without cautions. So "the lines would hold" is only said if no key building can be reached. The
+  number of key buildings that flood is proved as well. (review.stet)
 - **The crew hours and the time that they take** are those of all the bags and plugs, rounded up to
   a tenth of an hour. (estimate.stet)
 
@@ -95,14 +101,15 @@ spacing of the places, and the slopes and the flood between them are only tested
 
 The proofs are about calls that return, and don't show that nothing panics. They stop at the figures
 that the page is given. Only tested are: all that the page draws and prints, including by how many
-bags or hours a plan falls short and the depth under the cursor, the cause that's given for each
-leak, the warnings of a loose end or a building in the way, the editing tools, undo and saving.
+bags or hours a plan falls short, what a thin margin has to spare and the depth under the cursor,
+the cause that's given for each leak, what's said of the water in each drain, the warnings of a
+loose end or a building in the way, the editing tools, undo and saving.
 A browser that's killed can lose its last minute of saves, so download a plan that matters.
 
 ## How a table becomes the map
 
-Between rows of heights, a row of nothing but tabs is refused by its number, as one of commas is,
-even if it has spaces too. Other blank lines are skipped, and don't count as rows.
+Between rows of heights, a row of nothing but tabs is refused by its number, as one of commas is.
+So is one of tabs and spaces. Other blank lines are skipped, and don't count as rows.
 
 Heights are rounded down to a centimeter, so a bank of 1.896 m lets in a sea of 1.90 m. One that's
 just above 0 m becomes 0.01 m, so that it stays land. A table of 72 by 48 is taken as it is. A
@@ -142,9 +149,9 @@ The brief leaves these open. Where there was a doubt, the water wins.
   is taken to work without a break.
 - A building's status supposes that the lines get built. The verdict says whether they can be.
 - The trails are the shortest ways to each key building, with and without the drains that they use.
-  Of a run of joined drains, the one that the water comes up through is named.
-  A longer way round shows once the shorter one is closed. A wall that has the everyday sea on both
-  sides is taken for a breakwater. It stops water like any other, but is never named as the cause.
+  Of a run of joined drains, the one that the water comes up through is named. A longer way round
+  shows once the shorter one is closed. A wall that has the everyday sea on both sides is taken for
+  a breakwater. It stops water like any other, but is never named as the cause.
 - The water is still: there are no waves, rain, seepage or walls that give way. This is an aid to
   planning, and doesn't replace an engineer.
 

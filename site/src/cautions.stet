@@ -228,8 +228,7 @@ fn lowest_edge(plan: Plan, hollow: [Square]) -> Square? {
   hollow.filter(square => is_on_edge(square)).min_by(square => plan.ground[square])
 }
 
-// A building's pool is the ground that's joined to it, and floods at just the same level as it
-// does.
+// A building's pool is the ground that's joined to it, and floods at the same level.
 fn thin_margins(plan: Plan, levels: SafeLevels) -> List<Doubt?> {
   proved require is_terrain_of(levels.terrain, plan)
   claim result.size == plan.buildings.size

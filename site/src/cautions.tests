@@ -25,10 +25,10 @@ test "an edge is in doubt if it's above 0 m and below the water level" {
   expect listed(plan).is_empty()
   plan.ground[33] = each<Height>(1, 20, 189)
   expect listed(plan) == [(:low_edge(33), [0])]
-  for height in [190, 0] {
-    plan.ground[33] = height
-    expect listed(plan).is_empty()
-  }
+  plan.ground[33] = 190
+  expect listed(plan).is_empty() and review.review(plan).verdict == :holds
+  plan.ground[33] = 0
+  expect listed(plan).is_empty() and review.review(plan).verdict == :floods
 }
 
 fn school() -> Building {
