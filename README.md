@@ -46,6 +46,39 @@ end of line B up onto the knoll. Then raise the water level, and see where it co
 - The plan is kept in the browser, and can be downloaded and printed. Help lists the keys.
 - **New** also lists the last ten plans that New or Open replaced, with the latest first.
 
+## Suggested lines
+
+The key buildings are listed in order of priority. Drag one by its handle to move it, or press Space
+on the handle and use the arrow keys. A newly marked one goes last. The order is part of the plan,
+and matters only to suggestions.
+
+**Keep my lines** adds stretches and plugs to what's drawn, and **Start afresh** replaces the lines.
+Both keep the walls and the plugs. A plan *fits* if the pile covers its bags and the crew finishes in
+time, and only one that fits is suggested. Of two that fit, the first of these that differs says
+which is better:
+
+1. Going down the list, it protects the first building that only one of them protects.
+2. Going down the list again, it's the first to give a building its *full margin*, which is a "Dry up
+   to" of at least the water level plus the safety margin.
+3. It takes fewer bags.
+4. It takes fewer plugs.
+
+**A suggestion is the best plan that the search found, and may not be the best possible.** It prefers
+a few straight stretches to many little ones that would save a few bags. Dropping any stretch or plug
+that it adds would cost some key building its protection or its full margin. It doesn't try to avoid
+the other cautions. The same plan always gets the same suggestion.
+
+- Each key building that's left out gets a reason. "No line can protect it" means that it would flood
+  even with every drain plugged and bags on every square that can take them.
+- Any other gets the extra bags and crew hours of the cheapest way found to protect it as well as
+  those that are protected. That way needn't keep their full margins, since protection comes first.
+- If the present plan fits and nothing better is found, the page says so, and gives the same reasons.
+- After **Keep my lines**, the page offers to start afresh if that would fit where the kept lines
+  don't, or would give a better plan.
+- Nothing changes until **Accept**, which is one step to undo. A suggestion isn't saved or printed.
+  **Dismiss** drops it, and so does any change to the plan, which also ends a search. During a drag
+  it's only hidden, since the drag may be canceled.
+
 ## The rules, and what's proved
 
 1. **A building is called protected only when no route below the water level joins it to the sea.**
