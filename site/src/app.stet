@@ -2,6 +2,7 @@ import widgets/toasts
 import widgets/tooltips
 
 import ./commands
+import ./presses
 import ./views/cautions { Cautions }
 import ./views/forecast { Forecast }
 import ./views/heights { HeightsDialog }
@@ -20,7 +21,12 @@ import ./views/town { Drains, KeyBuildings }
 view Page() {
   var is_entering_heights = false
 
-  <div class="app" on.keydown={commands.press(event)}>
+  <div
+    class="app"
+    on.keydown={commands.press(event)}
+    on.mousedown={presses.hold_focus(event)}
+    on.mouseup={presses.pass_focus(event)}
+  >
     <Masthead/>
     <main class="desk">
       <section class="card board" aria-label="Plan">

@@ -52,6 +52,15 @@ test "an entry counts, whatever a finger does next" {
   expect saved_plan(tab).lines.size == if next == "draw" { 1 } else { 0 }
 }
 
+test "a click lands, though the entry before it moves the cards" {
+  tab = test_tabs.open_tab("/")
+  tab.resize(1366, 1200)
+  tab.type("Water level", "0.5")
+  tab.click("Market drain")
+  expect saved_plan(tab).forecast == 50 and tab.value("Drain's name") == "Market drain"
+  expect tab.is_focused("Market drain")
+}
+
 test "a table that's half typed is still there after Escape" {
   tab = open_plan(valley())
   tab.click("Ground")
