@@ -2,6 +2,7 @@
 import ./brush { Brush }
 import ./grid { Area, Height, Point, Span }
 import ./plan { Building, Drain, Line, Plan, Wall }
+import ./priority
 import ./things { Thing, snapped }
 
 pub table Tool | label: Str | key: Str {
@@ -101,6 +102,7 @@ fn extend(edit lines: List<Line>, span: Span) -> Thing? {
 
 fn add_building(edit buildings: List<Building>, area: Area) -> Thing {
   buildings.push(Building { name: unused_name("Building", buildings.map(it => it.name)), area })
+  priority.put_last(edit buildings, buildings.size - 1)
   :building(buildings.size - 1)
 }
 

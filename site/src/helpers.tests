@@ -43,3 +43,9 @@ pub fn enter(tab: BrowserTab, field: Str, text: Str) {
 pub fn protected_on_map(tab: BrowserTab) -> List<Text> {
   tab.texts(css("#map .matters[data-status=protected]"))
 }
+
+// Moves a key building one place up the list, by the keys.
+pub fn move_up(tab: BrowserTab, building: Str) {
+  tab.focus("Move {building}")
+  for key in ["space", "up", "space"] { tab.press(key) }
+}

@@ -19,7 +19,9 @@ pub data Line { corners: List<Point> } where corners.size >= 2
 // A wall that's already there. Its top is a height above the sea, and not above the ground.
 pub data Wall { span: Span, top: Height }
 
-pub data Building { name: Text, area: Area, matters: Bool = true }
+// Of the buildings that matter, those with a lower rank come first (see priority.stet).
+pub data Building { name: Text, area: Area, matters: Bool = true, rank: Int = 0 }
+
 pub data Drain { name: Text, grate: Point, outfall: Point, is_plugged: Bool = false }
 
 pub data Supplies {

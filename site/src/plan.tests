@@ -37,6 +37,31 @@ pub fn slipway_town(top: Height) -> Plan {
   plan
 }
 
+// Three valleys at 1 m run from row 8 to the sea, which begins at row 40, and the rest is at 3 m.
+// Closing them takes 2,640, 4,400 and 1,760 bags.
+pub fn valley_town() -> Plan {
+  ground = List<Height>.filled_by(square_count, square => {
+    if row_of(square) >= 40 { return -100 }
+    is_in_valley = column_of(square) is (10..=15 | 30..=39 | 50..=53) and row_of(square) >= 8
+    if is_in_valley { 100 } else { 300 }
+  })
+
+  Plan {
+    name: "Valley town",
+    ground,
+    buildings: [
+      key_building("Clinic", point(11, 10), point(14, 12)),
+      key_building("Depot", point(32, 10), point(37, 12)),
+      key_building("Pumps", point(51, 10), point(52, 12)),
+    ],
+    supplies: Supplies { bags: 9000, crew: 100 },
+  }
+}
+
+pub fn key_building(name: Str, from: Point, to: Point) -> Building {
+  Building { name, area: Area { from, to } }
+}
+
 // Open drains from each point to the next, called "Drain 1" and so on.
 pub fn drains_through(points: [Point]) -> List<Drain> {
   List.filled_by(points.size - 1, i => Drain {

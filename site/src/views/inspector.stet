@@ -4,6 +4,7 @@ import icons { Icon }
 import ../brush { Brush, Effect }
 import ../editor
 import ../gesture { Tool }
+import ../priority
 import ../results
 import ../things { Thing }
 import ../units
@@ -93,7 +94,7 @@ view BuildingFields(index: Size) {
       type="checkbox"
       role="switch"
       checked={building.matters}
-      on.change={editor.change(it => it.buildings[index].matters = checked)}
+      on.change={editor.change(it => priority.mark(edit it.buildings, index, checked))}
     />
     "Must stay dry"
   </label>

@@ -1,7 +1,10 @@
 // The lists of buildings and drains.
+import extra/sortable { Sortable }
+
 import ../editor
 import ../exposure { Exposure }
 import ../plan { Drain }
+import ../priority
 import ../results
 import ../units
 
@@ -14,31 +17,25 @@ fn detail(exposure: Exposure) -> Text {
 }
 
 pub view KeyBuildings() {
+  live order = priority.order(editor.plan.buildings)
+
   <section class="card stack" aria-labelledby="buildings-title">
     <h2 id="buildings-title">"Key buildings"</h2>
-    <ul class="roll buildings">
-      for index, building in editor.plan.buildings key index {
-        if not building.matters { continue }
-        status = results.outcome.statuses[index]
-        <li>
-          <div>
-            <button class="plain name" on.click={editor.select(:building(index))}>
-              {building.name}
-            </button>
-            <small class="muted">{detail(results.exposures[index])}</small>
-            if results.exposures[index] is :water_up_to(_, safe) {
-              <small class="muted">"Floods above a sea of {units.meters(safe)}"</small>
-            }
-          </div>
-          match status {
-            :protected => <span class="badge success">"Protected"</span>
-            :flooded => <span class="badge danger">"Flooded"</span>
-            :unknown => <span class="badge">"Not known"</span>
-          }
-        </li>
-      }
-    </ul>
+    <Sortable
+      class="buildings"
+      label="Key buildings, most important first"
+      items={@order}
+      id={index => index}
+      name={index => editor.plan.buildings.get(index)?.name else ""}
+      by_handle_only
+      on.move={editor.change(it => priority.move(edit it.buildings, value.id, value.to.index))}
+    >
+      view row(index) { <KeyBuilding index={index}/> }
+    </Sortable>
     <small class="muted">
+      if @order.size > 1 {
+        "The most important come first. Move one up or down by its handle. "
+      }
       if editor.plan.buildings.is_empty() {
         "There are none yet. Draw one with the Building tool."
       } else {
@@ -46,6 +43,23 @@ pub view KeyBuildings() {
       }
     </small>
   </section>
+}
+
+view KeyBuilding(index: Size) {
+  building = editor.plan.buildings.get(index) else return
+
+  <div>
+    <button class="plain name" on.click={editor.select(:building(index))}>{building.name}</button>
+    <small class="muted">{detail(results.exposures[index])}</small>
+    if results.exposures[index] is :water_up_to(_, safe) {
+      <small class="muted">"Floods above a sea of {units.meters(safe)}"</small>
+    }
+  </div>
+  match results.outcome.statuses[index] {
+    :protected => <span class="badge success">"Protected"</span>
+    :flooded => <span class="badge danger">"Flooded"</span>
+    :unknown => <span class="badge">"Not known"</span>
+  }
 }
 
 // A drain that seems harmless may only have had its outfall drawn on the bank.
