@@ -58,6 +58,16 @@ pub fn valley_town() -> Plan {
   }
 }
 
+// The valley town, with a bank of 2 m along the east side of the clinic's valley.
+pub fn banked_valley_town() -> Plan {
+  var plan = valley_town()
+  for square in Area { from: point(16, 8), to: point(17, 39) }.squares() {
+    plan.ground[square] = 200
+  }
+
+  plan
+}
+
 pub fn key_building(name: Str, from: Point, to: Point) -> Building {
   Building { name, area: Area { from, to } }
 }
