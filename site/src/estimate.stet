@@ -68,7 +68,7 @@ fn places(lines: [Line]) -> List<Place> {
   found
 }
 
-fn bags_for(span: Span, square_width: SquareWidth, footing: Heights, crest: Height) -> Int {
+pub fn bags_for(span: Span, square_width: SquareWidth, footing: Heights, crest: Height) -> Int {
   sandbags.bags(sandbags.pieces(span, square_width, footing), footing, crest)
 }
 
