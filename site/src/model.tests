@@ -4,7 +4,7 @@ import random
 
 import ./defenses
 import ./grid { Area, Height, Heights, Span, Square, columns, nearest_point, rows, square_count }
-import ./plan { Building, Drain, Line, Plan, Wall }
+import ./plan { Building, Drain, Line, Plan, Supplies, Wall }
 
 // The ground is in blocks, many of them close to the forecast of 1.9 m or to its margin. The drains
 // share a few ends, so that they form chains, forks and rings.
@@ -34,6 +34,20 @@ pub fn drawn_town(seed: u32) -> Plan {
 
   plan.walls = [Wall { span: Span { from: ends[0], to: ends[1] }, top: 200 }]
   plan.lines = [Line { corners: [ends[1], ends[2]] }]
+  plan
+}
+
+// A drawn town with a sea that tops more of its shore, and with supplies that may well run out.
+pub fn threatened_town(seed: u32) -> Plan {
+  var plan = drawn_town(seed), rng = random.new(seed)
+  plan.forecast = [195, 205, 215, 240, 255][rng.below(5)]
+  plan.supplies = Supplies { bags: rng.below(1 << rng.below(17)), crew: 1 + rng.below(200) }
+  for edit building in plan.buildings { building.rank = rng.below(4) }
+  if rng.below(3) > 0 {
+    plan.lines[0].corners[1] =
+      nearest_point(plan.lines[0].corners[0].x + 5, plan.lines[0].corners[0].y + 1)
+  }
+
   plan
 }
 

@@ -1,0 +1,164 @@
+// Looks for the best additions to a plan that fit. It goes down the key buildings, trying to
+// protect each as well as those above it, and then down again for their full margins.
+import ./additions { Additions, Need }
+import ./cuts
+import ./estimate
+import ./grid { Area, Span, Square }
+import ./merit { Merit }
+import ./plan { Plan }
+import ./tidying { tidied }
+
+// For each building that could be protected and isn't, `dearer` has the cheapest plan found that
+// protects it too. It's keyed by the building's place in the order.
+pub data Found { added: Additions, dearer: Map<Size, Merit> }
+
+data Candidate { added: Additions, merit: Merit }
+
+// Needs to be met in this order, by adding to what's been started.
+data Job { start: Additions, needs: List<Need>, plug_price: Int }
+
+type Search {
+  base: Plan,
+  areas: List<Area>,
+  possible: Merit,
+  best: Candidate,
+  done: Map<Job, Candidate> = Map(),
+}
+
+// The base has to fit. What's found is no worse than the base with the `hint`, if that fits.
+pub fn best_for(base: Plan, hint: [Span]) -> Found {
+  var search = Search {
+    base,
+    areas: merit.key_areas(base),
+    possible: Merit(additions.fortified(base)),
+    best: candidate(base, Additions {}),
+  }
+
+  search.polish(candidate(base, Additions { spans: hint }))
+
+  // Each round but the last finds a better plan, which may leave room for more.
+  loop {
+    before = copy search.best.merit
+    search.protect_in_order()
+    search.add_margins_in_order()
+    search.save_bags()
+    dearer = search.price_the_rest()
+    if search.best.merit == before { return Found { added: search.best.added, dearer } }
+  }
+}
+
+fn candidate(base: Plan, added: Additions) -> Candidate {
+  Candidate { added, merit: Merit(added.added_to(base)) }
+}
+
+fn Search.consider(edit self, other: Candidate) {
+  if other.merit.fits and other.merit.beats(@best.merit) { @best = other }
+}
+
+fn Search.polish(edit self, rough: Candidate) {
+  needs = @needs(rough.merit.is_protected, rough.merit.has_full_margin)
+  @consider(candidate(@base, tidied(@base, rough.added, needs)))
+}
+
+fn Search.is_left_out(self, place: Size) -> Bool {
+  @possible.is_protected[place] and not @best.merit.is_protected[place]
+}
+
+fn Search.protect_in_order(edit self) {
+  for place in 0..@areas.size {
+    if not @is_left_out(place) { continue }
+    _ = @attempt(@needs(@best.merit.is_protected[..place] + [true], []))
+  }
+}
+
+fn Search.add_margins_in_order(edit self) {
+  for place in 0..@areas.size {
+    so_far = copy @best.merit
+    is_thin = so_far.is_protected[place] and not so_far.has_full_margin[place]
+    if not (is_thin and @possible.has_full_margin[place]) { continue }
+    _ = @attempt(@needs(so_far.is_protected, so_far.has_full_margin[..place] + [true]))
+  }
+}
+
+// What was added for one building at a time may be had for less all at once.
+fn Search.save_bags(edit self) {
+  _ = @from_nothing(@needs(@best.merit.is_protected, @best.merit.has_full_margin))
+  @polish(copy @best)
+}
+
+fn Search.price_the_rest(edit self) -> Map<Size, Merit> {
+  var dearer = Map<Size, Merit>()
+  for place in 0..@areas.size {
+    if not @is_left_out(place) { continue }
+    var wanted = copy @best.merit.is_protected
+    wanted[place] = true
+    dearer[place] = @attempt(@needs(wanted, []))
+  }
+
+  dearer
+}
+
+// Each list says which of the first so many buildings it's for.
+fn Search.needs(self, protected: [Bool], with_full_margin: [Bool]) -> List<Need> {
+  var full = List<Square>(), thin = List<Square>()
+  for place, area in @areas {
+    if with_full_margin.get(place) == true {
+      full.append(area.squares())
+    } else if protected.get(place) == true {
+      thin.append(area.squares())
+    }
+  }
+
+  [
+    Need { level: @base.crest(), squares: full },
+    Need { level: @base.forecast, squares: thin },
+  ].filter(need => not need.squares.is_empty())
+}
+
+// Adds to the best plan so far, and if that doesn't fit, lays everything out again. Returns the
+// cheapest of the plans that it tried.
+fn Search.attempt(edit self, needs: [Need]) -> Merit {
+  extended = @meet(copy @best.added, needs)
+  if extended.fits { extended } else { cheaper(extended, @from_nothing(needs)) }
+}
+
+// Stretches for one level often serve for the other, so it matters which is seen to first.
+fn Search.from_nothing(edit self, needs: [Need]) -> Merit {
+  cheaper(@meet(Additions {}, needs), @meet(Additions {}, needs.reversed()))
+}
+
+fn cheaper(a: Merit, b: Merit) -> Merit {
+  if (b.bags, b.plugs) < (a.bags, a.plugs) { b } else { a }
+}
+
+// Plugs take no bags, so they're used freely unless it's the time that runs out.
+fn Search.meet(edit self, start: Additions, needs: [Need]) -> Merit {
+  cheapest = @run(Job { start, needs, plug_price: cuts.least_plug_price })
+  in_time = cuts.plug_price_in_time(@base)
+  var latest = cheapest
+  for plug_price in [in_time / 2, in_time] {
+    is_only_late = not latest.fits and latest.bags <= @base.supplies.bags
+    if is_only_late and latest.plugs > @base.plug_count() {
+      latest = @run(Job { start: copy start, needs: copy needs, plug_price })
+    }
+  }
+
+  if latest.fits { latest } else { cheaper(cheapest, latest) }
+}
+
+fn Search.run(edit self, job: Job) -> Merit {
+  if not @done.has(job) { @done[job] = candidate(@base, job.carried_out(@base)) }
+  outcome = copy @done[job]
+  @consider(outcome)
+  outcome.merit
+}
+
+fn Job.carried_out(self, base: Plan) -> Additions {
+  var rough = @start
+  for need in @needs {
+    more = cuts.cheapest(rough.added_to(base), need, @plug_price)
+    rough = Additions { spans: rough.spans + more.spans, plugs: rough.plugs + more.plugs }
+  }
+
+  tidied(base, rough, @needs, settled: @start.spans)
+}
