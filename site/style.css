@@ -11,6 +11,7 @@
   --map-danger: #c9302c;
   --map-bags: #f2b544;
   --map-caution: #ffdf2b;
+  --map-suggested: #8a2be2;
   --map-ink: #1d2b3a;
 }
 

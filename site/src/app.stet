@@ -14,6 +14,7 @@ import ./views/masthead { Masthead }
 import ./views/outlook { Outlook }
 import ./views/profile { Profile }
 import ./views/stretches { Stretches }
+import ./views/suggestion { Suggest }
 import ./views/summary { Summary, SupplyFields }
 import ./views/toolbar { Toolbar }
 import ./views/town { Drains, KeyBuildings }
@@ -37,6 +38,7 @@ view Page() {
       </section>
       <div class="report">
         <Summary/>
+        <Suggest/>
         <Forecast/>
         <Cautions/>
         <WaysIn/>

@@ -27,6 +27,7 @@ pub live plan = if @gesture is some(gesture) {
 
 pub live selected = if @gesture is some(gesture) { gesture.thing } else { @selection }
 
+pub live saved_plan = @saved.value
 pub live is_unreadable = @saved.is_unreadable
 pub live is_dragging = @gesture is not none
 pub live can_undo = @history.can_undo()

@@ -7,6 +7,7 @@ import widgets/toasts
 import ./editor
 import ./plan { Plan }
 import ./shelf { Shelf }
+import ./suggesting
 import ./towns
 
 live shelf = storage.slot("earlier plans", Shelf {})
@@ -14,6 +15,7 @@ pub live earlier_plans = @shelf.value.plans
 
 pub fn start(plan: Plan) {
   editor.let_go()
+  suggesting.dismiss()  // Even if the new plan is the same as the old.
   replaced = copy editor.plan
   if not [plan, towns.saltby(), towns.empty_shore()].has(replaced) {
     @shelf.change(it => it.put(replaced))

@@ -49,3 +49,9 @@ pub fn move_up(tab: BrowserTab, building: Str) {
   tab.focus("Move {building}")
   for key in ["space", "up", "space"] { tab.press(key) }
 }
+
+// Asks for a suggestion by this button, and waits for the answer.
+pub fn ask_for(tab: BrowserTab, way: Str) {
+  tab.click(way)
+  expect test_tabs.becomes_true(10s, () => tab.is_visible("Dismiss"))
+}

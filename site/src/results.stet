@@ -3,7 +3,7 @@ import ./editor
 import ./review
 import ./ways
 
-live reviewed = review.review(editor.plan)
+pub live reviewed = review.review(editor.plan)
 
 // These are values of their own so that what's drawn from one isn't redrawn when another changes.
 pub live ground = editor.plan.ground

@@ -51,7 +51,7 @@ fn wording(doubt: Doubt, buildings: [Size]) -> (Text, Text) {
   }
 }
 
-fn in_a_sentence(names: [Text]) -> Text {
+pub fn in_a_sentence(names: [Text]) -> Text {
   last = names.size - 1
   if last == 0 { names[0] } else { "{names[..last].join(", ")} and {names[last]}" }
 }

@@ -3,8 +3,9 @@ import icons { Icon }
 
 import ../editor
 import ../estimate
+import ../plan { Plan }
 import ../results
-import ../review { Verdict }
+import ../review { Review, Verdict }
 import ../units
 
 table icon(verdict: Verdict) -> icons.Drawing {
@@ -14,13 +15,12 @@ table icon(verdict: Verdict) -> icons.Drawing {
 }
 
 // A headline, and a sentence on what to do about it.
-fn wording(verdict: Verdict) -> (Text, Text) {
-  plan = editor.plan
+pub fn wording(plan: Plan, reviewed: Review) -> (Text, Text) {
   marked = plan.buildings.count(building => building.matters)
-  flooded = review.count_marked(plan, results.outcome, :flooded)
-  spare_bags = plan.supplies.bags - results.estimate.bags
-  late = results.effort.elapsed_tenths - plan.supplies.hours_left * 10
-  match verdict {
+  flooded = review.count_marked(plan, reviewed.outcome, :flooded)
+  spare_bags = plan.supplies.bags - reviewed.estimate.bags
+  late = reviewed.effort.elapsed_tenths - plan.supplies.hours_left * 10
+  match reviewed.verdict {
     :no_sea => ("This map has no sea", "Lower the ground at an edge of the map to 0 m or below.")
     :nothing_marked =>
       ("No building is marked", "Add the ones that must stay dry with the Building tool.")
@@ -46,7 +46,7 @@ fn wording(verdict: Verdict) -> (Text, Text) {
 }
 
 pub view Summary() {
-  (headline, advice) = wording(results.verdict)
+  (headline, advice) = wording(editor.plan, results.reviewed)
   supplies = editor.plan.supplies
 
   <section class="card summary" aria-label="Summary">
