@@ -8,7 +8,7 @@ pub fn hold_focus(event: PointerEvent) {
 }
 
 pub fn pass_focus(event: PointerEvent) {
-  if button_pressed_from_field(event) is some(button) { button.focus() }
+  if button_pressed_from_field(event) is some(button) { button.focus(focus_visible: false) }
 }
 
 fn button_pressed_from_field(event: PointerEvent) -> HTMLElement? {
