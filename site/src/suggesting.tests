@@ -1,15 +1,15 @@
 // Page tests of asking for a suggestion, and of what becomes of it.
 import json
-import test_tabs { BrowserTab, becomes_true, css, open_tab, wait }
+import test_tabs { BrowserTab, css, open_tab, wait }
 
+import ./additions
 import ./grid { Height, square_count }
 import ./helpers {
   ask_for, click_square, drag, enter, hold, move_up, open_plan, protected_on_map, saved_plan,
 }
 import ./plan {
-  Supplies, across, banked_valley_town, drains_through, key_building, point, valley_town,
+  Plan, Supplies, across, banked_valley_town, drains_through, key_building, point, valley_town,
 }
-import ./additions
 
 with test_tabs
 
@@ -192,4 +192,28 @@ test "Saltby's suggestion is taken on a phone, and gives what it showed" {
   shown = shown_figures(tab)
   tab.tap("Accept")
   expect own_figures(tab) == shown[..3] and shown[0] == "The plan holds"
+}
+
+test "the map shows what would be laid, plugged and removed, but a printout has none of it" {
+  tab = open_plan(Plan {
+    ..valley_town(),
+    lines: [across(20, 24, 25)],
+    drains: drains_through([point(12, 9), point(12, 43)]),
+    supplies: Supplies { bags: 2640 },
+  })
+
+  ask_for(tab, "Keep my lines")
+  expect tab.attribute(css(".to-lay"), "d") == "M210 770L310 770" and tab.count(css(".going")) == 0
+  expect ["cx", "cy"].map(name => tab.attribute(css(".to-plug"), name) else "") == ["250", "190"]
+  ask_for(tab, "Start afresh")
+  expect tab.attribute(css(".going"), "d") == "M410 510L490 510"
+  expect tab.is_visible(css(".to-plug")) and tab.is_visible("Move Clinic")
+
+  tab.set_printing(true)
+  for hidden in [".to-plug", ".suggest"] { expect not tab.is_visible(css(hidden)) }
+  expect not tab.is_visible("Move Clinic") and tab.texts(css(".total")) == ["Total: 0 bags"]
+  tab.set_printing(false)
+  tab.click("Accept")
+  expect tab.attribute(css("#map .bags"), "d") == "M210 770L310 770"
+  expect tab.count(css(".suggested")) == 0 and tab.is_checked("Drain 1 is plugged")
 }

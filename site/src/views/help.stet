@@ -43,6 +43,16 @@ pub view HelpDialog(on.close) {
     <p>
       "Cautions change no status, bag count or crew hours, but a plan that has any only “holds, with cautions”."
     </p>
+    <h3>"Suggested lines"</h3>
+    <p>
+      "Put the key buildings in order, most important first. Drag one by its handle, or press Space on the handle, then the up and down arrows, and Space again."
+    </p>
+    <p>
+      "“Keep my lines” adds stretches and plugs to yours, and “Start afresh” replaces your lines. Both keep the walls and the plugs, and only suggest what the pile and the crew can build. Going down the list, each building is protected if it can be, and one that's too costly is skipped. What's left goes to their full safety margins, in the same order. Then it's the fewest bags, and the fewest plugs. It's the best plan that was found, and may not be the best possible."
+    </p>
+    <p>
+      "A suggestion is drawn in violet, with a ring round each drain to plug and a cross on each stretch that would go. A building that's left out shows what more it would take, or “No line can protect it” if it would flood with every drain plugged and bags everywhere. Nothing changes until you accept, which is one step to undo. Any change to the plan drops the suggestion."
+    </p>
     <h3>"The bags"</h3>
     <p>
       "Bags are stacked in courses of 10 cm, up to the water level plus the safety margin, in a pyramid that's one bag wider at each course down. Each bag covers 30 cm of the line, so a meter takes 20 bags at 30 cm high, and 70 at 60 cm. A stack isn't trusted above 1.5 m."

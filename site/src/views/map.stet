@@ -13,6 +13,7 @@ import ./cautions { CautionSigns }
 import ./landscape { Ground, ScaleBar, Water }
 import ./leaks { Leaks }
 import ./marks { Cursor, Grips, Selection }
+import ./suggestion { SuggestedWorks }
 import ./works { BuildingShape, DrainShape, Sandbags, StretchLabels, Walls }
 
 // The square that the pointer is over, or that the arrow keys have moved to.
@@ -69,6 +70,7 @@ view Layers() {
   if surge.front is none { <Leaks/> }
   for i, drain in editor.plan.drains key i { <DrainShape drain={drain}/> }
   <StretchLabels stretches={results.estimate.stretches}/>
+  <SuggestedWorks/>
   if surge.front is none { <CautionSigns/> }
   if editor.toolbox.tool == :adjust { <Grips grips={things.grips(editor.plan)}/> }
   if @cursor is some(point) { <Cursor point={point} toolbox={editor.toolbox}/> }

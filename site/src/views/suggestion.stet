@@ -1,12 +1,51 @@
-// Asks for a suggestion, and says what the whole plan would come to with it.
+// A suggestion, both as a layer of the map and as a card with what the whole plan would come to.
 import ../advice { Fate, Mode, Suggestion }
 import ../estimate { Effort }
+import ../geometry
 import ../plan { Plan, line_letter }
 import ../priority
 import ../suggesting { Reply }
 import ../units
 import ./cautions { in_a_sentence }
 import ./summary
+
+pub view SuggestedWorks() {
+  if not suggesting.is_current { return }
+
+  reply = suggesting.reply else return
+  :suggested(suggestion, _) = reply.advice.answer else return
+  replaced = if reply.advice.mode == :afresh {
+    reply.asked.lines.flat_map(line => line.spans())
+  } else {
+    []
+  }
+
+  <g class="suggested">
+    for i, span in replaced key i { <path class="going" d={geometry.path_along(span)}/> }
+    for index in suggestion.added.plugs {
+      drain = reply.asked.drains[index]
+      (grate, outfall) = (geometry.of_point(drain.grate), geometry.of_point(drain.outfall))
+      <path class="stopped" d={geometry.path_through([grate, outfall])}/>
+      <circle class="to-plug" cx={grate.x} cy={grate.y} r="23"/>
+    }
+    for i, span in suggestion.added.spans key i {
+      <path class="halo" d={geometry.path_along(span)}/>
+    }
+    for i, span in suggestion.added.spans key i {
+      <path class="to-lay" d={geometry.path_along(span)}/>
+      <path class="dashes" d={geometry.path_along(span)}/>
+    }
+
+    // The cross goes on the stretch's label, since a new stretch may lie right over the old one.
+    for i, span in replaced key i {
+      <path
+        class="struck"
+        transform="translate({geometry.beside(span, 30.0)})"
+        d="M-19-13l38 26M19-13l-38 26"
+      />
+    }
+  </g>
+}
 
 pub view Suggest() {
   <section class="card stack suggest" aria-labelledby="suggest-title" tabindex="-1">
@@ -83,20 +122,24 @@ fn too_much(plan: Plan, mode: Mode, bags: Int, effort: Effort) -> Text {
   "Your {in_a_sentence(kept)} already don't fit. {wants.join(" ")}"
 }
 
+// This is also the key to what's drawn on the map.
 view Changes(plan: Plan, mode: Mode, suggestion: Suggestion) {
   added = suggestion.added
 
   <ul class="changes">
     if not added.spans.is_empty() {
-      <li>"Lay {added.spans.size.with_noun("stretch", "stretches")}"</li>
+      <li><i class="lay"></i>"Lay {added.spans.size.with_noun("stretch", "stretches")}"</li>
     }
     if not added.plugs.is_empty() {
       names = in_a_sentence(added.plugs.map(index => plan.drains[index].name))
-      <li>"Plug {names}"</li>
+      <li><i class="plug"></i>"Plug {names}"</li>
     }
     if mode == :afresh and not plan.lines.is_empty() {
       letters = in_a_sentence(List.filled_by(plan.lines.size, index => line_letter(index)))
-      <li>"Remove your {if plan.lines.size == 1 { "line" } else { "lines" }} {letters}"</li>
+      <li>
+        <i class="remove"></i>
+        "Remove your {if plan.lines.size == 1 { "line" } else { "lines" }} {letters}"
+      </li>
     }
   </ul>
 }
@@ -143,7 +186,9 @@ fn extra(bags: Int, crew_tenths: Int) -> Text {
   "Needs {bags.abs().with_commas()} {more_or_fewer(bags)} {noun} and {hours}"
 }
 
-fn more_or_fewer(change: Int) -> Str { if change < 0 { "fewer" } else { "more" } }
+fn more_or_fewer(change: Int) -> Str {
+  if change < 0 { "fewer" } else { "more" }
+}
 
 expect extra(1, 1) == "Needs 1 more bag and 0.1 more crew hours"
 expect extra(-1200, 15) == "Needs 1,200 fewer bags and 1.5 more crew hours"
