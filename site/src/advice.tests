@@ -120,6 +120,8 @@ test "Saltby's plan is finished, or is bettered from nothing" {
   (finished, _) = suggested(towns.saltby(), :keep)
   expect finished.added.plugs == [0] and finished.plan.lines[..2] == towns.saltby().lines
   expect finished.added.spans.size <= 3 and finished.figures().0 <= 3498
+  mill = towns.saltby().buildings[11].area
+  expect not finished.added.spans.any(span => span.squares().any(square => mill.covers(square)))
   (fresh, _) = suggested(towns.saltby(), :afresh)
   expect fresh.added.spans.size <= 6 and fresh.figures().0 <= 3226
   expect finished.review.verdict == :holds and fresh.review.verdict == :holds

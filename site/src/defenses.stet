@@ -112,7 +112,7 @@ fn clear(edit heights: Heights, ground: Heights, squares: [Square]) {
   for next in squares { heights[next] = ground[next] }
 }
 
-fn indoor_squares(buildings: [Building]) -> List<Square> {
+pub fn indoor_squares(buildings: [Building]) -> List<Square> {
   claim every square in 0..square_count { result.has(square) == is_indoors(buildings, square) }
 
   buildings.flat_map(building => building.area.squares())

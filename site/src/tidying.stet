@@ -20,6 +20,7 @@ type Draft {
   spans: List<Span>,
   trial: Trial,
   footing: Heights,
+  indoors: Set<Square>,
   square_width: SquareWidth,
   crest: Height,
   known_bags: Map<Int, Int> = Map(),
@@ -32,6 +33,7 @@ pub fn tidied(plan: Plan, rough: Additions, needs: [Need], settled: [Span] = [])
     spans: rough.spans,
     trial: trial_of(plan, rough, needs),
     footing: defenses.footing(plan.ground, plan.walls, plan.buildings),
+    indoors: Set.of(defenses.indoor_squares(plan.buildings)),
     square_width: plan.square_width,
     crest: plan.crest(),
   }
@@ -147,7 +149,8 @@ fn eastward(a: Point, b: Point) -> Span {
   if (a.x, a.y) <= (b.x, b.y) { Span { from: a, to: b } } else { Span { from: b, to: a } }
 }
 
-// Takes the cheapest option that doesn't leak, if it's cheaper than what's there.
+// Takes the cheapest option that doesn't leak or run through a building, if it's cheaper than
+// what's there.
 fn Draft.make(edit self, change: Change) -> List<Span>? {
   var rest = @spans, replaced = List<Span>()
   for span in change.spans {
@@ -171,6 +174,7 @@ fn Draft.make(edit self, change: Change) -> List<Span>? {
   for (_, option) in cheaper {
     squares = option.flat_map(span => span.squares())
     if not leaks.all(leak => squares.any(square => leak.has(square))) { continue }
+    if squares.any(square => @indoors.has(square)) { continue }
     @trial.lay(option)
     leak = @trial.leak() else {
       @spans = rest + option
