@@ -131,7 +131,7 @@ view Changes(plan: Plan, mode: Mode, suggestion: Suggestion) {
       <li><i class="lay"></i>"Lay {added.spans.size.with_noun("stretch", "stretches")}"</li>
     }
     if not added.plugs.is_empty() {
-      names = in_a_sentence(added.plugs.map(index => plan.drains[index].name))
+      names = in_a_sentence(added.plugs.sorted().map(index => plan.drains[index].name))
       <li><i class="plug"></i>"Plug {names}"</li>
     }
     if mode == :afresh and not plan.lines.is_empty() {

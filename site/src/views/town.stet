@@ -17,7 +17,9 @@ fn detail(exposure: Exposure) -> Text {
 }
 
 pub view KeyBuildings() {
-  live order = priority.order(editor.plan.buildings)
+  // The list is only given what seldom changes, since it's slow to redraw.
+  live order =
+    priority.order(editor.plan.buildings).map(index => (index, editor.plan.buildings[index].name))
 
   <section class="card stack" aria-labelledby="buildings-title">
     <h2 id="buildings-title">"Key buildings"</h2>
@@ -25,12 +27,12 @@ pub view KeyBuildings() {
       class="buildings"
       label="Key buildings, most important first"
       items={@order}
-      id={index => index}
-      name={index => editor.plan.buildings.get(index)?.name else ""}
+      id={((index, _)) => index}
+      name={((_, name)) => name}
       by_handle_only
       on.move={editor.change(it => priority.move(edit it.buildings, value.id, value.to.index))}
     >
-      view row(index) { <KeyBuilding index={index}/> }
+      view row(item) { <KeyBuilding index={item.0}/> }
     </Sortable>
     <small class="muted">
       if @order.size > 1 {
