@@ -1,11 +1,12 @@
 // Decides what to suggest. The search only proposes, and all that's said of its plan is worked out
 // here, by the same rules as for any other.
-import ./additions { Additions, fortified }
+import ./additions { Additions, fortified, is_beyond_saving, only_adds_to }
 import ./defenses { is_sea }
 import ./estimate { Effort }
-import ./grid { square_count }
-import ./merit { Merit }
+import ./grid { Area, square_count }
+import ./merit { Merit, can_be_built, is_better, key_areas }
 import ./plan { Plan }
+import ./protection { is_reachable }
 import ./review { Review }
 import ./search
 
@@ -31,7 +32,54 @@ pub type Answer =
 
 pub data Advice { mode: Mode, answer: Answer, would_afresh_help: Bool }
 
+spec fn are_fates_of(fates: [Fate], plan: Plan) -> Bool {
+  fates.size == key_areas(plan).size and every place, area in key_areas(plan) {
+    (fates[place] == :protected) == not is_reachable(plan, plan.forecast, area)
+      and (fates[place] == :hopeless) == is_beyond_saving(plan, area)
+  }
+}
+
+spec fn is_answer_for(answer: Answer, plan: Plan, mode: Mode) -> Bool {
+  if not any square in 0..square_count { is_sea(plan.ground, square) } { return answer == :no_sea }
+  if not any building in plan.buildings { building.matters } { return answer == :nothing_marked }
+
+  base = if mode == :keep { plan } else { Plan { ..plan, lines: [] } }
+  match answer {
+    :no_sea | :nothing_marked => false
+    :kept_too_much(_, _) => not can_be_built(base)
+    :nothing_better(fates) => can_be_built(plan) and are_fates_of(fates, plan)
+    :suggested(suggestion, fates) => can_be_built(suggestion.plan)
+      and (not can_be_built(plan) or is_better(suggestion.plan, plan))
+      and only_adds_to(suggestion.plan, base)
+      and suggestion.review == review.review(suggestion.plan)
+      and are_fates_of(fates, suggestion.plan)
+  }
+}
+
+spec fn is_lost(area: Area, before: Plan, after: Plan) -> Bool {
+  not is_reachable(before, before.forecast, area) and is_reachable(after, after.forecast, area)
+}
+
 pub fn advise(plan: Plan, mode: Mode) -> Advice {
+  claim result.mode == mode and is_answer_for(result.answer, plan, mode)
+
+  // Nobody is told to build what they can't, or to give up a building that their own plan can keep
+  // dry, except for one that they've put above it.
+  claim if result.answer is :suggested(suggestion, _) {
+    suggestion.review.verdict is not (:short_of_bags | :short_of_time)
+      and suggestion.review.estimate.bags <= plan.supplies.bags
+      and suggestion.review.effort.is_in_time
+  }
+
+  spec areas = key_areas(plan)
+  claim if result.answer is :suggested(suggestion, _) and can_be_built(plan) {
+    every place, area in areas {
+      if is_lost(area, plan, suggestion.plan) {
+        any above in 0..place { is_lost(areas[above], suggestion.plan, plan) }
+      }
+    }
+  }
+
   answer = answer_for(plan, mode)
   would_afresh_help =
     mode == :keep and not plan.lines.is_empty() and is_outdone_afresh(plan, answer)
@@ -45,12 +93,22 @@ fn is_outdone_afresh(plan: Plan, answer: Answer) -> Bool {
   Merit(fresh.plan).beats(Merit(suggestion.plan))
 }
 
+fn has_sea(plan: Plan) -> Bool {
+  claim result == any square in 0..square_count { is_sea(plan.ground, square) }
+
+  sea = defenses.terrain(plan).sea
+  prove sea.is_empty() or is_sea(plan.ground, sea[0])
+  not sea.is_empty()
+}
+
 fn kept(plan: Plan, mode: Mode) -> Plan {
   if mode == :keep { plan } else { Plan { ..plan, lines: [] } }
 }
 
 fn answer_for(plan: Plan, mode: Mode) -> Answer {
-  if defenses.terrain(plan).sea.is_empty() { return :no_sea }
+  claim is_answer_for(result, plan, mode)
+
+  if not has_sea(plan) { return :no_sea }
   if not plan.buildings.any(building => building.matters) { return :nothing_marked }
   base = kept(plan, mode)
   least = Merit(base)
@@ -60,9 +118,10 @@ fn answer_for(plan: Plan, mode: Mode) -> Answer {
   hint = if mode == :keep { [] } else { plan.lines.flat_map(line => line.spans()) }
   found = search.best_for(base, hint)
   proposed = found.added.added_to(base)
-  (present, best) = (Merit(plan), Merit(proposed))
-  if not best.fits { panic("the search only keeps plans that fit") }
-  if present.fits and not best.beats(present) { return :nothing_better(fates(plan, found.dearer)) }
+  if not Merit(proposed).fits { panic("the search only keeps plans that fit") }
+  if Merit(plan).fits and not merit.is_improvement(proposed, plan) {
+    return :nothing_better(fates(plan, found.dearer))
+  }
 
   suggestion = Suggestion { plan: proposed, review: review.review(proposed), added: found.added }
   :suggested(suggestion, fates(proposed, found.dearer))
@@ -73,7 +132,22 @@ fn effort_of(merit: Merit, plan: Plan) -> Effort {
 }
 
 fn fates(plan: Plan, dearer: Map<Size, Merit>) -> List<Fate> {
+  claim are_fates_of(result, plan)
+
   (own, possible) = (Merit(plan), Merit(fortified(plan)))
+  prove key_areas(fortified(plan)) == key_areas(plan)
+  prove every place, area in key_areas(plan) {
+    possible.is_protected[place] == not is_beyond_saving(plan, area)
+  } by {
+    additions.nothing_does_more_than_fortifying(plan, area)
+  }
+
+  prove every area in key_areas(plan) {
+    if is_beyond_saving(plan, area) {
+      is_reachable(Plan { ..plan, lines: plan.lines, drains: plan.drains }, plan.forecast, area)
+    }
+  }
+
   List.filled_by(own.is_protected.size, place => {
     if own.is_protected[place] { return :protected }
     if not possible.is_protected[place] { return :hopeless }

@@ -22,6 +22,29 @@ spec fn are_dry(flags: [Bool], plan: Plan, level: Int) -> Bool {
     and every place, area in areas { flags[place] == not is_reachable(plan, level, area) }
 }
 
+// At this level, the two plans keep the same of the first so many key buildings dry.
+spec fn agree(a: Plan, b: Plan, level: Int, count: Int) -> Bool {
+  every place, area in key_areas(a) {
+    place >= count or is_reachable(a, level, area) == is_reachable(b, level, area)
+  }
+}
+
+// Going down the list, `a` keeps dry the first building that only one of them does.
+spec fn saves_first(a: Plan, b: Plan, level: Int) -> Bool {
+  any place, area in key_areas(a) {
+    not is_reachable(a, level, area) and is_reachable(b, level, area) and agree(a, b, level, place)
+  }
+}
+
+// A building has its full margin just when a sea at the top of that margin can't reach it.
+pub spec fn is_better(a: Plan, b: Plan) -> Bool {
+  (level, crest, all) = (a.forecast, a.forecast + a.freeboard, key_areas(a).size)
+  if not agree(a, b, level, all) { return saves_first(a, b, level) }
+  if not agree(a, b, crest, all) { return saves_first(a, b, crest) }
+  if Estimate(a).bags != Estimate(b).bags { return Estimate(a).bags < Estimate(b).bags }
+  a.drains.count(it => it.is_plugged) < b.drains.count(it => it.is_plugged)
+}
+
 pub fn key_areas(plan: Plan) -> List<Area> {
   priority.order(plan.buildings).map(index => plan.buildings[index].area)
 }
@@ -63,4 +86,13 @@ fn dry_at(plan: Plan, levels: SafeLevels, level: Int) -> List<Bool> {
 pub fn Merit.beats(self, other: Merit) -> Bool {
   (@is_protected[..], @has_full_margin[..], other.bags, other.plugs)
     > (other.is_protected[..], other.has_full_margin[..], @bags, @plugs)
+}
+
+// Whether one plan is better than another with the same buildings and water.
+pub fn is_improvement(new: Plan, present: Plan) -> Bool {
+  proved require new.buildings == present.buildings
+  proved require new.forecast == present.forecast and new.freeboard == present.freeboard
+  claim result == is_better(new, present)
+
+  Merit(new).beats(Merit(present))
 }

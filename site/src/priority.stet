@@ -7,6 +7,7 @@ import ./plan { Building }
 pub fn order(buildings: [Building]) -> List<Size> {
   claim every index in result { index < buildings.size and buildings[index].matters }
   claim every index, building in buildings { result.has(index) == building.matters }
+  claim every i in 1..result.size { buildings[result[i - 1]].rank <= buildings[result[i]].rank }
 
   List<Size>
     .filled_by(buildings.size, index => index)
