@@ -67,14 +67,7 @@ fn along_row(y: Row) -> Line {
     result.covers(square) == (row_of(square) == y and not is_on_edge(square))
   }
 
-  span = Span { from: Point { x: 1, y }, to: Point { x: columns - 2, y } }
-  prove every square in 0..square_count {
-    span.covers(square) == (row_of(square) == y and not is_on_edge(square))
-  } by {
-    grid.a_span_keeps_to_its_line(span, square)
-  }
-
-  Line { corners: [span.from, span.to] }
+  Line { corners: [Point { x: 1, y }, Point { x: columns - 2, y }] }
 }
 
 // The most that any lines and plugs could do.

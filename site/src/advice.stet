@@ -96,9 +96,7 @@ fn is_outdone_afresh(plan: Plan, answer: Answer) -> Bool {
 fn has_sea(plan: Plan) -> Bool {
   claim result == any square in 0..square_count { is_sea(plan.ground, square) }
 
-  sea = defenses.terrain(plan).sea
-  prove sea.is_empty() or is_sea(plan.ground, sea[0])
-  not sea.is_empty()
+  not defenses.terrain(plan).sea.is_empty()
 }
 
 fn kept(plan: Plan, mode: Mode) -> Plan {
@@ -135,17 +133,10 @@ fn fates(plan: Plan, dearer: Map<Size, Merit>) -> List<Fate> {
   claim are_fates_of(result, plan)
 
   (own, possible) = (Merit(plan), Merit(fortified(plan)))
-  prove key_areas(fortified(plan)) == key_areas(plan)
   prove every place, area in key_areas(plan) {
     possible.is_protected[place] == not is_beyond_saving(plan, area)
   } by {
     additions.nothing_does_more_than_fortifying(plan, area)
-  }
-
-  prove every area in key_areas(plan) {
-    if is_beyond_saving(plan, area) {
-      is_reachable(Plan { ..plan, lines: plan.lines, drains: plan.drains }, plan.forecast, area)
-    }
   }
 
   List.filled_by(own.is_protected.size, place => {
