@@ -1,5 +1,5 @@
 // The ticket's cases, as figures. suggesting.tests reads them back from the page.
-import ./grid { Height }
+import ./grid { Height, Point }
 import ./model { Model, threatened_town }
 import ./plan {
   Line, Supplies, across, banked_valley_town, drains_through, key_building, point, valley_town,
@@ -173,5 +173,47 @@ test "in a drawn town, each stretch and plug is needed, and the model agrees wit
     var less = copy suggestion.plan
     less.drains[index].is_plugged = false
     expect standing_in_model(less) != whole
+  }
+}
+
+type Corners = List<Point> where 2 <= it.size <= 6
+
+// Drawn corners repeat, double back and lie along the map's rim.
+test "any lines of my own get an answer, and a building that can be saved always has its price" (
+  corners: Corners,
+  mode: Mode,
+  is_rich: Bool,
+) {
+  set_time_limit(3m)
+
+  plan = Plan {
+    ..valley_town(),
+    lines: [Line { corners }, Line { corners: corners.reversed() }, across(10, 15, 20)],
+    supplies: Supplies {
+      bags: if is_rich { 10_000_000 } else { 5000 },
+      crew: 10_000,
+      hours_left: 240,
+    },
+  }
+
+  match answer_for(plan, mode) {
+    :suggested(_, fates) | :nothing_better(fates) => {
+      expect fates[0] == :protected and not fates.has(:hopeless)
+      expect not is_rich or fates == all_three
+    }
+    :kept_too_much(bags, _) => expect mode == :keep and bags > plan.supplies.bags
+    else => panic("there's a sea, and there are key buildings")
+  }
+}
+
+test "the extremes of water, margin and square width are planned for" {
+  var plan = valley_town()
+  (plan.forecast, plan.freeboard) = each((10, 0), (250, 100), (450, 0), (1000, 100))
+  plan.square_width = each(50, 2000)
+  plan.supplies = Supplies { bags: 10_000_000, crew: 10_000, bags_per_hour: 200, hours_left: 240 }
+  match (plan.forecast, answer_for(plan, :keep)) {
+    (10, answer) => expect answer == :nothing_better(all_three)
+    (250, answer) => expect answer is :suggested(_, fates) and fates == all_three
+    (_, answer) => expect answer == :nothing_better([:hopeless, :hopeless, :hopeless])
   }
 }
