@@ -34,7 +34,8 @@ that only a sea above the water level could use, or for a drain that was left of
 ## Using it
 
 It opens on Saltby Harbor, whose plan is half done. Plug the market drain, and drag from the loose
-end of line B up onto the knoll. Then raise the water level, and see where it comes in next.
+end of line B up onto the knoll, or have the page suggest lines. Then raise the water level, and see
+where it comes in next.
 
 - **Sandbags** lays a stretch, and **Adjust** moves corners, adds bends and pans a zoomed map.
 - **Building**, **Drain**, **Wall** and **Ground** enter a town of your own. Heights can be painted,
@@ -53,31 +54,35 @@ on the handle and use the arrow keys. A newly marked one goes last. The order is
 and matters only to suggestions.
 
 **Keep my lines** adds stretches and plugs to what's drawn, and **Start afresh** replaces the lines.
-Both keep the walls and the plugs. A plan *fits* if the pile covers its bags and the crew finishes in
-time, and only one that fits is suggested. Of two that fit, the first of these that differs says
+Both keep the walls and the plugs. A plan *fits* if the pile covers its bags and the crew finishes
+in time, and only one that fits is suggested. Of two that fit, the first of these that differs says
 which is better:
 
 1. Going down the list, it protects the first building that only one of them protects.
-2. Going down the list again, it's the first to give a building its *full margin*, which is a "Dry up
-   to" of at least the water level plus the safety margin.
+2. Going down the list again, it's the first to give a building its *full margin*, which is a "Dry
+   up to" of at least the water level plus the safety margin.
 3. It takes fewer bags.
 4. It takes fewer plugs.
 
-**A suggestion is the best plan that the search found, and may not be the best possible.** It prefers
-a few straight stretches to many little ones that would save a few bags. Dropping any stretch or plug
-that it adds would cost some key building its protection or its full margin. It doesn't try to avoid
-the other cautions. The same plan always gets the same suggestion.
+**A suggestion is the best plan that the search found, and may not be the best possible.** It
+prefers a few straight stretches to many little ones that would save a few bags. Dropping any
+stretch or plug that it adds would cost some key building its protection or its full margin. It
+doesn't try to avoid the other cautions. The same plan always gets the same suggestion.
 
-- Each key building that's left out gets a reason. "No line can protect it" means that it would flood
-  even with every drain plugged and bags on every square that can take them.
+- Each key building that's left out gets a reason. "No line can protect it" means that it would
+  flood even with every drain plugged and bags on every square that can take them.
 - Any other gets the extra bags and crew hours of the cheapest way found to protect it as well as
   those that are protected. That way needn't keep their full margins, since protection comes first.
-- If the present plan fits and nothing better is found, the page says so, and gives the same reasons.
+- If the present plan fits and nothing better is found, the page says so, and gives the same
+  reasons.
 - After **Keep my lines**, the page offers to start afresh if that would fit where the kept lines
   don't, or would give a better plan.
 - Nothing changes until **Accept**, which is one step to undo. A suggestion isn't saved or printed.
   **Dismiss** drops it, and so does any change to the plan, which also ends a search. During a drag
   it's only hidden, since the drag may be canceled.
+
+On a desktop, Saltby takes half a second or less. A town of 100 key buildings and 100 drains, with
+too small a pile, takes most of a minute. The page can be used meanwhile, and the search canceled.
 
 ## The rules, and what's proved
 
@@ -111,6 +116,22 @@ the other cautions. The same plan always gets the same suggestion.
    out, whatever the verdict. That a thin margin has a place to mark is checked on every call. Which
    of several true places is marked, and so which buildings share it, is only tested.
    (cautions.stet, review.stet)
+5. **A suggestion always fits, and accepting it gives just what it showed.** That it fits is checked
+   on every call. It's proved that its figures, verdict, cautions and protected buildings are those
+   of its own plan, by the rules above, and that its plan only adds lines and plugs to what's kept.
+   That Accept puts that plan in place is only tested. (advice.stet)
+6. **A suggestion is never worse than a present plan that fits.** That it's better is checked on
+   every call, and the check is proved to follow the four steps of "Suggested lines". So it never
+   gives up a building except for one that's higher on the list. That moving or marking a building
+   puts it in the right place is only tested. (advice.stet, merit.stet)
+7. **"No line can protect it" is said only when no lines and plugs could.** That's proved, and so is
+   that it's always said then, and that this is just when the building would flood with every drain
+   plugged and bags everywhere. (advice.stet, additions.stet)
+
+It's proved as well that "no sea", "no key building" and "already don't fit" are said only when
+they're true. The search itself is only tested: that it finds anything, that each stretch and plug
+is needed, the extra bags and hours for a building that's left out, and when starting afresh is
+offered.
 
 These are proved too, from the plan with its lines, walls and drains in place:
 
@@ -190,11 +211,15 @@ The brief leaves these open. Where there was a doubt, the water wins.
 
 ## The code
 
-In site/src, editor.stet, results.stet, surge.stet, files.stet and commands.stet hold the page's
-state and actions. app.stet and views/ draw it. The other files are plain functions, and
-proofs/ has the longer proofs about them.
+In site/src, editor.stet, results.stet, surge.stet, suggesting.stet, files.stet, commands.stet and
+presses.stet hold the page's state and actions. app.stet and views/ draw it. The other files are
+plain functions, and proofs/ has the longer proofs about them.
 
-Of Stet's parts it uses the look, data_table, zoomable, undo, uploads, icons, dialog, menus, toasts,
-tooltips and shortcuts. It leaves data_table's grid, since heights are pasted whole or painted, and
-not edited 3,456 cells at a time. It leaves panes and tabs, since the map's shape sets the layout and
-everything has to show at once.
+For a suggestion, search.stet chooses which buildings to try for, cuts.stet finds the cheapest
+squares and drains that would do, and tidying.stet straightens those into stretches. advice.stet
+judges what they propose. All of that runs in a worker.
+
+Of Stet's parts it uses the look, data_table, sortable, zoomable, undo, uploads, icons, dialog,
+menus, toasts, tooltips and shortcuts. It leaves data_table's grid, since heights are pasted whole
+or painted, and not edited 3,456 cells at a time. It leaves panes and tabs, since the map's shape
+sets the layout and everything has to show at once.
