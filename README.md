@@ -44,8 +44,26 @@ where it comes in next.
 - Where things share a square, a click selects the kind that the tool makes.
 - Red trails show how the water gets in, and yellow diamonds mark the cautions. The stretches, a side
   view of a line, and the bags at other forecasts are under the map.
-- The plan is kept in the browser, and can be downloaded and printed. Help lists the keys.
+- An entry under **What you have** that isn't a whole number within its field's limits is refused,
+  and the page gives those limits.
+- The plan is kept in the browser, and can be downloaded and printed. A printout leaves off the
+  buttons, and the hints on what to drag or click. Help lists the keys.
 - **New** also lists the last ten plans that New or Open replaced, with the latest first.
+
+## Spare bags
+
+**Spare bags** is a whole percentage from 0 to 50, for bags that burst or go astray. It's part of the
+plan, and is 0 in Saltby, in a new plan and in one that was saved without it.
+
+- Each stretch gets that share on top of the whole bags that build it, rounded up to a whole bag.
+  So the total is still the sum of the stretches. It's never less than that share on top of the
+  whole plan, and may be more by under a bag for each stretch.
+- Every count of the bags needed includes the spares. They come from the pile, and take the crew as
+  long as any other bag, so the crew hours, the verdict, "If the forecast changes" and the
+  suggestions all allow for them. The bags that the verdict has "to spare" are those left after that.
+- Unless the share is 0, the totals in the summary and over the stretches say "Includes 10% spare".
+- Spares make no stack taller or wider, and a plug takes no longer. For the same lines and plugs,
+  they change no building's status, "Dry up to" or caution.
 
 ## Suggested lines
 
@@ -73,6 +91,7 @@ doesn't try to avoid the other cautions. The same plan always gets the same sugg
   flood even with every drain plugged and bags on every square that can take them.
 - Any other gets the extra bags and crew hours of the cheapest way found to protect it as well as
   those that are protected. That way needn't keep their full margins, since protection comes first.
+  If the pile can't cover the whole plan that way, it also says by how many bags the pile is short.
 - If the present plan fits and nothing better is found, the page says so, and gives the same
   reasons.
 - After **Keep my lines**, the page offers to start afresh if that would fit where the kept lines
