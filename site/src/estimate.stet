@@ -1,8 +1,8 @@
 // Adds up the bags and the work for a plan.
 import ./defenses { is_indoors, is_open_mouth, stops_water }
-import ./grid { Height, Heights, Span, Square }
-import ./plan { Line, Plan, Supplies, WaterLevel, line_letter, lowest_forecast }
-import ./sandbags { Courses, Length, SquareWidth, courses_needed, is_bag_count, is_length_of }
+import ./grid { Heights, Span, Square }
+import ./plan { Line, Plan, SparePercent, Supplies, WaterLevel, line_letter, lowest_forecast }
+import ./sandbags { Courses, Length, courses_needed, is_bag_count, is_length_of }
 
 // A drain is stopped with a plug, which takes time but no bags.
 pub const hours_to_plug = 2
@@ -12,6 +12,7 @@ pub data Place { line: Size, position: Size, span: Span }
 
 pub fn Place.name(self) -> Text { "{line_letter(@line)}{@position + 1}" }
 
+// `bags` includes the stretch's spares.
 pub data Stretch { place: Place, length: Length, tallest: Courses, bags: Int }
 
 pub fn Stretch.height(self) -> Int {
@@ -26,17 +27,29 @@ pub fn Stretch.is_too_tall(self) -> Bool {
   @tallest > sandbags.trusted_courses
 }
 
+// The bags that go into a span's stack, on this footing.
+spec fn stacked(span: Span, plan: Plan, footing: Heights) -> Int {
+  sandbags.bags(sandbags.pieces(span, plan.square_width, footing), footing, plan.crest())
+}
+
+// The fewest whole bags that have this share on top of those in the stack.
+spec fn has_its_spares(bags: Int, in_stack: Int, percent: Int) -> Bool {
+  spares = bags - in_stack
+  (spares - 1) * 100 < in_stack * percent <= spares * 100
+}
+
 // Each of a stretch's figures is the right one for its span, on this footing.
 spec fn is_sized(stretch: Stretch, plan: Plan, footing: Heights) -> Bool {
   (span, crest) = (stretch.place.span, plan.forecast + plan.freeboard)
   squares = span.squares()
   is_length_of(stretch.length, span, plan.square_width)
     and is_bag_count(
-      stretch.bags,
+      stacked(span, plan, footing),
       sandbags.pieces(span, plan.square_width, footing),
       footing,
       crest,
     )
+    and has_its_spares(stretch.bags, stacked(span, plan, footing), plan.supplies.spare_percent)
     and (every square in squares { courses_needed(footing[square], crest) <= stretch.tallest })
     and (any square in squares { courses_needed(footing[square], crest) == stretch.tallest })
 }
@@ -68,13 +81,21 @@ fn places(lines: [Line]) -> List<Place> {
   found
 }
 
-pub fn bags_for(span: Span, square_width: SquareWidth, footing: Heights, crest: Height) -> Int {
-  sandbags.bags(sandbags.pieces(span, square_width, footing), footing, crest)
+fn with_spares(bags: Int, percent: SparePercent) -> Int {
+  claim has_its_spares(result, bags, percent)
+
+  bags + (bags * percent).ceil_div(100)
+}
+
+// Spares are rounded up for each stretch, so that the total is still the sum of the stretches.
+pub fn bags_for(span: Span, plan: Plan, footing: Heights) -> Int {
+  pieces = sandbags.pieces(span, plan.square_width, footing)
+  with_spares(sandbags.bags(pieces, footing, plan.crest()), plan.supplies.spare_percent)
 }
 
 fn size_stretch(plan: Plan, footing: Heights, place: Place) -> Stretch {
   claim result.place == place and is_sized(result, plan, footing)
-  claim result.bags == bags_for(place.span, plan.square_width, footing, plan.crest())
+  claim result.bags == bags_for(place.span, plan, footing)
 
   lowest =
     place.span.squares().map(square => footing[square]).min() else panic("a span has squares")
@@ -82,7 +103,7 @@ fn size_stretch(plan: Plan, footing: Heights, place: Place) -> Stretch {
     place,
     length: sandbags.length(place.span, plan.square_width),
     tallest: sandbags.courses(lowest, plan.crest()),
-    bags: bags_for(place.span, plan.square_width, footing, plan.crest()),
+    bags: bags_for(place.span, plan, footing),
   }
 }
 
@@ -91,7 +112,7 @@ pub fn Estimate.new(plan: Plan) -> Estimate {
   claim result.stretches.size == places(plan.lines).size
   claim every i, stretch in result.stretches {
     stretch.place == places(plan.lines)[i]
-      and stretch.bags == bags_for(stretch.place.span, plan.square_width, base, plan.crest())
+      and stretch.bags == bags_for(stretch.place.span, plan, base)
   }
 
   claim every stretch in result.stretches { is_sized(stretch, plan, base) }
@@ -166,13 +187,15 @@ pub proof fn no_stretch_is_overtopped_unmarked(plan: Plan, stretch: Stretch, squ
   prove courses_needed(footing[square], plan.crest()) <= stretch.tallest
 }
 
-// However a stretch slants, it has the bags to close the whole width of any square that it's on.
+// However a stretch slants, it has the bags to close the whole width of any square that it's on,
+// without touching its spares.
 pub proof fn no_gap_is_short_of_bags(plan: Plan, stretch: Stretch, square: Square) {
   require Estimate(plan).stretches.has(stretch) and stretch.place.span.covers(square)
 
   spec footing = defenses.footing(plan.ground, plan.walls, plan.buildings)
   spec across = sandbags.pyramid(courses_needed(footing[square], plan.forecast + plan.freeboard))
-  claim stretch.bags * 30 >= across * plan.square_width
+  spec in_stack = stacked(stretch.place.span, plan, footing)
+  claim stretch.bags >= in_stack and in_stack * 30 >= across * plan.square_width
 
   spec span = stretch.place.span
   spec pieces = sandbags.pieces(span, plan.square_width, footing)

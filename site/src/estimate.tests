@@ -1,7 +1,8 @@
 import random
 
 import ./grid { Area, span }
-import ./plan { Wall, across, point, valley }
+import ./model { threatened_town }
+import ./plan { Wall, across, closed_valleys, point, valley, with_spare }
 
 fn rows(plan: Plan) -> List<(Text, Int, Int, Int)> {
   Estimate(plan).stretches.map(it => (it.place.name(), it.length, it.tallest, it.bags))
@@ -86,4 +87,35 @@ test "the work is rounded up, and includes the plugs" {
     == Effort { crew_tenths: 120, elapsed_tenths: 30, is_in_time: true }
   expect effort(121, 1, supplies)
     == Effort { crew_tenths: 121, elapsed_tenths: 31, is_in_time: false }
+}
+
+test "spares add to a stretch's bags, rounded up, and not to its stack" {
+  (percent, bags) = each((0, 2640), (1, 2667), (7, 2825), (10, 2904), (50, 3960))
+  expect rows(with_spare(closed_valleys(1), percent)) == [("A1", 1200, 11, bags)]
+}
+
+// A share of 1% of all 1,400 bags would be only 14.
+test "each stretch has its own whole spares, and one that takes no bags has none" {
+  bent = Line { corners: [point(9, 30), point(13, 30), point(16, 34)] }
+  plan = with_spare(Plan { ..valley(), lines: [bent, across(30, 35, 20)] }, 1)
+  expect rows(plan) == [("A1", 1000, 6, 566), ("A2", 1200, 6, 849), ("B1", 1200, 0, 0)]
+  expect Estimate(plan).bags == 1415
+}
+
+test "on any ground, a stretch has as many spares as counting them out would give" (
+  drawn: Span,
+  seed: u32,
+  percent: SparePercent,
+) {
+  plan = Plan { ..threatened_town(seed), lines: [Line { corners: [drawn.from, drawn.to] }] }
+  bare = Estimate(with_spare(plan, 0)).stretches[0]
+  var spares = 0
+  while spares * 100 < bare.bags * percent { spares += 1 }
+  expect Estimate(with_spare(plan, percent)).stretches
+    == [Stretch { ..bare, bags: bare.bags + spares }]
+}
+
+test "the pile has to cover the spares at each forecast" {
+  expect reach_of_pile(closed_valleys(3), 350) == 190
+  expect reach_of_pile(with_spare(closed_valleys(3), 10), 350) == 180
 }

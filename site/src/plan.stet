@@ -12,6 +12,7 @@ pub type BagCount = Int where 0 <= it <= 10_000_000, "Enter from 0 to 10,000,000
 pub type CrewSize = Int where 1 <= it <= 10_000, "Enter from 1 to 10,000 people."
 pub type WorkRate = Int where 1 <= it <= 200, "Enter from 1 to 200 bags."
 pub type Hours = Int where 1 <= it <= 240, "Enter from 1 to 240 hours."
+pub type SparePercent = Int where 0 <= it <= 50, "Enter from 0 to 50 percent."
 
 // A line of sandbags. The run from each corner to the next is a stretch.
 pub data Line { corners: List<Point> } where corners.size >= 2
@@ -29,6 +30,7 @@ pub data Supplies {
   crew: CrewSize = 24,
   bags_per_hour: WorkRate = 12,  // What one person fills, carries and lays.
   hours_left: Hours = 24,
+  spare_percent: SparePercent = 0,  // The share on top, for bags that burst or go astray.
 }
 
 pub data Plan {

@@ -68,6 +68,16 @@ pub fn banked_valley_town() -> Plan {
   plan
 }
 
+// The valley town, with a line across the mouth of each of its first so many valleys.
+pub fn closed_valleys(count: Size) -> Plan {
+  lines = [across(10, 15, 38), across(30, 39, 38), across(50, 53, 38)]
+  Plan { ..valley_town(), lines: lines[..count] }
+}
+
+pub fn with_spare(plan: Plan, spare_percent: SparePercent) -> Plan {
+  Plan { ..plan, supplies: Supplies { ..plan.supplies, spare_percent } }
+}
+
 pub fn key_building(name: Str, from: Point, to: Point) -> Building {
   Building { name, area: Area { from, to } }
 }

@@ -3,9 +3,8 @@
 import ./additions { Additions, Need }
 import ./defenses
 import ./estimate
-import ./grid { Height, Heights, Point, Span, Square, nearest_point, square_count }
+import ./grid { Heights, Point, Span, Square, nearest_point, square_count }
 import ./plan { Plan }
-import ./sandbags { SquareWidth }
 import ./trial { Trial }
 
 // At first the stretches keep the corners that they share. They lap there, so a bend has to save
@@ -17,12 +16,11 @@ type Stage = shaping | trimming
 data Change { spans: List<Span>, options: List<List<Span>> }
 
 type Draft {
+  plan: Plan,
   spans: List<Span>,
   trial: Trial,
   footing: Heights,
   indoors: Set<Square>,
-  square_width: SquareWidth,
-  crest: Height,
   known_bags: Map<Int, Int> = Map(),
 }
 
@@ -30,12 +28,11 @@ type Draft {
 // tidied before, and are only looked at again if one beside them changes.
 pub fn tidied(plan: Plan, rough: Additions, needs: [Need], settled: [Span] = []) -> Additions {
   var draft = Draft {
+    plan,
     spans: rough.spans,
     trial: trial_of(plan, rough, needs),
     footing: defenses.footing(plan.ground, plan.walls, plan.buildings),
     indoors: Set.of(defenses.indoor_squares(plan.buildings)),
-    square_width: plan.square_width,
-    crest: plan.crest(),
   }
 
   for stage in Stage.all {
@@ -194,9 +191,7 @@ fn Draft.cost(edit self, spans: [Span]) -> (Int, Int, Int) {
   var bags = 0
   for span in spans {
     key = span.from.square() * square_count + span.to.square()
-    if not @known_bags.has(key) {
-      @known_bags[key] = estimate.bags_for(span, @square_width, @footing, @crest)
-    }
+    if not @known_bags.has(key) { @known_bags[key] = estimate.bags_for(span, @plan, @footing) }
 
     bags += @known_bags[key]
   }

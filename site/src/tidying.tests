@@ -1,6 +1,6 @@
 import ./cuts
 import ./estimate { Estimate }
-import ./grid { column_of, row_of, span }
+import ./grid { Height, column_of, row_of, span }
 import ./plan { drains_through, key_building, point, valley_town }
 
 fn need_of(plan: Plan) -> Need {
