@@ -3,6 +3,7 @@ import ./grid { Height, Point }
 import ./model { Model, threatened_town }
 import ./plan {
   Line, Supplies, across, banked_valley_town, drains_through, key_building, point, valley_town,
+  with_spare,
 }
 import ./priority
 import ./towns
@@ -61,6 +62,23 @@ test "only a drain that matters is plugged, and its two hours count" {
   (clinic, without_drains) = suggested(hurried, :keep)
   expect clinic.figures() == (2640, 2200)
   expect without_drains == [:protected, :dearer(4400, 3667), :dearer(1760, 1467)]
+}
+
+test "a suggestion leaves room for the spares, both in the pile and in the time" {
+  (plan, mode) = (with_spare(valley_town(), 10), each(Mode.keep, Mode.afresh))
+  (two, fates) = suggested(plan, mode)
+  expect two.figures() == (7744, 6454) and fates == [:protected, :protected, :dearer(1936, 1613)]
+
+  hurried = Plan { ..plan, supplies: Supplies { ..plan.supplies, crew: 11, hours_left: 20 } }
+  (pumps, late) = suggested(hurried, mode)
+  expect pumps.figures() == (1936, 1614)
+  expect late == [:dearer(2904, 2420), :dearer(4840, 4033), :protected]
+}
+
+test "my own lines don't fit if only their spares don't" {
+  plan = with_pile(Plan { ..valley_town(), lines: [across(10, 15, 38)] }, 2824)
+  expect advise(plan, :keep).answer is :nothing_better(_)
+  expect advise(with_spare(plan, 7), :keep).answer is :kept_too_much(2825, _)
 }
 
 test "a full margin is had only with bags that no building needs" {

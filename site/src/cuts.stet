@@ -19,10 +19,12 @@ const never_closed: u32 = 1_000_000_000
 // With this price, plugs only settle a tie between cuts that take the same bags.
 pub const least_plug_price = 1
 
-// The price of the bags that the crew could lay in the time that a plug takes.
+// The price of the bags that the crew could lay in the time that a plug takes. A square's price
+// leaves out its spares, so they come off this one too.
 pub fn plug_price_in_time(plan: Plan) -> Int {
   bags = estimate.hours_to_plug * plan.supplies.bags_per_hour
-  bags * sandbags.bag_length * 7 * seventh / plan.square_width
+  price = bags * sandbags.bag_length * 7 * seventh / plan.square_width
+  price * 100 / (100 + plan.supplies.spare_percent)
 }
 
 const source = 0

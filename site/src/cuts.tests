@@ -45,6 +45,12 @@ test "a plug is left out if bags are quicker" {
   plan.supplies.bags_per_hour = 100
   expect for_clinic(plan).plugs == [0]
   expect for_clinic(plan, plug_price: plug_price_in_time(plan)).plugs.is_empty()
+
+  // The 40 bags that would do instead are quicker at 21 an hour, but not with half as many again.
+  plan.supplies.bags_per_hour = 21
+  expect for_clinic(plan, plug_price: plug_price_in_time(plan)).plugs.is_empty()
+  plan.supplies.spare_percent = 50
+  expect for_clinic(plan, plug_price: plug_price_in_time(plan)).plugs == [0]
 }
 
 test "a cut protects each building that anything could" (seed: u32) {

@@ -48,6 +48,7 @@ pub fn threatened_town(seed: u32) -> Plan {
       nearest_point(plan.lines[0].corners[0].x + 5, plan.lines[0].corners[0].y + 1)
   }
 
+  if rng.below(2) == 0 { plan.supplies.spare_percent = rng.below(51) }
   plan
 }
 
