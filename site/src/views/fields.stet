@@ -1,4 +1,5 @@
 // Fields that take a value when it's entered, and turn down one that doesn't fit.
+import editing { Draft }
 import widgets/toasts
 import ../grid { Height }
 import ../units { Meters }
@@ -32,6 +33,30 @@ pub view HeightField(label: Str, height: Height, on.change: Height) {
     high={grid.highest}
     on.change={on.change(value)}
   />
+}
+
+// A plain number field would refuse "ten" by itself, without the limits. A draft reads the same
+// spellings, such as "5,000", and leaves the refusal to this view.
+pub view CountField(label: Str, count: Int, low: Int, high: Int, on.change: Int) {
+  var entry = Draft.of(count)
+
+  task follow_the_count {
+    restart on count
+
+    @entry.set(count)
+  }
+
+  fn enter() {
+    if @entry.value() is some(entered) and low <= entered <= high { return on.change(entered) }
+    @entry.set(count)
+    limits = "from {low.with_commas()} to {high.with_commas()}"
+    toasts.show("{label} must be a whole number {limits}.", kind: :error)
+  }
+
+  <label class="field">
+    {label}
+    <input inputmode="numeric" value={edit @entry} on.change={enter()}/>
+  </label>
 }
 
 // A name that's left blank stays as it was.

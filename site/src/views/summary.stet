@@ -7,6 +7,7 @@ import ../plan { Plan }
 import ../results
 import ../review { Review, Verdict }
 import ../units
+import ./fields { CountField }
 
 table icon(verdict: Verdict) -> icons.Drawing {
   :holds  => icons.shield_check
@@ -90,38 +91,34 @@ pub view SupplyFields() {
   <section class="card stack" aria-labelledby="supplies-title">
     <h2 id="supplies-title">"What you have"</h2>
     <div class="pair">
-      <label class="field">
-        "Bags in the pile"
-        <input
-          inputmode="numeric"
-          value={supplies.bags}
-          on.change={editor.change(it => it.supplies.bags = value)}
-        />
-      </label>
-      <label class="field">
-        "Hours until the surge"
-        <input
-          inputmode="numeric"
-          value={supplies.hours_left}
-          on.change={editor.change(it => it.supplies.hours_left = value)}
-        />
-      </label>
-      <label class="field">
-        "People in the crew"
-        <input
-          inputmode="numeric"
-          value={supplies.crew}
-          on.change={editor.change(it => it.supplies.crew = value)}
-        />
-      </label>
-      <label class="field">
-        "Bags an hour each"
-        <input
-          inputmode="numeric"
-          value={supplies.bags_per_hour}
-          on.change={editor.change(it => it.supplies.bags_per_hour = value)}
-        />
-      </label>
+      <CountField
+        label="Bags in the pile"
+        count={supplies.bags}
+        low={0}
+        high={10_000_000}
+        on.change={editor.change(it => it.supplies.bags = value)}
+      />
+      <CountField
+        label="Hours until the surge"
+        count={supplies.hours_left}
+        low={1}
+        high={240}
+        on.change={editor.change(it => it.supplies.hours_left = value)}
+      />
+      <CountField
+        label="People in the crew"
+        count={supplies.crew}
+        low={1}
+        high={10_000}
+        on.change={editor.change(it => it.supplies.crew = value)}
+      />
+      <CountField
+        label="Bags an hour each"
+        count={supplies.bags_per_hour}
+        low={1}
+        high={200}
+        on.change={editor.change(it => it.supplies.bags_per_hour = value)}
+      />
     </div>
     <small class="muted">
       "The rate covers filling, carrying and laying. Plugging a drain takes {estimate.hours_to_plug} crew hours, and no bags."
