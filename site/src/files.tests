@@ -2,7 +2,7 @@
 import json
 import test_tabs { BrowserTab, css }
 
-import ./helpers { drag, open_plan, saved_plan }
+import ./helpers { drag, open_file, open_plan, saved_plan }
 import ./plan { across, valley }
 import ./towns
 
@@ -22,11 +22,6 @@ test "a plan that's replaced by the sample town can be had back after a reload" 
   expect saved_plan(tab) == Plan { ..valley(), lines: [across(9, 21, 30)] }
 }
 
-fn open_file(tab: BrowserTab, plan: Plan) {
-  tab.add_file("plan.json", "application/json", json.encode(plan).bytes)
-  tab.type(css("input[type=file]"), "plan.json")
-}
-
 test "however a plan is replaced, and however Undo is lost, the plan can be had back" {
   set_time_limit(3m)
 
@@ -35,14 +30,14 @@ test "however a plan is replaced, and however Undo is lost, the plan can be had 
   match replacement {
     "shore" => pick_from_new(tab, "An empty shore")
     "sample" => pick_from_new(tab, "The sample town")
-    else => open_file(tab, Plan { ..valley(), name: "Friday" })
+    else => open_file(tab, json.encode(Plan { ..valley(), name: "Friday" }))
   }
 
   match mishap {
     "reload" => tab.reload()
     "other tab" => tab.store(:local, "plan", json.encode(Plan { ..towns.saltby(), forecast: 120 }))
     else => {
-      for name in ["Saturday", "Sunday"] { open_file(tab, Plan { ..valley(), name }) }
+      for name in ["Saturday", "Sunday"] { open_file(tab, json.encode(Plan { ..valley(), name })) }
       tab.reload()
     }
   }

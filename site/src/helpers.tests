@@ -16,6 +16,11 @@ pub fn saved_plan(tab: BrowserTab) -> Plan {
   json.try_decode<Plan>(tab.stored(:local, "plan") else "") else panic("no plan is saved")
 }
 
+pub fn open_file(tab: BrowserTab, text: Str) {
+  tab.add_file("plan.json", "application/json", text.bytes)
+  tab.type(css("input[type=file]"), "plan.json")
+}
+
 pub fn point_at(tab: BrowserTab, x: Int, y: Int) {
   spot = geometry.center(x, y)
   tab.point_at(css("#map"), spot.x, spot.y)

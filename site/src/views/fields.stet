@@ -37,7 +37,7 @@ pub view HeightField(label: Str, height: Height, on.change: Height) {
 
 // A plain number field would refuse "ten" by itself, without the limits. A draft reads the same
 // spellings, such as "5,000", and leaves the refusal to this view.
-pub view CountField(label: Str, count: Int, low: Int, high: Int, on.change: Int) {
+pub view CountField(label: Str, count: Int, low: Int, high: Int, unit: Str? = none, on.change: Int) {
   var entry = Draft.of(count)
 
   task follow_the_count {
@@ -55,7 +55,10 @@ pub view CountField(label: Str, count: Int, low: Int, high: Int, on.change: Int)
 
   <label class="field">
     {label}
-    <input inputmode="numeric" value={edit @entry} on.change={enter()}/>
+    <span class="input">
+      <input inputmode="numeric" aria-label={label} value={edit @entry} on.change={enter()}/>
+      if unit is some(symbol) { <span>{symbol}</span> }
+    </span>
   </label>
 }
 

@@ -7,6 +7,7 @@ import ../estimate { Stretch }
 import ../results
 import ../sandbags
 import ../units
+import ./summary { spares_remark }
 
 data Row {
   name: Text,
@@ -77,7 +78,12 @@ pub view Stretches() {
   <section class="card stack" aria-labelledby="stretches-title">
     <header>
       <h2 id="stretches-title">"Stretches"</h2>
-      <strong class="total">"Total: {units.bags(results.estimate.bags)}"</strong>
+      <div>
+        <strong class="total">"Total: {units.bags(results.estimate.bags)}"</strong>
+        if spares_remark(editor.plan.supplies) is some(remark) {
+          <small class="muted">{remark}</small>
+        }
+      </div>
     </header>
     <data_table.Table
       table={@table}

@@ -3,7 +3,7 @@ import icons { Icon }
 
 import ../editor
 import ../estimate
-import ../plan { Plan }
+import ../plan { Plan, Supplies }
 import ../results
 import ../review { Review, Verdict }
 import ../units
@@ -19,7 +19,7 @@ table icon(verdict: Verdict) -> icons.Drawing {
 pub fn wording(plan: Plan, reviewed: Review) -> (Text, Text) {
   marked = plan.buildings.count(building => building.matters)
   flooded = review.count_marked(plan, reviewed.outcome, :flooded)
-  spare_bags = plan.supplies.bags - reviewed.estimate.bags
+  left_over = plan.supplies.bags - reviewed.estimate.bags
   late = reviewed.effort.elapsed_tenths - plan.supplies.hours_left * 10
   match reviewed.verdict {
     :no_sea => ("This map has no sea", "Lower the ground at an edge of the map to 0 m or below.")
@@ -30,7 +30,7 @@ pub fn wording(plan: Plan, reviewed: Review) -> (Text, Text) {
       "Follow the red trails, and close each way in.",
     )
     :short_of_bags => (
-      "{units.bags(-spare_bags)} short",
+      "{units.bags(-left_over)} short",
       "The lines would hold, but the pile won't build them. Try shorter lines, or higher ground.",
     )
     :short_of_time => (
@@ -39,11 +39,16 @@ pub fn wording(plan: Plan, reviewed: Review) -> (Text, Text) {
     )
     :holds_with_cautions => (
       "The plan holds, with cautions",
-      "It has {units.bags(spare_bags)} to spare, but check each caution below before you rely on it.",
+      "It has {units.bags(left_over)} to spare, but check each caution below before you rely on it.",
     )
     :holds =>
-      ("The plan holds", "Every key building is protected, with {units.bags(spare_bags)} to spare.")
+      ("The plan holds", "Every key building is protected, with {units.bags(left_over)} to spare.")
   }
+}
+
+// What's said by a total of bags.
+pub fn spares_remark(supplies: Supplies) -> Text? {
+  if supplies.spare_percent == 0 { none } else { "Includes {supplies.spare_percent}% spare" }
 }
 
 pub view Summary() {
@@ -62,6 +67,7 @@ pub view Summary() {
         note="of {supplies.bags.with_commas()} in the pile"
         used={results.estimate.bags}
         limit={supplies.bags}
+        remark={spares_remark(supplies)}
       />
       <Gauge
         label="Crew hours"
@@ -74,7 +80,7 @@ pub view Summary() {
   </section>
 }
 
-view Gauge(label: Str, figure: Str, note: Str, used: Int, limit: Int) {
+view Gauge(label: Str, figure: Str, note: Str, used: Int, limit: Int, remark: Text? = none) {
   <div class.over={used > limit}>
     <dt>{label}</dt>
     <dd class="figure">{figure}</dd>
@@ -82,6 +88,7 @@ view Gauge(label: Str, figure: Str, note: Str, used: Int, limit: Int) {
       <span style.width="{min(used * 100 / max(limit, 1), 100)}%"></span>
     </dd>
     <dd class="note">{note}</dd>
+    if remark is some(words) { <dd class="note">{words}</dd> }
   </div>
 }
 
@@ -119,9 +126,17 @@ pub view SupplyFields() {
         high={200}
         on.change={editor.change(it => it.supplies.bags_per_hour = value)}
       />
+      <CountField
+        label="Spare bags"
+        count={supplies.spare_percent}
+        low={0}
+        high={50}
+        unit="%"
+        on.change={editor.change(it => it.supplies.spare_percent = value)}
+      />
     </div>
     <small class="muted">
-      "The rate covers filling, carrying and laying. Plugging a drain takes {estimate.hours_to_plug} crew hours, and no bags."
+      "The rate covers filling, carrying and laying. Plugging a drain takes {estimate.hours_to_plug} crew hours, and no bags. Spares allow for bags that burst or go astray."
     </small>
   </section>
 }

@@ -1,0 +1,83 @@
+// Page tests of the share of spare bags.
+import json
+import test_tabs { BrowserTab, css, open_tab }
+
+import ./helpers { enter, open_file, open_plan, saved_plan }
+import ./plan { closed_valleys, with_spare }
+
+with test_tabs
+
+fn figures(tab: BrowserTab) -> List<Text> { tab.texts(css(".figure")) }
+fn headline(tab: BrowserTab) -> Text { tab.texts(css(".verdict h2")).join("") }
+
+test "the bags and the hours include the spares, and the stack and its sea stay as they were" {
+  tab = open_plan(closed_valleys(1))
+  expect tab.value("Spare bags") == "0"
+  for (percent, bags, hours) in [
+    (7, "2,825", "235.5"),
+    (50, "3,960", "330.0"),
+    (0, "2,640", "220.0"),
+  ] {
+    enter(tab, "Spare bags", "{percent}")
+    remark: List<Text> = if percent == 0 { [] } else { ["Includes {percent}% spare"] }
+    expect figures(tab) == [bags, hours]
+    expect tab.texts(css(".gauges > :first-child .note")) == ["of 9,000 in the pile"] + remark
+    expect tab.texts(css(".total, .total + small")) == ["Total: {bags} bags"] + remark
+    expect tab.texts(css("tbody td, tbody th")) == ["A1", "12.0 m", "1.10 m", "11 bags", bags, ""]
+    expect tab.texts(css(".buildings small"))[0] == "Dry up to a sea of 2.10 m"
+    tab.click("A1")
+    expect tab.texts(css(".inspector strong")) == ["Stretch A1", "{bags} bags"]
+  }
+}
+
+test "the verdict and the outlook allow for the spares" {
+  tab = open_plan(closed_valleys(3))
+  expect headline(tab) == "The plan holds" and figures(tab)[0] == "8,800"
+  expect tab.has_text(css(".reach"), "for a forecast of up to 1.90 m.")
+  enter(tab, "Spare bags", "10")
+  expect headline(tab) == "680 bags short" and figures(tab) == ["9,680", "806.7"]
+  expect tab.has_text(css(".reach"), "for a forecast of up to 1.80 m.")
+  enter(tab, "Bags in the pile", "9680")
+  expect headline(tab) == "The plan holds"
+}
+
+test "a share is refused outside its limits, and is undone, saved and downloaded" {
+  tab = open_plan(closed_valleys(1))
+  enter(tab, "Spare bags", "7")
+  for text in ["51", "-1", "2.5", "ten"] {
+    enter(tab, "Spare bags", text)
+    expect tab.is_visible("Spare bags must be a whole number from 0 to 50.")
+    expect figures(tab)[0] == "2,825" and tab.value("Spare bags") == "7"
+    tab.click("Dismiss")
+  }
+
+  tab.click("Undo")
+  expect figures(tab)[0] == "2,640" and tab.value("Spare bags") == "0" and tab.is_disabled("Undo")
+  tab.click("Redo")
+  expect figures(tab)[0] == "2,825"
+  tab.reload()
+  expect figures(tab)[0] == "2,825"
+
+  tab.click("Download")
+  file = tab.downloads()[0]
+  tab.click("New")
+  tab.click("An empty shore")
+  expect tab.value("Spare bags") == "0"
+  open_file(tab, file.text())
+  expect figures(tab)[0] == "2,825" and tab.value("Spare bags") == "7"
+  enter(tab, "Hours until the surge", "300")
+  expect tab.is_visible("Hours until the surge must be a whole number from 1 to 240.")
+}
+
+test "Saltby and a plan from before there were spares have none, and a file can't have too many" {
+  tab = open_tab("/")
+  expect tab.value("Spare bags") == "0" and figures(tab)[0] == "3,024"
+  enter(tab, "Spare bags", "20")
+
+  text = json.encode(with_spare(closed_valleys(1), 7))
+  open_file(tab, text.replace(`"spare_percent":7`, `"spare_percent":51`))
+  expect tab.is_visible("That file isn't a plan that was saved from this page.")
+  open_file(tab, text.replace(`,"spare_percent":7`, ""))
+  expect tab.value("Spare bags") == "0" and figures(tab) == ["2,640", "220.0"]
+  expect saved_plan(tab) == closed_valleys(1)
+}
