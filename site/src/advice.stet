@@ -2,7 +2,7 @@
 // here, by the same rules as for any other.
 import ./additions { Additions, fortified, is_beyond_saving, only_adds_to }
 import ./defenses { is_sea }
-import ./estimate { Effort }
+import ./estimate { Effort, Estimate }
 import ./grid { Area, square_count }
 import ./merit { Merit, can_be_built, is_better, key_areas }
 import ./plan { Plan }
@@ -16,8 +16,9 @@ pub table Mode | label: Str {
 }
 
 // What becomes of a key building. `dearer` is what protecting it would take beyond the plan's own
-// figures, and one of the two may be negative if that way has more or fewer plugs.
-pub type Fate = protected | hopeless | dearer(bags: Int, crew_tenths: Int)
+// figures, and one of the two may be negative if that way has more or fewer plugs. `shortfall`
+// is the bags that the pile lacks for the whole plan that way, and is 0 if only the time runs out.
+pub type Fate = protected | hopeless | dearer(bags: Int, crew_tenths: Int, shortfall: Int)
 
 // `plan` is the whole plan as it would be once the suggestion was accepted.
 pub data Suggestion { plan: Plan, review: Review, added: Additions }
@@ -36,6 +37,9 @@ spec fn are_fates_of(fates: [Fate], plan: Plan) -> Bool {
   fates.size == key_areas(plan).size and every place, area in key_areas(plan) {
     (fates[place] == :protected) == not is_reachable(plan, plan.forecast, area)
       and (fates[place] == :hopeless) == is_beyond_saving(plan, area)
+      and if fates[place] is :dearer(more, _, shortfall) {
+        shortfall == max(Estimate(plan).bags + more - plan.supplies.bags, 0)
+      }
   }
 }
 
@@ -146,6 +150,7 @@ fn fates(plan: Plan, dearer: Map<Size, Merit>) -> List<Fate> {
     :dearer(
       way.bags - own.bags,
       effort_of(way, plan).crew_tenths - effort_of(own, plan).crew_tenths,
+      max(way.bags - plan.supplies.bags, 0),
     )
   })
 }

@@ -9,6 +9,7 @@ import ./helpers {
 }
 import ./plan {
   Plan, Supplies, across, banked_valley_town, drains_through, key_building, point, valley_town,
+  with_spare,
 }
 
 with test_tabs
@@ -61,6 +62,7 @@ test "each building that's left out has its reason, in the order of priority" {
     "Protected",
     "Depot",
     "Needs 4,400 more bags and 366.7 more crew hours",
+    "The pile is 3,800 short.",
     "Left out",
     "Pumps",
     "Protected",
@@ -76,6 +78,50 @@ test "each building that's left out has its reason, in the order of priority" {
   expect tab.texts(css(".changes li")) == ["Lay 1 stretch", "Remove your lines A and B"]
   tab.click("Accept")
   expect protected_on_map(tab) == ["Depot"] and own_figures(tab)[1] == "4,400"
+}
+
+test "a suggestion allows for the spares, and says how short the pile is for the rest" {
+  tab = open_plan(with_spare(valley_town(), 10))
+  ask_for(tab, each("Keep my lines", "Start afresh"))
+  expect shown_figures(tab) == ["1 of 3 key buildings flooded", "7,744", "645.4", "0"]
+  expect fates(tab) == [
+    "Clinic",
+    "Protected",
+    "Depot",
+    "Protected",
+    "Pumps",
+    "Needs 1,936 more bags and 161.3 more crew hours",
+    "The pile is 680 short.",
+    "Left out",
+  ]
+  tab.click("Accept")
+  expect own_figures(tab) == ["1 of 3 key buildings flooded", "7,744", "645.4"]
+  expect tab.value("Spare bags") == "10"
+}
+
+test "the pile isn't called short when only the time is" {
+  supplies = Supplies { bags: 9000, crew: 11, hours_left: 20, spare_percent: 10 }
+  tab = open_plan(Plan { ..valley_town(), supplies })
+  ask_for(tab, each("Keep my lines", "Start afresh"))
+  expect shown_figures(tab) == ["2 of 3 key buildings flooded", "1,936", "161.4", "0"]
+  expect fates(tab) == [
+    "Clinic",
+    "Needs 2,904 more bags and 242.0 more crew hours",
+    "Left out",
+    "Depot",
+    "Needs 4,840 more bags and 403.3 more crew hours",
+    "Left out",
+    "Pumps",
+    "Protected",
+  ]
+}
+
+test "at 2.40 m, Saltby's unused pile counts toward what its clinic needs" {
+  tab = open_tab("/")
+  enter(tab, "Water level", "2.4")
+  ask_for(tab, "Start afresh")
+  expect fates(tab)[..3]
+    == ["Clinic", "Needs 9,465 more bags and 790.8 more crew hours", "The pile is 4,465 short."]
 }
 
 test "the cautions are counted as they'll be listed" {
