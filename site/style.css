@@ -60,4 +60,5 @@ h2 { font-size: 1rem; margin: 0 }
   .report { grid-template-columns: 1fr 1fr; margin-block: 0.75rem }
   .charts { grid-template-columns: 1fr 1fr }
   .card { break-inside: avoid }
+  .screen-only { display: none }
 }

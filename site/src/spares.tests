@@ -81,3 +81,11 @@ test "Saltby and a plan from before there were spares have none, and a file can'
   expect tab.value("Spare bags") == "0" and figures(tab) == ["2,640", "220.0"]
   expect saved_plan(tab) == closed_valleys(1)
 }
+
+test "a printout has the share, and the bags with their spares" {
+  tab = open_plan(with_spare(closed_valleys(1), 7))
+  tab.set_printing(true)
+  expect tab.is_visible("Spare bags") and tab.value("Spare bags") == "7"
+  expect tab.texts(css(".total, .total + small")) == ["Total: 2,825 bags", "Includes 7% spare"]
+  expect tab.is_visible(css(".note", text: "Includes 7% spare")) and figures(tab)[0] == "2,825"
+}

@@ -56,7 +56,7 @@ pub view WaysIn() {
           </div>
           if way.leak.cause is :drain(index) {
             <button
-              class="small"
+              class="small screen-only"
               aria-label="Plug {editor.plan.drains[index].name}"
               on.click={editor.change(it => it.drains[index].is_plugged = true)}
             >

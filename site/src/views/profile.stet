@@ -55,7 +55,8 @@ pub view Profile() {
       crest={editor.plan.crest()}
     />
     <small class="muted">
-      "The stack is taller, and much wider, wherever the ground dips. Select a stretch to see its line."
+      "The stack is taller, and much wider, wherever the ground dips. "
+      <span class="screen-only">"Select a stretch to see its line."</span>
     </small>
   </section>
 }

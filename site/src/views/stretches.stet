@@ -86,6 +86,7 @@ pub view Stretches() {
       </div>
     </header>
     <data_table.Table
+      class.screen-only={results.estimate.stretches.is_empty()}
       table={@table}
       label="Stretches"
       empty="There are no sandbags yet. Drag across the map to lay some."

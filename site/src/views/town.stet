@@ -36,12 +36,16 @@ pub view KeyBuildings() {
     </Sortable>
     <small class="muted">
       if @order.size > 1 {
-        "The most important come first. Move one up or down by its handle. "
+        "The most important come first. "
+        <span class="screen-only">"Move one up or down by its handle. "</span>
       }
       if editor.plan.buildings.is_empty() {
-        "There are none yet. Draw one with the Building tool."
+        "There are none yet. "
+        <span class="screen-only">"Draw one with the Building tool."</span>
       } else {
-        "To mark a building, click it on the map and turn on “Must stay dry”."
+        <span class="screen-only">
+          "To mark a building, click it on the map and turn on “Must stay dry”."
+        </span>
       }
     </small>
   </section>
