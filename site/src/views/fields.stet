@@ -37,7 +37,14 @@ pub view HeightField(label: Str, height: Height, on.change: Height) {
 
 // A plain number field would refuse "ten" by itself, without the limits. A draft reads the same
 // spellings, such as "5,000", and leaves the refusal to this view.
-pub view CountField(label: Str, count: Int, low: Int, high: Int, unit: Str? = none, on.change: Int) {
+pub view CountField(
+  label: Str,
+  count: Int,
+  low: Int,
+  high: Int,
+  unit: Str? = none,
+  on.change: Int,
+) {
   var entry = Draft.of(count)
 
   task follow_the_count {

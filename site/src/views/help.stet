@@ -51,11 +51,14 @@ pub view HelpDialog(on.close) {
       "“Keep my lines” adds stretches and plugs to yours, and “Start afresh” replaces your lines. Both keep the walls and the plugs, and only suggest what the pile and the crew can build. Going down the list, each building is protected if it can be, and one that's too costly is skipped. What's left goes to their full safety margins, in the same order. Then it's the fewest bags, and the fewest plugs. It's the best plan that was found, and may not be the best possible."
     </p>
     <p>
-      "A suggestion is drawn in violet, with a ring round each drain to plug and a cross on each stretch that would go. A building that's left out shows what more it would take, or “No line can protect it” if it would flood with every drain plugged and bags everywhere. Nothing changes until you accept, which is one step to undo. Any change to the plan drops the suggestion."
+      "A suggestion is drawn in violet, with a ring round each drain to plug and a cross on each stretch that would go. A building that's left out shows what more it would take, or “No line can protect it” if it would flood with every drain plugged and bags everywhere. If the pile can't cover the whole plan with that building protected, it also shows how many bags the pile is short. Nothing changes until you accept, which is one step to undo. Any change to the plan drops the suggestion."
     </p>
     <h3>"The bags"</h3>
     <p>
       "Bags are stacked in courses of 10 cm, up to the water level plus the safety margin, in a pyramid that's one bag wider at each course down. Each bag covers 30 cm of the line, so a meter takes 20 bags at 30 cm high, and 70 at 60 cm. A stack isn't trusted above 1.5 m."
+    </p>
+    <p>
+      "“Spare bags”, under “What you have”, adds from 0 to 50% for bags that burst or go astray. Each stretch gets that share on top, rounded up to a whole bag, and the total is the sum of the stretches. Spares come from the pile, and take the crew as long as any other bag, so the crew hours, the verdict, “If the forecast changes” and the suggestions all allow for them. They make no stack taller or wider, and a plug takes no longer."
     </p>
     <h3>"What's left out"</h3>
     <p>
