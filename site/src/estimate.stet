@@ -152,6 +152,31 @@ pub proof fn raising_the_forecast_never_saves_bags(plan: Plan, higher: WaterLeve
   }
 }
 
+// Against the same plan with no share, each stretch has the same stack, and neither it nor the
+// whole plan has fewer spares than were asked for.
+pub proof fn no_plan_is_short_of_spares(plan: Plan) {
+  spec percent = plan.supplies.spare_percent
+  spec bare = Estimate(Plan { ..plan, supplies: Supplies { ..plan.supplies, spare_percent: 0 } })
+  spec whole = Estimate(plan)
+  claim whole.stretches.size == bare.stretches.size
+  claim every i, stretch in whole.stretches {
+    stretch == Stretch { ..bare.stretches[i], bags: stretch.bags }
+      and has_its_spares(stretch.bags, bare.stretches[i].bags, percent)
+  }
+
+  claim (whole.bags - bare.bags) * 100 >= bare.bags * percent
+
+  shares_add_up(whole.stretches, bare.stretches, percent)
+}
+
+proof fn shares_add_up(spared: [Stretch], bare: [Stretch], percent: SparePercent) {
+  require spared.size == bare.size
+  require every i, stretch in spared { has_its_spares(stretch.bags, bare[i].bags, percent) }
+  claim spared.sum(it => it.bags) * 100 >= bare.sum(it => it.bags) * (100 + percent)
+
+  if spared.size > 0 { shares_add_up(spared[1..], bare[1..], percent) }
+}
+
 pub fn bags_at(plan: Plan, forecast: WaterLevel) -> Int { Estimate(Plan { ..plan, forecast }).bags }
 
 spec fn is_covered(plan: Plan, forecast: WaterLevel) -> Bool {

@@ -3,7 +3,7 @@ import ./defenses { is_sea, is_terrain_of }
 import ./flood { Terrain }
 import ./grid { Area, Square, square_count }
 import ./margins { SafeLevels }
-import ./plan { Plan, WaterLevel }
+import ./plan { Plan, Supplies, WaterLevel }
 import ./protection { is_reachable, is_way_in }
 
 // `safe` is the highest sea that has no way in, and `depth` is measured from the ground.
@@ -135,5 +135,43 @@ pub proof fn agrees_with_its_status(plan: Plan, i: Size, exposure: Exposure) {
   claim if protection.assess(plan) returns outcome {
     (exposure is :dry_up_to(_)) == (outcome.statuses[i] == :protected)
       and (exposure is :water_up_to(_, _)) == (outcome.statuses[i] == :flooded)
+  }
+}
+
+pub proof fn supplies_change_no_exposure(
+  plan: Plan,
+  supplies: Supplies,
+  area: Area,
+  before: Exposure,
+  after: Exposure,
+) {
+  require is_exposure_of(before, plan, area)
+    and is_exposure_of(after, Plan { ..plan, supplies }, area)
+  claim after == before
+
+  spec other = Plan { ..plan, supplies }
+  prove every level: Int {
+    is_reachable(other, level, area) == is_reachable(plan, level, area)
+  }
+
+  prove every square in 0..square_count {
+    floods(other, plan.forecast, square) == floods(plan, plan.forecast, square)
+  }
+
+  prove is_exposure_of(after, plan, area)
+  prove every a: Int {
+    every b: Int {
+      if is_highest_safe_sea(a, plan, area) and is_highest_safe_sea(b, plan, area) { a == b }
+    }
+  }
+
+  prove every a: Int {
+    every b: Int {
+      if is_greatest_depth(a, plan, area) and is_greatest_depth(b, plan, area) { a == b }
+    }
+  }
+
+  prove every a: Int {
+    if is_greatest_depth(a, plan, area) { is_reachable(plan, plan.forecast, area) }
   }
 }

@@ -3,9 +3,9 @@ import ./cautions { Cautions, are_cautions_of, is_in_doubt }
 import ./defenses { is_sea }
 import ./estimate { Effort, Estimate }
 import ./exposure { Exposure, is_exposure_of }
-import ./grid { square_count }
+import ./grid { Area, square_count }
 import ./margins { SafeLevels }
-import ./plan { Plan }
+import ./plan { Plan, Supplies }
 import ./protection { Outcome, Status, is_reachable }
 
 pub type Verdict =
@@ -94,6 +94,38 @@ pub fn review(plan: Plan) -> Review {
 
   exposures = exposure.exposures(plan, levels)
   Review { outcome, exposures, cautions: warnings, estimate: bill, effort, verdict }
+}
+
+// The share of spares, like the other supplies, has no bearing on where the water goes.
+pub proof fn supplies_change_no_flood(plan: Plan, supplies: Supplies) {
+  spec other = Plan { ..plan, supplies }
+  claim if review(plan) returns before {
+    if review(other) returns after {
+      after.outcome.statuses == before.outcome.statuses
+        and after.exposures == before.exposures
+        and are_cautions_of(after.cautions, plan)
+    }
+  }
+
+  prove every level: Int {
+    every area: Area {
+      is_reachable(other, level, area) == is_reachable(plan, level, area)
+    }
+  }
+
+  if review(plan) returns before and review(other) returns after {
+    prove every i, building in plan.buildings { after.exposures[i] == before.exposures[i] } by {
+      exposure.supplies_change_no_exposure(
+        plan,
+        supplies,
+        building.area,
+        before.exposures[i],
+        after.exposures[i],
+      )
+    }
+
+    cautions.supplies_change_no_caution(plan, supplies, after.cautions)
+  }
 }
 
 // How many of the buildings that matter have this status.

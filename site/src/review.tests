@@ -1,5 +1,5 @@
 import ./model { threatened_town }
-import ./plan { SparePercent, Supplies, closed_valleys, drains_through, point, with_spare }
+import ./plan { SparePercent, closed_valleys, drains_through, point, with_spare }
 
 test "spares take the crew as long as any other bag, and a plug takes no longer" {
   drains = drains_through([point(25, 20), point(25, 43)])
