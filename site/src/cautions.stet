@@ -103,64 +103,6 @@ pub spec fn are_cautions_of(cautions: Cautions, plan: Plan) -> Bool {
   }) and every i, building in plan.buildings { are_doubts_of(naming(cautions, i), plan, building) }
 }
 
-pub proof fn supplies_change_no_caution(plan: Plan, supplies: Supplies, cautions: Cautions) {
-  require are_cautions_of(cautions, Plan { ..plan, supplies })
-  claim are_cautions_of(cautions, plan)
-
-  spec other = Plan { ..plan, supplies }
-  prove every level: Int {
-    every area: Area {
-      is_reachable(other, level, area) == is_reachable(plan, level, area)
-    }
-  }
-
-  prove every level: Int {
-    every square in 0..square_count { floods(other, level, square) == floods(plan, level, square) }
-  }
-
-  prove every level: Int {
-    every route: Chain { is_low(other, level, route) == is_low(plan, level, route) }
-  }
-
-  prove every area: Area {
-    every square in 0..square_count {
-      would_flood(other, square, area) == would_flood(plan, square, area)
-    }
-  }
-
-  prove every level: Int {
-    every square in 0..square_count {
-      is_barrier(other, level, square) == is_barrier(plan, level, square)
-    }
-  }
-
-  prove every level: Int {
-    every area: Area {
-      every square in 0..square_count {
-        is_on_the_way(other, level, square, area) == is_on_the_way(plan, level, square, area)
-      }
-    }
-  }
-
-  prove every level: Int {
-    every area: Area {
-      is_highest_safe_sea(level, other, area) == is_highest_safe_sea(level, plan, area)
-    }
-  }
-
-  prove every area: Area {
-    every doubt: Doubt {
-      is_true_of(doubt, other, area) == is_true_of(doubt, plan, area)
-    }
-  }
-
-  prove every building in plan.buildings {
-    is_relied_on(other, building) == is_relied_on(plan, building)
-  }
-
-  prove every i, building in plan.buildings { are_doubts_of(naming(cautions, i), plan, building) }
-}
-
 spec fn naming(cautions: Cautions, building: Size) -> [Doubt] {
   cautions.keys().filter(doubt => names(cautions, doubt, building))
 }

@@ -157,21 +157,4 @@ pub proof fn supplies_change_no_exposure(
   prove every square in 0..square_count {
     floods(other, plan.forecast, square) == floods(plan, plan.forecast, square)
   }
-
-  prove is_exposure_of(after, plan, area)
-  prove every a: Int {
-    every b: Int {
-      if is_highest_safe_sea(a, plan, area) and is_highest_safe_sea(b, plan, area) { a == b }
-    }
-  }
-
-  prove every a: Int {
-    every b: Int {
-      if is_greatest_depth(a, plan, area) and is_greatest_depth(b, plan, area) { a == b }
-    }
-  }
-
-  prove every a: Int {
-    if is_greatest_depth(a, plan, area) { is_reachable(plan, plan.forecast, area) }
-  }
 }

@@ -107,12 +107,6 @@ pub proof fn supplies_change_no_flood(plan: Plan, supplies: Supplies) {
     }
   }
 
-  prove every level: Int {
-    every area: Area {
-      is_reachable(other, level, area) == is_reachable(plan, level, area)
-    }
-  }
-
   if review(plan) returns before and review(other) returns after {
     prove every i, building in plan.buildings { after.exposures[i] == before.exposures[i] } by {
       exposure.supplies_change_no_exposure(

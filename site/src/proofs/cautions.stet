@@ -184,3 +184,50 @@ proof fn none_are_gathered(cautions: Cautions, doubts: [List<Doubt>]) {
 
   prove every i, own in doubts { own.is_empty() or names(cautions, own[0], i) }
 }
+
+// None of the rules that a caution rests on reads the supplies.
+pub proof fn supplies_change_no_caution(plan: Plan, supplies: Supplies, cautions: Cautions) {
+  require are_cautions_of(cautions, Plan { ..plan, supplies })
+  claim are_cautions_of(cautions, plan)
+
+  spec other = Plan { ..plan, supplies }
+  prove every level: Int {
+    every area: Area {
+      is_reachable(other, level, area) == is_reachable(plan, level, area)
+    }
+  }
+
+  prove every level: Int {
+    every square in 0..square_count { floods(other, level, square) == floods(plan, level, square) }
+  }
+
+  prove every level: Int {
+    every route: Chain { is_low(other, level, route) == is_low(plan, level, route) }
+  }
+
+  prove every area: Area {
+    every square in 0..square_count {
+      would_flood(other, square, area) == would_flood(plan, square, area)
+    }
+  }
+
+  prove every level: Int {
+    every square in 0..square_count {
+      is_barrier(other, level, square) == is_barrier(plan, level, square)
+    }
+  }
+
+  prove every level: Int {
+    every area: Area {
+      every square in 0..square_count {
+        is_on_the_way(other, level, square, area) == is_on_the_way(plan, level, square, area)
+      }
+    }
+  }
+
+  prove every area: Area {
+    every doubt: Doubt {
+      is_true_of(doubt, other, area) == is_true_of(doubt, plan, area)
+    }
+  }
+}
