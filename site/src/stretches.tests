@@ -2,7 +2,7 @@
 import test_tabs { BrowserTab, css }
 
 import ./grid
-import ./helpers { open_plan }
+import ./helpers { enter, open_plan }
 import ./plan { Line, Plan, across, point, valley }
 
 with test_tabs
@@ -64,4 +64,6 @@ test "the largest stretch in the deepest water is still counted exactly" {
   // It has 1,110 courses, so it's 616,605 bags across, for 1,400 m.
   expect tab.texts(css(".total")) == ["Total: 2,877,490,000 bags"]
   expect tab.count(css(".charts svg")) == 2
+  enter(tab, "Spare bags", "50")
+  expect tab.texts(css(".total")) == ["Total: 4,316,235,000 bags"]
 }
