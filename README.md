@@ -47,7 +47,7 @@ where it comes in next.
 - An entry under **What you have** that isn't a whole number within its field's limits is refused,
   and the page gives those limits.
 - The plan is kept in the browser, and can be downloaded and printed. A printout leaves off the
-  buttons, and the hints on what to drag or click. Help lists the keys.
+  "Plug it" buttons, and the hints on what to drag or click. Help lists the keys.
 - **New** also lists the last ten plans that New or Open replaced, with the latest first.
 
 ## Spare bags
@@ -61,7 +61,8 @@ plan, and is 0 in Saltby, in a new plan and in one that was saved without it.
 - Every count of the bags needed includes the spares. They come from the pile, and take the crew as
   long as any other bag, so the crew hours, the verdict, "If the forecast changes" and the
   suggestions all allow for them. The bags that the verdict has "to spare" are those left after that.
-- Unless the share is 0, the totals in the summary and over the stretches say "Includes 10% spare".
+- Unless the share is 0, the totals in the summary and over the stretches give it, as in "Includes
+  10% spare".
 - Spares make no stack taller or wider, and a plug takes no longer. For the same lines and plugs,
   they change no building's status, "Dry up to" or caution.
 
@@ -116,7 +117,8 @@ too small a pile, takes most of a minute. The page can be used meanwhile, and th
    cross that line without standing on one of them. That the map draws this same line is only
    tested. (grid.stet)
 2. **Raising the forecast never lowers the bags for the same line.** That's proved for each stretch
-   and for the total. So is the highest forecast that the pile is said to cover. (estimate.stet)
+   and for the total, with their spares. So is the highest forecast that the pile is said to cover.
+   (estimate.stet)
 3. **The total is exactly the sum of each stretch's whole bags.** That's proved, and so is that each
    stretch is counted once, and has the right figures (estimate.stet, sandbags.stet):
    - Its length is the distance between its ends, rounded down to a centimeter, and one square more.
@@ -124,9 +126,10 @@ too small a pile, takes most of a minute. The page can be used meanwhile, and th
      is as long as the drawn line is there, to a centimeter, and the outer two run on half a square.
    - Each piece has just enough courses to reach the water level and its margin, in a full pyramid,
      from the lowest of the stretch's squares in that column or row.
-   - Its bags are the fewest that build those pyramids. However it slants, they're enough to close
-     the whole width of any square that it's on. That they build the drawn line on the ground that's
-     under each point of it is only tested, to within 2%.
+   - Apart from its spares, its bags are the fewest that build those pyramids. However it slants,
+     they're enough to close the whole width of any square that it's on. That they build the drawn
+     line on the ground that's under each point of it is only tested, to within 2%.
+   - Its spares are the fewest whole bags that come to the share of those.
    - "Tallest" is the tallest of those stacks. Unless the stretch is marked as too tall, it stops
      the forecast on all its squares, apart from any in a building or at an open drain.
 4. **The plain "The plan holds" is shown only when no key building has any of the three cautions,
@@ -146,11 +149,18 @@ too small a pile, takes most of a minute. The page can be used meanwhile, and th
 7. **"No line can protect it" is said only when no lines and plugs could.** That's proved, and so is
    that it's always said then, and that this is just when the building would flood with every drain
    plugged and bags everywhere. (advice.stet, additions.stet)
+8. **A plan never has fewer spare bags than the share that was asked for.** That's proved for each
+   stretch and for the total, against the same plan with a share of 0. So is that the share changes
+   no stretch's length or tallest stack, and that a share of 0 adds no bags. (estimate.stet)
+9. **For the same lines and plugs, the share changes no building's status, "Dry up to" or caution.**
+   That's proved for the status and "Dry up to", and that the cautions at one share meet rule 4 at
+   any other. That they mark the very same places is only tested. (review.stet)
 
 It's proved as well that "no sea", "no key building" and "already don't fit" are said only when
-they're true. The search itself is only tested: that it finds anything, that each stretch and plug
-is needed, the extra bags and hours for a building that's left out, and when starting afresh is
-offered.
+they're true, and that "The pile is 680 short" is what the pile lacks for the plan's bags and that
+building's extra ones. The search itself is only tested: that it finds anything, that each stretch
+and plug is needed, the extra bags and hours for a building that's left out, and when starting afresh
+is offered.
 
 These are proved too, from the plan with its lines, walls and drains in place:
 
@@ -164,8 +174,8 @@ These are proved too, from the plan with its lines, walls and drains in place:
   building floods, the pile is too small, or the crew is too slow. Otherwise the plan holds, with or
   without cautions. So "the lines would hold" is only said if no key building can be reached. The
   number of key buildings that flood is proved as well. (review.stet)
-- **The crew hours and the time that they take** are those of all the bags and plugs, rounded up to
-  a tenth of an hour. (estimate.stet)
+- **The crew hours and the time that they take** are those of all the bags, spares and plugs,
+  rounded up to a tenth of an hour. (estimate.stet)
 
 For a table of heights of any size that's accepted, it's proved that each entry is the height at its
 place on the map. With nothing built, it's proved that the sea floods the place of each entry that it
@@ -176,7 +186,7 @@ The proofs are about calls that return, and don't show that nothing panics. They
 that the page is given. Only tested are: all that the page draws and prints, including by how many
 bags or hours a plan falls short, what a thin margin has to spare and the depth under the cursor,
 the cause that's given for each leak, what's said of the water in each drain, the warnings of a
-loose end or a building in the way, the editing tools, undo and saving.
+loose end or a building in the way, the editing tools, the fields' limits, undo and saving.
 A browser that's killed can lose its last minute of saves, so download a plan that matters.
 
 ## How a table becomes the map
