@@ -106,6 +106,9 @@ too small a pile, takes most of a minute. The page can be used meanwhile, and th
 
 ## The rules, and what's proved
 
+*Proved* means true of every plan. *Checked on every call* means that the page tests its own answer,
+and won't give one that fails. *Only tested* means tried on examples.
+
 1. **A building is called protected only when no route below the water level joins it to the sea.**
    It's proved that no route is missed, over the ground or through open drains, counting those that
    join underground, and that a building is called flooded only if there is one. The proof runs from
@@ -117,7 +120,8 @@ too small a pile, takes most of a minute. The page can be used meanwhile, and th
    cross that line without standing on one of them. That the map draws this same line is only
    tested. (grid.stet)
 2. **Raising the forecast never lowers the bags for the same line.** That's proved for each stretch
-   and for the total, with their spares. So is the highest forecast that the pile is said to cover.
+   and for the total, with their spares. It's also proved that "If the forecast changes" gives the
+   highest forecast on its chart for which the pile has the bags. That leaves out the crew's time.
    (estimate.stet)
 3. **The total is exactly the sum of each stretch's whole bags.** That's proved, and so is that each
    stretch is counted once, and has the right figures (estimate.stet, sandbags.stet):
@@ -133,34 +137,38 @@ too small a pile, takes most of a minute. The page can be used meanwhile, and th
    - "Tallest" is the tallest of those stacks. Unless the stretch is marked as too tall, it stops
      the forecast on all its squares, apart from any in a building or at an open drain.
 4. **The plain "The plan holds" is shown only when no key building has any of the three cautions,
-   and no caution is given without its reason.** Both are proved. So is that each caution names only
-   protected key buildings that it's true of, with a true mark and "Dry up to", and that none is left
-   out, whatever the verdict. That a thin margin has a place to mark is checked on every call. Which
-   of several true places is marked, and so which buildings share it, is only tested.
-   (cautions.stet, review.stet)
+   and no caution is given without its reason.** Both are proved. It's also proved that, whatever the
+   verdict, each protected key building gets just the cautions that are true of it, and that their
+   marks and figures for "Dry up to" are true. That a thin margin has a place to mark is checked on
+   every call. Which of several true places is marked, and so which buildings share it, is only
+   tested. (cautions.stet, review.stet)
 5. **A suggestion always fits, and accepting it gives just what it showed.** That it fits is checked
    on every call. It's proved that its figures, verdict, cautions and protected buildings are those
    of its own plan, by the rules above, and that its plan only adds lines and plugs to what's kept.
-   That Accept puts that plan in place is only tested. (advice.stet)
+   It's only tested that the stretches and plugs it shows are the ones in that plan, and that Accept
+   puts that plan in place. (advice.stet)
 6. **A suggestion is never worse than a present plan that fits.** That it's better is checked on
-   every call, and the check is proved to follow the four steps of "Suggested lines". So it never
-   gives up a building except for one that's higher on the list. That moving or marking a building
-   puts it in the right place is only tested. (advice.stet, merit.stet)
-7. **"No line can protect it" is said only when no lines and plugs could.** That's proved, and so is
-   that it's always said then, and that this is just when the building would flood with every drain
-   plugged and bags everywhere. (advice.stet, additions.stet)
+   every call, and the check is proved to follow the four steps of "Suggested lines". So if your plan
+   fits, a building that it protects is given up only for one that's higher on the list. That moving
+   or marking a building puts it in the right place is only tested. (advice.stet, merit.stet)
+7. **"No line can protect it" is said only when no lines and plugs could.** It's proved that this is
+   said exactly when the building would flood with every drain plugged and bags everywhere, and that
+   nothing else could then save it. (advice.stet, additions.stet)
 8. **A plan never has fewer spare bags than the share that was asked for.** That's proved for each
-   stretch and for the total, against the same plan with a share of 0. So is that the share changes
-   no stretch's length or tallest stack, and that a share of 0 adds no bags. (estimate.stet)
+   stretch and for the total. It's also proved that the share changes no stretch's length or tallest
+   stack, and that a share of 0 adds no bags. (estimate.stet)
 9. **For the same lines and plugs, the share changes no building's status, "Dry up to" or caution.**
-   That's proved for the status and "Dry up to", and that the cautions at one share meet rule 4 at
-   any other. That they mark the very same places is only tested. (review.stet)
+   That's proved, except that it's only tested that the cautions mark the very same places.
+   (review.stet)
 
-It's proved as well that "no sea", "no key building" and "already don't fit" are said only when
-they're true, and that "The pile is 680 short" is what the pile lacks for the plan's bags and that
-building's extra ones. The search itself is only tested: that it finds anything, that each stretch
-and plug is needed, the extra bags and hours for a building that's left out, and when starting afresh
-is offered.
+When you ask for a suggestion, it's proved that "no sea", "no key building" and "already don't fit"
+are said only when they're true. The search itself is only tested: that it finds anything, that each
+stretch and plug is needed, the extra bags and hours for a building that's left out, and when
+starting afresh is offered.
+
+**"The pile is 680 short" is not a promise.** Only the sum is proved: the plan's bags, plus that
+building's extra ones, less the pile. Fewer bags might do, and with that many more the next search
+may still leave the building out (see REVIEWS.md).
 
 These are proved too, from the plan with its lines, walls and drains in place:
 
@@ -183,10 +191,17 @@ reaches in the table, and has no route to the place of any other. Reading the ta
 spacing of the places, and the slopes and the flood between them are only tested. (relief.stet)
 
 The proofs are about calls that return, and don't show that nothing panics. They stop at the figures
-that the page is given. Only tested are: all that the page draws and prints, including by how many
-bags or hours a plan falls short, what a thin margin has to spare and the depth under the cursor,
-the cause that's given for each leak, what's said of the water in each drain, the warnings of a
-loose end or a building in the way, the editing tools, the fields' limits, undo and saving.
+that the page is given. These are only tested:
+
+- All that the page draws and prints. That includes by how many bags or hours a plan falls short,
+  what a thin margin has to spare, and the depth under the cursor.
+- The cause that's given for each leak, what's said of the water in each drain, and the warnings of
+  a loose end or a building in the way.
+- The editing tools, undo and saving.
+- The fields: their limits, and that they show what the figures were worked out for. A water level
+  that can't be read, such as "2,40", can stay on the screen and on paper beside the old level's
+  verdict (see REVIEWS.md).
+
 A browser that's killed can lose its last minute of saves, so download a plan that matters.
 
 ## How a table becomes the map
