@@ -60,3 +60,16 @@ pub fn ask_for(tab: BrowserTab, way: Str) {
   tab.click(way)
   expect test_tabs.becomes_true(10s, () => tab.is_visible("Dismiss"))
 }
+
+// Saltby with its plan finished by a suggestion. It holds at 1.90 m with 3,496 bags.
+pub fn open_finished_saltby() -> BrowserTab {
+  tab = test_tabs.open_tab("/")
+  ask_for(tab, "Keep my lines")
+  tab.click("Accept")
+  tab
+}
+
+// The verdict, and the total of bags.
+pub fn answers(tab: BrowserTab) -> List<Text> { tab.texts(css(".verdict h2, .total")) }
+
+pub fn refusals(tab: BrowserTab) -> List<Text> { tab.texts(css("[data-kind=error]")) }

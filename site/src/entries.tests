@@ -1,0 +1,59 @@
+// Page tests that a number that's typed is taken, or refused with its field's limits.
+import test_tabs { css }
+
+import ./helpers { answers, click_square, open_finished_saltby, refusals, saved_plan }
+
+with test_tabs
+
+const holds: List<Text> = ["The plan holds", "Total: 3,496 bags"]
+
+test "a water level that can't be read is refused before the plan is printed or downloaded" {
+  set_time_limit(2m)
+
+  way_out = each("Print", "Download", "enter")
+  tab = open_finished_saltby()
+  for text in ["2.40 m", "2,40", "2.405"] {
+    tab.type("Water level", text)
+    if way_out == "enter" { tab.press("enter") }
+    tab.click(if way_out == "Download" { "Download" } else { "Print" })
+    expect refusals(tab) == ["Water level must be from 0.10 m to 10.00 m."]
+    tab.click("Dismiss")
+    for is_printing in [true, false] {
+      tab.set_printing(is_printing)
+      expect tab.value("Water level") == "1.90" and answers(tab) == holds
+    }
+  }
+
+  tab.type("Safety margin", "50 cm")
+  tab.click("Print")
+  expect refusals(tab) == ["Safety margin must be from 0.00 m to 1.00 m."]
+}
+
+test "a wall's top is refused or taken, though the next click takes its field away" {
+  set_time_limit(2m)
+
+  next = each("Sandbags", "Clinic")
+  tab = open_finished_saltby()
+  for text in ["1.50 m", "1,5"] {
+    click_square(tab, 33, 28)
+    tab.type("Top of this wall", text)
+    tab.click(next)
+    expect refusals(tab) == ["Top of this wall must be from -100.00 m to 1000.00 m."]
+    expect saved_plan(tab).walls[2].top == 240 and answers(tab) == holds
+    tab.click("Dismiss")
+  }
+
+  click_square(tab, 33, 28)
+  tab.type("Top of this wall", "1.5")
+  tab.click(next)
+  expect refusals(tab).is_empty() and answers(tab)[0] == "3 of 4 key buildings flooded"
+}
+
+test "a square's width that can't be read is refused with its limits" {
+  tab = test_tabs.open_tab("/")
+  tab.click("Ground")
+  tab.click("Enter heights…")
+  tab.type("Width of a square, in meters", each("1.35 m", "1,35"))
+  tab.click("Apply")
+  expect tab.texts(css(".alert")) == ["A square must be from 0.50 m to 20.00 m wide."]
+}
