@@ -44,8 +44,9 @@ where it comes in next.
 - Where things share a square, a click selects the kind that the tool makes.
 - Red trails show how the water gets in, and yellow diamonds mark the cautions. The stretches, a side
   view of a line, and the bags at other forecasts are under the map.
-- An entry under **What you have** that isn't a whole number within its field's limits is refused,
-  and the page gives those limits.
+- When you leave a field, its number is taken. One that can't be read or is outside the field's
+  limits is refused, with a notice that gives them, and the field is put back. Meters have at most
+  two decimals and no unit, and the entries under **What you have** are whole numbers.
 - The plan is kept in the browser, and can be downloaded and printed. A printout leaves off the
   "Plug it" buttons, and the hints on what to drag or click. Help lists the keys.
 - **New** also lists the last ten plans that New or Open replaced, with the latest first.

@@ -1,7 +1,9 @@
 // Page tests that a number that's typed is taken, or refused with its field's limits.
 import test_tabs { BrowserTab, css }
 
-import ./helpers { answers, click_square, open_finished_saltby, open_plan, refusals, saved_plan }
+import ./helpers {
+  answers, click_square, enter, open_finished_saltby, open_plan, refusals, saved_plan,
+}
 import ./towns
 
 with test_tabs
@@ -123,35 +125,61 @@ fn WayOut.take(self, tab: BrowserTab) {
   }
 }
 
-test "however a field is left, its entry is taken, or is refused with its limits and put back" (
-  field: Field,
-  mistake: Mistake,
-  way_out: WayOut,
-) {
-  set_time_limit(3m)
-
-  tab = open_plan(towns.saltby())
+fn expect_refused(tab: BrowserTab, field: Field, mistake: Mistake, way_out: WayOut) {
   field.bring_up(tab)
-  shown = tab.value(field.label)
+  before = (tab.value(field.label), saved_plan(tab))
   tab.type(field.label, mistake.text)
   way_out.take(tab)
   expect refusals(tab) == ["{field.label} must be {field.limits}."]
   tab.click("Dismiss")
   field.bring_up(tab)
-  expect tab.value(field.label) == shown and saved_plan(tab) == towns.saltby()
+  expect (tab.value(field.label), saved_plan(tab)) == before
+}
 
+fn expect_taken(tab: BrowserTab, field: Field, way_out: WayOut) {
+  field.bring_up(tab)
+  before = saved_plan(tab)
   tab.type(field.label, field.taken)
   way_out.take(tab)
   expect refusals(tab).is_empty()
   field.bring_up(tab)
   expect tab.value(field.label) == field.taken
-  expect field is (:new_walls | :brush) or saved_plan(tab) != towns.saltby()
+  expect (saved_plan(tab) == before) == (field is (:new_walls | :brush))
 }
 
-test "the test above knows of every field of a number" {
+test "each field refuses each mistake with its limits, and takes a number that fits" {
+  set_time_limit(3m)
+
+  field = Field.all[each(0..Field.all.size)]
+  tab = open_plan(towns.saltby())
+  for mistake in Mistake.all { expect_refused(tab, field, mistake, :tool) }
+  expect_taken(tab, field, :tool)
+}
+
+// These are a field of meters, a count, and a field that most clicks take away.
+test "however a field is left, its entry is taken, or is refused with its limits and put back" {
+  set_time_limit(3m)
+
+  way_out = WayOut.all[each(0..WayOut.all.size)]
+  tab = open_plan(towns.saltby())
+  for field in [Field.level, :pile, :wall] {
+    expect_refused(tab, field, :with_unit, way_out)
+    expect_taken(tab, field, way_out)
+  }
+}
+
+test "the tests above know of every field of a number" {
   tab = open_plan(towns.saltby())
   for field in [Field.wall, :new_walls, :brush] {
     field.bring_up(tab)
     expect tab.count(css("input[inputmode]")) == Field.all.size - 2
   }
+}
+
+test "a decimal comma is taken in a language that has one" {
+  tab = test_tabs.open_blank_tab()
+  tab.set_language("de")
+  tab.visit("/")
+  enter(tab, "Water level", "2,40")
+  expect saved_plan(tab).forecast == 240 and refusals(tab).is_empty()
 }

@@ -72,4 +72,7 @@ pub fn open_finished_saltby() -> BrowserTab {
 // The verdict, and the total of bags.
 pub fn answers(tab: BrowserTab) -> List<Text> { tab.texts(css(".verdict h2, .total")) }
 
-pub fn refusals(tab: BrowserTab) -> List<Text> { tab.texts(css("[data-kind=error]")) }
+// The notices of errors, without the crosses that dismiss them.
+pub fn refusals(tab: BrowserTab) -> List<Text> {
+  tab.texts(css("[data-kind=error]")).map(text => text.replace(" ×", ""))
+}

@@ -1,4 +1,6 @@
-// Fields that take a value when it's entered, and turn down one that doesn't fit.
+// Fields that take a value when it's entered, and turn down one that doesn't fit. A number is tied
+// to a draft, since a plain field doesn't tell its handler of text that can't be read. A draft
+// reads the same spellings, such as "5,000", and leaves the refusal to its view.
 import editing { Draft }
 import widgets/toasts
 import ../grid { Height }
@@ -6,8 +8,20 @@ import ../units { Meters }
 
 // The value, its limits and the change are in centimeters.
 pub view MetersField(label: Str, centimeters: Int, low: Int, high: Int, on.change: Int) {
-  fn enter(entered: Meters) {
-    if low <= entered.units <= high { return on.change(entered.units) }
+  var entry = Draft.of(Meters.units(centimeters))
+
+  task follow_the_value {
+    restart on centimeters
+
+    @entry.set(Meters.units(centimeters))
+  }
+
+  fn enter() {
+    if @entry.value() is some(entered) and low <= entered.units <= high {
+      return on.change(entered.units)
+    }
+
+    @entry.set(Meters.units(centimeters))
     toasts.show("{label} must be from {units.meters(low)} to {units.meters(high)}.", kind: :error)
   }
 
@@ -17,8 +31,8 @@ pub view MetersField(label: Str, centimeters: Int, low: Int, high: Int, on.chang
       <input
         inputmode="decimal"
         aria-label={label}
-        value={Meters.units(centimeters)}
-        on.change={enter(value)}
+        value={edit @entry}
+        on.change={enter()}
       />
       <span>"m"</span>
     </span>
@@ -35,8 +49,6 @@ pub view HeightField(label: Str, height: Height, on.change: Height) {
   />
 }
 
-// A plain number field would refuse "ten" by itself, without the limits. A draft reads the same
-// spellings, such as "5,000", and leaves the refusal to this view.
 pub view CountField(
   label: Str,
   count: Int,

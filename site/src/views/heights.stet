@@ -1,5 +1,6 @@
 // The dialog for entering ground heights as a table.
 import browser
+import editing { Draft }
 import uploads
 import widgets/dialog
 
@@ -15,11 +16,11 @@ const example = "For example:\n4.0  3.5  3.2  3.6  4.2\n3.1  1.4  1.2  1.5  3.0\
 var text = ""
 
 pub view HeightsDialog(on.close) {
-  var square_width: Meters? = Meters.units(editor.plan.square_width)
+  var square_width = Draft.of(Meters.units(editor.plan.square_width))
   var problem = ""
 
   fn apply() {
-    width = SquareWidth.of(@square_width?.units else 0) else {
+    width = SquareWidth.of(@square_width.value()?.units else 0) else {
       @problem = "A square must be from 0.50 m to 20.00 m wide."
       return
     }
