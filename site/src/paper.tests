@@ -1,8 +1,15 @@
 // Page tests that a printout shows just what its answers were worked out for.
-import test_tabs
-import ./helpers { answers, open_finished_saltby }
+import test_tabs { BrowserTab, css }
+
+import ./entries { Field }
+import ./helpers { answers, open_finished_saltby, open_plan }
+import ./towns
 
 with test_tabs
+
+const printed_fields = Field.all.filter(field => field is not (:wall | :new_walls | :brush))
+
+fn figures(tab: BrowserTab) -> List<Text> { printed_fields.map(field => tab.value(field.label)) }
 
 test "an entry that's still in its field is taken before printing, by the page or the browser" {
   set_time_limit(2m)
@@ -17,4 +24,23 @@ test "an entry that's still in its field is taken before printing, by the page o
   if is_by_button { tab.click("Print") }
   tab.set_printing(true)
   expect tab.value(field) == text and answers(tab) == [verdict, "Total: {bags} bags"]
+}
+
+// A page that's loaded again has nothing half typed, so its answers are those of its fields.
+test "whatever is half typed, the paper is the same as that of the plan that's saved" {
+  set_time_limit(3m)
+
+  field = printed_fields[each(0..printed_fields.size)]
+  tab = open_plan(towns.saltby())
+  for text in ["{field.taken} or so", field.taken] {
+    tab.type(field.label, text)
+    tab.set_printing(true)
+    paper = (figures(tab), tab.texts(css("main")))
+    expect tab.count(css("input[inputmode]")) == printed_fields.size
+    tab.set_printing(false)
+    tab.reload()
+    tab.set_printing(true)
+    expect paper == (figures(tab), tab.texts(css("main")))
+    tab.set_printing(false)
+  }
 }
