@@ -49,6 +49,8 @@ where it comes in next.
   two decimals and no unit, and the entries under **What you have** are whole numbers.
 - The plan is kept in the browser, and can be downloaded and printed. A printout leaves off the
   "Plug it" buttons, and the hints on what to drag or click. Help lists the keys.
+- However you print, an entry that's still in its field is first taken or refused. A refusal's
+  notice then stays until it's dismissed, since the print dialog may hide it.
 - **New** also lists the last ten plans that New or Open replaced, with the latest first.
 
 ## Spare bags
@@ -199,9 +201,8 @@ that the page is given. These are only tested:
 - The cause that's given for each leak, what's said of the water in each drain, and the warnings of
   a loose end or a building in the way.
 - The editing tools, undo and saving.
-- The fields: their limits, and that they show what the figures were worked out for. A water level
-  that can't be read, such as "2,40", can stay on the screen and on paper beside the old level's
-  verdict (see REVIEWS.md).
+- The fields: their limits, that an entry is taken or refused when its field is left, and that on
+  paper they show what the answers were worked out for.
 
 A browser that's killed can lose its last minute of saves, so download a plan that matters.
 
@@ -256,9 +257,9 @@ The brief leaves these open. Where there was a doubt, the water wins.
 
 ## The code
 
-In site/src, editor.stet, results.stet, surge.stet, suggesting.stet, files.stet, commands.stet and
-presses.stet hold the page's state and actions. app.stet and views/ draw it. The other files are
-plain functions, and proofs/ has the longer proofs about them.
+In site/src, editor.stet, results.stet, surge.stet, suggesting.stet, files.stet, printing.stet,
+commands.stet and presses.stet hold the page's state and actions. app.stet and views/ draw it. The
+other files are plain functions, and proofs/ has the longer proofs about them.
 
 For a suggestion, search.stet chooses which buildings to try for, cuts.stet finds the cheapest
 squares and drains that would do, and tidying.stet straightens those into stretches. advice.stet

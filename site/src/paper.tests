@@ -1,8 +1,8 @@
 // Page tests that a printout shows just what its answers were worked out for.
-import test_tabs { BrowserTab, css }
+import test_tabs { BrowserTab, css, wait }
 
 import ./entries { Field }
-import ./helpers { answers, open_finished_saltby, open_plan }
+import ./helpers { answers, open_finished_saltby, open_plan, refusals }
 import ./towns
 
 with test_tabs
@@ -43,4 +43,19 @@ test "whatever is half typed, the paper is the same as that of the plan that's s
     expect paper == (figures(tab), tab.texts(css("main")))
     tab.set_printing(false)
   }
+}
+
+test "a refusal outlasts the print dialog, though any other goes by itself" {
+  way_out = each("button", "browser", "enter")
+  tab = open_plan(towns.saltby())
+  tab.type("Water level", "2.40 m")
+  match way_out {
+    "button" => tab.click("Print")
+    "browser" => for is_printing in [true, false] { tab.set_printing(is_printing) }
+    else => tab.press("enter")
+  }
+
+  expect refusals(tab) == ["Water level must be from 0.10 m to 10.00 m."]
+  wait(6s)
+  expect refusals(tab).is_empty() == (way_out == "enter")
 }

@@ -11,6 +11,13 @@ pub fn pass_focus(event: PointerEvent) {
   if button_pressed_from_field(event) is some(button) { button.focus(focus_visible: false) }
 }
 
+// Has the field that's in use take its entry, or refuse it.
+pub fn leave_field() {
+  field = document.active_element?.as<HTMLInputElement>() else return
+  field.blur()
+  await next_draw()
+}
+
 fn button_pressed_from_field(event: PointerEvent) -> HTMLElement? {
   if document.active_element?.as<HTMLInputElement>() is none { return none }
   target = try browser.event_of(event.handle)?.target?.as<Element>()

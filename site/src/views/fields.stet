@@ -4,7 +4,13 @@
 import editing { Draft }
 import widgets/toasts
 import ../grid { Height }
+import ../printing
 import ../units { Meters }
+
+// A notice that went away by itself would do so unseen, behind the browser's print dialog.
+fn refuse(notice: Str) {
+  toasts.show(notice, kind: :error, duration: if printing.is_preparing { 0s } else { 5s })
+}
 
 // The value, its limits and the change are in centimeters.
 pub view MetersField(label: Str, centimeters: Int, low: Int, high: Int, on.change: Int) {
@@ -22,7 +28,7 @@ pub view MetersField(label: Str, centimeters: Int, low: Int, high: Int, on.chang
     }
 
     @entry.set(Meters.units(centimeters))
-    toasts.show("{label} must be from {units.meters(low)} to {units.meters(high)}.", kind: :error)
+    refuse("{label} must be from {units.meters(low)} to {units.meters(high)}.")
   }
 
   <label class="field">
@@ -69,7 +75,7 @@ pub view CountField(
     if @entry.value() is some(entered) and low <= entered <= high { return on.change(entered) }
     @entry.set(count)
     limits = "from {low.with_commas()} to {high.with_commas()}"
-    toasts.show("{label} must be a whole number {limits}.", kind: :error)
+    refuse("{label} must be a whole number {limits}.")
   }
 
   <label class="field">

@@ -1,10 +1,10 @@
 // The map, and the pointer and keys that work on it.
-import browser
 import extra/zoomable { Zoomable }
 
 import ../editor
 import ../geometry { map_height, map_width, unit }
 import ../grid { Point, Square, columns, nearest_point, rows }
+import ../presses
 import ../results
 import ../surge
 import ../things
@@ -98,18 +98,11 @@ fn press(event: PointerEvent) {
   @cursor = point
   is_panning = is_for_panning(point)
   if not is_panning { event.stop_propagation() }
-  await leave_field()
+  await presses.leave_field()  // A finger doesn't take the focus as it lands.
   if is_panning { return editor.let_go() }
 
   (@holder, @pressed_at) = (event.id, (event.x, event.y))
   editor.begin_drag(point)
-}
-
-// A finger doesn't take the focus as it lands, so a field would keep its entry from the plan.
-fn leave_field() {
-  field = document.active_element?.as<HTMLInputElement>() else return
-  field.blur()
-  await next_draw()
 }
 
 // With the Adjust tool, a press on bare ground is left to the frame, which pans and pinches.

@@ -5,6 +5,7 @@ import widgets/menus
 
 import ../editor
 import ../files
+import ../printing
 import ../towns
 import ./help { HelpDialog }
 
@@ -45,7 +46,9 @@ pub view Masthead() {
       <button class="ghost" on.click={files.download()}>
         <Icon name={icons.download}/>"Download"
       </button>
-      <button class="ghost wide-only" on.click={Window.print()}>
+
+      // The mouse leaves a field its focus here, so that printing is what settles the entry.
+      <button class="ghost wide-only" on.mouseup={event.stop_propagation()} on.click={await printing.print()}>
         <Icon name={icons.printer}/>"Print"
       </button>
       <button class="ghost" on.click={@shows_help = true}><Icon name={icons.info}/>"Help"</button>
