@@ -1,5 +1,5 @@
 // Page tests that a printout shows just what its answers were worked out for.
-import test_tabs { BrowserTab, css, wait }
+import test_tabs { BoundingBox, BrowserTab, css, wait }
 
 import ./entries { Field }
 import ./helpers { answers, open_finished_saltby, open_plan, refusals }
@@ -58,4 +58,22 @@ test "a refusal outlasts the print dialog, though any other goes by itself" {
   expect refusals(tab) == ["Water level must be from 0.10 m to 10.00 m."]
   wait(6s)
   expect refusals(tab).is_empty() == (way_out == "enter")
+}
+
+fn is_inside(part: BoundingBox, whole: BoundingBox) -> Bool {
+  whole.x <= part.x
+    and part.x + part.width <= whole.x + whole.width
+    and whole.y <= part.y
+    and part.y + part.height <= whole.y + whole.height
+}
+
+test "a zoomed map is printed with every stretch and its scale bar" {
+  tab = open_finished_saltby()
+  for _ in 0..2 { tab.click("Zoom in") }
+  wait(1s)
+  tab.set_printing(true)
+  frame = tab.bounding_box(css(".frame"))
+  for label in ["A1", "B1", "B2", "C1", "20.0 m"] {
+    expect is_inside(tab.bounding_box(css("#map text", text: label)), frame)
+  }
 }
