@@ -77,3 +77,31 @@ test "a zoomed map is printed with every stretch and its scale bar" {
     expect is_inside(tab.bounding_box(css("#map text", text: label)), frame)
   }
 }
+
+// Where the map is in its frame, and how large it is.
+fn view_of_map(tab: BrowserTab) -> BoundingBox {
+  (map, frame) = (tab.bounding_box(css("#map")), tab.bounding_box(css(".frame")))
+  BoundingBox { ..map, x: map.x - frame.x, y: map.y - frame.y }
+}
+
+test "however the map is zoomed and panned, it's printed the same, and the screen keeps its view" {
+  set_time_limit(2m)
+
+  (width, height) = each((1280, 800), (390, 800))
+  tab = open_plan(towns.saltby())
+  tab.resize(width, height)
+  tab.set_printing(true)
+  whole = view_of_map(tab)
+  tab.set_printing(false)
+  for key in ["+", "left", "+", "down", "right", "-"] {
+    tab.press_in("Zoom and pan the map", key)
+    wait(1s)
+    on_screen = view_of_map(tab)
+    expect on_screen.width > tab.bounding_box(css(".frame")).width
+    tab.set_printing(true)
+    expect view_of_map(tab) == whole
+    tab.set_printing(false)
+    wait(1s)
+    expect view_of_map(tab) == on_screen
+  }
+}
