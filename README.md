@@ -47,8 +47,9 @@ where it comes in next.
 - When you leave a field, its number is taken. One that can't be read or is outside the field's
   limits is refused, with a notice that gives them, and the field is put back. Meters have at most
   two decimals and no unit, and the entries under **What you have** are whole numbers.
-- The plan is kept in the browser, and can be downloaded and printed. A printout leaves off the
-  "Plug it" buttons, and the hints on what to drag or click. Help lists the keys.
+- The plan is kept in the browser, and can be downloaded and printed. A printout has the whole
+  map, however the screen is zoomed. It leaves off the "Plug it" buttons, and the hints on what to
+  drag or click. Help lists the keys.
 - However you print, an entry that's still in its field is first taken or refused. A refusal's
   notice then stays until it's dismissed, since the print dialog may hide it.
 - **New** also lists the last ten plans that New or Open replaced, with the latest first.

@@ -30,4 +30,11 @@ output {
 
 @media print {
   output, .frame :global(button) { display: none }
+
+  /* Paper gets the whole map. The zoom is an inline style, which stays for the screen. */
+  .frame :global(.zoomable-picture) {
+    scale: none !important;
+    translate: none !important;
+    transition: none !important;
+  }
 }
