@@ -64,7 +64,8 @@ plan, and is 0 in Saltby, in a new plan and in one that was saved without it.
   whole plan, and may be more by under a bag for each stretch.
 - Every count of the bags needed includes the spares. They come from the pile, and take the crew as
   long as any other bag, so the crew hours, the verdict, "If the forecast changes" and the
-  suggestions all allow for them. The bags that the verdict has "to spare" are those left after that.
+  suggestions all allow for them. The bags that the verdict has "left over" are those that
+  remain after that.
 - Unless the share is 0, the totals in the summary and over the stretches give it, as in "Includes
   10% spare".
 - Spares make no stack taller or wider, and a plug takes no longer. For the same lines and plugs,

@@ -24,6 +24,7 @@ test "a water level that can't be read is refused before the plan is printed or 
     for is_printing in [true, false] {
       tab.set_printing(is_printing)
       expect tab.value("Water level") == "1.90" and answers(tab) == holds
+      expect tab.is_visible("Every key building is protected, with 1,504 bags left over.")
     }
   }
 

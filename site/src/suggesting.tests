@@ -130,6 +130,7 @@ test "the cautions are counted as they'll be listed" {
   expect shown_figures(tab) == ["The plan holds, with cautions", "8,800", "733.4", "1"]
   tab.click("Accept")
   expect tab.texts(css(".cautions strong")) == ["A thin margin: 0.10 m to spare"]
+  expect tab.has_text(css(".verdict"), "It has 0 bags left over, but check each caution")
 }
 
 test "the page says what stands in the way of any suggestion" {

@@ -17,7 +17,7 @@ fn headline(tab: BrowserTab) -> Text { tab.texts(css(".verdict h2")).join("") }
 test "the totals are the bags, and the hours to lay them and plug the drain" {
   tab = open_plan(closed_valley())
   expect headline(tab) == "The plan holds"
-  expect tab.is_visible("Every key building is protected, with 4,460 bags to spare.")
+  expect tab.is_visible("Every key building is protected, with 4,460 bags left over.")
   expect tab.texts(css(".figure")) == ["1,540", "130.4"]
   expect tab.texts(css(".note")) == ["of 6,000 in the pile", "5.5 of 24 h, with 24 people"]
 }

@@ -39,10 +39,10 @@ pub fn wording(plan: Plan, reviewed: Review) -> (Text, Text) {
     )
     :holds_with_cautions => (
       "The plan holds, with cautions",
-      "It has {units.bags(left_over)} to spare, but check each caution below before you rely on it.",
+      "It has {units.bags(left_over)} left over, but check each caution below before you rely on it.",
     )
     :holds =>
-      ("The plan holds", "Every key building is protected, with {units.bags(left_over)} to spare.")
+      ("The plan holds", "Every key building is protected, with {units.bags(left_over)} left over.")
   }
 }
 
