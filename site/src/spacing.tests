@@ -1,0 +1,58 @@
+// Page tests of what's said of a table's spacing before it's applied.
+import test_tabs { BrowserTab, css }
+
+import ./helpers { open_plan, saved_plan }
+import ./plan { valley }
+import ./survey
+
+with test_tabs
+
+const width_field = "Width of a square, in meters"
+const warning = "The spacing differs by more than 5% between the two ways. If your survey is spaced equally both ways, lengths and bags will be wrong."
+
+fn open_dialog() -> BrowserTab {
+  tab = open_plan(valley())
+  tab.click("Ground")
+  tab.click("Enter heights…")
+  tab
+}
+
+fn heights(rows: Int, columns: Int) -> Text {
+  ("3 ".repeat(columns) + "\n").repeat(rows - 1) + "-1 ".repeat(columns)
+}
+
+fn said(tab: BrowserTab) -> List<Text> { tab.texts(css(".spacing p")) }
+
+fn apart(west_to_east: Str, north_to_south: Str) -> Text {
+  "The entries will be {west_to_east} m apart from west to east, and {north_to_south} m from north to south."
+}
+
+test "a square survey gets its spacing and a warning, typed or loaded, and can still be applied" {
+  tab = open_dialog()
+  if each(true, false) {
+    tab.paste("Heights", heights(25, 25))
+  } else {
+    tab.add_file("survey.txt", "text/plain", heights(25, 25).bytes)
+    tab.type(css("dialog input[type=file]"), "survey.txt")
+  }
+
+  tab.type(width_field, "1.35")
+  expect said(tab) == [apart("3.99", "2.64"), warning]
+  tab.type(width_field, "2")
+  expect said(tab) == [apart("5.92", "3.92"), warning] and saved_plan(tab) == valley()
+  tab.click("Apply")
+  expect saved_plan(tab).ground == survey.read(heights(25, 25))
+}
+
+test "a table of the map's shape gets no warning, and one with a row fewer does" {
+  tab = open_dialog()
+  tab.click("Fill in the present heights")
+  expect said(tab) == [apart("2.00", "2.00")]
+  tab.type(width_field, "1.35")
+  tab.type("Heights", "")
+  tab.paste("Heights", heights(17, 25))
+  expect said(tab) == [apart("3.99", "3.97")]
+  tab.type("Heights", "")
+  tab.paste("Heights", heights(16, 25))
+  expect said(tab) == [apart("3.99", "4.23"), warning]
+}
