@@ -1,9 +1,11 @@
 // Page tests of what's said of a table's spacing before it's applied.
+import random
 import test_tabs { BrowserTab, css }
 
 import ./helpers { open_plan, saved_plan }
 import ./plan { valley }
 import ./survey
+import ./units { Meters }
 
 with test_tabs
 
@@ -55,4 +57,26 @@ test "a table of the map's shape gets no warning, and one with a row fewer does"
   tab.type("Heights", "")
   tab.paste("Heights", heights(16, 25))
   expect said(tab) == [apart("3.99", "4.23"), warning]
+}
+
+// The first four shapes are the extremes, and the next four are just either side of 5%.
+test "any table gets the spacing that its shape gives it, and a warning just if that's uneven" {
+  set_time_limit(2m)
+
+  var rng = random.new(1)
+  shapes = [(2, 2), (2, 72), (48, 2), (48, 72), (42, 60), (33, 47), (30, 47), (42, 66)].list()
+    + List.filled_by(12, _ => (2 + rng.below(47), 2 + rng.below(71)))
+  tab = open_dialog()
+  for (rows, columns) in shapes {
+    tab.type("Heights", "")
+    expect said(tab).is_empty()
+    tab.paste("Heights", heights(rows, columns))
+    for width in [50, 2000, 50 + rng.below(1951)] {
+      tab.type(width_field, "{Meters.units(width)}")
+      (across, down) = (F64(71 * width) / F64(columns - 1), F64(47 * width) / F64(rows - 1))
+      figures = apart((across.round() / 100.0).to_fixed(2), (down.round() / 100.0).to_fixed(2))
+      is_uneven = across > down * 1.05 or down > across * 1.05
+      expect said(tab) == if is_uneven { [figures, warning].list() } else { [figures] }
+    }
+  }
 }
