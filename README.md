@@ -192,8 +192,10 @@ These are proved too, from the plan with its lines, walls and drains in place:
 
 For a table of heights of any size that's accepted, it's proved that each entry is the height at its
 place on the map. With nothing built, it's proved that the sea floods the place of each entry that it
-reaches in the table, and has no route to the place of any other. Reading the table's text, the even
-spacing of the places, and the slopes and the flood between them are only tested. (relief.stet)
+reaches in the table, and has no route to the place of any other. The two figures for its spacing
+are proved to be rounded to the nearest centimeter. Reading the table's text, the even spacing of
+the places, the slopes and the flood between them, and the warning of an uneven spacing are only
+tested. (relief.stet)
 
 The proofs are about calls that return, and don't show that nothing panics. They stop at the figures
 that the page is given. These are only tested:
@@ -227,6 +229,16 @@ So with nothing built, the sea reaches an entry's place exactly when it reaches 
 table. There the sea is each outermost entry at or below 0 m, and it spreads between entries that
 are below the water level and touch at a side or a corner. A plan keeps the map and not the table,
 so opening a saved plan never changes its ground.
+
+The page can't know how far apart a survey's heights were taken. So once a table can be read, and
+before it's applied, the dialog says how far apart its entries will be each way, to the nearest
+centimeter. That's 71 squares over the gaps between its columns, and 47 over the gaps between its
+rows. If one is more than 5% over the other before rounding, it warns that lengths and bags will be
+wrong for a survey that's spaced equally both ways. The table can still be applied.
+
+**A table can't use commas both as decimal marks and between heights.** The row `3,0, 3,5` is read,
+with no warning, as the four heights 3, 0, 3 and 5. With decimal commas, part the heights by tabs or
+semicolons.
 
 ## What was decided
 

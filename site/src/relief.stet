@@ -6,6 +6,7 @@ import ./grid { Height, Heights, Square, column_of, columns, row_of, rows, squar
 import ./patch { Patch, low_corners_flood_together }
 import ./plan { Plan }
 import ./protection
+import ./sandbags { SquareWidth }
 
 part proofs/relief
 
@@ -57,6 +58,32 @@ fn Table.y(self, row: Int) -> Int { nearest(row, @depth(), rows) }
 // The nearest square, when `count` entries are spaced evenly from the first square to the last.
 fn nearest(index: Int, count: Int, squares: Int) -> Int {
   (2 * index * (squares - 1) + count - 1).floor_div(2 * (count - 1))
+}
+
+// How far apart a table's entries are on the map, to the nearest centimeter.
+pub data Spacing { west_to_east: Int, north_to_south: Int }
+
+pub fn Table.spacing(self, square_width: SquareWidth) -> Spacing {
+  claim is_rounded(result.west_to_east, 71 * square_width, @heights[0].size - 1)
+  claim is_rounded(result.north_to_south, 47 * square_width, @heights.size - 1)
+
+  Spacing {
+    west_to_east: rounded((columns - 1) * square_width, @width() - 1),
+    north_to_south: rounded((rows - 1) * square_width, @depth() - 1),
+  }
+}
+
+fn rounded(length: Int, gaps: Int) -> Int { (2 * length + gaps) / (2 * gaps) }
+
+spec fn is_rounded(spacing: Int, length: Int, gaps: Int) -> Bool {
+  2 * (spacing * gaps - length).abs() <= gaps
+}
+
+// Whether one spacing is more than 5% over the other, before they're rounded. Each is multiplied by
+// the gaps both ways, which leaves whole numbers.
+pub fn Table.is_uneven(self) -> Bool {
+  (across, down) = ((columns - 1) * (@depth() - 1), (rows - 1) * (@width() - 1))
+  100 * max(across, down) > 105 * min(across, down)
 }
 
 // The rest of this file says what the stretching has to keep, in the table's own terms.

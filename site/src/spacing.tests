@@ -80,3 +80,14 @@ test "any table gets the spacing that its shape gives it, and a warning just if 
     }
   }
 }
+
+test "a width that's refused gives no spacing, and nor does a table that can't be read" {
+  tab = open_dialog()
+  tab.paste("Heights", heights(25, 25))
+  tab.type(width_field, "1,35")
+  tab.press("tab")
+  expect said(tab) == [warning] and tab.is_visible("A square must be from 0.50 m to 20.00 m wide.")
+  tab.type(width_field, "1.35")
+  tab.type("Heights", "3 3\n-1")
+  expect said(tab).is_empty() and tab.count(css(".alert")) == 0
+}

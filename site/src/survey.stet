@@ -19,16 +19,18 @@ pub fn Problem.advice(self) -> Text {
   }
 }
 
+pub fn read(text: Str) -> Heights { read_table(text).ground() }
+
 // A table that's smaller than the map is stretched over it. A larger one is refused, since
 // shrinking it could close a narrow channel.
-pub fn read(text: Str) -> Heights {
-  table = read_table(text)
+pub fn read_table(text: Str) -> Table {
+  table = read_rows(text)
   if table.size < 2 or table[0].size < 2 { fail Problem.too_small }
   if table.size > rows or table[0].size > columns { fail Problem.too_large }
-  Table { heights: table }.ground()
+  Table { heights: table }
 }
 
-fn read_table(text: Str) -> List<List<Height>> {
+fn read_rows(text: Str) -> List<List<Height>> {
   var table = List<List<Height>>()
   filled = text.lines().filter(line => not line.is_blank())
   separator = "\t;,".bytes.first_where(mark => filled.any(line => line.has(mark)))

@@ -6,11 +6,14 @@ import widgets/dialog
 
 import ../editor
 import ../grid { columns, rows }
+import ../relief { Table }
 import ../sandbags { SquareWidth }
 import ../survey
 import ../units { Meters }
 
 const example = "For example:\n4.0  3.5  3.2  3.6  4.2\n3.1  1.4  1.2  1.5  3.0\n2.6  1.3  1.1  1.3  2.4\n-1   -1   -1   -1   -1"
+
+const width_limits = "A square must be from 0.50 m to 20.00 m wide."
 
 // A table can take a long time to type, so it outlasts a dialog that's closed by Escape.
 var text = ""
@@ -18,12 +21,19 @@ var text = ""
 pub view HeightsDialog(on.close) {
   var square_width = Draft.of(Meters.units(editor.plan.square_width))
   var problem = ""
+  live usable_width = SquareWidth.of(@square_width.value()?.units else 0)
+  live readable_table: Table? = survey.read_table(@text) catch _ { none }
+
+  fn check_width() {
+    if @usable_width is none {
+      @problem = width_limits
+    } else if @problem == width_limits {
+      @problem = ""
+    }
+  }
 
   fn apply() {
-    width = SquareWidth.of(@square_width.value()?.units else 0) else {
-      @problem = "A square must be from 0.50 m to 20.00 m wide."
-      return
-    }
+    width = @usable_width else return check_width()
 
     ground = if @text.is_blank() {
       editor.plan.ground
@@ -86,8 +96,12 @@ pub view HeightsDialog(on.close) {
         </button>
       </div>
       <label>
-        "Width of a square, in meters"<input inputmode="decimal" value={edit @square_width}/>
+        "Width of a square, in meters"
+        <input inputmode="decimal" value={edit @square_width} on.change={check_width()}/>
       </label>
+      <div class="spacing" role="status">
+        if @readable_table is some(table) { <SpacingNote table={table} square_width={@usable_width}/> }
+      </div>
       if not @problem.is_empty() { <p class="alert danger" role="alert">{@problem}</p> }
       <footer>
         <button type="button" on.click={clear_and_close()}>"Cancel"</button>
@@ -95,4 +109,18 @@ pub view HeightsDialog(on.close) {
       </footer>
     </form>
   </dialog.AlertDialog>
+}
+
+view SpacingNote(table: Table, square_width: SquareWidth?) {
+  if square_width is some(width) {
+    spacing = table.spacing(width)
+    <p>
+      "The entries will be {units.meters(spacing.west_to_east)} apart from west to east, and {units.meters(spacing.north_to_south)} from north to south."
+    </p>
+  }
+  if table.is_uneven() {
+    <p class="alert warning">
+      "The spacing differs by more than 5% between the two ways. If your survey is spaced equally both ways, lengths and bags will be wrong."
+    </p>
+  }
 }
