@@ -124,6 +124,19 @@ test "at 2.40 m, Saltby's unused pile counts toward what its clinic needs" {
     == ["Clinic", "Needs 9,465 more bags and 790.8 more crew hours", "The pile is 4,465 short."]
 }
 
+test "at 2.40 m, Saltby's buildings are all priced by the one way that protects them all" {
+  tab = open_tab("/")
+  enter(tab, "Water level", "2.4")
+  if each(false, true) { move_up(tab, "Care home") }
+  ask_for(tab, "Start afresh")
+  expect tab.texts(css(".fates .badge")) == ["Left out", "Left out", "Left out", "Protected"]
+  price: List<Text> = [
+    "Needs 9,465 more bags and 790.8 more crew hours",
+    "The pile is 4,465 short.",
+  ]
+  expect tab.texts(css(".fates small")) == price + price + price
+}
+
 test "the cautions are counted as they'll be listed" {
   tab = open_plan(Plan { ..banked_valley_town(), supplies: Supplies { bags: 8800, crew: 100 } })
   ask_for(tab, "Keep my lines")
