@@ -34,12 +34,7 @@ pub view MetersField(label: Str, centimeters: Int, low: Int, high: Int, on.chang
   <label class="field">
     {label}
     <span class="input">
-      <input
-        inputmode="decimal"
-        aria-label={label}
-        value={edit @entry}
-        on.change={enter()}
-      />
+      <input inputmode="decimal" aria-label={label} value={edit @entry} on.change={enter()}/>
       <span>"m"</span>
     </span>
   </label>

@@ -100,7 +100,9 @@ pub view HeightsDialog(on.close) {
         <input inputmode="decimal" value={edit @square_width} on.change={check_width()}/>
       </label>
       <div class="spacing" role="status">
-        if @readable_table is some(table) { <SpacingNote table={table} square_width={@usable_width}/> }
+        if @readable_table is some(table) {
+          <SpacingNote table={table} square_width={@usable_width}/>
+        }
       </div>
       if not @problem.is_empty() { <p class="alert danger" role="alert">{@problem}</p> }
       <footer>

@@ -48,7 +48,11 @@ pub view Masthead() {
       </button>
 
       // The mouse leaves a field its focus here, so that printing is what settles the entry.
-      <button class="ghost wide-only" on.mouseup={event.stop_propagation()} on.click={await printing.print()}>
+      <button
+        class="ghost wide-only"
+        on.mouseup={event.stop_propagation()}
+        on.click={await printing.print()}
+      >
         <Icon name={icons.printer}/>"Print"
       </button>
       <button class="ghost" on.click={@shows_help = true}><Icon name={icons.info}/>"Help"</button>
