@@ -10,7 +10,13 @@ import ./tidying { tidied }
 
 // For each building that could be protected and isn't, `dearer` has the cheapest plan found that
 // protects it too. It's keyed by the building's place in the order.
-pub data Found { added: Additions, dearer: Map<Size, Merit> }
+pub type Found { pub readonly added: Additions, pub readonly dearer: Map<Size, Merit> }
+  // No building is priced above a way that's quoted for another and protects it too.
+  claim every place, own in @dearer {
+    every _, other in @dearer {
+      other.is_protected.get(place) != true or own.bags <= other.bags
+    }
+  }
 
 data Candidate { added: Additions, merit: Merit }
 
