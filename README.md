@@ -98,6 +98,7 @@ doesn't try to avoid the other cautions. The same plan always gets the same sugg
 - Any other gets the extra bags and crew hours of the cheapest way found to protect it as well as
   those that are protected. That way needn't keep their full margins, since protection comes first.
   If the pile can't cover the whole plan that way, it also says by how many bags the pile is short.
+- No building is priced above a way that's quoted for another and protects it too.
 - If the present plan fits and nothing better is found, the page says so, and gives the same
   reasons.
 - After **Keep my lines**, the page offers to start afresh if that would fit where the kept lines

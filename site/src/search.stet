@@ -48,9 +48,28 @@ pub fn best_for(base: Plan, hint: [Span]) -> Found {
     search.protect_in_order()
     search.add_margins_in_order()
     search.save_bags()
-    dearer = search.price_the_rest()
-    if search.best.merit == before { return Found { added: search.best.added, dearer } }
+    ways = search.price_the_rest()
+    if search.best.merit == before { return Found(search.best.added, ways) }
   }
+}
+
+// The way for one building may be the cheapest for another too.
+fn Found.new(added: Additions, ways: Map<Size, Merit>) -> Found {
+  all = ways.values()
+  var dearer = Map<Size, Merit>()
+  for place in ways.keys() {
+    invariant every other, way in dearer { is_cheapest_for(other, way, all) }
+
+    dearer[place] = all.filter(way => way.is_protected[place]).min_by(way => (way.bags, way.plugs))
+      else panic("a building's own way protects it")
+  }
+
+  Found { added, dearer }
+}
+
+spec fn is_cheapest_for(place: Size, own: Merit, ways: [Merit]) -> Bool {
+  ways.has(own)
+    and every way in ways { way.is_protected.get(place) != true or own.bags <= way.bags }
 }
 
 fn candidate(base: Plan, added: Additions) -> Candidate {
