@@ -137,6 +137,26 @@ test "at 2.40 m, Saltby's buildings are all priced by the one way that protects 
   expect tab.texts(css(".fates small")) == price + price + price
 }
 
+test "the bags that Saltby's fish market is short of are enough to protect it" {
+  set_time_limit(2m)
+
+  tab = open_tab("/")
+  enter(tab, "Water level", "1.95")
+  enter(tab, "People in the crew", "100")
+  for (x, y) in [(22, 33), (50, 34)] {
+    click_square(tab, x, y)
+    tab.click("Must stay dry")
+  }
+
+  ask_for(tab, "Start afresh")
+  expect tab.texts(css(".fates .badge"))[4..] == ["Left out", "Left out"]
+  expect tab.texts(css(".fates small"))[1] == "The pile is 6,482 short."
+  enter(tab, "Bags in the pile", "11482")
+  ask_for(tab, "Start afresh")
+  expect tab.texts(css(".fates li:has(.success) strong"))
+    == ["Clinic", "Care home", "Substation", "School", "Fish market"]
+}
+
 test "the cautions are counted as they'll be listed" {
   tab = open_plan(Plan { ..banked_valley_town(), supplies: Supplies { bags: 8800, crew: 100 } })
   ask_for(tab, "Keep my lines")
