@@ -1,4 +1,6 @@
 // The ticket's cases, as figures. suggesting.tests reads them back from the page.
+import random
+
 import ./grid { Height, Point }
 import ./model { Model, threatened_town }
 import ./plan {
@@ -241,4 +243,58 @@ test "the extremes of water, margin and square width are planned for" {
     (250, answer) => expect answer is :suggested(_, fates) and fates == all_three
     (_, answer) => expect answer == :nothing_better([:hopeless, :hopeless, :hopeless])
   }
+}
+
+// Saltby with other key buildings, water and supplies. Its ground is smooth, so many ways of
+// closing it differ by only a few bags.
+fn drawn_saltby(seed: u32) -> Plan {
+  var plan = towns.saltby(), rng = random.new(seed)
+  plan.forecast = 180 + 5 * rng.below(14)
+  plan.supplies.bags = rng.below(20_000)
+  plan.supplies.crew = [24, 100, 1000][rng.below(3)]
+  for edit building in plan.buildings {
+    building.matters = rng.below(2) == 0
+    building.rank = rng.below(10)
+  }
+
+  plan
+}
+
+fn fates_for(plan: Plan, mode: Mode) -> List<Fate> {
+  match answer_for(plan, mode) {
+    :suggested(_, fates) | :nothing_better(fates) => fates
+    else => []
+  }
+}
+
+fn expect_fetching_helps(plan: Plan, mode: Mode, surplus: Int) {
+  before = fates_for(plan, mode)
+  for place, fate in before {
+    :dearer(_, _, shortfall) = fate else continue
+    bags = plan.supplies.bags + shortfall + surplus
+    supplies = Supplies { ..plan.supplies, bags, crew: 10_000, hours_left: 240 }
+    after = fates_for(Plan { ..plan, supplies }, mode)
+
+    // The first building whose lot has changed is this one or a higher one, and it has gained.
+    first = List
+      .filled_by(place + 1, it => it)
+      .first_where(it => (before[it] == :protected) != (after[it] == :protected))
+    expect first is some(gained) and after[gained] == :protected
+  }
+}
+
+test "given the time, fetching what's short protects that building or a higher one" (
+  seed: u32,
+  mode: Mode,
+  is_saltby: Bool,
+  surplus: u8,
+) {
+  set_time_limit(3m)
+
+  plan = if is_saltby { drawn_saltby(seed) } else { threatened_town(seed) }
+  for more in [0, surplus] { expect_fetching_helps(plan, mode, more) }
+}
+
+test "fetching helps in the drawn towns where a price is a close thing" {
+  expect_fetching_helps(each(drawn_saltby(356), threatened_town(68), drawn_saltby(301)), :afresh, 0)
 }
