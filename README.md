@@ -50,8 +50,9 @@ where it comes in next.
 - The plan is kept in the browser, and can be downloaded and printed. A printout has the whole
   map, however the screen is zoomed. It leaves off the "Plug it" buttons, and the hints on what to
   drag or click. Help lists the keys.
-- However you print, an entry that's still in its field is first taken or refused. A refusal's
-  notice then stays until it's dismissed, since the print dialog may hide it.
+- Whether you print by the page's button or the browser's, an entry that's still in its field is
+  first taken or refused. A refusal's notice then stays until it's dismissed, since the print dialog
+  may hide it.
 - **New** also lists the last ten plans that New or Open replaced, with the latest first.
 
 ## Spare bags
@@ -93,12 +94,22 @@ prefers a few straight stretches to many little ones that would save a few bags.
 stretch or plug that it adds would cost some key building its protection or its full margin. It
 doesn't try to avoid the other cautions. The same plan always gets the same suggestion.
 
+**A suggested stretch may end inside a building.** Once it's accepted, it gets the same "Runs
+through" warning as one of your own. The verdict allows for the line being open there.
+
 - Each key building that's left out gets a reason. "No line can protect it" means that it would
   flood even with every drain plugged and bags on every square that can take them.
 - Any other gets the extra bags and crew hours of the cheapest way found to protect it as well as
   those that are protected. That way needn't keep their full margins, since protection comes first.
   If the pile can't cover the whole plan that way, it also says by how many bags the pile is short.
 - No building is priced above a way that's quoted for another and protects it too.
+- **Given the time, fetching what's short protects that building, or a higher one that was left
+  out.** So does fetching more. To make sure of that, a price can be a little over what its way
+  takes, and fewer bags might do. The promise has two limits:
+  - The crew mustn't run out of time. The next suggestion may take other bags and plugs than the way
+    that was quoted, so the quoted crew hours may not be quite enough.
+  - Ask again by the same button, with nothing changed but the pile and the time. Accepting the
+    suggestion first changes the plan, since its plugs are then kept, and maybe its lines.
 - If the present plan fits and nothing better is found, the page says so, and gives the same
   reasons.
 - After **Keep my lines**, the page offers to start afresh if that would fit where the kept lines
@@ -108,7 +119,7 @@ doesn't try to avoid the other cautions. The same plan always gets the same sugg
   it's only hidden, since the drag may be canceled.
 
 On a desktop, Saltby takes half a second or less. A town of 100 key buildings and 100 drains, with
-too small a pile, takes most of a minute. The page can be used meanwhile, and the search canceled.
+too small a pile, can take a minute or so. The page can be used meanwhile, and the search canceled.
 
 ## The rules, and what's proved
 
@@ -172,9 +183,11 @@ are said only when they're true. The search itself is only tested: that it finds
 stretch and plug is needed, the extra bags and hours for a building that's left out, and when
 starting afresh is offered.
 
-**"The pile is 680 short" is not a promise.** Only the sum is proved: the plan's bags, plus that
-building's extra ones, less the pile. Fewer bags might do, and with that many more the next search
-may still leave the building out (see REVIEWS.md).
+It's proved that "The pile is 680 short" is the plan's bags, plus that building's extra ones, less
+the pile. **That fetching them protects it, or a higher building, is only tested.** It's proved that
+the search prices no building above a way that it quotes for another and has down as protecting
+both. That it has the right buildings down for each way, and that the page shows its prices, is only
+tested. (advice.stet, search.stet)
 
 These are proved too, from the plan with its lines, walls and drains in place:
 

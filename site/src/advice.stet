@@ -8,7 +8,7 @@ import ./merit { Merit, can_be_built, is_better, key_areas }
 import ./plan { Plan }
 import ./protection { is_reachable }
 import ./review { Review }
-import ./search
+import ./search { Quote }
 
 pub table Mode | label: Str {
   keep         | "Keep my lines"
@@ -133,7 +133,7 @@ fn effort_of(merit: Merit, plan: Plan) -> Effort {
   estimate.effort(merit.bags, merit.plugs, plan.supplies)
 }
 
-fn fates(plan: Plan, dearer: Map<Size, Merit>) -> List<Fate> {
+fn fates(plan: Plan, dearer: Map<Size, Quote>) -> List<Fate> {
   claim are_fates_of(result, plan)
 
   (own, possible) = (Merit(plan), Merit(fortified(plan)))
@@ -146,11 +146,12 @@ fn fates(plan: Plan, dearer: Map<Size, Merit>) -> List<Fate> {
   List.filled_by(own.is_protected.size, place => {
     if own.is_protected[place] { return :protected }
     if not possible.is_protected[place] { return :hopeless }
-    way = dearer.get(place) else panic("the search prices each building that it leaves out")
+    quote = dearer.get(place) else panic("the search prices each building that it leaves out")
+    effort = estimate.effort(quote.bags, quote.way.plugs, plan.supplies)
     :dearer(
-      way.bags - own.bags,
-      effort_of(way, plan).crew_tenths - effort_of(own, plan).crew_tenths,
-      max(way.bags - plan.supplies.bags, 0),
+      quote.bags - own.bags,
+      effort.crew_tenths - effort_of(own, plan).crew_tenths,
+      max(quote.bags - plan.supplies.bags, 0),
     )
   })
 }

@@ -80,8 +80,8 @@ test "what's found fits, has nothing to spare, and prices each building that it 
 
   for place, is_possible in Merit(additions.fortified(plan)).is_protected {
     expect dearer.has(place) == (is_possible and not best.is_protected[place])
-    way = dearer.get(place) else continue
-    expect way.is_protected[place] and not way.fits
+    Quote { way, bags } = dearer.get(place) else continue
+    expect way.is_protected[place] and not way.fits and bags >= way.bags
     for other, is_protected in best.is_protected { expect way.is_protected[other] >= is_protected }
   }
 }

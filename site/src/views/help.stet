@@ -51,7 +51,7 @@ pub view HelpDialog(on.close) {
       "“Keep my lines” adds stretches and plugs to yours, and “Start afresh” replaces your lines. Both keep the walls and the plugs, and only suggest what the pile and the crew can build. Going down the list, each building is protected if it can be, and one that's too costly is skipped. What's left goes to their full safety margins, in the same order. Then it's the fewest bags, and the fewest plugs. It's the best plan that was found, and may not be the best possible."
     </p>
     <p>
-      "A suggestion is drawn in violet, with a ring round each drain to plug and a cross on each stretch that would go. A building that's left out shows what more it would take, or “No line can protect it” if it would flood with every drain plugged and bags everywhere. If the pile can't cover the whole plan with that building protected, it also shows how many bags the pile is short. Nothing changes until you accept, which is one step to undo. Any change to the plan drops the suggestion."
+      "A suggestion is drawn in violet, with a ring round each drain to plug and a cross on each stretch that would go. A building that's left out shows what more it would take, or “No line can protect it” if it would flood with every drain plugged and bags everywhere. If the pile can't cover the whole plan with that building protected, it also shows how many bags the pile is short. Add those to the pile and ask again before you accept, and if the crew has the time, that building or a higher one that was left out is protected. Nothing changes until you accept, which is one step to undo. Any change to the plan drops the suggestion."
     </p>
     <h3>"The bags"</h3>
     <p>
