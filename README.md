@@ -46,7 +46,8 @@ where it comes in next.
   view of a line, and the bags at other forecasts are under the map.
 - When you leave a field, its number is taken. One that can't be read or is outside the field's
   limits is refused, with a notice that gives them, and the field is put back. Meters have at most
-  two decimals and no unit, and the entries under **What you have** are whole numbers.
+  two decimals and no unit, and the entries under **What you have** are whole numbers. The width of
+  a square is only taken at Apply, and one that's refused stays in its dialog to be mended.
 - The plan is kept in the browser, and can be downloaded and printed. A printout has the whole
   map, however the screen is zoomed. It leaves off the "Plug it" buttons, and the hints on what to
   drag or click. Help lists the keys.
