@@ -53,7 +53,8 @@ where it comes in next.
   drag or click. Help lists the keys.
 - Whether you print by the page's button or the browser's, an entry that's still in its field is
   first taken or refused. A refusal's notice then stays until it's dismissed, since the print dialog
-  may hide it.
+  may hide it. If a script such as a bookmarklet starts the printing, the page can't redraw first,
+  so that paper can show a half-typed entry beside the old answers.
 - **New** also lists the last ten plans that New or Open replaced, with the latest first.
 
 ## Spare bags
