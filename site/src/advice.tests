@@ -2,14 +2,15 @@
 import random
 
 import ./grid { Height, Point }
-import ./model { Model, threatened_town }
-import ./plan {
-  Line, Supplies, across, banked_valley_town, drains_through, key_building, point, valley_town,
-  with_spare,
-}
+import ./plan { Line, Supplies }
 import ./priority
-import ./towns
+import ./testing/drawn_towns { threatened_town }
+import ./testing/fixtures {
+  across, banked_valley_town, drains_through, key_building, point, valley_town, with_spare,
+}
+import ./testing/model { Model }
 import ./things
+import ./towns
 
 fn suggested(plan: Plan, mode: Mode) -> (Suggestion, List<Fate>) {
   :suggested(suggestion, fates) = advise(plan, mode).answer else panic("nothing was suggested")

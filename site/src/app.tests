@@ -1,8 +1,9 @@
 import json
 import test_tabs { css, open_tab }
 
-import ./helpers { enter, open_plan, saved_plan }
-import ./plan { Plan, valley }
+import ./plan { Plan }
+import ./testing/fixtures { valley }
+import ./testing/steps { enter, open_plan, saved_plan }
 
 with test_tabs
 

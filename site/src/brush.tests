@@ -1,5 +1,4 @@
-import ./grid { span }
-import ./plan { point }
+import ./testing/fixtures { point, span }
 
 fn level(height: Height) -> Heights { List<Height>.filled(square_count, height) }
 

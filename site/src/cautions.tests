@@ -1,7 +1,9 @@
-import ./grid { Height, Point, column_of, columns, row_of, span }
-import ./model { Model, Place, drawn_town }
-import ./plan { Building, Wall, drains_through, point, quay_town, slipway_town }
+import ./grid { Height, Point, column_of, columns, row_of }
+import ./plan { Building, Wall }
 import ./review
+import ./testing/drawn_towns { drawn_town }
+import ./testing/fixtures { drains_through, point, quay_town, slipway_town, span }
+import ./testing/model { Model, Place }
 
 fn listed(plan: Plan) -> List<(Doubt, List<Size>)> {
   review.review(plan).cautions.map((doubt, buildings) => (doubt, buildings))

@@ -1,8 +1,9 @@
 // Page tests of the cautions, and of the verdict that goes with them.
 import test_tabs { BrowserTab, css, open_tab }
 
-import ./helpers { drag, enter, open_plan }
-import ./plan { Plan, drains_through, point, quay_town, slipway_town }
+import ./plan { Plan }
+import ./testing/fixtures { drains_through, point, quay_town, slipway_town }
+import ./testing/steps { drag, enter, open_plan }
 
 with test_tabs
 

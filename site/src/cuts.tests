@@ -1,7 +1,7 @@
-import ./grid { span }
 import ./merit { Merit }
-import ./model { drawn_town }
-import ./plan { Wall, across, drains_through, point, valley_town }
+import ./plan { Wall }
+import ./testing/drawn_towns { drawn_town }
+import ./testing/fixtures { across, drains_through, point, span, valley_town }
 
 fn for_clinic(plan: Plan, plug_price: Int = least_plug_price) -> Additions {
   cheapest(

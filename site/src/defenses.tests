@@ -1,5 +1,5 @@
-import ./grid { span }
-import ./plan { across, point, valley }
+import ./grid
+import ./testing/fixtures { across, point, span, valley }
 
 fn height_at(plan: Plan, x: grid.Column, y: grid.Row) -> Int {
   terrain(plan).heights[point(x, y).square()]

@@ -1,8 +1,9 @@
 // Page tests of drains that join underground.
 import test_tabs { BrowserTab, css }
 
-import ./helpers { open_plan, point_at }
-import ./plan { Plan, drains_through, point, quay_town }
+import ./plan { Plan }
+import ./testing/fixtures { drains_through, point, quay_town }
+import ./testing/steps { open_plan, point_at }
 
 with test_tabs
 

@@ -2,8 +2,11 @@
 import json
 import test_tabs { css }
 
-import ./helpers { click_square, drag, hold, open_plan, point_at, protected_on_map, saved_plan }
-import ./plan { Plan, across, valley }
+import ./plan { Plan }
+import ./testing/fixtures { across, valley }
+import ./testing/steps {
+  click_square, drag, hold, open_plan, point_at, protected_on_map, saved_plan,
+}
 
 with test_tabs
 

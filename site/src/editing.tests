@@ -1,9 +1,12 @@
 // Page tests of entering the town itself: its buildings, drains, walls and ground.
 import test_tabs { css }
 
-import ./grid { Area, Point, span }
-import ./helpers { click_square, drag, enter, open_plan, point_at, protected_on_map, saved_plan }
-import ./plan { Building, Line, Plan, Wall, across, point, valley }
+import ./grid { Area, Point }
+import ./plan { Building, Line, Plan, Wall }
+import ./testing/fixtures { across, point, span, valley }
+import ./testing/steps {
+  click_square, drag, enter, open_plan, point_at, protected_on_map, saved_plan,
+}
 
 with test_tabs
 

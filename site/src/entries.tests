@@ -1,7 +1,7 @@
 // Page tests that a number that's typed is taken, or refused with its field's limits.
 import test_tabs { BrowserTab, css }
 
-import ./helpers {
+import ./testing/steps {
   answers, click_square, enter, open_finished_saltby, open_plan, refusals, saved_plan,
 }
 import ./towns

@@ -1,8 +1,9 @@
 import random
 
-import ./grid { Area, span }
-import ./model { threatened_town }
-import ./plan { Wall, across, closed_valleys, point, valley, with_spare }
+import ./grid { Area }
+import ./plan { Wall }
+import ./testing/drawn_towns { threatened_town }
+import ./testing/fixtures { across, point, span, valley, valley_town_with_lines, with_spare }
 
 fn rows(plan: Plan) -> List<(Text, Int, Int, Int)> {
   Estimate(plan).stretches.map(it => (it.place.name(), it.length, it.tallest, it.bags))
@@ -91,7 +92,7 @@ test "the work is rounded up, and includes the plugs" {
 
 test "spares add to a stretch's bags, rounded up, and not to its stack" {
   (percent, bags) = each((0, 2640), (1, 2667), (7, 2825), (10, 2904), (50, 3960))
-  expect rows(with_spare(closed_valleys(1), percent)) == [("A1", 1200, 11, bags)]
+  expect rows(with_spare(valley_town_with_lines(1), percent)) == [("A1", 1200, 11, bags)]
 }
 
 // A share of 1% of all 1,400 bags would be only 14.
@@ -116,6 +117,6 @@ test "on any ground, a stretch has as many spares as counting them out would giv
 }
 
 test "the pile has to cover the spares at each forecast" {
-  expect reach_of_pile(closed_valleys(3), 350) == 190
-  expect reach_of_pile(with_spare(closed_valleys(3), 10), 350) == 180
+  expect reach_of_pile(valley_town_with_lines(3), 350) == 190
+  expect reach_of_pile(with_spare(valley_town_with_lines(3), 10), 350) == 180
 }

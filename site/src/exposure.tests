@@ -1,10 +1,9 @@
-import ./grid { Height, span }
-import ./plan { Drain, Wall, across, point, valley }
+import ./grid { Height }
+import ./plan { Drain, Wall }
 import ./review
+import ./testing/fixtures { across, closed_valley, point, span, valley }
 
 fn clinic(plan: Plan) -> Exposure { review.review(plan).exposures[0] }
-
-fn closed_valley() -> Plan { Plan { ..valley(), lines: [across(9, 21, 30)] } }
 
 test "behind bags, a building is dry up to their crest, or to the 1.5 m that they're trusted for" {
   expect clinic(Plan { ..closed_valley(), freeboard: 0 }) == :dry_up_to(150)

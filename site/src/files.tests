@@ -2,8 +2,8 @@
 import json
 import test_tabs { BrowserTab, css }
 
-import ./helpers { drag, open_file, open_plan, saved_plan }
-import ./plan { across, valley }
+import ./testing/fixtures { across, valley }
+import ./testing/steps { drag, open_file, open_plan, saved_plan }
 import ./towns
 
 with test_tabs

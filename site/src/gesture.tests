@@ -1,4 +1,4 @@
-import ./plan { across, point, valley }
+import ./testing/fixtures { across, point, valley }
 
 fn dragged(plan: Plan, tool: Tool, points: [Point]) -> Gesture {
   var gesture = Gesture(plan, Toolbox { tool }, points[0])

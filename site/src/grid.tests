@@ -1,6 +1,4 @@
-pub fn span(from_x: Column, from_y: Row, to_x: Column, to_y: Row) -> Span {
-  Span { from: Point { x: from_x, y: from_y }, to: Point { x: to_x, y: to_y } }
-}
+import ./testing/fixtures { span }
 
 fn places(squares: [Square]) -> List<(Int, Int)> { squares.map(it => (column_of(it), row_of(it))) }
 

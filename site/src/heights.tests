@@ -1,8 +1,8 @@
 // Page tests of what the sea does with a table of heights. The water level starts at 1.90 m.
 import test_tabs { BrowserTab, css, open_tab }
 
-import ./helpers { drag, enter, open_plan, saved_plan }
-import ./plan { valley }
+import ./testing/fixtures { valley }
+import ./testing/steps { drag, enter, open_plan, saved_plan }
 
 with test_tabs
 

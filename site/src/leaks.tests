@@ -1,8 +1,9 @@
 // Page tests of the ways in, as they're listed and drawn.
 import test_tabs { css, open_tab, wait }
 
-import ./helpers { drag, open_plan, protected_on_map }
-import ./plan { Drain, Plan, across, point, valley }
+import ./plan { Drain, Plan }
+import ./testing/fixtures { across, point, valley }
+import ./testing/steps { drag, open_plan, protected_on_map }
 
 with test_tabs
 

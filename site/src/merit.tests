@@ -1,4 +1,5 @@
-import ./plan { Drain, Line, Supplies, across, banked_valley_town, point, valley_town }
+import ./plan { Drain, Line, Supplies }
+import ./testing/fixtures { across, banked_valley_town, point, valley_town }
 
 fn merit(lines: [Line]) -> Merit { Merit(Plan { ..banked_valley_town(), lines }) }
 

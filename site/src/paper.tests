@@ -2,7 +2,7 @@
 import test_tabs { BoundingBox, BrowserTab, css, wait }
 
 import ./entries { Field }
-import ./helpers { answers, open_finished_saltby, open_plan, refusals }
+import ./testing/steps { answers, open_finished_saltby, open_plan, refusals }
 import ./towns
 
 with test_tabs

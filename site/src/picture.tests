@@ -1,9 +1,9 @@
 // Page tests that read the map's drawing back. A square is 20 wide, and its middle is 10 in.
 import test_tabs { BrowserTab, css }
 
-import ./grid { span }
-import ./helpers { open_plan }
-import ./plan { Drain, Line, Plan, Wall, across, point, valley }
+import ./plan { Drain, Line, Plan, Wall }
+import ./testing/fixtures { across, point, span, valley }
+import ./testing/steps { open_plan }
 
 with test_tabs
 

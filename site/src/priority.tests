@@ -1,8 +1,9 @@
 import json
 import test_tabs { BrowserTab, css }
 
-import ./helpers { click_square, drag, move_up, open_plan, saved_plan }
-import ./plan { Plan, across, valley_town }
+import ./plan { Plan }
+import ./testing/fixtures { across, valley_town }
+import ./testing/steps { click_square, drag, move_up, open_plan, saved_plan }
 
 type Few = Int where 0 <= it < 3
 type Step = toggle(Few) | shift(Few, Few)

@@ -1,6 +1,8 @@
-import ./grid { Height, Point, span }
-import ./model { Model, drawn_town }
-import ./plan { Building, Drain, Line, Wall, across, drains_through, point, quay_town, valley }
+import ./grid { Height, Point }
+import ./plan { Building, Drain, Line, Wall }
+import ./testing/drawn_towns { drawn_town }
+import ./testing/fixtures { across, drains_through, point, quay_town, span, valley }
+import ./testing/model { Model }
 
 fn clinic(plan: Plan) -> Status { assess(plan).statuses[0] }
 

@@ -1,5 +1,5 @@
-import ./grid { span, square_count }
-import ./plan { point }
+import ./grid { square_count }
+import ./testing/fixtures { point, span }
 
 test "a stack is rounded up to whole courses, and high ground needs none" {
   expect courses(100, 130) == 3 and courses(100, 131) == 4

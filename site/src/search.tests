@@ -1,7 +1,8 @@
 import ./grid { Height, column_of, row_of, square_count }
-import ./model { threatened_town }
-import ./plan { BagCount, Supplies, drains_through, key_building, point, valley_town }
+import ./plan { BagCount, Supplies }
 import ./priority
+import ./testing/drawn_towns { threatened_town }
+import ./testing/fixtures { drains_through, key_building, point, valley_town }
 
 fn best_merit(plan: Plan) -> Merit { Merit(best_for(plan, []).added.added_to(plan)) }
 

@@ -1,5 +1,6 @@
-import ./plan { Plan, across, point, valley }
+import ./plan { Plan }
 import ./protection
+import ./testing/fixtures { across, point, valley }
 
 test "the water is drawn up to a line, and the ground behind it as spared" {
   plan = Plan { ..valley(), lines: [across(9, 21, 30)] }

@@ -1,4 +1,4 @@
-import ./plan { valley }
+import ./testing/fixtures { valley }
 
 test "the last ten different plans are kept, with the latest first" {
   var shelf = Shelf {}

@@ -2,9 +2,9 @@
 import random
 import test_tabs { BrowserTab, css }
 
-import ./helpers { open_plan, saved_plan }
-import ./plan { valley }
 import ./survey
+import ./testing/fixtures { valley }
+import ./testing/steps { open_plan, saved_plan }
 import ./units { Meters }
 
 with test_tabs

@@ -2,8 +2,8 @@
 import json
 import test_tabs { BrowserTab, css, open_tab }
 
-import ./helpers { enter, open_file, open_plan, saved_plan }
-import ./plan { closed_valleys, with_spare }
+import ./testing/fixtures { valley_town_with_lines, with_spare }
+import ./testing/steps { enter, open_file, open_plan, saved_plan }
 
 with test_tabs
 
@@ -11,7 +11,7 @@ fn figures(tab: BrowserTab) -> List<Text> { tab.texts(css(".figure")) }
 fn headline(tab: BrowserTab) -> Text { tab.texts(css(".verdict h2")).join("") }
 
 test "the bags and the hours include the spares, and the stack and its sea stay as they were" {
-  tab = open_plan(closed_valleys(1))
+  tab = open_plan(valley_town_with_lines(1))
   expect tab.value("Spare bags") == "0"
   for (percent, bags, hours) in [
     (7, "2,825", "235.5"),
@@ -31,7 +31,7 @@ test "the bags and the hours include the spares, and the stack and its sea stay 
 }
 
 test "the verdict and the outlook allow for the spares" {
-  tab = open_plan(closed_valleys(3))
+  tab = open_plan(valley_town_with_lines(3))
   expect headline(tab) == "The plan holds" and figures(tab)[0] == "8,800"
   expect tab.has_text(css(".reach"), "for a forecast of up to 1.90 m.")
   enter(tab, "Spare bags", "10")
@@ -42,7 +42,7 @@ test "the verdict and the outlook allow for the spares" {
 }
 
 test "a share is refused outside its limits, and is undone, saved and downloaded" {
-  tab = open_plan(closed_valleys(1))
+  tab = open_plan(valley_town_with_lines(1))
   enter(tab, "Spare bags", "7")
   for text in ["51", "-1", "2.5", "ten"] {
     enter(tab, "Spare bags", text)
@@ -74,16 +74,16 @@ test "Saltby and a plan from before there were spares have none, and a file can'
   expect tab.value("Spare bags") == "0" and figures(tab)[0] == "3,024"
   enter(tab, "Spare bags", "20")
 
-  text = json.encode(with_spare(closed_valleys(1), 7))
+  text = json.encode(with_spare(valley_town_with_lines(1), 7))
   open_file(tab, text.replace(`"spare_percent":7`, `"spare_percent":51`))
   expect tab.is_visible("That file isn't a plan that was saved from this page.")
   open_file(tab, text.replace(`,"spare_percent":7`, ""))
   expect tab.value("Spare bags") == "0" and figures(tab) == ["2,640", "220.0"]
-  expect saved_plan(tab) == closed_valleys(1)
+  expect saved_plan(tab) == valley_town_with_lines(1)
 }
 
 test "a printout has the share, and the bags with their spares" {
-  tab = open_plan(with_spare(closed_valleys(1), 7))
+  tab = open_plan(with_spare(valley_town_with_lines(1), 7))
   tab.set_printing(true)
   expect tab.is_visible("Spare bags") and tab.value("Spare bags") == "7"
   expect tab.texts(css(".total, .total + small")) == ["Total: 2,825 bags", "Includes 7% spare"]

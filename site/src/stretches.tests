@@ -2,8 +2,9 @@
 import test_tabs { BrowserTab, css }
 
 import ./grid
-import ./helpers { enter, open_plan }
-import ./plan { Line, Plan, across, point, valley }
+import ./plan { Line, Plan }
+import ./testing/fixtures { across, point, valley }
+import ./testing/steps { enter, open_plan }
 
 with test_tabs
 

@@ -4,12 +4,12 @@ import test_tabs { BrowserTab, css, open_tab, wait }
 
 import ./additions
 import ./grid { Height, square_count }
-import ./helpers {
-  ask_for, click_square, drag, enter, hold, move_up, open_plan, protected_on_map, saved_plan,
+import ./plan { Plan, Supplies }
+import ./testing/fixtures {
+  across, banked_valley_town, drains_through, key_building, point, valley_town, with_spare,
 }
-import ./plan {
-  Plan, Supplies, across, banked_valley_town, drains_through, key_building, point, valley_town,
-  with_spare,
+import ./testing/steps {
+  ask_for, click_square, drag, enter, hold, move_up, open_plan, protected_on_map, saved_plan,
 }
 
 with test_tabs

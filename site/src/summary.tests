@@ -2,20 +2,22 @@
 import test_tabs { BrowserTab, css }
 
 import ./grid { Area, Height, square_count }
-import ./helpers { enter, open_plan, protected_on_map, saved_plan }
-import ./plan { Building, Drain, Plan, Supplies, across, point, valley }
+import ./plan { Building, Drain, Plan, Supplies }
+import ./testing/fixtures { closed_valley, point, valley }
+import ./testing/steps { enter, open_plan, protected_on_map, saved_plan }
 
 with test_tabs
 
-fn closed_valley() -> Plan {
+// The closed valley, with a plugged drain under its line.
+fn plugged_valley() -> Plan {
   drain = Drain { name: "Drain", grate: point(12, 20), outfall: point(12, 42), is_plugged: true }
-  Plan { ..valley(), lines: [across(9, 21, 30)], drains: [drain] }
+  Plan { ..closed_valley(), drains: [drain] }
 }
 
 fn headline(tab: BrowserTab) -> Text { tab.texts(css(".verdict h2")).join("") }
 
 test "the totals are the bags, and the hours to lay them and plug the drain" {
-  tab = open_plan(closed_valley())
+  tab = open_plan(plugged_valley())
   expect headline(tab) == "The plan holds"
   expect tab.is_visible("Every key building is protected, with 4,460 bags left over.")
   expect tab.texts(css(".figure")) == ["1,540", "130.4"]
@@ -23,7 +25,7 @@ test "the totals are the bags, and the hours to lay them and plug the drain" {
 }
 
 test "the plan stops holding at the first bag or hour that's missing" {
-  tab = open_plan(closed_valley())
+  tab = open_plan(plugged_valley())
   enter(tab, "Bags in the pile", "1540")
   expect headline(tab) == "The plan holds" and tab.count(css(".over")) == 0
   enter(tab, "Bags in the pile", "1539")
@@ -39,7 +41,7 @@ test "the plan stops holding at the first bag or hour that's missing" {
 }
 
 test "a plan that's short is only told that its lines would hold if they would" {
-  tab = open_plan(Plan { ..closed_valley(), supplies: Supplies { bags: 1000, crew: 1 } })
+  tab = open_plan(Plan { ..plugged_valley(), supplies: Supplies { bags: 1000, crew: 1 } })
   tab.click("Drain is plugged")
   expect headline(tab) == "1 of 1 key building flooded"
   expect not tab.has_text(css(".verdict"), "would hold")
@@ -52,21 +54,21 @@ test "a plan that's short is only told that its lines would hold if they would" 
 }
 
 test "the forecast and the margin both add courses" {
-  tab = open_plan(closed_valley())
+  tab = open_plan(plugged_valley())
   tab.type("Try a water level", "160")
   expect tab.texts(css(".figure"))[0] == "2,054"
   enter(tab, "Safety margin", "0.11")
   expect tab.texts(css(".figure"))[0] == "2,640"
   tab.click("Undo")
   tab.click("Undo")
-  expect saved_plan(tab) == closed_valley()
+  expect saved_plan(tab) == plugged_valley()
 }
 
 test "a crew of nobody, or a pile that isn't a number, is turned down" {
-  tab = open_plan(closed_valley())
+  tab = open_plan(plugged_valley())
   enter(tab, "People in the crew", "0")
   enter(tab, "Bags in the pile", "lots")
-  expect saved_plan(tab) == closed_valley() and headline(tab) == "The plan holds"
+  expect saved_plan(tab) == plugged_valley() and headline(tab) == "The plan holds"
 }
 
 test "each supply is taken up to its limits, and a refusal gives them" {
@@ -78,7 +80,7 @@ test "each supply is taken up to its limits, and a refusal gives them" {
     ("People in the crew", 1, 10_000, "1 to 10,000"),
     ("Bags an hour each", 1, 200, "1 to 200"),
   )
-  tab = open_plan(closed_valley())
+  tab = open_plan(plugged_valley())
   for taken in [low, high] {
     before = saved_plan(tab)
     enter(tab, field, "{taken}")
@@ -96,7 +98,7 @@ test "each supply is taken up to its limits, and a refusal gives them" {
 }
 
 test "a count may be typed with commas, and its field follows Undo" {
-  tab = open_plan(closed_valley())
+  tab = open_plan(plugged_valley())
   enter(tab, "Bags in the pile", " 5,500 ")
   expect saved_plan(tab).supplies.bags == 5500 and tab.is_focused("Bags in the pile")
   tab.click("Undo")
@@ -113,13 +115,13 @@ test "a plan with no sea or no buildings isn't said to hold" {
   expect dry.texts(css(".buildings small")) == ["There's no sea to check against"]
   expect headline(open_plan(Plan { ..valley(), buildings: [] })) == "No building is marked"
 
-  var unmarked = closed_valley()
+  var unmarked = plugged_valley()
   unmarked.buildings[0].matters = false
   expect headline(open_plan(unmarked)) == "No building is marked"
 }
 
 test "each key building says how deep it floods, or how high a sea it would stand" {
-  var plan = closed_valley()
+  var plan = plugged_valley()
   plan.ground[point(16, 12).square()] = 80
   plan.buildings.insert(0, Building {
     name: "Shed",

@@ -1,5 +1,5 @@
-import ./grid { span }
-import ./plan { Drain, Wall, across, point, valley }
+import ./plan { Drain, Wall }
+import ./testing/fixtures { across, point, span, valley }
 
 fn busy_valley() -> Plan {
   Plan {

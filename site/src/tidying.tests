@@ -1,7 +1,7 @@
 import ./cuts
 import ./estimate { Estimate }
-import ./grid { Height, column_of, row_of, span }
-import ./plan { drains_through, key_building, point, valley_town }
+import ./grid { Height, column_of, row_of }
+import ./testing/fixtures { drains_through, key_building, point, span, valley_town }
 
 fn need_of(plan: Plan) -> Need {
   Need { level: plan.forecast, squares: plan.buildings[0].area.squares() }

@@ -1,5 +1,6 @@
 import ./additions { Additions }
-import ./model { Model, drawn_town }
+import ./testing/drawn_towns { drawn_town }
+import ./testing/model { Model }
 
 test "a trial leaks just when the model's water gets in" (
   seed: u32,

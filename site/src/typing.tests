@@ -3,9 +3,9 @@ import json
 import test_tabs { BrowserTab, css }
 
 import ./geometry
-import ./grid { span }
-import ./helpers { click_square, open_plan, protected_on_map, saved_plan }
-import ./plan { Plan, Wall, valley }
+import ./plan { Plan, Wall }
+import ./testing/fixtures { span, valley }
+import ./testing/steps { click_square, open_plan, protected_on_map, saved_plan }
 
 with test_tabs
 

@@ -1,6 +1,7 @@
-import ./grid { span }
-import ./model { drawn_town }
-import ./plan { Drain, Line, Wall, across, drains_through, point, quay_town, valley }
+import ./grid
+import ./plan { Drain, Line, Wall }
+import ./testing/drawn_towns { drawn_town }
+import ./testing/fixtures { across, drains_through, point, quay_town, span, valley }
 import ./towns
 
 fn ways_of(plan: Plan) -> List<Way> { ways_in(plan, protection.assess(plan).flood) }

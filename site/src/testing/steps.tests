@@ -1,9 +1,9 @@
-// Steps that the page tests share.
+// What the page tests do to the page.
 import json
 import test_tabs { BrowserTab, css, open_blank_tab }
 
-import ./geometry
-import ./plan { Plan }
+import ../geometry
+import ../plan { Plan }
 
 pub fn open_plan(plan: Plan) -> BrowserTab {
   tab = open_blank_tab()
@@ -56,8 +56,8 @@ pub fn move_up(tab: BrowserTab, building: Str) {
 }
 
 // Asks for a suggestion by this button, and waits for the answer.
-pub fn ask_for(tab: BrowserTab, way: Str) {
-  tab.click(way)
+pub fn ask_for(tab: BrowserTab, button: Str) {
+  tab.click(button)
   expect test_tabs.becomes_true(10s, () => tab.is_visible("Dismiss"))
 }
 
