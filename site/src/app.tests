@@ -3,7 +3,8 @@ import test_tabs { css, open_tab }
 
 import ./plan { Plan }
 import ./testing/fixtures { valley }
-import ./testing/steps { enter, open_plan, saved_plan }
+import ./testing/readings { saved_plan }
+import ./testing/steps { enter, open_file, open_plan, pick_from_new }
 
 with test_tabs
 
@@ -37,11 +38,9 @@ test "a plan that's downloaded opens again as it was" {
   expect file.name == "Friday.json"
 
   tab.click("Clinic")
-  tab.click("New")
-  tab.click("An empty shore")
+  pick_from_new(tab, "An empty shore")
   expect tab.is_visible("No building is marked") and tab.value("Plan's name") == "New plan"
-  tab.add_file(file.name, "application/json", file.body)
-  tab.type(css("input[type=file]"), file.name)
+  open_file(tab, file.text())
   expect saved_plan(tab) == friday
   tab.click("Undo")
   expect tab.value("Plan's name") == "New plan"
@@ -55,8 +54,7 @@ test "a file that isn't a whole plan is refused" {
     `{"name":"Short","ground":[1,2,3]}`,
     json.encode(valley()).replace(`"x":14`, `"x":99`),
   )
-  tab.add_file("plan.json", "application/json", text.bytes)
-  tab.type(css("input[type=file]"), "plan.json")
+  open_file(tab, text)
   expect tab.is_visible("That file isn't a plan that was saved from this page.")
   expect saved_plan(tab) == valley()
 }

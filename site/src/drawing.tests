@@ -4,9 +4,8 @@ import test_tabs { css }
 
 import ./plan { Plan }
 import ./testing/fixtures { across, valley }
-import ./testing/steps {
-  click_square, drag, hold, open_plan, point_at, protected_on_map, saved_plan,
-}
+import ./testing/readings { protected_on_map, saved_plan }
+import ./testing/steps { click_square, drag, hold, open_plan, point_at }
 
 with test_tabs
 

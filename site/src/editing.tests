@@ -4,9 +4,8 @@ import test_tabs { css }
 import ./grid { Area, Point }
 import ./plan { Building, Line, Plan, Wall }
 import ./testing/fixtures { across, point, span, valley }
-import ./testing/steps {
-  click_square, drag, enter, open_plan, point_at, protected_on_map, saved_plan,
-}
+import ./testing/readings { protected_on_map, saved_plan }
+import ./testing/steps { click_square, drag, enter, open_heights_dialog, open_plan, point_at }
 
 with test_tabs
 
@@ -96,8 +95,7 @@ test "a double click selects a stretch, and doesn't zoom" {
 
 test "a table of heights replaces the ground, once its mistakes are mended" {
   tab = open_plan(valley())
-  tab.click("Ground")
-  tab.click("Enter heights…")
+  open_heights_dialog(tab)
   tab.type("Heights", "4 4\n-1")
   tab.click("Apply")
   expect tab.is_visible("Row 2 has 1 height, but the first has 2.") and saved_plan(tab) == valley()
@@ -115,10 +113,9 @@ test "a table of heights replaces the ground, once its mistakes are mended" {
 
 test "wider squares take more bags, and a dialog that's canceled changes nothing" {
   tab = open_plan(Plan { ..valley(), lines: [across(9, 21, 30)] })
-  tab.click("Ground")
   for button in ["Cancel", "Apply"] {
     expect tab.texts(css(".total")) == ["Total: 1,540 bags"]
-    tab.click("Enter heights…")
+    open_heights_dialog(tab)
     tab.type("Width of a square, in meters", "4")
     tab.click(button)
   }

@@ -3,15 +3,11 @@ import json
 import test_tabs { BrowserTab, css }
 
 import ./testing/fixtures { across, valley }
-import ./testing/steps { drag, open_file, open_plan, saved_plan }
+import ./testing/readings { saved_plan }
+import ./testing/steps { drag, open_file, open_plan, pick_from_new }
 import ./towns
 
 with test_tabs
-
-fn pick_from_new(tab: BrowserTab, item: Str) {
-  tab.click("New")
-  tab.click(item)
-}
 
 test "a plan that's replaced by the sample town can be had back after a reload" {
   tab = open_plan(valley())

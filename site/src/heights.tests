@@ -2,17 +2,16 @@
 import test_tabs { BrowserTab, css, open_tab }
 
 import ./testing/fixtures { valley }
-import ./testing/steps { drag, enter, open_plan, saved_plan }
+import ./testing/readings { saved_plan }
+import ./testing/steps { drag, enter, open_heights_dialog, open_plan, pick_from_new }
 
 with test_tabs
 
 // An empty shore that's been given these heights, and a key building near the north edge.
 fn surveyed(heights: Str, from: (Int, Int) = (33, 2), to: (Int, Int) = (38, 5)) -> BrowserTab {
   tab = open_tab("/")
-  tab.click("New")
-  tab.click("An empty shore")
-  tab.click("Ground")
-  tab.click("Enter heights…")
+  pick_from_new(tab, "An empty shore")
+  open_heights_dialog(tab)
   tab.paste("Heights", heights)
   tab.click("Apply")
   tab.click("Building")
@@ -99,8 +98,7 @@ test "a bank that's one entry thick holds up to its own height" {
 
 test "a row of nothing but tabs is refused between rows of heights, and skipped after them" {
   tab = open_plan(valley())
-  tab.click("Ground")
-  tab.click("Enter heights…")
+  open_heights_dialog(tab)
   tab.type("Heights", "1\t1\n\t\n-1\t-1")
   tab.click("Apply")
   expect saved_plan(tab) == valley()

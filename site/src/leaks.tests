@@ -3,7 +3,8 @@ import test_tabs { css, open_tab, wait }
 
 import ./plan { Drain, Plan }
 import ./testing/fixtures { across, point, valley }
-import ./testing/steps { drag, open_plan, protected_on_map }
+import ./testing/readings { protected_on_map }
+import ./testing/steps { drag, open_plan }
 
 with test_tabs
 

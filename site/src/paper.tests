@@ -1,15 +1,18 @@
 // Page tests that a printout shows just what its answers were worked out for.
 import test_tabs { BoundingBox, BrowserTab, css, wait }
 
-import ./entries { Field }
-import ./testing/steps { answers, open_finished_saltby, open_plan, refusals }
+import ./testing/number_fields { Field }
+import ./testing/readings { answers, refusals }
+import ./testing/steps { open_finished_saltby, open_plan }
 import ./towns
 
 with test_tabs
 
 const printed_fields = Field.all.filter(field => field is not (:wall | :new_walls | :brush))
 
-fn figures(tab: BrowserTab) -> List<Text> { printed_fields.map(field => tab.value(field.label)) }
+fn field_values(tab: BrowserTab) -> List<Text> {
+  printed_fields.map(field => tab.value(field.label))
+}
 
 test "an entry that's still in its field is taken before printing, by the page or the browser" {
   set_time_limit(2m)
@@ -35,12 +38,12 @@ test "whatever is half typed, the paper is the same as that of the plan that's s
   for text in ["{field.taken} or so", field.taken] {
     tab.type(field.label, text)
     tab.set_printing(true)
-    paper = (figures(tab), tab.texts(css("main")))
+    paper = (field_values(tab), tab.texts(css("main")))
     expect tab.count(css("input[inputmode]")) == printed_fields.size
     tab.set_printing(false)
     tab.reload()
     tab.set_printing(true)
-    expect paper == (figures(tab), tab.texts(css("main")))
+    expect paper == (field_values(tab), tab.texts(css("main")))
     tab.set_printing(false)
   }
 }

@@ -3,7 +3,8 @@ import test_tabs { BrowserTab, css }
 
 import ./plan { Plan }
 import ./testing/fixtures { across, valley_town }
-import ./testing/steps { click_square, drag, move_up, open_plan, saved_plan }
+import ./testing/readings { saved_plan }
+import ./testing/steps { click_square, drag, move_up, open_plan }
 
 type Few = Int where 0 <= it < 3
 type Step = toggle(Few) | shift(Few, Few)

@@ -4,7 +4,8 @@ import test_tabs { BrowserTab, css }
 
 import ./survey
 import ./testing/fixtures { valley }
-import ./testing/steps { open_plan, saved_plan }
+import ./testing/readings { saved_plan }
+import ./testing/steps { open_heights_dialog, open_plan }
 import ./units { Meters }
 
 with test_tabs
@@ -14,8 +15,7 @@ const warning = "The spacing differs by more than 5% between the two ways. If yo
 
 fn open_dialog() -> BrowserTab {
   tab = open_plan(valley())
-  tab.click("Ground")
-  tab.click("Enter heights…")
+  open_heights_dialog(tab)
   tab
 }
 
@@ -23,7 +23,7 @@ fn heights(rows: Int, columns: Int) -> Text {
   ("3 ".repeat(columns) + "\n").repeat(rows - 1) + "-1 ".repeat(columns)
 }
 
-fn said(tab: BrowserTab) -> List<Text> { tab.texts(css(".spacing p")) }
+fn spacing_notes(tab: BrowserTab) -> List<Text> { tab.texts(css(".spacing p")) }
 
 fn apart(west_to_east: Str, north_to_south: Str) -> Text {
   "The entries will be {west_to_east} m apart from west to east, and {north_to_south} m from north to south."
@@ -39,9 +39,9 @@ test "a square survey gets its spacing and a warning, typed or loaded, and can s
   }
 
   tab.type(width_field, "1.35")
-  expect said(tab) == [apart("3.99", "2.64"), warning]
+  expect spacing_notes(tab) == [apart("3.99", "2.64"), warning]
   tab.type(width_field, "2")
-  expect said(tab) == [apart("5.92", "3.92"), warning] and saved_plan(tab) == valley()
+  expect spacing_notes(tab) == [apart("5.92", "3.92"), warning] and saved_plan(tab) == valley()
   tab.click("Apply")
   expect saved_plan(tab).ground == survey.read(heights(25, 25))
 }
@@ -49,14 +49,14 @@ test "a square survey gets its spacing and a warning, typed or loaded, and can s
 test "a table of the map's shape gets no warning, and one with a row fewer does" {
   tab = open_dialog()
   tab.click("Fill in the present heights")
-  expect said(tab) == [apart("2.00", "2.00")]
+  expect spacing_notes(tab) == [apart("2.00", "2.00")]
   tab.type(width_field, "1.35")
   tab.type("Heights", "")
   tab.paste("Heights", heights(17, 25))
-  expect said(tab) == [apart("3.99", "3.97")]
+  expect spacing_notes(tab) == [apart("3.99", "3.97")]
   tab.type("Heights", "")
   tab.paste("Heights", heights(16, 25))
-  expect said(tab) == [apart("3.99", "4.23"), warning]
+  expect spacing_notes(tab) == [apart("3.99", "4.23"), warning]
 }
 
 // The first four shapes are the extremes, and the next four are just either side of 5%.
@@ -69,14 +69,14 @@ test "any table gets the spacing that its shape gives it, and a warning just if 
   tab = open_dialog()
   for (rows, columns) in shapes {
     tab.type("Heights", "")
-    expect said(tab).is_empty()
+    expect spacing_notes(tab).is_empty()
     tab.paste("Heights", heights(rows, columns))
     for width in [50, 2000, 50 + rng.below(1951)] {
       tab.type(width_field, "{Meters.units(width)}")
       (across, down) = (F64(71 * width) / F64(columns - 1), F64(47 * width) / F64(rows - 1))
       figures = apart((across.round() / 100.0).to_fixed(2), (down.round() / 100.0).to_fixed(2))
       is_uneven = across > down * 1.05 or down > across * 1.05
-      expect said(tab) == if is_uneven { [figures, warning].list() } else { [figures] }
+      expect spacing_notes(tab) == if is_uneven { [figures, warning].list() } else { [figures] }
     }
   }
 }
@@ -86,8 +86,9 @@ test "a width that's refused gives no spacing, and nor does a table that can't b
   tab.paste("Heights", heights(25, 25))
   tab.type(width_field, "1,35")
   tab.press("tab")
-  expect said(tab) == [warning] and tab.is_visible("A square must be from 0.50 m to 20.00 m wide.")
+  expect spacing_notes(tab) == [warning]
+    and tab.is_visible("A square must be from 0.50 m to 20.00 m wide.")
   tab.type(width_field, "1.35")
   tab.type("Heights", "3 3\n-1")
-  expect said(tab).is_empty() and tab.count(css(".alert")) == 0
+  expect spacing_notes(tab).is_empty() and tab.count(css(".alert")) == 0
 }

@@ -3,12 +3,10 @@ import json
 import test_tabs { BrowserTab, css, open_tab }
 
 import ./testing/fixtures { valley_town_with_lines, with_spare }
-import ./testing/steps { enter, open_file, open_plan, saved_plan }
+import ./testing/readings { gauges, headline, saved_plan }
+import ./testing/steps { enter, open_file, open_plan, pick_from_new }
 
 with test_tabs
-
-fn figures(tab: BrowserTab) -> List<Text> { tab.texts(css(".figure")) }
-fn headline(tab: BrowserTab) -> Text { tab.texts(css(".verdict h2")).join("") }
 
 test "the bags and the hours include the spares, and the stack and its sea stay as they were" {
   tab = open_plan(valley_town_with_lines(1))
@@ -20,7 +18,7 @@ test "the bags and the hours include the spares, and the stack and its sea stay 
   ] {
     enter(tab, "Spare bags", "{percent}")
     remark: List<Text> = if percent == 0 { [] } else { ["Includes {percent}% spare"] }
-    expect figures(tab) == [bags, hours]
+    expect gauges(tab) == [bags, hours]
     expect tab.texts(css(".gauges > :first-child .note")) == ["of 9,000 in the pile"] + remark
     expect tab.texts(css(".total, .total + small")) == ["Total: {bags} bags"] + remark
     expect tab.texts(css("tbody td, tbody th")) == ["A1", "12.0 m", "1.10 m", "11 bags", bags, ""]
@@ -32,10 +30,10 @@ test "the bags and the hours include the spares, and the stack and its sea stay 
 
 test "the verdict and the outlook allow for the spares" {
   tab = open_plan(valley_town_with_lines(3))
-  expect headline(tab) == "The plan holds" and figures(tab)[0] == "8,800"
+  expect headline(tab) == "The plan holds" and gauges(tab)[0] == "8,800"
   expect tab.has_text(css(".reach"), "for a forecast of up to 1.90 m.")
   enter(tab, "Spare bags", "10")
-  expect headline(tab) == "680 bags short" and figures(tab) == ["9,680", "806.7"]
+  expect headline(tab) == "680 bags short" and gauges(tab) == ["9,680", "806.7"]
   expect tab.has_text(css(".reach"), "for a forecast of up to 1.80 m.")
   enter(tab, "Bags in the pile", "9680")
   expect headline(tab) == "The plan holds"
@@ -47,38 +45,37 @@ test "a share is refused outside its limits, and is undone, saved and downloaded
   for text in ["51", "-1", "2.5", "ten"] {
     enter(tab, "Spare bags", text)
     expect tab.is_visible("Spare bags must be a whole number from 0 to 50.")
-    expect figures(tab)[0] == "2,825" and tab.value("Spare bags") == "7"
+    expect gauges(tab)[0] == "2,825" and tab.value("Spare bags") == "7"
     tab.click("Dismiss")
   }
 
   tab.click("Undo")
-  expect figures(tab)[0] == "2,640" and tab.value("Spare bags") == "0" and tab.is_disabled("Undo")
+  expect gauges(tab)[0] == "2,640" and tab.value("Spare bags") == "0" and tab.is_disabled("Undo")
   tab.click("Redo")
-  expect figures(tab)[0] == "2,825"
+  expect gauges(tab)[0] == "2,825"
   tab.reload()
-  expect figures(tab)[0] == "2,825"
+  expect gauges(tab)[0] == "2,825"
 
   tab.click("Download")
   file = tab.downloads()[0]
-  tab.click("New")
-  tab.click("An empty shore")
+  pick_from_new(tab, "An empty shore")
   expect tab.value("Spare bags") == "0"
   open_file(tab, file.text())
-  expect figures(tab)[0] == "2,825" and tab.value("Spare bags") == "7"
+  expect gauges(tab)[0] == "2,825" and tab.value("Spare bags") == "7"
   enter(tab, "Hours until the surge", "300")
   expect tab.is_visible("Hours until the surge must be a whole number from 1 to 240.")
 }
 
 test "Saltby and a plan from before there were spares have none, and a file can't have too many" {
   tab = open_tab("/")
-  expect tab.value("Spare bags") == "0" and figures(tab)[0] == "3,024"
+  expect tab.value("Spare bags") == "0" and gauges(tab)[0] == "3,024"
   enter(tab, "Spare bags", "20")
 
   text = json.encode(with_spare(valley_town_with_lines(1), 7))
   open_file(tab, text.replace(`"spare_percent":7`, `"spare_percent":51`))
   expect tab.is_visible("That file isn't a plan that was saved from this page.")
   open_file(tab, text.replace(`,"spare_percent":7`, ""))
-  expect tab.value("Spare bags") == "0" and figures(tab) == ["2,640", "220.0"]
+  expect tab.value("Spare bags") == "0" and gauges(tab) == ["2,640", "220.0"]
   expect saved_plan(tab) == valley_town_with_lines(1)
 }
 
@@ -87,5 +84,5 @@ test "a printout has the share, and the bags with their spares" {
   tab.set_printing(true)
   expect tab.is_visible("Spare bags") and tab.value("Spare bags") == "7"
   expect tab.texts(css(".total, .total + small")) == ["Total: 2,825 bags", "Includes 7% spare"]
-  expect tab.is_visible(css(".note", text: "Includes 7% spare")) and figures(tab)[0] == "2,825"
+  expect tab.is_visible(css(".note", text: "Includes 7% spare")) and gauges(tab)[0] == "2,825"
 }

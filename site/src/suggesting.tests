@@ -8,9 +8,8 @@ import ./plan { Plan, Supplies }
 import ./testing/fixtures {
   across, banked_valley_town, drains_through, key_building, point, valley_town, with_spare,
 }
-import ./testing/steps {
-  ask_for, click_square, drag, enter, hold, move_up, open_plan, protected_on_map, saved_plan,
-}
+import ./testing/readings { protected_on_map, saved_plan }
+import ./testing/steps { ask_for, click_square, drag, enter, hold, move_up, open_file, open_plan }
 
 with test_tabs
 
@@ -36,8 +35,8 @@ test "a suggestion changes nothing until it's accepted, which is one step to und
   tab.click("Accept")
   expect own_figures(tab) == ["The plan holds", "8,800", "733.4"] and not has_answer(tab)
   expect protected_on_map(tab) == ["Clinic", "Depot", "Pumps"]
-  for way in ["Keep my lines", "Start afresh"] {
-    ask_for(tab, way)
+  for button in ["Keep my lines", "Start afresh"] {
+    ask_for(tab, button)
     expect said(tab) == ["Your plan fits, and nothing better was found."]
     expect not tab.is_visible("Accept")
   }
@@ -171,7 +170,7 @@ test "the page says what stands in the way of any suggestion" {
   plugged =
     additions.with_every_plug(Plan { ..own, drains: drains_through([point(12, 9), point(12, 43)]) })
   late = Plan { ..plugged, supplies: Supplies { crew: 1, hours_left: 1 } }
-  (plan, way, words) = each(
+  (plan, button, words) = each(
     (
       Plan { ..own, ground: List<Height>.filled(square_count, 100) },
       "Keep my lines",
@@ -194,7 +193,7 @@ test "the page says what stands in the way of any suggestion" {
     ),
   )
   tab = open_plan(plan)
-  ask_for(tab, way)
+  ask_for(tab, button)
   expect said(tab) == [words] and not tab.is_visible("Accept")
 }
 
@@ -228,10 +227,7 @@ test "any change drops a suggestion or ends its search, and undoing that doesn't
     }
     "draw" => drag(tab, (20, 20), (25, 20))
     "undo" => tab.click("Undo")
-    "same file" => {
-      tab.add_file("plan.json", "application/json", friday.bytes)
-      tab.type(css("input[type=file]"), "plan.json")
-    }
+    "same file" => { open_file(tab, friday) }
     else => tab.store(:local, "plan", json.encode(valley_town()))
   }
 

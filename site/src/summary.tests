@@ -4,7 +4,8 @@ import test_tabs { BrowserTab, css }
 import ./grid { Area, Height, square_count }
 import ./plan { Building, Drain, Plan, Supplies }
 import ./testing/fixtures { closed_valley, point, valley }
-import ./testing/steps { enter, open_plan, protected_on_map, saved_plan }
+import ./testing/readings { gauges, headline, protected_on_map, saved_plan }
+import ./testing/steps { enter, open_plan }
 
 with test_tabs
 
@@ -14,13 +15,11 @@ fn plugged_valley() -> Plan {
   Plan { ..closed_valley(), drains: [drain] }
 }
 
-fn headline(tab: BrowserTab) -> Text { tab.texts(css(".verdict h2")).join("") }
-
 test "the totals are the bags, and the hours to lay them and plug the drain" {
   tab = open_plan(plugged_valley())
   expect headline(tab) == "The plan holds"
   expect tab.is_visible("Every key building is protected, with 4,460 bags left over.")
-  expect tab.texts(css(".figure")) == ["1,540", "130.4"]
+  expect gauges(tab) == ["1,540", "130.4"]
   expect tab.texts(css(".note")) == ["of 6,000 in the pile", "5.5 of 24 h, with 24 people"]
 }
 
@@ -56,9 +55,9 @@ test "a plan that's short is only told that its lines would hold if they would" 
 test "the forecast and the margin both add courses" {
   tab = open_plan(plugged_valley())
   tab.type("Try a water level", "160")
-  expect tab.texts(css(".figure"))[0] == "2,054"
+  expect gauges(tab)[0] == "2,054"
   enter(tab, "Safety margin", "0.11")
-  expect tab.texts(css(".figure"))[0] == "2,640"
+  expect gauges(tab)[0] == "2,640"
   tab.click("Undo")
   tab.click("Undo")
   expect saved_plan(tab) == plugged_valley()
@@ -142,7 +141,7 @@ test "each key building says how deep it floods, or how high a sea it would stan
   expect tab.texts(css(".buildings .badge")) == ["Flooded", "Protected"]
   expect tab.texts(css(".buildings small"))
     == ["Water up to 0.70 m deep", "Floods above a sea of 1.00 m", "Dry up to a sea of 4.00 m"]
-  expect tab.texts(css(".drains label")) == ["Open"] and tab.texts(css(".figure"))[1] == "128.4"
+  expect tab.texts(css(".drains label")) == ["Open"] and gauges(tab)[1] == "128.4"
   tab.click("School")
   expect tab.value("Building's name") == "School"
 }

@@ -5,7 +5,8 @@ import test_tabs { BrowserTab, css }
 import ./geometry
 import ./plan { Plan, Wall }
 import ./testing/fixtures { span, valley }
-import ./testing/steps { click_square, open_plan, protected_on_map, saved_plan }
+import ./testing/readings { protected_on_map, saved_plan }
+import ./testing/steps { click_square, open_heights_dialog, open_plan }
 
 with test_tabs
 
@@ -63,11 +64,10 @@ test "a click lands, though the entry before it moves the cards" {
 
 test "a table that's half typed is still there after Escape" {
   tab = open_plan(valley())
-  tab.click("Ground")
-  tab.click("Enter heights…")
+  open_heights_dialog(tab)
   tab.type("Heights", "4 4 4\n-1 -1")
   tab.press("escape")
-  tab.click("Enter heights…")
+  open_heights_dialog(tab)
   expect tab.value("Heights") == "4 4 4\n-1 -1"
 }
 
@@ -77,8 +77,7 @@ test "only Apply or Cancel clears a table, whether it's typed or loaded" {
   (is_loaded, way_out) = (each(false, true), each("escape", "Cancel", "Apply"))
   heights = "4,4\n-1,-1"
   tab = open_plan(valley())
-  tab.click("Ground")
-  tab.click("Enter heights…")
+  open_heights_dialog(tab)
   if is_loaded {
     tab.add_file("survey.csv", "text/csv", heights.bytes)
     tab.type(css("dialog input[type=file]"), "survey.csv")
@@ -90,7 +89,6 @@ test "only Apply or Cancel clears a table, whether it's typed or loaded" {
   expect (saved_plan(tab) == valley()) == (way_out != "Apply")
 
   tab.click("Wall")
-  tab.click("Ground")
-  tab.click("Enter heights…")
+  open_heights_dialog(tab)
   expect tab.value("Heights") == if way_out == "escape" { heights } else { "" }
 }

@@ -12,13 +12,19 @@ pub fn open_plan(plan: Plan) -> BrowserTab {
   tab
 }
 
-pub fn saved_plan(tab: BrowserTab) -> Plan {
-  json.try_decode<Plan>(tab.stored(:local, "plan") else "") else panic("no plan is saved")
-}
-
 pub fn open_file(tab: BrowserTab, text: Str) {
   tab.add_file("plan.json", "application/json", text.bytes)
   tab.type(css("input[type=file]"), "plan.json")
+}
+
+pub fn open_heights_dialog(tab: BrowserTab) {
+  tab.click("Ground")
+  tab.click("Enter heights…")
+}
+
+pub fn pick_from_new(tab: BrowserTab, item: Str) {
+  tab.click("New")
+  tab.click(item)
 }
 
 pub fn point_at(tab: BrowserTab, x: Int, y: Int) {
@@ -45,10 +51,6 @@ pub fn enter(tab: BrowserTab, field: Str, text: Str) {
   tab.press("enter")
 }
 
-pub fn protected_on_map(tab: BrowserTab) -> List<Text> {
-  tab.texts(css("#map .matters[data-status=protected]"))
-}
-
 // Moves a key building one place up the list, by the keys.
 pub fn move_up(tab: BrowserTab, building: Str) {
   tab.focus("Move {building}")
@@ -67,12 +69,4 @@ pub fn open_finished_saltby() -> BrowserTab {
   ask_for(tab, "Keep my lines")
   tab.click("Accept")
   tab
-}
-
-// The verdict, and the total of bags.
-pub fn answers(tab: BrowserTab) -> List<Text> { tab.texts(css(".verdict h2, .total")) }
-
-// The notices of errors, without the crosses that dismiss them.
-pub fn refusals(tab: BrowserTab) -> List<Text> {
-  tab.texts(css("[data-kind=error]")).map(text => text.replace(" ×", ""))
 }
