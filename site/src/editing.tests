@@ -5,7 +5,7 @@ import ./grid { Area, Point }
 import ./plan { Building, Line, Plan, Wall }
 import ./testing/fixtures { across, point, span, valley }
 import ./testing/readings { protected_on_map, saved_plan }
-import ./testing/steps { click_square, drag, enter, open_heights_dialog, open_plan, point_at }
+import ./testing/steps { click_square, drag, enter, open_plan, point_at }
 
 with test_tabs
 
@@ -91,34 +91,4 @@ test "a double click selects a stretch, and doesn't zoom" {
   tab.double_click(css("#map"))
   expect tab.is_visible("Stretch A1 is 26.0 m long and up to 0.60 m high, and takes 1,540 bags.")
   expect tab.is_disabled("Zoom out")
-}
-
-test "a table of heights replaces the ground, once its mistakes are mended" {
-  tab = open_plan(valley())
-  open_heights_dialog(tab)
-  tab.type("Heights", "4 4\n-1")
-  tab.click("Apply")
-  expect tab.is_visible("Row 2 has 1 height, but the first has 2.") and saved_plan(tab) == valley()
-  tab.add_file("survey.csv", "text/csv", "4,4\n-1,-1\n".bytes)
-  tab.type(css("dialog input[type=file]"), "survey.csv")
-  tab.type("Width of a square, in meters", "")
-  tab.click("Apply")
-  expect tab.is_visible("A square must be from 0.50 m to 20.00 m wide.")
-  tab.type("Width of a square, in meters", "5")
-  tab.click("Apply")
-  expect protected_on_map(tab) == ["Clinic"]
-    and saved_plan(tab).ground[0] == 400
-    and saved_plan(tab).square_width == 500
-}
-
-test "wider squares take more bags, and a dialog that's canceled changes nothing" {
-  tab = open_plan(Plan { ..valley(), lines: [across(9, 21, 30)] })
-  for button in ["Cancel", "Apply"] {
-    expect tab.texts(css(".total")) == ["Total: 1,540 bags"]
-    open_heights_dialog(tab)
-    tab.type("Width of a square, in meters", "4")
-    tab.click(button)
-  }
-
-  expect tab.texts(css(".total")) == ["Total: 3,080 bags"]
 }

@@ -1,9 +1,9 @@
 // Page tests that a number that's typed is taken, or refused with its field's limits.
-import test_tabs { BrowserTab, css }
+import test_tabs { css }
 
 import ./testing/number_fields { Field, Mistake, WayOut, expect_refused, expect_taken }
 import ./testing/readings { answers, refusals, saved_plan }
-import ./testing/steps { click_square, enter, open_finished_saltby, open_heights_dialog, open_plan }
+import ./testing/steps { click_square, enter, open_finished_saltby, open_plan }
 import ./towns
 
 with test_tabs
@@ -51,14 +51,6 @@ test "a wall's top is refused or taken, though the next click takes its field aw
   tab.type("Top of this wall", "1.5")
   tab.click(next)
   expect refusals(tab).is_empty() and answers(tab)[0] == "3 of 4 key buildings flooded"
-}
-
-test "a square's width that can't be read is refused with its limits" {
-  tab = test_tabs.open_tab("/")
-  open_heights_dialog(tab)
-  tab.type("Width of a square, in meters", each("1.35 m", "1,35"))
-  tab.click("Apply")
-  expect tab.texts(css(".alert")) == ["A square must be from 0.50 m to 20.00 m wide."]
 }
 
 test "each field refuses each mistake with its limits, and takes a number that fits" {

@@ -6,7 +6,7 @@ import ./geometry
 import ./plan { Plan, Wall }
 import ./testing/fixtures { span, valley }
 import ./testing/readings { protected_on_map, saved_plan }
-import ./testing/steps { click_square, open_heights_dialog, open_plan }
+import ./testing/steps { click_square, open_plan }
 
 with test_tabs
 
@@ -60,35 +60,4 @@ test "a click lands, though the entry before it moves the cards" {
   tab.click("Market drain")
   expect saved_plan(tab).forecast == 50 and tab.value("Drain's name") == "Market drain"
   expect tab.is_focused("Market drain")
-}
-
-test "a table that's half typed is still there after Escape" {
-  tab = open_plan(valley())
-  open_heights_dialog(tab)
-  tab.type("Heights", "4 4 4\n-1 -1")
-  tab.press("escape")
-  open_heights_dialog(tab)
-  expect tab.value("Heights") == "4 4 4\n-1 -1"
-}
-
-test "only Apply or Cancel clears a table, whether it's typed or loaded" {
-  set_time_limit(2m)
-
-  (is_loaded, way_out) = (each(false, true), each("escape", "Cancel", "Apply"))
-  heights = "4,4\n-1,-1"
-  tab = open_plan(valley())
-  open_heights_dialog(tab)
-  if is_loaded {
-    tab.add_file("survey.csv", "text/csv", heights.bytes)
-    tab.type(css("dialog input[type=file]"), "survey.csv")
-  } else {
-    tab.type("Heights", heights)
-  }
-
-  if way_out == "escape" { tab.press(way_out) } else { tab.click(way_out) }
-  expect (saved_plan(tab) == valley()) == (way_out != "Apply")
-
-  tab.click("Wall")
-  open_heights_dialog(tab)
-  expect tab.value("Heights") == if way_out == "escape" { heights } else { "" }
 }

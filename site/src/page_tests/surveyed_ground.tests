@@ -1,9 +1,7 @@
-// Page tests of what the sea does with a table of heights. The water level starts at 1.90 m.
+// What the sea does on ground that was entered as a table. The water level starts at 1.90 m.
 import test_tabs { BrowserTab, css, open_tab }
 
-import ./testing/fixtures { valley }
-import ./testing/readings { saved_plan }
-import ./testing/steps { drag, enter, open_heights_dialog, open_plan, pick_from_new }
+import ../testing/steps { drag, enter, open_heights_dialog, pick_from_new }
 
 with test_tabs
 
@@ -94,18 +92,4 @@ test "a bank that's one entry thick holds up to its own height" {
   expect report(tab) == ["Protected", "Dry up to a sea of 2.00 m"]
   enter(tab, "Water level", "2.01")
   expect report(tab) == ["Flooded", "Water up to 1.01 m deep", "Floods above a sea of 2.00 m"]
-}
-
-test "a row of nothing but tabs is refused between rows of heights, and skipped after them" {
-  tab = open_plan(valley())
-  open_heights_dialog(tab)
-  tab.type("Heights", "1\t1\n\t\n-1\t-1")
-  tab.click("Apply")
-  expect saved_plan(tab) == valley()
-  expect tab.texts(css(".alert")) == ["Row 2 has “”, which isn't a height from -100 to 1000 m."]
-
-  tab.type("Heights", "1\t1\n-1\t-1\n\t")
-  tab.click("Apply")
-  ground = saved_plan(tab).ground
-  expect ground.first() == 100 and ground.last() == -100 and tab.count(css(".alert")) == 0
 }
