@@ -1,7 +1,6 @@
 import json
 import test_tabs { css, open_tab }
 
-import ./plan { Plan }
 import ./testing/fixtures { valley }
 import ./testing/readings { saved_plan }
 import ./testing/steps { enter, open_file, open_plan, pick_from_new }
@@ -91,32 +90,4 @@ test "the page fits a phone, and the whole map and its strip fit a laptop" {
   tab.click("Sandbags")
   strip = tab.bounding_box(css(".inspector"))
   expect strip.y + strip.height <= 722.0
-}
-
-test "a printout has the map and the work, and none of the tools" {
-  tab = open_tab("/")
-  expect tab.is_visible("Adjust") and tab.is_visible("Download")
-  tab.set_printing(true)
-  expect tab.is_visible("Map") and tab.is_visible("Stretches")
-  expect not tab.is_visible("Adjust") and not tab.is_visible("Download")
-}
-
-test "a printout has the ways in and the key buildings, but no buttons or hints for the screen" {
-  tab = open_tab("/")
-  hints = ["Plug it", "handle", "click", "Select", "Drag"]
-  expect hints.all(hint => tab.has_text(css("body"), hint))
-  tab.set_printing(true)
-  expect hints.filter(hint => tab.has_text(css("body"), hint)) == []
-  expect tab.texts(css(".ways strong")) == ["Up through Market drain", "Round the end of line B"]
-  expect tab.texts(css(".buildings .name")) == ["Clinic", "Care home", "Substation", "School"]
-  expect tab.has_text(css("body"), "The most important come first.")
-}
-
-test "on a printout, the empty lists don't say how to fill them" {
-  tab = open_plan(Plan { ..valley(), buildings: [] })
-  hints = ["Drag across the map", "Draw one"]
-  expect hints.all(hint => tab.has_text(css("body"), hint))
-  tab.set_printing(true)
-  expect hints.filter(hint => tab.has_text(css("body"), hint)) == []
-  expect tab.has_text(css("body"), "There are none yet.") and tab.is_visible("Total: 0 bags")
 }

@@ -2,36 +2,11 @@
 import test_tabs { css }
 
 import ./testing/number_fields { Field, Mistake, WayOut, expect_refused, expect_taken }
-import ./testing/readings { answers, refusals, saved_plan }
+import ./testing/readings { answers, finished_saltby_answers, refusals, saved_plan }
 import ./testing/steps { click_square, enter, open_finished_saltby, open_plan }
 import ./towns
 
 with test_tabs
-
-const holds: List<Text> = ["The plan holds", "Total: 3,496 bags"]
-
-test "a water level that can't be read is refused before the plan is printed or downloaded" {
-  set_time_limit(2m)
-
-  way_out = each("Print", "Download", "enter")
-  tab = open_finished_saltby()
-  for text in ["2.40 m", "2,40", "2.405"] {
-    tab.type("Water level", text)
-    if way_out == "enter" { tab.press("enter") }
-    tab.click(if way_out == "Download" { "Download" } else { "Print" })
-    expect refusals(tab) == ["Water level must be from 0.10 m to 10.00 m."]
-    tab.click("Dismiss")
-    for is_printing in [true, false] {
-      tab.set_printing(is_printing)
-      expect tab.value("Water level") == "1.90" and answers(tab) == holds
-      expect tab.is_visible("Every key building is protected, with 1,504 bags left over.")
-    }
-  }
-
-  tab.type("Safety margin", "50 cm")
-  tab.click("Print")
-  expect refusals(tab) == ["Safety margin must be from 0.00 m to 1.00 m."]
-}
 
 test "a wall's top is refused or taken, though the next click takes its field away" {
   set_time_limit(2m)
@@ -43,7 +18,7 @@ test "a wall's top is refused or taken, though the next click takes its field aw
     tab.type("Top of this wall", text)
     tab.click(next)
     expect refusals(tab) == ["Top of this wall must be from -100.00 m to 1000.00 m."]
-    expect saved_plan(tab).walls[2].top == 240 and answers(tab) == holds
+    expect saved_plan(tab).walls[2].top == 240 and answers(tab) == finished_saltby_answers
     tab.click("Dismiss")
   }
 

@@ -1,6 +1,6 @@
 // Page tests of the share of spare bags.
 import json
-import test_tabs { BrowserTab, css, open_tab }
+import test_tabs { css, open_tab }
 
 import ./testing/fixtures { valley_town_with_lines, with_spare }
 import ./testing/readings { gauges, headline, saved_plan }
@@ -77,12 +77,4 @@ test "Saltby and a plan from before there were spares have none, and a file can'
   open_file(tab, text.replace(`,"spare_percent":7`, ""))
   expect tab.value("Spare bags") == "0" and gauges(tab) == ["2,640", "220.0"]
   expect saved_plan(tab) == valley_town_with_lines(1)
-}
-
-test "a printout has the share, and the bags with their spares" {
-  tab = open_plan(with_spare(valley_town_with_lines(1), 7))
-  tab.set_printing(true)
-  expect tab.is_visible("Spare bags") and tab.value("Spare bags") == "7"
-  expect tab.texts(css(".total, .total + small")) == ["Total: 2,825 bags", "Includes 7% spare"]
-  expect tab.is_visible(css(".note", text: "Includes 7% spare")) and gauges(tab)[0] == "2,825"
 }

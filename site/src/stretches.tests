@@ -41,16 +41,6 @@ test "a stretch is picked from the table and removed, until there are none" {
   expect tab.texts(css(".total")) == ["Total: 0 bags"]
 }
 
-test "a long line's stretches can all be reached, and add up to the total" {
-  corners = List.filled_by(31, i => point(10 + i % 2 * 10, 8 + i))
-  tab = open_plan(Plan { ..valley(), buildings: [], lines: [Line { corners }] })
-  tab.set_printing(true)
-
-  // Each is 22.09 m long at 70 bags a meter, which rounds up to 1,547.
-  expect tab.texts(css("tbody strong")) == List<Text>.filled(30, "1,547")
-  expect tab.texts(css(".total")) == ["Total: 46,410 bags"]
-}
-
 test "the largest stretch in the deepest water is still counted exactly" {
   ground = List<grid.Height>.filled(grid.square_count, grid.lowest)
   tab = open_plan(Plan {

@@ -270,7 +270,7 @@ test "Saltby's suggestion is taken on a phone, and gives what it showed" {
   expect own_figures(tab) == shown[..3] and shown[0] == "The plan holds"
 }
 
-test "the map shows what would be laid, plugged and removed, but a printout has none of it" {
+test "the map shows what would be laid, plugged and removed" {
   tab = open_plan(Plan {
     ..valley_town(),
     lines: [across(20, 24, 25)],
@@ -283,12 +283,7 @@ test "the map shows what would be laid, plugged and removed, but a printout has 
   expect ["cx", "cy"].map(name => tab.attribute(css(".to-plug"), name) else "") == ["250", "190"]
   ask_for(tab, "Start afresh")
   expect tab.attribute(css(".going"), "d") == "M410 510L490 510"
-  expect tab.is_visible(css(".to-plug")) and tab.is_visible("Move Clinic")
-
-  tab.set_printing(true)
-  for hidden in [".to-plug", ".suggest"] { expect not tab.is_visible(css(hidden)) }
-  expect not tab.is_visible("Move Clinic") and tab.texts(css(".total")) == ["Total: 0 bags"]
-  tab.set_printing(false)
+  expect tab.is_visible(css(".to-plug"))
   tab.click("Accept")
   expect tab.attribute(css("#map .bags"), "d") == "M210 770L310 770"
   expect tab.count(css(".suggested")) == 0 and tab.is_checked("Drain 1 is plugged")

@@ -52,6 +52,11 @@ pub fn quay_town() -> Plan {
   Plan { name: "Quay town", ground, forecast: 190, freeboard: 20, buildings: [clinic] }
 }
 
+// The quay town, with an open drain from its streets to the top of the quay.
+pub fn with_drain_to_the_quay() -> Plan {
+  Plan { ..quay_town(), drains: drains_through([point(20, 20), point(20, 39)]) }
+}
+
 // The quay town, with a slipway through its quay in columns 30 to 33, and a wall across that.
 pub fn slipway_town(top: Height) -> Plan {
   var plan = quay_town()

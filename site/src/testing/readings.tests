@@ -20,6 +20,8 @@ pub fn gauges(tab: BrowserTab) -> List<Text> { tab.texts(css(".figure")) }
 // The verdict, and the total of bags.
 pub fn answers(tab: BrowserTab) -> List<Text> { tab.texts(css(".verdict h2, .total")) }
 
+pub const finished_saltby_answers: List<Text> = ["The plan holds", "Total: 3,496 bags"]
+
 // The notices of errors, without the crosses that dismiss them.
 pub fn refusals(tab: BrowserTab) -> List<Text> {
   tab.texts(css("[data-kind=error]")).map(text => text.replace(" ×", ""))

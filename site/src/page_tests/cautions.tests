@@ -1,10 +1,10 @@
-// Page tests of the cautions, and of the verdict that goes with them.
+// The cautions, and the verdict that goes with them.
 import test_tabs { BrowserTab, css, open_tab }
 
-import ./plan { Plan }
-import ./testing/fixtures { drains_through, point, quay_town, slipway_town }
-import ./testing/readings { gauges, headline }
-import ./testing/steps { drag, enter, open_plan }
+import ../plan { Plan }
+import ../testing/fixtures { quay_town, slipway_town, with_drain_to_the_quay }
+import ../testing/readings { gauges, headline }
+import ../testing/steps { drag, enter, open_plan }
 
 with test_tabs
 
@@ -16,10 +16,6 @@ fn marked(tab: BrowserTab) -> (Int, Int) {
     name => (tab.attribute(css(".caution circle"), name) else "").to_int() else -20
   ) else panic("there are two")
   (x / 20, y / 20)
-}
-
-fn with_drain_to_the_quay() -> Plan {
-  Plan { ..quay_town(), drains: drains_through([point(20, 20), point(20, 39)]) }
 }
 
 test "the quay town holds, with no caution" {
@@ -85,14 +81,6 @@ test "three of Saltby's buildings share a thin margin, which is listed whatever 
   enter(tab, "Water level", "2.15")
   expect headline(tab) == "1,716 bags short"
   expect cautions(tab) == ["A thin margin: 0.03 m to spare", meaning]
-}
-
-test "a printout has the cautions, without their buttons" {
-  tab = open_plan(with_drain_to_the_quay())
-  expect tab.is_visible("Plug Drain 1")
-  tab.set_printing(true)
-  expect tab.is_visible("An open drain: Drain 1") and not tab.is_visible("Plug Drain 1")
-  expect tab.is_visible(css(".caution"))
 }
 
 test "a building gets each kind of caution, and each has its number on the map" {
