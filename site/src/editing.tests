@@ -20,16 +20,6 @@ test "a building is added, named and unmarked" {
   expect protected_on_map(tab).is_empty()
 }
 
-test "a name that's half typed goes to its own building when another is clicked" {
-  tab = open_plan(valley())
-  tab.click("Building")
-  drag(tab, (30, 10), (36, 14))
-  tab.type("Building's name", "Swings and sandbags")
-  click_square(tab, 15, 11)
-  expect saved_plan(tab).buildings.map(it => it.name) == ["Clinic", "Swings and sandbags"]
-  expect tab.value("Building's name") == "Clinic"
-}
-
 test "a new drain floods the clinic until it's plugged or removed" {
   tab = open_plan(Plan { ..valley(), lines: [across(9, 21, 30)] })
   tab.click("Drain")

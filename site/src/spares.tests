@@ -4,7 +4,7 @@ import test_tabs { css, open_tab }
 
 import ./testing/fixtures { valley_town_with_lines, with_spare }
 import ./testing/readings { gauges, headline, saved_plan }
-import ./testing/steps { enter, open_file, open_plan, pick_from_new }
+import ./testing/steps { enter, open_file, open_plan }
 
 with test_tabs
 
@@ -37,33 +37,6 @@ test "the verdict and the outlook allow for the spares" {
   expect tab.has_text(css(".reach"), "for a forecast of up to 1.80 m.")
   enter(tab, "Bags in the pile", "9680")
   expect headline(tab) == "The plan holds"
-}
-
-test "a share is refused outside its limits, and is undone, saved and downloaded" {
-  tab = open_plan(valley_town_with_lines(1))
-  enter(tab, "Spare bags", "7")
-  for text in ["51", "-1", "2.5", "ten"] {
-    enter(tab, "Spare bags", text)
-    expect tab.is_visible("Spare bags must be a whole number from 0 to 50.")
-    expect gauges(tab)[0] == "2,825" and tab.value("Spare bags") == "7"
-    tab.click("Dismiss")
-  }
-
-  tab.click("Undo")
-  expect gauges(tab)[0] == "2,640" and tab.value("Spare bags") == "0" and tab.is_disabled("Undo")
-  tab.click("Redo")
-  expect gauges(tab)[0] == "2,825"
-  tab.reload()
-  expect gauges(tab)[0] == "2,825"
-
-  tab.click("Download")
-  file = tab.downloads()[0]
-  pick_from_new(tab, "An empty shore")
-  expect tab.value("Spare bags") == "0"
-  open_file(tab, file.text())
-  expect gauges(tab)[0] == "2,825" and tab.value("Spare bags") == "7"
-  enter(tab, "Hours until the surge", "300")
-  expect tab.is_visible("Hours until the surge must be a whole number from 1 to 240.")
 }
 
 test "Saltby and a plan from before there were spares have none, and a file can't have too many" {

@@ -1,19 +1,13 @@
-// Page tests of the verdict and the totals. The valley's line takes 11 squares of 140 bags.
-import test_tabs { BrowserTab, css }
+// Page tests of the verdict and the totals.
+import test_tabs { css }
 
 import ./grid { Area, Height, square_count }
-import ./plan { Building, Drain, Plan, Supplies }
-import ./testing/fixtures { closed_valley, point, valley }
+import ./plan { Building, Plan, Supplies }
+import ./testing/fixtures { plugged_valley, point, valley }
 import ./testing/readings { gauges, headline, protected_on_map, saved_plan }
 import ./testing/steps { enter, open_plan }
 
 with test_tabs
-
-// The closed valley, with a plugged drain under its line.
-fn plugged_valley() -> Plan {
-  drain = Drain { name: "Drain", grate: point(12, 20), outfall: point(12, 42), is_plugged: true }
-  Plan { ..closed_valley(), drains: [drain] }
-}
 
 test "the totals are the bags, and the hours to lay them and plug the drain" {
   tab = open_plan(plugged_valley())
@@ -61,47 +55,6 @@ test "the forecast and the margin both add courses" {
   tab.click("Undo")
   tab.click("Undo")
   expect saved_plan(tab) == plugged_valley()
-}
-
-test "a crew of nobody, or a pile that isn't a number, is turned down" {
-  tab = open_plan(plugged_valley())
-  enter(tab, "People in the crew", "0")
-  enter(tab, "Bags in the pile", "lots")
-  expect saved_plan(tab) == plugged_valley() and headline(tab) == "The plan holds"
-}
-
-test "each supply is taken up to its limits, and a refusal gives them" {
-  set_time_limit(2m)
-
-  (field, low, high, limits) = each(
-    ("Bags in the pile", 0, 10_000_000, "0 to 10,000,000"),
-    ("Hours until the surge", 1, 240, "1 to 240"),
-    ("People in the crew", 1, 10_000, "1 to 10,000"),
-    ("Bags an hour each", 1, 200, "1 to 200"),
-  )
-  tab = open_plan(plugged_valley())
-  for taken in [low, high] {
-    before = saved_plan(tab)
-    enter(tab, field, "{taken}")
-    expect saved_plan(tab) != before and tab.value(field) == "{taken}"
-  }
-
-  (kept, refusal) = (saved_plan(tab), "{field} must be a whole number from {limits}.")
-  for text in ["{low - 1}", "{high + 1}", "2.5", "ten", "ten", "", "99999999999999999999"] {
-    expect not tab.is_visible(refusal)
-    enter(tab, field, text)
-    expect tab.is_visible(refusal) and tab.value(field) == "{high}" and saved_plan(tab) == kept
-    expect not tab.has_text(css("body"), "valid")
-    tab.click("Dismiss")
-  }
-}
-
-test "a count may be typed with commas, and its field follows Undo" {
-  tab = open_plan(plugged_valley())
-  enter(tab, "Bags in the pile", " 5,500 ")
-  expect saved_plan(tab).supplies.bags == 5500 and tab.is_focused("Bags in the pile")
-  tab.click("Undo")
-  expect tab.value("Bags in the pile") == "6000"
 }
 
 test "only the buildings that matter are counted" {

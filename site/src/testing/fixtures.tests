@@ -40,6 +40,12 @@ pub fn valley() -> Plan {
 // The valley, with a line across it that takes 11 squares of 140 bags.
 pub fn closed_valley() -> Plan { Plan { ..valley(), lines: [across(9, 21, 30)] } }
 
+// The closed valley, with a plugged drain under its line.
+pub fn plugged_valley() -> Plan {
+  drain = Drain { name: "Drain", grate: point(12, 20), outfall: point(12, 42), is_plugged: true }
+  Plan { ..closed_valley(), drains: [drain] }
+}
+
 // A town 1 m high, with a quay in rows 36 to 39 and a rim round the rest, both of 3 m. The sea is
 // beyond the quay. The forecast is 1.9 m, and the margin 0.2 m.
 pub fn quay_town() -> Plan {
