@@ -1,4 +1,5 @@
-// The ticket's cases, as figures. suggesting.tests reads them back from the page.
+// What's suggested, and what becomes of each key building. page_tests/suggesting.tests reads the
+// same figures back from the page.
 import random
 
 import ./grid { Height, Point }

@@ -1,9 +1,9 @@
-// Page tests that read the map's drawing back. A square is 20 wide, and its middle is 10 in.
-import test_tabs { BrowserTab, css }
+// The map's drawing, read back. A square is 20 wide, and its middle is 10 in.
+import test_tabs { BrowserTab, css, open_tab }
 
-import ./plan { Drain, Line, Plan, Wall }
-import ./testing/fixtures { across, point, span, valley }
-import ./testing/steps { open_plan }
+import ../plan { Drain, Line, Plan, Wall }
+import ../testing/fixtures { across, point, span, valley }
+import ../testing/steps { open_plan }
 
 with test_tabs
 
@@ -13,6 +13,14 @@ fn reach(tab: BrowserTab, selector: Str) -> (Int?, Int?) {
   numbers = path.replace("M", " ").replace("Q", " ").replace("Z", " ").words().list()
   heights = numbers.chunks(2).filter_map(pair => pair[1].to_int())
   (heights.min(), heights.max())
+}
+
+test "the map shows which buildings the forecast floods" {
+  tab = open_tab("/")
+  expect tab.texts(css(".matters[data-status=flooded]")) == ["Clinic", "Care home", "Substation"]
+  tab.type("Try a water level", "50")
+  expect tab.count(css(".matters[data-status=protected]")) == 4
+  expect tab.value("Water level") == "0.50"
 }
 
 test "buildings, walls and drains are drawn where they are, with a scale to match" {

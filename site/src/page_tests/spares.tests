@@ -1,10 +1,10 @@
-// Page tests of the share of spare bags.
+// The share of spare bags, in each figure that allows for it.
 import json
 import test_tabs { css, open_tab }
 
-import ./testing/fixtures { valley_town_with_lines, with_spare }
-import ./testing/readings { gauges, headline, saved_plan }
-import ./testing/steps { enter, open_file, open_plan }
+import ../testing/fixtures { valley_town_with_lines, with_spare }
+import ../testing/readings { gauges, headline, saved_plan }
+import ../testing/steps { enter, open_file, open_plan }
 
 with test_tabs
 

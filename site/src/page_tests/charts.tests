@@ -1,9 +1,9 @@
-// Page tests of the two charts. Their plots run from 54 to 464 across, and from 190 up to 10.
+// The two charts. Their plots run from 54 to 464 across, and from 190 up to 10.
 import test_tabs { css }
 
-import ./plan { Plan, Wall }
-import ./testing/fixtures { across, span, valley }
-import ./testing/steps { enter, open_plan }
+import ../plan { Plan, Wall }
+import ../testing/fixtures { across, span, valley }
+import ../testing/steps { enter, open_plan }
 
 with test_tabs
 

@@ -1,11 +1,11 @@
-// Page tests of drawing on the map, and of drags that are interrupted.
+// Drawing on the map, and drags that are interrupted.
 import json
 import test_tabs { css }
 
-import ./plan { Plan }
-import ./testing/fixtures { across, valley }
-import ./testing/readings { protected_on_map, saved_plan }
-import ./testing/steps { click_square, drag, hold, open_plan, point_at }
+import ../plan { Plan }
+import ../testing/fixtures { across, valley }
+import ../testing/readings { protected_on_map, saved_plan }
+import ../testing/steps { click_square, drag, hold, open_plan, point_at }
 
 with test_tabs
 

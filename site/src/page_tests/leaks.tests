@@ -1,10 +1,10 @@
-// Page tests of the ways in, as they're listed and drawn.
+// The ways in, as they're listed and drawn.
 import test_tabs { css, open_tab, wait }
 
-import ./plan { Drain, Plan }
-import ./testing/fixtures { across, point, valley }
-import ./testing/readings { protected_on_map }
-import ./testing/steps { drag, open_plan }
+import ../plan { Drain, Plan }
+import ../testing/fixtures { across, point, valley }
+import ../testing/readings { protected_on_map }
+import ../testing/steps { drag, open_plan }
 
 with test_tabs
 
@@ -49,16 +49,4 @@ test "the surge is played from the sea inward, and ends on the whole flood" {
   wait(3s)
   expect tab.attribute(css(".flood"), "d") == whole and tab.count(css(".trail")) == 1
   expect tab.attribute(css("#map .matters"), "data-status") == "flooded"
-}
-
-test "each open drain says whether the sea is in it" {
-  drains: List<Drain> = [
-    Drain { name: "Under the line", grate: point(15, 30), outfall: point(15, 31) },
-    Drain { name: "From the hill", grate: point(40, 20), outfall: point(40, 44) },
-    Drain { name: "On the bank", grate: point(50, 20), outfall: point(50, 39) },
-  ]
-  tab = open_plan(Plan { ..valley(), lines: [across(9, 21, 30)], drains })
-  expect tab.texts(css(".drains small"))
-    == ["The sea runs through it", "One end is above the water", "The sea doesn't reach either end"]
-  expect tab.texts(css(".ways strong")) == ["Up through Under the line"]
 }

@@ -1,9 +1,9 @@
-// Page tests of drains that join underground.
+// Drains that join underground, and what's said of the water in each.
 import test_tabs { BrowserTab, css }
 
-import ./plan { Plan }
-import ./testing/fixtures { drains_through, point, quay_town }
-import ./testing/steps { open_plan, point_at }
+import ../plan { Drain, Plan }
+import ../testing/fixtures { across, drains_through, point, quay_town, valley }
+import ../testing/steps { open_plan, point_at }
 
 with test_tabs
 
@@ -41,4 +41,16 @@ test "a drain that's dry at both ends says so if the sea is in it" {
     == ["The sea is in it, but both ends are above the water", "One end is above the water"]
   tab.click("Drain 2 is plugged")
   expect flows(tab) == ["The sea doesn't reach either end"]
+}
+
+test "each open drain says whether the sea is in it" {
+  drains: List<Drain> = [
+    Drain { name: "Under the line", grate: point(15, 30), outfall: point(15, 31) },
+    Drain { name: "From the hill", grate: point(40, 20), outfall: point(40, 44) },
+    Drain { name: "On the bank", grate: point(50, 20), outfall: point(50, 39) },
+  ]
+  tab = open_plan(Plan { ..valley(), lines: [across(9, 21, 30)], drains })
+  expect tab.texts(css(".drains small"))
+    == ["The sea runs through it", "One end is above the water", "The sea doesn't reach either end"]
+  expect tab.texts(css(".ways strong")) == ["Up through Under the line"]
 }

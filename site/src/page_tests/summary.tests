@@ -1,11 +1,11 @@
-// Page tests of the verdict and the totals.
+// The verdict and the totals.
 import test_tabs { css }
 
-import ./grid { Area, Height, square_count }
-import ./plan { Building, Plan, Supplies }
-import ./testing/fixtures { plugged_valley, point, valley }
-import ./testing/readings { gauges, headline, protected_on_map, saved_plan }
-import ./testing/steps { enter, open_plan }
+import ../grid { Area, Height, square_count }
+import ../plan { Building, Plan, Supplies }
+import ../testing/fixtures { plugged_valley, point, valley }
+import ../testing/readings { gauges, headline, protected_on_map, saved_plan }
+import ../testing/steps { enter, open_plan }
 
 with test_tabs
 

@@ -1,11 +1,11 @@
-// Page tests of entering the town itself: its buildings, drains, walls and ground.
+// Entering the town itself: its buildings, drains, walls and ground.
 import test_tabs { css }
 
-import ./grid { Area, Point }
-import ./plan { Building, Line, Plan, Wall }
-import ./testing/fixtures { across, point, span, valley }
-import ./testing/readings { protected_on_map, saved_plan }
-import ./testing/steps { click_square, drag, enter, open_plan, point_at }
+import ../grid { Area, Point }
+import ../plan { Building, Line, Plan, Wall }
+import ../testing/fixtures { across, point, span, valley }
+import ../testing/readings { protected_on_map, saved_plan }
+import ../testing/steps { click_square, drag, enter, open_plan, point_at }
 
 with test_tabs
 

@@ -1,15 +1,15 @@
-// Page tests of asking for a suggestion, and of what becomes of it.
+// Asking for a suggestion, and what becomes of it.
 import json
 import test_tabs { BrowserTab, css, open_tab, wait }
 
-import ./additions
-import ./grid { Height, square_count }
-import ./plan { Plan, Supplies }
-import ./testing/fixtures {
+import ../additions
+import ../grid { Height, square_count }
+import ../plan { Plan, Supplies }
+import ../testing/fixtures {
   across, banked_valley_town, drains_through, key_building, point, valley_town, with_spare,
 }
-import ./testing/readings { protected_on_map, saved_plan }
-import ./testing/steps { ask_for, click_square, drag, enter, hold, move_up, open_file, open_plan }
+import ../testing/readings { protected_on_map, saved_plan }
+import ../testing/steps { ask_for, click_square, drag, enter, hold, move_up, open_file, open_plan }
 
 with test_tabs
 

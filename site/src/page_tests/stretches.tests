@@ -1,10 +1,10 @@
-// Page tests of the table of stretches.
+// The table of stretches.
 import test_tabs { BrowserTab, css }
 
-import ./grid
-import ./plan { Line, Plan }
-import ./testing/fixtures { across, point, valley }
-import ./testing/steps { enter, open_plan }
+import ../grid
+import ../plan { Line, Plan }
+import ../testing/fixtures { across, point, valley }
+import ../testing/steps { enter, open_plan }
 
 with test_tabs
 
