@@ -4,8 +4,8 @@ import test_tabs { css }
 import ../grid { Area, Point }
 import ../plan { Building, Line, Plan, Wall }
 import ../testing/fixtures { across, point, span, valley }
-import ../testing/readings { protected_on_map, saved_plan }
-import ../testing/steps { click_square, drag, enter, open_plan, point_at }
+import ../testing/readings { answers, finished_saltby_answers, protected_on_map, saved_plan }
+import ../testing/steps { click_square, drag, enter, open_finished_saltby, open_plan, point_at }
 
 with test_tabs
 
@@ -39,6 +39,19 @@ test "a wall is built to the top that was set, and can be lowered" {
   enter(tab, "Top of this wall", "1.49")
   expect protected_on_map(tab).is_empty() and tab.is_visible("It's below the water level.")
   expect tab.count(css("#map .drowned")) == 1
+}
+
+test "Backspace removes a wall, Ctrl+Z brings it back, and Ctrl+Y removes it again" {
+  without_wall: List<Text> = ["3 of 4 key buildings flooded", "Total: 3,923 bags"]
+  tab = open_finished_saltby()
+  click_square(tab, 33, 28)
+  tab.press("backspace")
+  expect answers(tab) == without_wall and tab.count(css(".wall")) == 4
+  expect tab.texts(css(".ways strong")) == ["Round the end of line A", "Round the end of line B"]
+  tab.press("ctrl+z")
+  expect answers(tab) == finished_saltby_answers and tab.count(css(".wall")) == 5
+  tab.press("ctrl+y")
+  expect answers(tab) == without_wall and tab.count(css(".wall")) == 4
 }
 
 test "a small building that's ringed with bags can be clicked and marked" {

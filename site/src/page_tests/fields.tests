@@ -1,10 +1,10 @@
 // What each field takes, and how it refuses the rest. settling.tests has when it does so.
-import test_tabs { css, open_tab }
+import test_tabs { BrowserTab, css, open_tab }
 
 import ../testing/fixtures { plugged_valley, valley_town_with_lines }
 import ../testing/number_fields { Field, Mistake, expect_refused, expect_taken }
-import ../testing/readings { gauges, headline, refusals, saved_plan }
-import ../testing/steps { enter, open_file, open_plan, pick_from_new }
+import ../testing/readings { answers, gauges, headline, refusals, saved_plan }
+import ../testing/steps { enter, open_file, open_finished_saltby, open_plan, pick_from_new }
 import ../towns
 
 with test_tabs
@@ -36,6 +36,39 @@ test "a forecast is kept after a reload, and one that's out of range is turned d
   expect tab.value("Water level") == "2.13"
   tab.reload()
   expect tab.is_visible("Above normal sea level. Bags are stacked to 2.33 m.")
+}
+
+fn expect_put_back(tab: BrowserTab, label: Str, texts: [Str], refusal: Str) {
+  before = (tab.value(label), saved_plan(tab))
+  for text in texts {
+    enter(tab, label, text)
+    expect refusals(tab) == [refusal] and (tab.value(label), saved_plan(tab)) == before
+    tab.click("Dismiss")
+  }
+}
+
+test "the water level is taken up to its limits, and refused a centimeter beyond them" {
+  tab = open_finished_saltby()
+  enter(tab, "Water level", "0.1")
+  expect tab.value("Water level") == "0.10"
+  expect headline(tab) == "The plan holds" and gauges(tab) == ["0", "4.0"]
+  enter(tab, "Water level", "10")
+  expect tab.value("Water level") == "10.00"
+  expect answers(tab) == ["4 of 4 key buildings flooded", "Total: 597,877 bags"]
+  refusal = "Water level must be from 0.10 m to 10.00 m."
+  expect_put_back(tab, "Water level", ["0.09", "10.01"], refusal)
+}
+
+test "the safety margin is taken up to its limits, and refused a centimeter beyond them" {
+  tab = open_finished_saltby()
+  enter(tab, "Safety margin", "0")
+  expect tab.value("Safety margin") == "0.00"
+  expect answers(tab) == ["The plan holds", "Total: 1,918 bags"]
+  enter(tab, "Safety margin", "1")
+  expect tab.value("Safety margin") == "1.00"
+  expect answers(tab) == ["10,255 bags short", "Total: 15,255 bags"]
+  refusal = "Safety margin must be from 0.00 m to 1.00 m."
+  expect_put_back(tab, "Safety margin", ["-0.01", "1.01"], refusal)
 }
 
 test "a crew of nobody, or a pile that isn't a number, is turned down" {
@@ -112,4 +145,13 @@ test "a decimal comma is taken in a language that has one" {
   tab.visit("/")
   enter(tab, "Water level", "2,40")
   expect saved_plan(tab).forecast == 240 and refusals(tab).is_empty()
+}
+
+test "the plan's name is trimmed, and a blank one leaves it as it was, with no notice" {
+  tab = open_tab("/")
+  for text in [" Friday ", "  "] {
+    enter(tab, "Plan's name", text)
+    expect tab.value("Plan's name") == "Friday" and saved_plan(tab).name == "Friday"
+    expect refusals(tab).is_empty() and not tab.is_visible("Dismiss")
+  }
 }

@@ -6,8 +6,8 @@ import test_tabs { BrowserTab, css }
 import ../plan { Plan }
 import ../survey
 import ../testing/fixtures { across, valley }
-import ../testing/readings { protected_on_map, saved_plan }
-import ../testing/steps { open_heights_dialog, open_plan }
+import ../testing/readings { answers, protected_on_map, saved_plan }
+import ../testing/steps { open_finished_saltby, open_heights_dialog, open_plan }
 import ../units { Meters }
 
 with test_tabs
@@ -61,6 +61,49 @@ test "a square's width that can't be read is refused with its limits" {
   tab = test_tabs.open_tab("/")
   open_heights_dialog(tab)
   tab.type(width_field, each("1.35 m", "1,35"))
+  tab.click("Apply")
+  expect errors(tab) == [width_refusal]
+}
+
+test "a square's width is taken up to its limits, and refused a centimeter beyond them" {
+  tab = open_finished_saltby()
+  before = saved_plan(tab)
+  open_heights_dialog(tab)
+  for width in ["0.49", "20.01"] {
+    tab.type(width_field, width)
+    tab.click("Apply")
+    expect errors(tab) == [width_refusal] and saved_plan(tab) == before
+  }
+
+  tab.type(width_field, "0.5")
+  tab.click("Apply")
+  expect answers(tab) == ["The plan holds", "Total: 874 bags"]
+  expect tab.texts(css(".scale")) == ["5.0 m"]
+  open_heights_dialog(tab)
+  tab.type(width_field, "20")
+  tab.click("Apply")
+  expect answers(tab) == ["29,960 bags short", "Total: 34,960 bags"]
+  expect tab.texts(css(".scale")) == ["200.0 m"]
+}
+
+fn errors_after_width(tab: BrowserTab, width: Str) -> List<Text> {
+  tab.type(width_field, width)
+  tab.press("tab")
+  errors(tab)
+}
+
+test "one error shows at a time, and a good width only clears the width's own" {
+  ragged = "Row 2 has 1 height, but the first has 2."
+  tab = open_finished_saltby()
+  open_heights_dialog(tab)
+  tab.type("Heights", "4 4\n-1")
+  tab.click("Apply")
+  expect errors(tab) == [ragged]
+  expect errors_after_width(tab, "3") == [ragged]
+  expect errors_after_width(tab, "0.49") == [width_refusal]
+  expect errors_after_width(tab, "3").is_empty()
+
+  tab.type(width_field, "0.49")
   tab.click("Apply")
   expect errors(tab) == [width_refusal]
 }

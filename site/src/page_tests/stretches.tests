@@ -4,7 +4,7 @@ import test_tabs { BrowserTab, css }
 import ../grid
 import ../plan { Line, Plan }
 import ../testing/fixtures { across, point, valley }
-import ../testing/steps { enter, open_plan }
+import ../testing/steps { enter, open_finished_saltby, open_plan }
 
 with test_tabs
 
@@ -22,6 +22,17 @@ test "each stretch is listed, and the total is their sum" {
   ]
   expect tab.texts(css(".total")) == ["Total: 1,400 bags"]
     and tab.texts(css("#map .tag")) == ["A1", "A2"]
+}
+
+test "the stretches are sorted by their bags, either way, and the total stays the same" {
+  rows: List<Text> = ["C1", "472", "B2", "944", "B1", "960", "A1", "1,120"]
+  reversed: List<Text> = ["A1", "1,120", "B1", "960", "B2", "944", "C1", "472"]
+  tab = open_finished_saltby()
+  for expected in [rows, reversed] {
+    tab.click("Bags")
+    expect tab.texts(css("tbody button, tbody strong")) == expected
+    expect tab.texts(css(".total")) == ["Total: 3,496 bags"]
+  }
 }
 
 test "a stretch that can't be relied on says why" {

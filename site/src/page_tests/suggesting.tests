@@ -156,6 +156,32 @@ test "the bags that Saltby's fish market is short of are enough to protect it" {
     == ["Clinic", "Care home", "Substation", "School", "Fish market"]
 }
 
+test "at 2.15 m with spares, fetching what Saltby's pile is short protects all four buildings" {
+  set_time_limit(2m)
+
+  tab = open_tab("/")
+  enter(tab, "Water level", "2.15")
+  enter(tab, "Spare bags", "10")
+  ask_for(tab, "Keep my lines")
+  expect said(tab)[0]
+    == "Your lines already don't fit. They take 5,713 bags, and the pile has 5,000."
+
+  ask_for(tab, "Start afresh")
+  expect tab.texts(css(".fates li:has(.danger) strong")) == ["Clinic", "Care home", "Substation"]
+  price: List<Text> = [
+    "Needs 6,291 more bags and 526.3 more crew hours",
+    "The pile is 1,291 short.",
+  ]
+  expect tab.texts(css(".fates small")) == price + price + price
+
+  enter(tab, "Bags in the pile", "6291")
+  ask_for(tab, "Start afresh")
+  expect tab.texts(css(".fates .badge")) == List<Text>.filled(4, "Protected")
+  tab.click("Accept")
+  expect own_figures(tab) == ["The plan holds, with cautions", "6,291", "528.3"]
+  expect tab.texts(css(".cautions strong")) == ["A thin margin: 0.03 m to spare"]
+}
+
 test "the cautions are counted as they'll be listed" {
   tab = open_plan(Plan { ..banked_valley_town(), supplies: Supplies { bags: 8800, crew: 100 } })
   ask_for(tab, "Keep my lines")
