@@ -6,19 +6,20 @@ import ./estimate { Effort, Estimate }
 import ./grid { Area, square_count }
 import ./merit { Merit, can_be_built, is_better, key_areas }
 import ./plan { Plan }
+import ./pricing { Prices }
 import ./protection { is_reachable }
 import ./review { Review }
-import ./search { Quote }
+import ./search
 
 pub table Mode | label: Str {
   keep         | "Keep my lines"
   afresh       | "Start afresh"
 }
 
-// What becomes of a key building. `dearer` is what protecting it would take beyond the plan's own
-// figures, and one of the two may be negative if that way has more or fewer plugs. `shortfall`
-// is the bags that the pile lacks for the whole plan that way, and is 0 if only the time runs out.
-pub type Fate = protected | hopeless | dearer(bags: Int, crew_tenths: Int, shortfall: Int)
+// What becomes of a key building. `priced` has what protecting it would take beyond the plan's own
+// figures, and one of the two may be negative if the quoted plan has more or fewer plugs.
+// `shortfall` is the bags that the pile lacks for all of that plan, and is 0 if only time runs out.
+pub type Fate = protected | hopeless | priced(bags: Int, crew_tenths: Int, shortfall: Int)
 
 // `plan` is the whole plan as it would be once the suggestion was accepted.
 pub data Suggestion { plan: Plan, review: Review, added: Additions }
@@ -37,7 +38,7 @@ spec fn are_fates_of(fates: [Fate], plan: Plan) -> Bool {
   fates.size == key_areas(plan).size and every place, area in key_areas(plan) {
     (fates[place] == :protected) == not is_reachable(plan, plan.forecast, area)
       and (fates[place] == :hopeless) == is_beyond_saving(plan, area)
-      and if fates[place] is :dearer(more, _, shortfall) {
+      and if fates[place] is :priced(more, _, shortfall) {
         shortfall == max(Estimate(plan).bags + more - plan.supplies.bags, 0)
       }
   }
@@ -122,18 +123,18 @@ fn answer_for(plan: Plan, mode: Mode) -> Answer {
   proposed = found.added.added_to(base)
   if not Merit(proposed).fits { panic("the search only keeps plans that fit") }
   if Merit(plan).fits and not merit.is_improvement(proposed, plan) {
-    return :nothing_better(fates(plan, found.dearer))
+    return :nothing_better(fates(plan, found.prices))
   }
 
   suggestion = Suggestion { plan: proposed, review: review.review(proposed), added: found.added }
-  :suggested(suggestion, fates(proposed, found.dearer))
+  :suggested(suggestion, fates(proposed, found.prices))
 }
 
 fn effort_of(merit: Merit, plan: Plan) -> Effort {
   estimate.effort(merit.bags, merit.plugs, plan.supplies)
 }
 
-fn fates(plan: Plan, dearer: Map<Size, Quote>) -> List<Fate> {
+fn fates(plan: Plan, prices: Prices) -> List<Fate> {
   claim are_fates_of(result, plan)
 
   (own, possible) = (Merit(plan), Merit(fortified(plan)))
@@ -146,12 +147,13 @@ fn fates(plan: Plan, dearer: Map<Size, Quote>) -> List<Fate> {
   List.filled_by(own.is_protected.size, place => {
     if own.is_protected[place] { return :protected }
     if not possible.is_protected[place] { return :hopeless }
-    quote = dearer.get(place) else panic("the search prices each building that it leaves out")
-    effort = estimate.effort(quote.bags, quote.way.plugs, plan.supplies)
-    :dearer(
-      quote.bags - own.bags,
+    quote =
+      prices.quotes.get(place) else panic("the search prices each building that it leaves out")
+    effort = estimate.effort(quote.pile, quote.merit.plugs, plan.supplies)
+    :priced(
+      quote.pile - own.bags,
       effort.crew_tenths - effort_of(own, plan).crew_tenths,
-      max(quote.bags - plan.supplies.bags, 0),
+      max(quote.pile - plan.supplies.bags, 0),
     )
   })
 }

@@ -1,11 +1,9 @@
-// What's suggested, and what becomes of each key building. page_tests/suggesting.tests reads the
-// same figures back from the page.
-import random
-
+// What's suggested, what becomes of each key building, and the promise that comes with its price.
+// page_tests/suggesting.tests reads the same figures back from the page.
 import ./grid { Height, Point }
 import ./plan { Line, Supplies }
 import ./priority
-import ./testing/drawn_towns { threatened_town }
+import ./testing/drawn_towns { drawn_saltby, threatened_town }
 import ./testing/fixtures {
   across, banked_valley_town, drains_through, key_building, point, valley_town, with_spare,
 }
@@ -40,17 +38,17 @@ test "the three valleys are closed, and then nothing is better" {
 test "a building that's too costly is skipped, and those below it are still tried" {
   var plan = with_pile(valley_town(), 5000)
   (two, fates) = suggested(plan, :keep)
-  expect two.figures().0 == 4400 and fates == [:protected, :dearer(4400, 3667, 3800), :protected]
+  expect two.figures().0 == 4400 and fates == [:protected, :priced(4400, 3667, 3800), :protected]
   expect advise(two.plan, each(Mode.keep, Mode.afresh)).answer == :nothing_better(fates)
 
   (pumps, least) = suggested(with_pile(plan, 2639), :keep)
   expect pumps.figures().0 == 1760
-  expect least == [:dearer(2640, 2200, 1761), :dearer(4400, 3667, 3521), :protected]
+  expect least == [:priced(2640, 2200, 1761), :priced(4400, 3667, 3521), :protected]
 
   priority.move(edit plan.buildings, 1, 0)
   (depot, reordered) = suggested(plan, :keep)
   expect depot.figures().0 == 4400
-  expect reordered == [:protected, :dearer(2640, 2200, 2040), :dearer(1760, 1467, 1160)]
+  expect reordered == [:protected, :priced(2640, 2200, 2040), :priced(1760, 1467, 1160)]
 }
 
 test "only a drain that matters is plugged, and its two hours count" {
@@ -62,28 +60,28 @@ test "only a drain that matters is plugged, and its two hours count" {
   hurried = Plan { ..valley_town(), supplies: Supplies { bags: 9000, crew: 11, hours_left: 20 } }
   (pumps, fates) = suggested(Plan { ..hurried, drains }, :keep)
   expect pumps.added.plugs.is_empty()
-  expect fates == [:dearer(2640, 2220, 0), :dearer(4400, 3667, 0), :protected]
+  expect fates == [:priced(2640, 2220, 0), :priced(4400, 3667, 0), :protected]
   (clinic, without_drains) = suggested(hurried, :keep)
   expect clinic.figures() == (2640, 2200)
-  expect without_drains == [:protected, :dearer(4400, 3667, 0), :dearer(1760, 1467, 0)]
+  expect without_drains == [:protected, :priced(4400, 3667, 0), :priced(1760, 1467, 0)]
 }
 
 test "a suggestion leaves room for the spares, both in the pile and in the time" {
   (plan, mode) = (with_spare(valley_town(), 10), each(Mode.keep, Mode.afresh))
   (two, fates) = suggested(plan, mode)
   expect two.figures() == (7744, 6454)
-    and fates == [:protected, :protected, :dearer(1936, 1613, 680)]
+    and fates == [:protected, :protected, :priced(1936, 1613, 680)]
 
   hurried = Plan { ..plan, supplies: Supplies { ..plan.supplies, crew: 11, hours_left: 20 } }
   (pumps, late) = suggested(hurried, mode)
   expect pumps.figures() == (1936, 1614)
-  expect late == [:dearer(2904, 2420, 0), :dearer(4840, 4033, 0), :protected]
+  expect late == [:priced(2904, 2420, 0), :priced(4840, 4033, 0), :protected]
 }
 
 test "where the time runs out, the pile is only short as well from its first missing bag" {
   (bags, shortfall) = each((4400, 0), (4399, 1))
   plan = Plan { ..valley_town(), supplies: Supplies { bags, crew: 11, hours_left: 20 } }
-  expect suggested(plan, :keep).1[2] == :dearer(1760, 1467, shortfall)
+  expect suggested(plan, :keep).1[2] == :priced(1760, 1467, shortfall)
 }
 
 test "my own lines don't fit if only their spares don't" {
@@ -101,7 +99,7 @@ test "a full margin is had only with bags that no building needs" {
 
   // The depot could have the 14 bags that go to the clinic's margin.
   (short, priced) = suggested(with_pile(banked_valley_town(), 5000), :keep)
-  expect short.figures().0 == 4414 and priced[1] == :dearer(4386, 3655, 3800)
+  expect short.figures().0 == 4414 and priced[1] == :priced(4386, 3655, 3800)
 }
 
 test "no line can protect a pier in deep water, and the rest are still protected" {
@@ -187,7 +185,7 @@ test "in a drawn town, each stretch and plug is needed, and the model agrees wit
   whole = standing_in_model(suggestion.plan)
   expect fates.map(fate => fate == :protected) == whole.0
   expect fates.map(fate => fate != :hopeless) == dry_in_model(fortified(plan), plan.forecast)
-  expect fates.all(fate => fate is not :dearer(..=0, ..=0, _))
+  expect fates.all(fate => fate is not :priced(..=0, ..=0, _))
 
   base = kept(plan, mode)
   for i in base.lines.size..suggestion.plan.lines.size {
@@ -247,21 +245,6 @@ test "the extremes of water, margin and square width are planned for" {
   }
 }
 
-// Saltby with other key buildings, water and supplies. Its ground is smooth, so many ways of
-// closing it differ by only a few bags.
-fn drawn_saltby(seed: u32) -> Plan {
-  var plan = towns.saltby(), rng = random.new(seed)
-  plan.forecast = 180 + 5 * rng.below(14)
-  plan.supplies.bags = rng.below(20_000)
-  plan.supplies.crew = [24, 100, 1000][rng.below(3)]
-  for edit building in plan.buildings {
-    building.matters = rng.below(2) == 0
-    building.rank = rng.below(10)
-  }
-
-  plan
-}
-
 fn fates_for(plan: Plan, mode: Mode) -> List<Fate> {
   match answer_for(plan, mode) {
     :suggested(_, fates) | :nothing_better(fates) => fates
@@ -272,7 +255,7 @@ fn fates_for(plan: Plan, mode: Mode) -> List<Fate> {
 fn expect_fetching_helps(plan: Plan, mode: Mode, surplus: Int) {
   before = fates_for(plan, mode)
   for place, fate in before {
-    :dearer(_, _, shortfall) = fate else continue
+    :priced(_, _, shortfall) = fate else continue
     bags = plan.supplies.bags + shortfall + surplus
     supplies = Supplies { ..plan.supplies, bags, crew: 10_000, hours_left: 240 }
     after = fates_for(Plan { ..plan, supplies }, mode)

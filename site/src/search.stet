@@ -1,25 +1,15 @@
 // Looks for the best additions to a plan that fit. It goes down the key buildings, trying to
-// protect each as well as those above it, and then down again for their full margins.
+// protect each as well as those above it, and then down again for their full margins. Once that
+// finds nothing better, it has pricing.stet price the buildings that are left out.
 import ./additions { Additions }
 import ./grid { Span }
 import ./layouts { Layout, Layouts }
 import ./merit { Merit }
 import ./plan { Plan }
+import ./pricing { Prices }
 import ./tidying { tidied }
 
-// A way to protect more buildings, and the pile to ask for. That covers the way, and may be a
-// little more, so that a search with that pile is sure to use it well (see `sure_piles`).
-pub data Quote { way: Merit, bags: Int }
-
-// For each building that could be protected and isn't, `dearer` has the cheapest quote for
-// protecting it too. It's keyed by the building's place in the order.
-pub type Found { pub readonly added: Additions, pub readonly dearer: Map<Size, Quote> }
-  // No building is priced above a way that's quoted for another and protects it too.
-  claim every place, own in @dearer {
-    every _, other in @dearer {
-      other.way.is_protected.get(place) != true or own.bags <= other.bags
-    }
-  }
+pub data Found { added: Additions, prices: Prices }
 
 // Laying something out leaves `best` alone. Only the two methods named `keep_…` replace it.
 type Search { layouts: Layouts, best: Layout }
@@ -29,47 +19,21 @@ pub fn best_for(base: Plan, hint: [Span]) -> Found {
   var search = Search { layouts: Layouts(base), best: Layout(base, Additions {}) }
   search.keep_tidied_if_better(Layout(base, Additions { spans: hint }))
 
-  // Each round but the last finds a better plan, which may leave room for more.
   loop {
     before = copy search.best.merit
     search.protect_in_order()
     search.add_margins_in_order()
     search.save_bags()
-    ways = search.price_the_rest()
+    too_costly = search.protect_one_more()
+
+    // A better plan may leave room for more, so it's too soon to price what it leaves out.
     if search.best.merit != before { continue }
-    piles = search.sure_piles(ways.keys())
+    prices = pricing.price(edit search.layouts, search.best.merit, too_costly)
+
+    // Pricing lays out plans of its own, and its promise depends on our taking one that's better.
+    // The prices are then those of the wrong plan, so that takes another round too.
     search.keep_best_layout()
-    if search.best.merit == before {
-      return Found(search.best.added, ways.keys(), ways.values().map(way => quote(way, piles)))
-    }
-  }
-}
-
-// The quote has to hold for the highest building that the way adds, since that one may be given it.
-fn quote(way: Merit, piles: Map<Size, Int>) -> Quote {
-  highest = piles.keys().first_where(place => way.is_protected[place])
-    else panic("a way protects a building that's left out")
-  Quote { way, bags: max(way.bags, piles[highest]) }
-}
-
-// The way for one building may be the cheapest for another too.
-fn Found.new(added: Additions, left_out: [Size], quotes: [Quote]) -> Found {
-  var dearer = Map<Size, Quote>()
-  for place in left_out {
-    invariant every other, own in dearer { is_cheapest_for(other, own, quotes) }
-
-    dearer[place] = quotes
-        .filter(it => it.way.is_protected[place])
-        .min_by(it => (it.bags, it.way.plugs))
-      else panic("a building's own way protects it")
-  }
-
-  Found { added, dearer }
-}
-
-spec fn is_cheapest_for(place: Size, own: Quote, quotes: [Quote]) -> Bool {
-  quotes.has(own) and every other in quotes {
-    other.way.is_protected.get(place) != true or own.bags <= other.bags
+    if search.best.merit == before { return Found { added: search.best.added, prices } }
   }
 }
 
@@ -114,71 +78,17 @@ fn Search.save_bags(edit self) {
   @keep_tidied_if_better(copy @best)
 }
 
-fn Search.price_the_rest(edit self) -> Map<Size, Merit> {
-  var dearer = Map<Size, Merit>()
+// Tries to add each building that's left out, without giving up any other. If that never betters
+// the best, then none of the plans that it returns fits. They're keyed by the building's place.
+fn Search.protect_one_more(edit self) -> Map<Size, Merit> {
+  var tried = Map<Size, Merit>()
   for place in 0..@layouts.building_count() {
     if not @is_left_out(place) { continue }
     var wanted = copy @best.merit.is_protected
     wanted[place] = true
-    dearer[place] = @layouts.extend_or_redo(@best.added, @layouts.needs(wanted, []))
+    tried[place] = @layouts.extend_or_redo(@best.added, @layouts.needs(wanted, []))
     @keep_best_layout()
   }
 
-  dearer
-}
-
-// For each building that's left out, a pile with which any search protects it or a higher one
-// that's left out, if there's time.
-//
-// The search takes another path with another pile, and may never meet the way that it quoted. But
-// the plans tried here depend only on which of the buildings above are protected, and every search
-// ends by trying them. So one with this pile can't stop at a worse list than these plans have.
-fn Search.sure_piles(edit self, left_out: [Size]) -> Map<Size, Int> {
-  var piles = Map<Size, Int>()
-  last = left_out.last() else return piles
-  protected = copy @best.merit.is_protected
-  var for_above = Merit(@layouts.base), to_get_here = 0, least = Int.max_value()
-  for place in 0..=last {
-    if left_out.has(place) {
-      var ways = @ways_for_next(protected[..place])
-      if piles.is_empty() { ways.append(@ways_for_lower(protected[..place], for_above)) }
-      for way in ways {
-        if way.is_protected[place] { least = min(least, max(to_get_here, way.bags)) }
-      }
-
-      piles[place] = least
-    } else if protected[place] and not for_above.is_protected[place] {
-      for_above = @layouts.with_free_plugs(@layouts.needs(protected[..place + 1], [])).merit
-      to_get_here = max(to_get_here, for_above.bags)
-    }
-  }
-
-  piles
-}
-
-// Ways to protect these buildings and the next. A finished plan has its margins, and adding to one
-// that has them can come out a few bags cheaper than starting from nothing.
-fn Search.ways_for_next(edit self, above: [Bool]) -> List<Merit> {
-  needs = @layouts.needs(above + [true], [])
-  margins =
-    List.filled_by(above.size, place => above[place] and @layouts.possible.has_full_margin[place])
-  finished = @layouts.with_free_plugs(@layouts.needs(above, margins))
-  [
-    @layouts.with_free_plugs(needs).merit,
-    @layouts.with_free_plugs(needs, start: finished.added).merit,
-  ]
-}
-
-// Ways to protect these buildings and one below the next, which may protect the next as well, for
-// less than its own way. It's too slow to try them for more than the first that's left out.
-fn Search.ways_for_lower(edit self, above: [Bool], for_above: Merit) -> List<Merit> {
-  var ways: List<Merit> = [for_above]
-  for lower in above.size + 1..@layouts.building_count() {
-    is_seen_to = ways.any(way => way.is_protected[lower] and not way.is_protected[above.size])
-    if is_seen_to or not @layouts.possible.is_protected[lower] { continue }
-    wanted = above + List.filled(lower - above.size, false) + [true]
-    ways.push(@layouts.with_free_plugs(@layouts.needs(wanted, [])).merit)
-  }
-
-  ways
+  tried
 }

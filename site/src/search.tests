@@ -66,7 +66,7 @@ test "what's found fits, has nothing to spare, and prices each building that it 
 
   plan = Plan { ..threatened_town(seed), lines: [] }
 
-  Found { added, dearer } = best_for(plan, [])
+  Found { added, prices } = best_for(plan, [])
   (best, whole) = (Merit(added.added_to(plan)), standing(added.added_to(plan)))
   expect best.fits
   for span in added.spans {
@@ -80,9 +80,13 @@ test "what's found fits, has nothing to spare, and prices each building that it 
   }
 
   for place, is_possible in Merit(additions.fortified(plan)).is_protected {
-    expect dearer.has(place) == (is_possible and not best.is_protected[place])
-    Quote { way, bags } = dearer.get(place) else continue
-    expect way.is_protected[place] and not way.fits and bags >= way.bags
-    for other, is_protected in best.is_protected { expect way.is_protected[other] >= is_protected }
+    expect prices.quotes.has(place) == (is_possible and not best.is_protected[place])
+    quote = prices.quotes.get(place) else continue
+    expect quote.merit.is_protected[place]
+      and not quote.merit.fits
+      and quote.pile >= quote.merit.bags
+    for other, is_protected in best.is_protected {
+      expect quote.merit.is_protected[other] >= is_protected
+    }
   }
 }

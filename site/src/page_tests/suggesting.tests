@@ -123,7 +123,7 @@ test "at 2.40 m, Saltby's unused pile counts toward what its clinic needs" {
     == ["Clinic", "Needs 9,465 more bags and 790.8 more crew hours", "The pile is 4,465 short."]
 }
 
-test "at 2.40 m, Saltby's buildings are all priced by the one way that protects them all" {
+test "at 2.40 m, Saltby's buildings are all priced by the one plan that protects them all" {
   tab = open_tab("/")
   enter(tab, "Water level", "2.4")
   if each(false, true) { move_up(tab, "Care home") }

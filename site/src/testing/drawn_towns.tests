@@ -3,6 +3,7 @@ import random
 
 import ../grid { Area, Height, Span, columns, nearest_point, rows, square_count }
 import ../plan { Building, Drain, Line, Plan, Supplies, Wall }
+import ../towns
 
 // The ground is in blocks, many of them close to the forecast of 1.9 m or to its margin. The drains
 // share a few ends, so that they form chains, forks and rings.
@@ -47,5 +48,20 @@ pub fn threatened_town(seed: u32) -> Plan {
   }
 
   if rng.below(2) == 0 { plan.supplies.spare_percent = rng.below(51) }
+  plan
+}
+
+// Saltby with other key buildings, water and supplies. Its ground is smooth, so many ways of
+// closing it differ by only a few bags.
+pub fn drawn_saltby(seed: u32) -> Plan {
+  var plan = towns.saltby(), rng = random.new(seed)
+  plan.forecast = 180 + 5 * rng.below(14)
+  plan.supplies.bags = rng.below(20_000)
+  plan.supplies.crew = [24, 100, 1000][rng.below(3)]
+  for edit building in plan.buildings {
+    building.matters = rng.below(2) == 0
+    building.rank = rng.below(10)
+  }
+
   plan
 }

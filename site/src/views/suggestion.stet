@@ -167,7 +167,7 @@ view Fates(plan: Plan, fates: [Fate]) {
           match fates[place] {
             :protected => {}
             :hopeless => <small class="muted">"No line can protect it"</small>
-            :dearer(bags, crew_tenths, shortfall) => {
+            :priced(bags, crew_tenths, shortfall) => {
               <small class="muted">{extra(bags, crew_tenths)}</small>
               if shortfall > 0 {
                 <small class="muted">"The pile is {shortfall.with_commas()} short."</small>
