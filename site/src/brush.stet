@@ -1,5 +1,6 @@
 // Shapes the ground by hand.
 import ./grid { Height, Heights, Point, Span, Square, column_of, neighbors, row_of, square_count }
+import ./limits { Limits }
 
 pub table Effect | label: Str {
   set            | "Set"
@@ -8,7 +9,8 @@ pub table Effect | label: Str {
   smooth         | "Smooth"
 }
 
-pub type Radius = Int where 0 <= it <= 10
+pub const radius_limits = Limits { low: 0, high: 10 }
+pub type Radius = Int where radius_limits.low <= it <= radius_limits.high
 
 pub data Brush { effect: Effect = :set, radius: Radius = 2, height: Height = 250 }
 

@@ -5,7 +5,7 @@ import extra/undo
 import ./brush { Brush }
 import ./gesture { Gesture, Tool, Toolbox }
 import ./grid { Height, Point }
-import ./plan { Plan, WaterLevel }
+import ./plan { Plan, WaterLevel, forecast_limits }
 import ./things { Thing }
 import ./towns
 
@@ -34,7 +34,7 @@ pub live can_undo = @history.can_undo()
 pub live can_redo = @history.can_redo()
 
 // The top of the slider and the chart, which holds still while the slider is dragged.
-pub live highest_forecast = if @saved.value.forecast > 350 { 1000 } else { 350 }
+pub live highest_forecast = if @saved.value.forecast > 350 { forecast_limits.high } else { 350 }
 
 // Makes a change as one step that can be undone, and saves it.
 pub fn change(make_change: fn(edit Plan)) {

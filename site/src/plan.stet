@@ -1,18 +1,26 @@
 // Everything that a planner enters. This is what's saved, and all else is worked out from it.
 import json { Json }
 import ./grid { Area, Height, Heights, Point, Span, Square, share_a_side, square_count }
+import ./limits { Limits }
 import ./sandbags { SquareWidth }
 
-pub type WaterLevel = Int where 10 <= it <= 1000
-pub type Freeboard = Int where 0 <= it <= 100
+pub const forecast_limits = Limits { low: 10, high: 1000 }
+pub const freeboard_limits = Limits { low: 0, high: 100 }
+pub const pile_limits = Limits { low: 0, high: 10_000_000 }
+pub const crew_limits = Limits { low: 1, high: 10_000 }
+pub const rate_limits = Limits { low: 1, high: 200 }
+pub const hours_limits = Limits { low: 1, high: 240 }
+pub const spare_limits = Limits { low: 0, high: 50 }
 
-pub const lowest_forecast: WaterLevel = 10
+pub type WaterLevel = Int where forecast_limits.low <= it <= forecast_limits.high
+pub type Freeboard = Int where freeboard_limits.low <= it <= freeboard_limits.high
+pub type BagCount = Int where pile_limits.low <= it <= pile_limits.high
+pub type CrewSize = Int where crew_limits.low <= it <= crew_limits.high
+pub type WorkRate = Int where rate_limits.low <= it <= rate_limits.high
+pub type Hours = Int where hours_limits.low <= it <= hours_limits.high
+pub type SparePercent = Int where spare_limits.low <= it <= spare_limits.high
 
-pub type BagCount = Int where 0 <= it <= 10_000_000, "Enter from 0 to 10,000,000 bags."
-pub type CrewSize = Int where 1 <= it <= 10_000, "Enter from 1 to 10,000 people."
-pub type WorkRate = Int where 1 <= it <= 200, "Enter from 1 to 200 bags."
-pub type Hours = Int where 1 <= it <= 240, "Enter from 1 to 240 hours."
-pub type SparePercent = Int where 0 <= it <= 50, "Enter from 0 to 50 percent."
+pub const lowest_forecast: WaterLevel = forecast_limits.low
 
 // A line of sandbags. The run from each corner to the next is a stretch.
 pub data Line { corners: List<Point> } where corners.size >= 2

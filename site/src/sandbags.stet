@@ -1,6 +1,7 @@
 // How many bags a barrier takes. Bags are stacked in a pyramid that's three times as wide as it's
 // high: one bag across at the top, two in the course below, and so on. Lengths are in centimeters.
 import ./grid { Height, Heights, Span, Square }
+import ./limits { Limits }
 
 pub const course_height = 10
 pub const bag_length = 30
@@ -8,8 +9,10 @@ pub const bag_length = 30
 // A taller stack may slide or burst, so the courses above these aren't trusted to hold water.
 pub const trusted_courses = 15
 
+pub const width_limits = Limits { low: 50, high: 2000 }
+
 pub type Courses = Int where 0 <= it <= 11_000
-pub type SquareWidth = Int where 50 <= it <= 2000
+pub type SquareWidth = Int where width_limits.low <= it <= width_limits.high
 pub type Length = Int where 0 <= it <= 200_000
 
 // These spec functions state the rules with numbers of their own, so a slip in a constant shows.

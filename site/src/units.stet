@@ -1,8 +1,11 @@
 // How measurements are written for people.
+import ./limits { Limits }
 
 pub type Meters = Decimal(2)
 
 pub fn meters(centimeters: Int) -> Text { "{Meters.units(centimeters)} m" }
+
+pub fn meters_range(limits: Limits) -> Text { "from {meters(limits.low)} to {meters(limits.high)}" }
 
 // A length along the ground, to the nearest tenth of a meter.
 pub fn distance(centimeters: Int) -> Text { "{tenths((centimeters + 5) / 10)} m" }

@@ -4,6 +4,7 @@
 import editing { Draft }
 import widgets/toasts
 import ../grid { Height }
+import ../limits { Limits }
 import ../printing
 import ../units { Meters }
 
@@ -13,7 +14,7 @@ fn refuse(notice: Str) {
 }
 
 // The value, its limits and the change are in centimeters.
-pub view MetersField(label: Str, centimeters: Int, low: Int, high: Int, on.change: Int) {
+pub view MetersField(label: Str, centimeters: Int, limits: Limits, on.change: Int) {
   var entry = Draft.of(Meters.units(centimeters))
 
   task follow_the_value {
@@ -23,12 +24,12 @@ pub view MetersField(label: Str, centimeters: Int, low: Int, high: Int, on.chang
   }
 
   fn enter() {
-    if @entry.value() is some(entered) and low <= entered.units <= high {
+    if @entry.value() is some(entered) and limits.has(entered.units) {
       return on.change(entered.units)
     }
 
     @entry.set(Meters.units(centimeters))
-    refuse("{label} must be from {units.meters(low)} to {units.meters(high)}.")
+    refuse("{label} must be {units.meters_range(limits)}.")
   }
 
   <label class="field">
@@ -44,20 +45,12 @@ pub view HeightField(label: Str, height: Height, on.change: Height) {
   <MetersField
     label={label}
     centimeters={height}
-    low={grid.lowest}
-    high={grid.highest}
+    limits={Limits { low: grid.lowest, high: grid.highest }}
     on.change={on.change(value)}
   />
 }
 
-pub view CountField(
-  label: Str,
-  count: Int,
-  low: Int,
-  high: Int,
-  unit: Str? = none,
-  on.change: Int,
-) {
+pub view CountField(label: Str, count: Int, limits: Limits, unit: Str? = none, on.change: Int) {
   var entry = Draft.of(count)
 
   task follow_the_count {
@@ -67,10 +60,10 @@ pub view CountField(
   }
 
   fn enter() {
-    if @entry.value() is some(entered) and low <= entered <= high { return on.change(entered) }
+    if @entry.value() is some(entered) and limits.has(entered) { return on.change(entered) }
     @entry.set(count)
-    limits = "from {low.with_commas()} to {high.with_commas()}"
-    refuse("{label} must be a whole number {limits}.")
+    range = "from {limits.low.with_commas()} to {limits.high.with_commas()}"
+    refuse("{label} must be a whole number {range}.")
   }
 
   <label class="field">

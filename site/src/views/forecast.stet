@@ -1,4 +1,5 @@
 import ../editor
+import ../plan { forecast_limits, freeboard_limits }
 import ../units
 import ./fields { MetersField }
 
@@ -8,15 +9,13 @@ pub view Forecast() {
       <MetersField
         label="Water level"
         centimeters={editor.plan.forecast}
-        low={10}
-        high={1000}
+        limits={forecast_limits}
         on.change={editor.change(it => it.forecast = value)}
       />
       <MetersField
         label="Safety margin"
         centimeters={editor.plan.freeboard}
-        low={0}
-        high={100}
+        limits={freeboard_limits}
         on.change={editor.change(it => it.freeboard = value)}
       />
     </div>
@@ -24,7 +23,7 @@ pub view Forecast() {
       type="range"
       aria-label="Try a water level"
       aria-valuetext={units.meters(editor.plan.forecast)}
-      min="10"
+      min={forecast_limits.low}
       max={editor.highest_forecast}
       step="5"
       value={editor.plan.forecast}

@@ -7,28 +7,37 @@ import widgets/dialog
 import ../editor
 import ../grid { columns, rows }
 import ../relief { Table }
-import ../sandbags { SquareWidth }
+import ../sandbags { SquareWidth, width_limits }
 import ../survey
 import ../units { Meters }
 
 const example = "For example:\n4.0  3.5  3.2  3.6  4.2\n3.1  1.4  1.2  1.5  3.0\n2.6  1.3  1.1  1.3  2.4\n-1   -1   -1   -1   -1"
 
-const width_limits = "A square must be from 0.50 m to 20.00 m wide."
+// The dialog shows one of these at a time.
+type Problem = bad_width | bad_table(survey.Problem) | not_text
+
+fn Problem.advice(self) -> Text {
+  match self {
+    :bad_width => "A square must be {units.meters_range(width_limits)} wide."
+    :bad_table(problem) => problem.advice()
+    :not_text => "That file isn't text."
+  }
+}
 
 // A table can take a long time to type, so it outlasts a dialog that's closed by Escape.
 var text = ""
 
 pub view HeightsDialog(on.close) {
   var square_width = Draft.of(Meters.units(editor.plan.square_width))
-  var problem = ""
+  var problem: Problem? = none
   live usable_width = SquareWidth.of(@square_width.value()?.units else 0)
   live readable_table: Table? = survey.read_table(@text) catch _ { none }
 
   fn check_width() {
     if @usable_width is none {
-      @problem = width_limits
-    } else if @problem == width_limits {
-      @problem = ""
+      @problem = :bad_width
+    } else if @problem == :bad_width {
+      @problem = none
     }
   }
 
@@ -39,7 +48,7 @@ pub view HeightsDialog(on.close) {
       editor.plan.ground
     } else {
       survey.read(@text) catch found {
-        @problem = found.advice()
+        @problem = :bad_table(found)
         return
       }
     }
@@ -56,12 +65,8 @@ pub view HeightsDialog(on.close) {
   action load(file: File) {
     restart if running
 
-    @problem = ""
-    if await Files.read_text(file) is some(read) {
-      @text = read
-    } else {
-      @problem = "That file isn't text."
-    }
+    @problem = none
+    if await Files.read_text(file) is some(read) { @text = read } else { @problem = :not_text }
   }
 
   <dialog.AlertDialog aria-labelledby="heights-title" on.close={on.close()}>
@@ -104,7 +109,9 @@ pub view HeightsDialog(on.close) {
           <SpacingNote table={table} square_width={@usable_width}/>
         }
       </div>
-      if not @problem.is_empty() { <p class="alert danger" role="alert">{@problem}</p> }
+      if @problem is some(problem) {
+        <p class="alert danger" role="alert">{problem.advice()}</p>
+      }
       <footer>
         <button type="button" on.click={clear_and_close()}>"Cancel"</button>
         <button class="primary">"Apply"</button>

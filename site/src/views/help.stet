@@ -2,6 +2,7 @@ import widgets/dialog
 import widgets/shortcuts
 
 import ../commands
+import ../plan { spare_limits }
 
 pub view HelpDialog(on.close) {
   <dialog.Dialog class="help" aria-labelledby="help-title" on.close={on.close()}>
@@ -58,7 +59,7 @@ pub view HelpDialog(on.close) {
       "Bags are stacked in courses of 10 cm, up to the water level plus the safety margin, in a pyramid that's one bag wider at each course down. Each bag covers 30 cm of the line, so a meter takes 20 bags at 30 cm high, and 70 at 60 cm. A stack isn't trusted above 1.5 m."
     </p>
     <p>
-      "“Spare bags”, under “What you have”, adds from 0 to 50% for bags that burst or go astray. Each stretch gets that share on top, rounded up to a whole bag, and the total is the sum of the stretches. Spares come from the pile, and take the crew as long as any other bag, so the crew hours, the verdict, “If the forecast changes” and the suggestions all allow for them. They make no stack taller or wider, and a plug takes no longer."
+      "“Spare bags”, under “What you have”, adds from {spare_limits.low} to {spare_limits.high}% for bags that burst or go astray. Each stretch gets that share on top, rounded up to a whole bag, and the total is the sum of the stretches. Spares come from the pile, and take the crew as long as any other bag, so the crew hours, the verdict, “If the forecast changes” and the suggestions all allow for them. They make no stack taller or wider, and a plug takes no longer."
     </p>
     <h3>"What's left out"</h3>
     <p>

@@ -1,7 +1,7 @@
 // The strip under the map. It edits what's selected, or else explains the tool and sets it up.
 import icons { Icon }
 
-import ../brush { Brush, Effect }
+import ../brush { Brush, Effect, radius_limits }
 import ../editor
 import ../gesture { Tool }
 import ../priority
@@ -141,8 +141,8 @@ view BrushOptions(brush: Brush) {
     "Size"
     <input
       type="range"
-      min="0"
-      max="10"
+      min={radius_limits.low}
+      max={radius_limits.high}
       value={brush.radius}
       on.input={editor.set_brush(Brush { ..editor.toolbox.brush, radius: value })}
     />

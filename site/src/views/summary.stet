@@ -3,7 +3,7 @@ import icons { Icon }
 
 import ../editor
 import ../estimate
-import ../plan { Plan, Supplies }
+import ../plan { Plan, Supplies, crew_limits, hours_limits, pile_limits, rate_limits, spare_limits }
 import ../results
 import ../review { Review, Verdict }
 import ../units
@@ -101,36 +101,31 @@ pub view SupplyFields() {
       <CountField
         label="Bags in the pile"
         count={supplies.bags}
-        low={0}
-        high={10_000_000}
+        limits={pile_limits}
         on.change={editor.change(it => it.supplies.bags = value)}
       />
       <CountField
         label="Hours until the surge"
         count={supplies.hours_left}
-        low={1}
-        high={240}
+        limits={hours_limits}
         on.change={editor.change(it => it.supplies.hours_left = value)}
       />
       <CountField
         label="People in the crew"
         count={supplies.crew}
-        low={1}
-        high={10_000}
+        limits={crew_limits}
         on.change={editor.change(it => it.supplies.crew = value)}
       />
       <CountField
         label="Bags an hour each"
         count={supplies.bags_per_hour}
-        low={1}
-        high={200}
+        limits={rate_limits}
         on.change={editor.change(it => it.supplies.bags_per_hour = value)}
       />
       <CountField
         label="Spare bags"
         count={supplies.spare_percent}
-        low={0}
-        high={50}
+        limits={spare_limits}
         unit="%"
         on.change={editor.change(it => it.supplies.spare_percent = value)}
       />
