@@ -13,32 +13,57 @@ fn refuse(notice: Str) {
   toasts.show(notice, kind: :error, duration: if printing.is_preparing { 0s } else { 5s })
 }
 
-// The value, its limits and the change are in centimeters.
-pub view MetersField(label: Str, centimeters: Int, limits: Limits, on.change: Int) {
-  var entry = Draft.of(Meters.units(centimeters))
+// It passes on an entry that's within the limits. Any other is refused as not what's `wanted`, and
+// the field is put back. A draft can't be generic, so the caller has that, and ties it to `value`.
+// `entered` reads the draft, and `on.show` sets it.
+view NumberField(
+  label: Str,
+  number: Int,
+  limits: Limits,
+  wanted: Str,
+  unit: Str?,
+  entered: fn() -> Int?,
+  on.show: Int,
+  on.accept: Int,
+  ...input,
+) {
+  task follow_the_number {
+    restart on number
 
-  task follow_the_value {
-    restart on centimeters
-
-    @entry.set(Meters.units(centimeters))
+    on.show(number)
   }
 
   fn enter() {
-    if @entry.value() is some(entered) and limits.has(entered.units) {
-      return on.change(entered.units)
-    }
-
-    @entry.set(Meters.units(centimeters))
-    refuse("{label} must be {units.meters_range(limits)}.")
+    if entered() is some(entry) and limits.has(entry) { return on.accept(entry) }
+    on.show(number)
+    refuse("{label} must be {wanted}.")
   }
 
   <label class="field">
     {label}
     <span class="input">
-      <input inputmode="decimal" aria-label={label} value={edit @entry} on.change={enter()}/>
-      <span>"m"</span>
+      <input aria-label={label} on.change={enter()} .../>
+      if unit is some(symbol) { <span>{symbol}</span> }
     </span>
   </label>
+}
+
+// The value, its limits and the change are in centimeters.
+pub view MetersField(label: Str, centimeters: Int, limits: Limits, on.change: Int) {
+  var draft = Draft.of(Meters.units(centimeters))
+
+  <NumberField
+    label={label}
+    number={centimeters}
+    limits={limits}
+    wanted={units.meters_range(limits)}
+    unit="m"
+    inputmode="decimal"
+    value={edit @draft}
+    entered={() => @draft.value()?.units}
+    on.show={@draft.set(Meters.units(value))}
+    on.accept={on.change(value)}
+  />
 }
 
 pub view HeightField(label: Str, height: Height, on.change: Height) {
@@ -51,38 +76,32 @@ pub view HeightField(label: Str, height: Height, on.change: Height) {
 }
 
 pub view CountField(label: Str, count: Int, limits: Limits, unit: Str? = none, on.change: Int) {
-  var entry = Draft.of(count)
+  var draft = Draft.of(count)
 
-  task follow_the_count {
-    restart on count
-
-    @entry.set(count)
-  }
-
-  fn enter() {
-    if @entry.value() is some(entered) and limits.has(entered) { return on.change(entered) }
-    @entry.set(count)
-    range = "from {limits.low.with_commas()} to {limits.high.with_commas()}"
-    refuse("{label} must be a whole number {range}.")
-  }
-
-  <label class="field">
-    {label}
-    <span class="input">
-      <input inputmode="numeric" aria-label={label} value={edit @entry} on.change={enter()}/>
-      if unit is some(symbol) { <span>{symbol}</span> }
-    </span>
-  </label>
+  <NumberField
+    label={label}
+    number={count}
+    limits={limits}
+    wanted="a whole number from {limits.low.with_commas()} to {limits.high.with_commas()}"
+    unit={unit}
+    inputmode="numeric"
+    value={edit @draft}
+    entered={() => @draft.value()}
+    on.show={@draft.set(value)}
+    on.accept={on.change(value)}
+  />
 }
 
 // A name that's left blank stays as it was.
+pub view NameInput(name: Str, on.rename: Text, ...input) {
+  <input
+    maxlength="40"
+    value={name}
+    on.change={if not value.is_blank() { on.rename(value.trim()) }}
+    ...
+  />
+}
+
 pub view NameField(label: Str, name: Str, on.change: Text) {
-  <label class="field">
-    {label}
-    <input
-      maxlength="40"
-      value={name}
-      on.change={if not value.is_blank() { on.change(value.trim()) }}
-    />
-  </label>
+  <label class="field">{label}<NameInput name={name} on.rename={on.change(value)}/></label>
 }

@@ -7,6 +7,7 @@ import ../editor
 import ../files
 import ../printing
 import ../towns
+import ./fields { NameInput }
 import ./help { HelpDialog }
 
 pub view Masthead() {
@@ -15,12 +16,11 @@ pub view Masthead() {
   <header>
     <img src="/icon.svg" alt="" width="32" height="32"/>
     <h1>"Sandbag Line Planner"</h1>
-    <input
+    <NameInput
       class="name"
       aria-label="Plan's name"
-      maxlength="40"
-      value={editor.plan.name}
-      on.change={if not value.is_blank() { editor.change(it => it.name = value.trim()) }}
+      name={editor.plan.name}
+      on.rename={editor.change(it => it.name = value)}
     />
     <div class="row">
       <menus.Menu class="ghost">
