@@ -2,7 +2,6 @@ import widgets/toasts
 import widgets/tooltips
 
 import ./commands
-import ./presses
 import ./views/cautions { Cautions }
 import ./views/forecast { Forecast }
 import ./views/heights { HeightsDialog }
@@ -13,6 +12,7 @@ import ./views/map { TownMap }
 import ./views/masthead { Masthead }
 import ./views/outlook { Outlook }
 import ./views/profile { Profile }
+import ./views/settling
 import ./views/stretches { Stretches }
 import ./views/suggestion { Suggest }
 import ./views/summary { Summary, SupplyFields }
@@ -22,12 +22,7 @@ import ./views/town { Drains, KeyBuildings }
 view Page() {
   var is_entering_heights = false
 
-  <div
-    class="app"
-    on.keydown={commands.press(event)}
-    on.mousedown={presses.hold_focus(event)}
-    on.mouseup={presses.pass_focus(event)}
-  >
+  <settling.Frame class="app" on.keydown={commands.press(event)}>
     <Masthead/>
     <main class="desk">
       <section class="card board" aria-label="Plan">
@@ -54,5 +49,5 @@ view Page() {
     if @is_entering_heights { <HeightsDialog on.close={@is_entering_heights = false}/> }
     <toasts.ToastList/>
     <tooltips.Tooltips/>
-  </div>
+  </settling.Frame>
 }

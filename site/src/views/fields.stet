@@ -1,17 +1,13 @@
 // Fields that take a value when it's entered, and turn down one that doesn't fit. A number is tied
 // to a draft, since a plain field doesn't tell its handler of text that can't be read. A draft
-// reads the same spellings, such as "5,000", and leaves the refusal to its view.
+// reads the same spellings, such as "5,000", and leaves the refusal to its view. settling.stet says
+// when an entry is taken.
 import editing { Draft }
-import widgets/toasts
+
 import ../grid { Height }
 import ../limits { Limits }
-import ../printing
 import ../units { Meters }
-
-// A notice that went away by itself would do so unseen, behind the browser's print dialog.
-fn refuse(notice: Str) {
-  toasts.show(notice, kind: :error, duration: if printing.is_preparing { 0s } else { 5s })
-}
+import ./settling
 
 // It passes on an entry that's within the limits. Any other is refused as not what's `wanted`, and
 // the field is put back. A draft can't be generic, so the caller has that, and ties it to `value`.
@@ -36,7 +32,7 @@ view NumberField(
   fn enter() {
     if entered() is some(entry) and limits.has(entry) { return on.accept(entry) }
     on.show(number)
-    refuse("{label} must be {wanted}.")
+    settling.refuse("{label} must be {wanted}.")
   }
 
   <label class="field">

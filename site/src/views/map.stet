@@ -4,7 +4,6 @@ import extra/zoomable { Zoomable }
 import ../editor
 import ../geometry { map_height, map_width, unit }
 import ../grid { Point, Square, columns, nearest_point, rows }
-import ../presses
 import ../results
 import ../surge
 import ../things
@@ -13,6 +12,7 @@ import ./cautions { CautionSigns }
 import ./landscape { Ground, ScaleBar, Water }
 import ./leaks { Leaks }
 import ./marks { Cursor, Grips, Selection }
+import ./settling
 import ./suggestion { SuggestedWorks }
 import ./works { BuildingShape, DrainShape, Sandbags, StretchLabels, Walls }
 
@@ -98,7 +98,7 @@ fn press(event: PointerEvent) {
   @cursor = point
   is_panning = is_for_panning(point)
   if not is_panning { event.stop_propagation() }
-  await presses.leave_field()  // A finger doesn't take the focus as it lands.
+  await settling.leave_field()
   if is_panning { return editor.let_go() }
 
   (@holder, @pressed_at) = (event.id, (event.x, event.y))

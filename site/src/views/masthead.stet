@@ -5,10 +5,10 @@ import widgets/menus
 
 import ../editor
 import ../files
-import ../printing
 import ../towns
 import ./fields { NameInput }
 import ./help { HelpDialog }
+import ./settling { PrintButton }
 
 pub view Masthead() {
   var shows_help = false
@@ -46,15 +46,7 @@ pub view Masthead() {
       <button class="ghost" on.click={files.download()}>
         <Icon name={icons.download}/>"Download"
       </button>
-
-      // The mouse leaves a field its focus here, so that printing is what settles the entry.
-      <button
-        class="ghost wide-only"
-        on.mouseup={event.stop_propagation()}
-        on.click={await printing.print()}
-      >
-        <Icon name={icons.printer}/>"Print"
-      </button>
+      <PrintButton class="ghost wide-only"><Icon name={icons.printer}/>"Print"</PrintButton>
       <button class="ghost" on.click={@shows_help = true}><Icon name={icons.info}/>"Help"</button>
     </div>
   </header>
