@@ -15,11 +15,6 @@
   dominant-baseline: central;
 }
 
-.cautions { display: grid; gap: 0.6rem; margin: 0; padding: 0; list-style: none; outline: none }
-.cautions li { display: flex; align-items: center; gap: 0.6rem; margin: 0 }
-.cautions div { display: grid; flex: 1; min-width: 0; line-height: 1.3; overflow-wrap: anywhere }
-.cautions strong { font-weight: 550 }
-
 .diamond {
   display: grid;
   place-items: center;
@@ -30,8 +25,4 @@
   background: var(--map-caution);
   color: var(--map-ink);
   font-weight: 700;
-}
-
-@media print {
-  button { display: none }
 }

@@ -4,6 +4,7 @@ import ../editor
 import ../geometry { Spot }
 import ../results
 import ../units
+import ./findings { Finding, Findings }
 
 pub view CautionSigns() {
   for i, (doubt, _) in results.cautions key i {
@@ -34,7 +35,7 @@ view Sign(number: Int, spot: Spot) {
 }
 
 // A heading, and a sentence on what it means for the buildings.
-fn wording(doubt: Doubt, buildings: [Size]) -> (Text, Text) {
+fn describe(doubt: Doubt, buildings: [Size]) -> (Text, Text) {
   plan = editor.plan
   names = in_a_sentence(buildings.map(index => plan.buildings[index].name))
   match doubt {
@@ -59,25 +60,13 @@ pub fn in_a_sentence(names: [Text]) -> Text {
 pub view Cautions() {
   if results.cautions.is_empty() { return }
 
-  <section class="card stack" aria-labelledby="cautions-title">
-    <h2 id="cautions-title">"Cautions: go and check"</h2>
-    <ol class="cautions" tabindex="-1">
-      for i, (doubt, buildings) in results.cautions key i {
-        (heading, meaning) = wording(doubt, buildings)
-        <li>
-          <span class="diamond" aria-hidden="true">"{i + 1}"</span>
-          <div><strong>{heading}</strong><small class="muted">{meaning}</small></div>
-          if doubt is :open_drain(index) {
-            <button
-              class="small"
-              aria-label="Plug {editor.plan.drains[index].name}"
-              on.click={editor.change(it => it.drains[index].is_plugged = true)}
-            >
-              "Plug it"
-            </button>
-          }
-        </li>
-      }
-    </ol>
-  </section>
+  <Findings class="cautions" title="Cautions: go and check" title_id="cautions-title">
+    for i, (doubt, buildings) in results.cautions key i {
+      (heading, detail) = describe(doubt, buildings)
+      drain: Size? = if doubt is :open_drain(index) { index } else { none }
+      <Finding heading={heading} detail={detail} drain={drain}>
+        <span class="diamond" aria-hidden="true">"{i + 1}"</span>
+      </Finding>
+    }
+  </Findings>
 }

@@ -19,11 +19,6 @@
 
 @keyframes flow { to { stroke-dashoffset: -22 } }
 
-.ways { display: grid; gap: 0.6rem; margin: 0; padding: 0; list-style: none; outline: none }
-.ways li { display: flex; align-items: center; gap: 0.6rem; margin: 0 }
-.ways div { display: grid; flex: 1; min-width: 0; line-height: 1.3; overflow-wrap: anywhere }
-.ways strong { font-weight: 550 }
-
 .numeral {
   display: grid;
   place-items: center;

@@ -4,6 +4,7 @@ import ../geometry
 import ../results
 import ../trails
 import ../ways { Way }
+import ./findings { Finding, Findings }
 
 pub view Leaks() {
   <defs>
@@ -44,27 +45,16 @@ view Trail(way: Way) {
 pub view WaysIn() {
   if results.ways_in.is_empty() { return }
 
-  <section class="card stack" aria-labelledby="ways-title">
-    <h2 id="ways-title">"How the water gets in"</h2>
-    <ol class="ways" tabindex="-1">
-      for i, way in results.ways_in key i {
-        <li>
-          <span class="numeral" aria-hidden="true">"{i + 1}"</span>
-          <div>
-            <strong>{way.leak.cause.describe(editor.plan)}</strong>
-            <small class="muted">"Reaches {editor.plan.buildings[way.building].name} first"</small>
-          </div>
-          if way.leak.cause is :drain(index) {
-            <button
-              class="small screen-only"
-              aria-label="Plug {editor.plan.drains[index].name}"
-              on.click={editor.change(it => it.drains[index].is_plugged = true)}
-            >
-              "Plug it"
-            </button>
-          }
-        </li>
-      }
-    </ol>
-  </section>
+  <Findings class="ways" title="How the water gets in" title_id="ways-title">
+    for i, way in results.ways_in key i {
+      drain: Size? = if way.leak.cause is :drain(index) { index } else { none }
+      <Finding
+        heading={way.leak.cause.describe(editor.plan)}
+        detail="Reaches {editor.plan.buildings[way.building].name} first"
+        drain={drain}
+      >
+        <span class="numeral" aria-hidden="true">"{i + 1}"</span>
+      </Finding>
+    }
+  </Findings>
 }
