@@ -15,7 +15,8 @@ import ./views/profile { Profile }
 import ./views/settling
 import ./views/stretches { Stretches }
 import ./views/suggestion { Suggest }
-import ./views/summary { Summary, SupplyFields }
+import ./views/summary { Summary }
+import ./views/supplies { SupplyFields }
 import ./views/toolbar { Toolbar }
 import ./views/town { Drains, KeyBuildings }
 

@@ -5,6 +5,7 @@ import ../geometry { Spot }
 import ../results
 import ../units
 import ./findings { Finding, Findings }
+import ./wording { in_a_sentence }
 
 pub view CautionSigns() {
   for i, (doubt, _) in results.cautions key i {
@@ -50,11 +51,6 @@ fn describe(doubt: Doubt, buildings: [Size]) -> (Text, Text) {
       "{names} would flood above a sea of {units.meters(safe)}.",
     )
   }
-}
-
-pub fn in_a_sentence(names: [Text]) -> Text {
-  last = names.size - 1
-  if last == 0 { names[0] } else { "{names[..last].join(", ")} and {names[last]}" }
 }
 
 pub view Cautions() {

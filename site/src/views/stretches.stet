@@ -7,7 +7,7 @@ import ../estimate { Stretch }
 import ../results
 import ../sandbags
 import ../units
-import ./summary { spares_remark }
+import ./wording { spares_remark }
 
 data Row {
   name: Text,

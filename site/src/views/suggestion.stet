@@ -6,8 +6,7 @@ import ../plan { Plan, line_letter }
 import ../priority
 import ../suggesting { Reply }
 import ../units
-import ./cautions { in_a_sentence }
-import ./summary
+import ./wording { in_a_sentence }
 
 pub view SuggestedWorks() {
   if not suggesting.is_current { return }
@@ -150,7 +149,7 @@ view Figures(suggestion: Suggestion) {
   <dl class="would-be" aria-label="The whole plan, with this suggestion">
     <div class="whole">
       <dt>"Verdict, if you accept"</dt>
-      <dd>{summary.wording(suggestion.plan, review).0}</dd>
+      <dd>{wording.verdict(suggestion.plan, review).0}</dd>
     </div>
     <div><dt>"Bags in all"</dt><dd>{review.estimate.bags.with_commas()}</dd></div>
     <div><dt>"Crew hours"</dt><dd>{units.tenths(review.effort.crew_tenths)}</dd></div>
