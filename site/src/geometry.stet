@@ -21,12 +21,14 @@ pub fn center(x: Int, y: Int) -> Spot {
 pub fn of_point(point: Point) -> Spot { center(point.x, point.y) }
 pub fn of_square(square: Square) -> Spot { center(column_of(square), row_of(square)) }
 
+pub fn middle_of(span: Span) -> Spot { of_point(span.from).toward(of_point(span.to), 0.5) }
+
 // A spot that's `gap` from the middle of a span, on its northern side.
 pub fn beside(span: Span, gap: F64) -> Spot {
   (from, to) = (of_point(span.from), of_point(span.to))
   angle = (to.y - from.y).atan2(to.x - from.x)
   away = if to.x < from.x { -gap } else { gap }
-  middle = from.toward(to, 0.5)
+  middle = middle_of(span)
   Spot { x: middle.x + away * angle.sin(), y: middle.y - away * angle.cos() }
 }
 

@@ -80,7 +80,7 @@ fn drag(edit plan: Plan, toolbox: Toolbox, span: Span) -> Thing? {
 
 // A stretch that starts or stops at the end of a line becomes part of that line.
 fn lay_bags(edit lines: List<Line>, span: Span) -> Thing? {
-  back = Span { from: span.to, to: span.from }
+  back = span.reversed()
   is_laid = lines.any(line => line.spans().has(span) or line.spans().has(back))
   if span.from == span.to or is_laid { return none }
 

@@ -96,6 +96,11 @@ spec fn is_between(a: Point, b: Point, square: Square) -> Bool {
 pub data Span { from: Point, to: Point }
 pub Span is Json
 
+pub fn Span.reversed(self) -> Span { Span { from: @to, to: @from } }
+
+// A middle that falls between two squares goes to the west, or to the north.
+pub fn Span.middle(self) -> Point { nearest_point((@from.x + @to.x) / 2, (@from.y + @to.y) / 2) }
+
 pub fn Span.square_count(self) -> Int { (@to.x - @from.x).abs() + (@to.y - @from.y).abs() + 1 }
 
 // The squares that a span covers, in order. Each shares a side with the next, so that water can't

@@ -18,6 +18,11 @@ test "a span that goes through the corners of squares takes those to the west" {
   expect places(span(3, 1, 1, 3).squares()) == [(3, 1), (2, 1), (2, 2), (1, 2), (1, 3)]
 }
 
+test "a span is turned round, and has the same middle either way" {
+  expect span(1, 2, 4, 7).reversed() == span(4, 7, 1, 2)
+  expect each(span(1, 2, 4, 7), span(4, 7, 1, 2)).middle() == Point { x: 2, y: 4 }
+}
+
 test "a span joins its ends with no gap at a corner" (drawn: Span) {
   covered = places(drawn.squares())
   expect covered.first() == (drawn.from.x, drawn.from.y)

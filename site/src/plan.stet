@@ -59,6 +59,8 @@ pub Plan is Json { is_saved = true }
 pub fn Plan.crest(self) -> Height { @forecast + @freeboard }
 pub fn Plan.plug_count(self) -> Size { @drains.count(drain => drain.is_plugged) }
 
+pub fn Drain.span(self) -> Span { Span { from: @grate, to: @outfall } }
+
 pub fn Drain.is_open_at(self, square: Square) -> Bool {
   not @is_plugged and (@grate.square() == square or @outfall.square() == square)
 }

@@ -1,5 +1,5 @@
 // Finds what's at a point on the map, and moves or removes it.
-import ./grid { Area, Point, Span, nearest_point }
+import ./grid { Area, Point, Span }
 import ./plan { Line, Plan }
 
 // Each of these holds a position in one of the plan's lists.
@@ -27,8 +27,7 @@ pub fn grips(plan: Plan) -> List<Grip> {
     for position, span in line.spans() {
       // On a short stretch, a bend would be in the way of the corners.
       if span.square_count() < 7 { continue }
-      middle = nearest_point((span.from.x + span.to.x) / 2, (span.from.y + span.to.y) / 2)
-      found.push(Grip { handle: :bend(index, position), point: middle })
+      found.push(Grip { handle: :bend(index, position), point: span.middle() })
     }
   }
 

@@ -83,10 +83,8 @@ fn nearest_ends(a: Span, b: Span) -> (Span, Span)? {
     .filter(((end, other)) => grid.squared_distance(end.square(), other.square()) <= 8)
     .min_by(((end, other)) => grid.squared_distance(end.square(), other.square()))
   (end, start) = try gap
-  (if a.to == end { a } else { reversed(a) }, if b.from == start { b } else { reversed(b) })
+  (if a.to == end { a } else { a.reversed() }, if b.from == start { b } else { b.reversed() })
 }
-
-fn reversed(span: Span) -> Span { Span { from: span.to, to: span.from } }
 
 fn Draft.merged(self, first: Span, second: Span, stage: Stage) -> Change {
   options = spans_between(@moves(first.from, 1, stage), @moves(second.to, 1, stage))
@@ -111,8 +109,7 @@ fn Draft.reshaped(self, span: Span, stage: Stage) -> Change {
     + spans_between(@moves(span.from, 3, stage), [span.to])
     + spans_between([span.from], @moves(span.to, 3, stage))
   if stage == :shaping {
-    middle = nearest_point((span.from.x + span.to.x) / 2, (span.from.y + span.to.y) / 2)
-    options.append(bent(span.from, around(middle, 2), span.to))
+    options.append(bent(span.from, around(span.middle(), 2), span.to))
   }
 
   Change { spans: [span], options }
@@ -151,7 +148,7 @@ fn eastward(a: Point, b: Point) -> Span {
 fn Draft.make(edit self, change: Change) -> List<Span>? {
   var rest = @spans, replaced = List<Span>()
   for span in change.spans {
-    at = rest.find(span) else rest.find(reversed(span)) else panic("the draft has the stretch")
+    at = rest.find(span) else rest.find(span.reversed()) else panic("the draft has the stretch")
     replaced.push(rest.remove(at))
   }
 

@@ -12,9 +12,8 @@ pub view CautionSigns() {
     match doubt {
       :open_drain(index) => {
         drain = editor.plan.drains[index]
-        (grate, outfall) = (geometry.of_point(drain.grate), geometry.of_point(drain.outfall))
-        <path class="doubted" d={geometry.path_through([grate, outfall])}/>
-        <Sign number={i + 1} spot={grate.toward(outfall, 0.5)}/>
+        <path class="doubted" d={geometry.path_along(drain.span())}/>
+        <Sign number={i + 1} spot={geometry.middle_of(drain.span())}/>
       }
       :low_edge(square) | :thin_margin(_, square) => <Sign
         number={i + 1}

@@ -23,8 +23,8 @@ pub view SuggestedWorks() {
     for i, span in replaced key i { <path class="going" d={geometry.path_along(span)}/> }
     for index in suggestion.added.plugs {
       drain = reply.asked.drains[index]
-      (grate, outfall) = (geometry.of_point(drain.grate), geometry.of_point(drain.outfall))
-      <path class="stopped" d={geometry.path_through([grate, outfall])}/>
+      grate = geometry.of_point(drain.grate)
+      <path class="stopped" d={geometry.path_along(drain.span())}/>
       <circle class="to-plug" cx={grate.x} cy={grate.y} r="23"/>
     }
     for i, span in suggestion.added.spans key i {

@@ -37,7 +37,7 @@ pub view DrainShape(drain: Drain) {
   (grate, outfall) = (geometry.of_point(drain.grate), geometry.of_point(drain.outfall))
 
   <g class="drain" class.plugged={drain.is_plugged}>
-    <path class="pipe" d={geometry.path_through([grate, outfall])}/>
+    <path class="pipe" d={geometry.path_along(drain.span())}/>
     <circle class="mouth" cx={outfall.x} cy={outfall.y} r="7"/>
     <g transform="translate({grate})">
       <circle class="mouth" r="14"/>
