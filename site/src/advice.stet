@@ -1,9 +1,9 @@
 // Decides what to suggest. The search only proposes, and all that's said of its plan is worked out
 // here, by the same rules as for any other.
 import ./additions { Additions, fortified, is_beyond_saving, only_adds_to }
-import ./defenses { is_sea }
+import ./defenses { has_sea }
 import ./estimate { Effort, Estimate }
-import ./grid { Area, square_count }
+import ./grid { Area }
 import ./merit { Merit, can_be_built, is_better, key_areas }
 import ./plan { Plan }
 import ./pricing { Prices }
@@ -45,7 +45,7 @@ spec fn are_fates_of(fates: [Fate], plan: Plan) -> Bool {
 }
 
 spec fn is_answer_for(answer: Answer, plan: Plan, mode: Mode) -> Bool {
-  if not any square in 0..square_count { is_sea(plan.ground, square) } { return answer == :no_sea }
+  if not has_sea(plan.ground) { return answer == :no_sea }
   if not any building in plan.buildings { building.matters } { return answer == :nothing_marked }
 
   base = if mode == :keep { plan } else { Plan { ..plan, lines: [] } }
@@ -98,8 +98,8 @@ fn is_outdone_afresh(plan: Plan, answer: Answer) -> Bool {
   Merit(fresh.plan).beats(Merit(suggestion.plan))
 }
 
-fn has_sea(plan: Plan) -> Bool {
-  claim result == any square in 0..square_count { is_sea(plan.ground, square) }
+fn finds_sea(plan: Plan) -> Bool {
+  claim result == has_sea(plan.ground)
 
   not defenses.terrain(plan).sea.is_empty()
 }
@@ -111,7 +111,7 @@ fn kept(plan: Plan, mode: Mode) -> Plan {
 fn answer_for(plan: Plan, mode: Mode) -> Answer {
   claim is_answer_for(result, plan, mode)
 
-  if not has_sea(plan) { return :no_sea }
+  if not finds_sea(plan) { return :no_sea }
   if not plan.buildings.any(building => building.matters) { return :nothing_marked }
   base = kept(plan, mode)
   least = Merit(base)

@@ -1,6 +1,6 @@
 // What's suggested, what becomes of each key building, and the promise that comes with its price.
 // page_tests/suggesting.tests reads the same figures back from the page.
-import ./grid { Height, Point }
+import ./grid { Height, Point, square_count }
 import ./plan { Line, Supplies }
 import ./priority
 import ./testing/drawn_towns { drawn_saltby, threatened_town }

@@ -1,7 +1,7 @@
 // What a planner should go and check, where a key building is protected only as far as the map can
 // tell.
 import ./catchment { Zones, catchments }
-import ./defenses { is_drained, is_sea, is_terrain_of, stops_water }
+import ./defenses { has_sea, is_drained, is_terrain_of, stops_water }
 import ./exposure { floods, is_highest_safe_sea }
 import ./flood { Terrain }
 import ./grid { Area, Chain, Square, is_on_edge, square_count }
@@ -19,9 +19,7 @@ pub type Cautions = Map<Doubt, List<Size>>
 
 // Only a key building that's protected gets cautions.
 pub spec fn is_relied_on(plan: Plan, building: Building) -> Bool {
-  building.matters
-    and (any square in 0..square_count { is_sea(plan.ground, square) })
-    and not is_reachable(plan, plan.forecast, building.area)
+  building.matters and has_sea(plan.ground) and not is_reachable(plan, plan.forecast, building.area)
 }
 
 // A route below a water level, over the ground and through open drains, that can start anywhere.

@@ -59,6 +59,10 @@ pub fn is_sea(ground: Heights, square: Square) -> Bool {
   is_on_edge(square) and ground[square] <= 0
 }
 
+pub spec fn has_sea(ground: Heights) -> Bool {
+  any square in 0..square_count { is_sea(ground, square) }
+}
+
 // What sandbags would stand on in each square: the ground, or the top of a wall.
 pub fn footing(ground: Heights, walls: [Wall], buildings: [Building]) -> Heights {
   claim every square in 0..square_count {

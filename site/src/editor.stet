@@ -9,7 +9,7 @@ import ./plan { Plan, WaterLevel, forecast_limits }
 import ./things { Thing }
 import ./towns
 
-live saved = storage.slot("plan", towns.saltby(), on.outside_change: start_afresh())
+live saved = storage.slot("plan", towns.saltby(), on.outside_change: forget_history())
 var history = undo.History<Plan>.new(max_steps: 200)
 pub var toolbox = Toolbox {}
 
@@ -107,7 +107,7 @@ fn restore(version: Plan) {
 pub fn let_go() { (@gesture, @selection, @trial_forecast) = (none, none, none) }
 
 // Another tab has saved, and Undo would erase its work.
-fn start_afresh() {
+fn forget_history() {
   let_go()
   @history.clear()
 }

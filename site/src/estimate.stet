@@ -169,12 +169,12 @@ pub proof fn no_plan_is_short_of_spares(plan: Plan) {
   shares_add_up(whole.stretches, bare.stretches, percent)
 }
 
-proof fn shares_add_up(spared: [Stretch], bare: [Stretch], percent: SparePercent) {
-  require spared.size == bare.size
-  require every i, stretch in spared { has_its_spares(stretch.bags, bare[i].bags, percent) }
-  claim spared.sum(it => it.bags) * 100 >= bare.sum(it => it.bags) * (100 + percent)
+proof fn shares_add_up(whole: [Stretch], bare: [Stretch], percent: SparePercent) {
+  require whole.size == bare.size
+  require every i, stretch in whole { has_its_spares(stretch.bags, bare[i].bags, percent) }
+  claim whole.sum(it => it.bags) * 100 >= bare.sum(it => it.bags) * (100 + percent)
 
-  if spared.size > 0 { shares_add_up(spared[1..], bare[1..], percent) }
+  if whole.size > 0 { shares_add_up(whole[1..], bare[1..], percent) }
 }
 
 pub fn bags_at(plan: Plan, forecast: WaterLevel) -> Int { Estimate(Plan { ..plan, forecast }).bags }

@@ -1,5 +1,5 @@
 // How near each building is to flooding, or how badly it floods, with the plan's defenses in place.
-import ./defenses { is_sea, is_terrain_of }
+import ./defenses { has_sea, is_terrain_of }
 import ./flood { Terrain }
 import ./grid { Area, Square, square_count }
 import ./margins { SafeLevels }
@@ -10,12 +10,12 @@ import ./protection { is_reachable, is_way_in }
 pub type Exposure = dry_up_to(safe: Int) | water_up_to(depth: Int, safe: Int) | no_sea
 
 pub spec fn is_exposure_of(exposure: Exposure, plan: Plan, area: Area) -> Bool {
-  has_sea = any square in 0..square_count { is_sea(plan.ground, square) }
   match exposure {
-    :dry_up_to(safe) => has_sea and safe >= plan.forecast and is_highest_safe_sea(safe, plan, area)
+    :dry_up_to(safe) =>
+      has_sea(plan.ground) and safe >= plan.forecast and is_highest_safe_sea(safe, plan, area)
     :water_up_to(depth, safe) =>
       depth > 0 and is_greatest_depth(depth, plan, area) and is_highest_safe_sea(safe, plan, area)
-    :no_sea => not has_sea
+    :no_sea => not has_sea(plan.ground)
   }
 }
 
@@ -68,7 +68,7 @@ fn exposure(plan: Plan, levels: SafeLevels, area: Area) -> Exposure {
 
 pub fn highest_safe_sea(plan: Plan, levels: SafeLevels, area: Area) -> Int? {
   proved require is_terrain_of(levels.terrain, plan)
-  claim (result is not none) == any square in 0..square_count { is_sea(plan.ground, square) }
+  claim (result is not none) == has_sea(plan.ground)
   claim if result is some(safe) { is_highest_safe_sea(safe, plan, area) }
 
   prove every level: Int {

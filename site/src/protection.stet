@@ -1,5 +1,5 @@
 // Decides which buildings may be called protected.
-import ./defenses { is_drained, is_sea, is_terrain_of, stops_water }
+import ./defenses { has_sea, is_drained, is_sea, is_terrain_of, stops_water }
 import ./flood { Flood, every_route_ends_in_water }
 import ./grid { Area, Square, square_count, touches }
 import ./plan { Plan }
@@ -29,12 +29,11 @@ pub spec fn is_reachable(plan: Plan, level: Int, area: Area) -> Bool {
 pub data Outcome { flood: Flood, statuses: List<Status> }
 
 pub fn assess(plan: Plan) -> Outcome {
-  spec has_sea = any square in 0..square_count { is_sea(plan.ground, square) }
   claim is_terrain_of(result.flood.terrain, plan) and result.flood.level == plan.forecast
   claim result.statuses.size == plan.buildings.size
   claim every i, building in plan.buildings {
     (result.statuses[i] == :protected)
-      == (has_sea and not is_reachable(plan, plan.forecast, building.area))
+      == (has_sea(plan.ground) and not is_reachable(plan, plan.forecast, building.area))
   }
 
   claim every i, building in plan.buildings {

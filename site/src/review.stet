@@ -1,9 +1,9 @@
 // Puts the flood, the bags and the crew together into one answer about a plan.
 import ./cautions { Cautions, are_cautions_of, is_in_doubt }
-import ./defenses { is_sea }
+import ./defenses
 import ./estimate { Effort, Estimate }
 import ./exposure { Exposure, is_exposure_of }
-import ./grid { Area, square_count }
+import ./grid { Area }
 import ./margins { SafeLevels }
 import ./plan { Plan, Supplies }
 import ./protection { Outcome, Status, is_reachable }
@@ -43,7 +43,7 @@ pub fn review(plan: Plan) -> Review {
   // otherwise without a reason.
   spec supplies = plan.supplies
   spec hours_for_bags = supplies.crew * supplies.hours_left - plugs * estimate.hours_to_plug
-  spec has_sea = any square in 0..square_count { is_sea(plan.ground, square) }
+  spec has_sea = defenses.has_sea(plan.ground)
   spec has_key_building = any building in plan.buildings { building.matters }
   spec is_dry = every building in plan.buildings {
     not (building.matters and is_reachable(plan, plan.forecast, building.area))

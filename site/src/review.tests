@@ -29,7 +29,7 @@ test "in a drawn town, the share changes no status, exposure or caution" (
   set_time_limit(2m)
 
   plan = threatened_town(seed)
-  (bare, spared) = (review(with_spare(plan, 0)), review(with_spare(plan, percent)))
-  expect spared.outcome == bare.outcome and spared.exposures == bare.exposures
-  expect spared.cautions == bare.cautions
+  (bare, whole) = (review(with_spare(plan, 0)), review(with_spare(plan, percent)))
+  expect whole.outcome == bare.outcome and whole.exposures == bare.exposures
+  expect whole.cautions == bare.cautions
 }

@@ -15,7 +15,7 @@ pub fn surge_depth(flood: Flood, ground: Heights, square: Square, front: Int) ->
 }
 
 // How deep the water would be on ground that the sea can't get to.
-pub fn spared_depth(flood: Flood, ground: Heights, square: Square) -> Int {
+pub fn kept_dry_depth(flood: Flood, ground: Heights, square: Square) -> Int {
   depth = flood.level - ground[square]
   if depth <= 0 { depth } else { -depth * side(flood, square) }
 }

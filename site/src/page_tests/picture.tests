@@ -49,10 +49,10 @@ test "a slanted stretch is drawn from the middle of one end square to the middle
 
 test "the flood is drawn up to the line, and the ground behind it as kept dry" {
   open = open_plan(valley())
-  expect reach(open, ".flood").0 == 107 and reach(open, ".spared") == (none, none)
+  expect reach(open, ".flood").0 == 107 and reach(open, ".dry-ground") == (none, none)
 
   closed = open_plan(Plan { ..valley(), lines: [across(9, 21, 30)] })
-  expect reach(closed, ".flood").0 == 610 and reach(closed, ".spared") == (107, 610)
+  expect reach(closed, ".flood").0 == 610 and reach(closed, ".dry-ground") == (107, 610)
   expect reach(closed, ".sea").0 == 800
 }
 

@@ -43,11 +43,11 @@ pub view Water(flood: Flood, ground: Heights, front: Int?) {
     @depths
   }
 
-  live spared = Field(square => shading.spared_depth(flood, ground, square))
+  live kept_dry = Field(square => shading.kept_dry_depth(flood, ground, square))
 
   <defs>
     <pattern
-      id="spared"
+      id="hatching"
       width="14"
       height="14"
       patternUnits="userSpaceOnUse"
@@ -59,7 +59,7 @@ pub view Water(flood: Flood, ground: Heights, front: Int?) {
       <path class="wave" d="M10 20q8-8 16 0t16 0t16 0M85 62q8-8 16 0t16 0t16 0"/>
     </pattern>
   </defs>
-  <path class="spared" fill="url(#spared)" d={@spared.path_above(0)}/>
+  <path class="dry-ground" fill="url(#hatching)" d={@kept_dry.path_above(0)}/>
   <path class="flood" d={@so_far.path_above(0)}/>
   for deeper in [50, 100] { <path class="deeper" d={@so_far.path_above(deeper)}/> }
 
