@@ -233,6 +233,10 @@ pub proof fn no_gap_is_short_of_bags(plan: Plan, stretch: Stretch, square: Squar
     square,
     plan.square_width,
   )
+
+  // Spares only add to the stack. These two steps save the prover a long search for that.
+  prove in_stack >= 0
+  prove has_its_spares(stretch.bags, in_stack, plan.supplies.spare_percent)
 }
 
 // Times are in tenths of an hour, rounded up. A crew hour is an hour of one person's work.
