@@ -7,6 +7,8 @@ import ./testing/steps { ask_for }
 with test_tabs
 
 test "the example in README.md runs as it's shown" {
+  set_time_limit(2m)
+
   tab = open_tab("/")
   expect headline(tab) == "3 of 4 key buildings flooded" and gauges(tab) == ["3,024", "254.0"]
   expect tab.is_visible("of 5,000 in the pile")

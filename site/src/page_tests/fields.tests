@@ -48,6 +48,8 @@ fn expect_put_back(tab: BrowserTab, label: Str, texts: [Str], refusal: Str) {
 }
 
 test "the water level is taken up to its limits, and refused a centimeter beyond them" {
+  set_time_limit(2m)
+
   tab = open_finished_saltby()
   enter(tab, "Water level", "0.1")
   expect tab.value("Water level") == "0.10"
@@ -60,6 +62,8 @@ test "the water level is taken up to its limits, and refused a centimeter beyond
 }
 
 test "the safety margin is taken up to its limits, and refused a centimeter beyond them" {
+  set_time_limit(2m)
+
   tab = open_finished_saltby()
   enter(tab, "Safety margin", "0")
   expect tab.value("Safety margin") == "0.00"

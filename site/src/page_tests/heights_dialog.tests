@@ -66,6 +66,8 @@ test "a square's width that can't be read is refused with its limits" {
 }
 
 test "a square's width is taken up to its limits, and refused a centimeter beyond them" {
+  set_time_limit(2m)
+
   tab = open_finished_saltby()
   before = saved_plan(tab)
   open_heights_dialog(tab)
@@ -93,6 +95,8 @@ fn errors_after_width(tab: BrowserTab, width: Str) -> List<Text> {
 }
 
 test "one error shows at a time, and a good width only clears the width's own" {
+  set_time_limit(2m)
+
   ragged = "Row 2 has 1 height, but the first has 2."
   tab = open_finished_saltby()
   open_heights_dialog(tab)

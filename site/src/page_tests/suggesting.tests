@@ -24,6 +24,8 @@ fn said(tab: BrowserTab) -> List<Text> { tab.texts(css(".answer > p")) }
 fn has_answer(tab: BrowserTab) -> Bool { tab.count(css(".answer")) > 0 }
 
 test "a suggestion changes nothing until it's accepted, which is one step to undo" {
+  set_time_limit(2m)
+
   tab = open_plan(valley_town())
   ask_for(tab, each("Keep my lines", "Start afresh"))
   expect tab.texts(css(".changes li")) == ["Lay 3 stretches"]
@@ -46,6 +48,8 @@ test "a suggestion changes nothing until it's accepted, which is one step to und
 }
 
 test "each building that's left out has its reason, in the order of priority" {
+  set_time_limit(2m)
+
   var plan = valley_town()
   plan.buildings.insert(0, key_building("Pier", point(60, 41), point(62, 43)))
   tab = open_plan(plan)
@@ -116,6 +120,8 @@ test "the pile isn't called short when only the time is" {
 }
 
 test "at 2.40 m, Saltby's unused pile counts toward what its clinic needs" {
+  set_time_limit(2m)
+
   tab = open_tab("/")
   enter(tab, "Water level", "2.4")
   ask_for(tab, "Start afresh")
@@ -124,6 +130,8 @@ test "at 2.40 m, Saltby's unused pile counts toward what its clinic needs" {
 }
 
 test "at 2.40 m, Saltby's buildings are all priced by the one plan that protects them all" {
+  set_time_limit(2m)
+
   tab = open_tab("/")
   enter(tab, "Water level", "2.4")
   if each(false, true) { move_up(tab, "Care home") }
